@@ -1,0 +1,19 @@
+# Notes
+
+## Open questions
+- **How rare is rare, and how popular is popular?** SPEC.md gives no numbers. "Much more common" is
+  taken as 5 times the count, and "popular" as 50 rows. The caller can change both.
+- **Are "New York" and "new york" left apart if both are popular?** Taken as yes, since SPEC.md makes
+  no exception for case. The caller is told of the pair, and can merge it by hand.
+- **Can a rejection be taken back?** SPEC.md says "never". Taken as: only by a call that does nothing
+  else, so that a slip can be mended.
+
+## Rules that must always hold
+1. Cleaning my data twice gives the same result as cleaning it once.
+2. Cleaning never loses or invents a row: the counts add up to the same total.
+3. A merge that I rejected is never proposed again, either way round or by way of other merges.
+4. If a variant is equally close to two standard forms, the choice is mine.
+5. Only a rare label is proposed for folding, and only into a much more common form, so two popular
+   lookalikes stay apart.
+6. No label changes unless I accepted that, and I'm told of every label that the mapping doesn't know.
+7. My decisions are the same after they've been saved and loaded.
