@@ -4,7 +4,12 @@
 pub module
 
 import ./src/batch
+import ./src/mapping
 
 pub type Batch = batch.Batch
 pub type Count = batch.Count
 pub type CountError = batch.CountError
+
+pub type Mapping = mapping.Mapping
+pub type Cleaned = mapping.Cleaned
+pub type Conflict = mapping.Conflict
