@@ -2,18 +2,29 @@
 
 import ./batch { Batch, Count }
 
-// Each familiar label leads to its standard form, and a standard form leads to itself.
-pub type Mapping { pub readonly standard_of: Map<Text, Text> }
+pub type Mapping {
+  // Each familiar label leads to its standard form, and a standard form leads to itself.
+  pub readonly standard_of: Map<Text, Text>,
+  // The pairs of labels that mean different things. The order within a pair doesn't matter.
+  pub readonly rejected: Set<(Text, Text)>,
+}
   // There are no chains, so one lookup cleans a label.
   claim every _, standard in @standard_of { @standard_of.get(standard) == standard }
+  // Labels that were rejected as a pair are never merged, even by way of other labels.
+  claim every pair in @rejected { @clean(pair.0) != @clean(pair.1) }
 
 // A decision that contradicts an earlier one, which is the one that's described.
-pub type Conflict = already_folded(variant: Text, standard: Text)
+pub type Conflict =
+  | already_folded(variant: Text, standard: Text)
+  | already_merged(first: Text, second: Text)
+  | already_rejected(first: Text, second: Text)
 
 pub Conflict is Shown {
   fn text(self) -> Text {
     match self {
       :already_folded(variant, standard) => "\"{variant}\" is already folded into \"{standard}\""
+      :already_merged(first, second) => "\"{first}\" and \"{second}\" are already one label"
+      :already_rejected(first, second) => "merging \"{first}\" and \"{second}\" was rejected"
     }
   }
 }
@@ -25,9 +36,9 @@ pub data Cleaned {
 }
 
 pub fn Mapping.new() -> Mapping {
-  claim result.standard_of.is_empty()
+  claim result.standard_of.is_empty() and result.rejected.is_empty()
 
-  Mapping { standard_of: Map() }
+  Mapping { standard_of: Map(), rejected: Set() }
 }
 
 // Whether this exact label is a standard form, or has been folded into one.
@@ -36,6 +47,28 @@ pub fn Mapping.is_familiar(self, label: Str) -> Bool { @standard_of.has(label) }
 // Returns a label's standard form, or the label itself if it's unfamiliar.
 pub fn Mapping.clean(self, label: Str) -> Text {
   if @standard_of.get(label) is some(standard) { standard } else { label }
+}
+
+// Whether merging these two labels would put together a pair that was rejected.
+pub fn Mapping.keeps_apart(self, first: Str, second: Str) -> Bool {
+  @rejection_between(first, second) is not none
+}
+
+fn Mapping.rejection_between(self, first: Str, second: Str) -> (Text, Text)? {
+  claim (result is none) == every pair in @rejected {
+    (@clean(pair.0), @clean(pair.1)) != (@clean(first), @clean(second))
+      and (@clean(pair.1), @clean(pair.0)) != (@clean(first), @clean(second))
+  }
+
+  one = @clean(first)
+  other = @clean(second)
+  for pair in @rejected {
+    left = @clean(pair.0)
+    if left == one and @clean(pair.1) == other { return pair }
+    if left == other and @clean(pair.1) == one { return pair }
+  }
+
+  none
 }
 
 // Cleans every label of a batch, and adds up the counts of those that become the same.
@@ -84,6 +117,7 @@ pub fn Mapping.approve(edit self, label: Str) fails Conflict {
   claim fails == ((old self).clean(label) != label)
   claim if succeeds { @is_familiar(label) } else { identical(self, old self) }
   claim every other: Text { @clean(other) == (old self).clean(other) }
+  claim identical(@rejected, old @rejected)
 
   if @clean(label) != label { fail :already_folded(label, @clean(label)) }
   @standard_of[label] = label
@@ -92,7 +126,12 @@ pub fn Mapping.approve(edit self, label: Str) fails Conflict {
 // Folds `variant` into `standard`, along with whatever was folded into `variant`. If `standard` has
 // itself been folded, they follow it. The labels needn't have been proposed, or look alike.
 pub fn Mapping.accept(edit self, variant: Str, standard: Str) fails Conflict {
+  claim if (old self).clean(variant) == variant and (old self).clean(standard) != variant {
+    fails == (old self).keeps_apart(variant, standard)
+  }
+
   claim if fails { identical(self, old self) }
+  claim identical(@rejected, old @rejected)
   claim if succeeds {
     @is_familiar(variant) and @clean(variant) == (old self).clean(standard)
   }
@@ -107,6 +146,9 @@ pub fn Mapping.accept(edit self, variant: Str, standard: Str) fails Conflict {
 
   // Going on would keep the opposite decision, and seem to have made this one.
   if target == variant and standard != variant { fail :already_folded(standard, variant) }
+  if @rejection_between(variant, standard) is some((first, second)) {
+    fail :already_rejected(first, second)
+  }
 
   if @standard_of.get(variant) == variant {
     for _, edit earlier in @standard_of {
@@ -116,4 +158,46 @@ pub fn Mapping.accept(edit self, variant: Str, standard: Str) fails Conflict {
 
   @standard_of[target] = target
   @standard_of[variant] = target
+}
+
+// Records that two labels mean different things. It doesn't make either of them a standard form.
+pub fn Mapping.reject(edit self, variant: Str, standard: Str) fails Conflict {
+  claim fails == ((old self).clean(variant) == (old self).clean(standard))
+  claim if fails { identical(self, old self) }
+  claim if succeeds {
+    @keeps_apart(variant, standard) and @keeps_apart(standard, variant)
+  }
+
+  claim if succeeds { @rejected.has((variant, standard)) }
+  claim @rejected.has_all(old @rejected)
+  claim identical(@standard_of, old @standard_of)
+
+  if @clean(variant) == @clean(standard) { fail :already_merged(variant, standard) }
+  @rejected.put((variant, standard))
+}
+
+// Makes a label unfamiliar again, along with whatever was folded into it. Rejections are kept.
+pub fn Mapping.forget(edit self, label: Str) {
+  claim every other: Text {
+    is_forgotten = other == label or (old self).clean(other) == label
+    @standard_of.get(other) == if is_forgotten { none } else { (old @standard_of).get(other) }
+  }
+
+  claim identical(@rejected, old @rejected)
+
+  @standard_of.retain((variant, standard) => variant != label and standard != label)
+}
+
+// Takes back the rejection of these two labels, in either order. Returns whether there was one.
+pub fn Mapping.withdraw_rejection(edit self, first: Str, second: Str) -> Bool {
+  claim every pair: (Text, Text) {
+    is_withdrawn = pair == (first, second) or pair == (second, first)
+    @rejected.has(pair) == ((old @rejected).has(pair) and not is_withdrawn)
+  }
+
+  claim identical(@standard_of, old @standard_of)
+
+  size_before = @rejected.size
+  @rejected.retain(pair => pair != (first, second) and pair != (second, first))
+  @rejected.size < size_before
 }

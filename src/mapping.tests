@@ -47,3 +47,44 @@ test "a variant can't be given a second meaning" {
   expect mapping.approve("sales") fails :already_folded("sales", "Sales")
   expect mapping == departments()
 }
+
+test "a rejected pair can't be merged, directly or by way of other labels" {
+  var mapping = departments()
+  mapping.reject("Sails", "sales")
+  mapping.accept("Sails", "Boats")
+  before = mapping
+  expect mapping.keeps_apart("Slaes", "Boats") and not mapping.keeps_apart("Legal", "Boats")
+  expect mapping.accept("Boats", "Sales") fails :already_rejected("Sails", "sales")
+  expect mapping.accept("Sales", "Boats") fails :already_rejected("Sails", "sales")
+  expect mapping == before
+}
+
+test "labels that are already one can't be rejected" {
+  var mapping = departments()
+  expect mapping.reject("sales", "Slaes") fails :already_merged("sales", "Slaes")
+  expect mapping.reject("New", "New") fails :already_merged("New", "New")
+  expect mapping == departments()
+}
+
+test "a rejection leaves its labels unfamiliar" {
+  var mapping = Mapping.new()
+  mapping.reject("Irak", "Iran")
+  expect not mapping.is_familiar(each("Irak", "Iran"))
+}
+
+test "a merge that was accepted by mistake can be forgotten" {
+  var mapping = departments()
+  mapping.forget("Slaes")
+  expect not mapping.is_familiar("Slaes") and mapping.clean("sales") == "Sales"
+  mapping.forget("Sales")
+  expect mapping.standard_of.keys() == ["Legal"]
+}
+
+test "a rejection that was made by mistake can be withdrawn" {
+  var mapping = Mapping.new()
+  mapping.reject("Legl", "Legal")
+  mapping.reject("Legal", "Legl")
+  expect mapping.withdraw_rejection("Legal", "Legl")
+  expect not mapping.withdraw_rejection("Legal", "Legl")
+  mapping.accept("Legl", "Legal")
+}
