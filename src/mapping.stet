@@ -1,17 +1,25 @@
 // The caller's decisions, and how they clean labels.
 
+import json { Json }
 import ./batch { Batch, Count }
 
 pub type Mapping {
   // Each familiar label leads to its standard form, and a standard form leads to itself.
   pub readonly standard_of: Map<Text, Text>,
   // The pairs of labels that mean different things. The order within a pair doesn't matter.
-  pub readonly rejected: Set<(Text, Text)>,
+  pub readonly rejected: List<(Text, Text)>,
 }
   // There are no chains, so one lookup cleans a label.
-  claim every _, standard in @standard_of { @standard_of.get(standard) == standard }
+  claim every _, standard in @standard_of { @standard_of.get(standard) == standard },
+    "has a standard form that doesn't lead to itself"
   // Labels that were rejected as a pair are never merged, even by way of other labels.
-  claim every pair in @rejected { @clean(pair.0) != @clean(pair.1) }
+  claim every pair in @rejected {
+    look_up(@standard_of, pair.0) != look_up(@standard_of, pair.1)
+  },
+    "merges a pair that was rejected"
+
+// Reading tests the claims above, so a file that was edited by hand can't break them.
+pub Mapping is Json { is_saved = true }
 
 // A decision that contradicts an earlier one, which is the one that's described.
 pub type Conflict =
@@ -38,15 +46,29 @@ pub data Cleaned {
 pub fn Mapping.new() -> Mapping {
   claim result.standard_of.is_empty() and result.rejected.is_empty()
 
-  Mapping { standard_of: Map(), rejected: Set() }
+  Mapping { standard_of: Map(), rejected: [] }
+}
+
+// Reads what `to_json` wrote. An unknown field is refused, since the next save would lose it.
+pub fn Mapping.from_json(saved: [u8]) -> Mapping fails json.Error {
+  json.decode_strict<Mapping>(saved)
+}
+
+pub fn Mapping.to_json(self) -> Text { json.encode(self) }
+
+pub proof fn decisions_survive_saving(mapping: Mapping) {
+  claim (some(Mapping.from_json(mapping.to_json())) catch _ { none }) == some(mapping)
 }
 
 // Whether this exact label is a standard form, or has been folded into one.
 pub fn Mapping.is_familiar(self, label: Str) -> Bool { @standard_of.has(label) }
 
 // Returns a label's standard form, or the label itself if it's unfamiliar.
-pub fn Mapping.clean(self, label: Str) -> Text {
-  if @standard_of.get(label) is some(standard) { standard } else { label }
+pub fn Mapping.clean(self, label: Str) -> Text { look_up(@standard_of, label) }
+
+// This isn't a method, since reading JSON wouldn't test a claim of Mapping's that calls one.
+fn look_up(standard_of: Map<Text, Text>, label: Str) -> Text {
+  if standard_of.get(label) is some(standard) { standard } else { label }
 }
 
 // Whether merging these two labels would put together a pair that was rejected.
@@ -169,11 +191,11 @@ pub fn Mapping.reject(edit self, variant: Str, standard: Str) fails Conflict {
   }
 
   claim if succeeds { @rejected.has((variant, standard)) }
-  claim @rejected.has_all(old @rejected)
+  claim every pair in old @rejected { @rejected.has(pair) }
   claim identical(@standard_of, old @standard_of)
 
   if @clean(variant) == @clean(standard) { fail :already_merged(variant, standard) }
-  @rejected.put((variant, standard))
+  @rejected.push_unique((variant, standard))
 }
 
 // Makes a label unfamiliar again, along with whatever was folded into it. Rejections are kept.

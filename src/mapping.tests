@@ -88,3 +88,28 @@ test "a rejection that was made by mistake can be withdrawn" {
   expect not mapping.withdraw_rejection("Legal", "Legl")
   mapping.accept("Legl", "Legal")
 }
+
+test "decisions are saved as JSON, and read back" {
+  var mapping = Mapping.new()
+  mapping.accept("cafe", "Café")
+  mapping.reject("Cave", "Café")
+  saved = `{"standard_of":{"Café":"Café","cafe":"Café"},"rejected":[["Cave","Café"]]}`
+  expect mapping.to_json() == saved
+  expect Mapping.from_json(saved) == mapping
+}
+
+test "a file that's damaged or contradicts itself is refused" {
+  saved = each(
+    "",
+    `{}`,
+    `{"standard_of":{"a":"a"},"rejected":[`,
+    `{"standard_of":{},"rejected":[],"notes":"mine"}`,
+    `{"standard_of":{"a":"b"},"rejected":[]}`,
+    `{"standard_of":{"a":"b","b":"a"},"rejected":[]}`,
+    `{"standard_of":{"a":"b","b":"c","c":"c"},"rejected":[]}`,
+    `{"standard_of":{"a":"b","b":"b","c":"c","a":"c"},"rejected":[]}`,
+    `{"standard_of":{"a":"b","b":"b"},"rejected":[["a","b"]]}`,
+  )
+
+  expect Mapping.from_json(saved) fails json.Error { .. }
+}
