@@ -17,3 +17,10 @@
    lookalikes stay apart.
 6. No label changes unless I accepted that, and I'm told of every label that the mapping doesn't know.
 7. My decisions are the same after they've been saved and loaded.
+
+## Other rules
+- Spaces around a label count as a difference in case. Accents, other spacing, and "&" for "and"
+  count as differences in punctuation.
+- Two labels are alike only if they have the same numbers and symbols, in the same order. A dash is
+  punctuation, even where it means minus.
+- A label that's blank or all punctuation is alike only to the same label with other spaces around it.

@@ -4,6 +4,7 @@
 pub module
 
 import ./src/batch
+import ./src/likeness
 import ./src/mapping
 
 pub type Batch = batch.Batch
@@ -13,3 +14,5 @@ pub type CountError = batch.CountError
 pub type Mapping = mapping.Mapping
 pub type Cleaned = mapping.Cleaned
 pub type Conflict = mapping.Conflict
+
+pub type Difference = likeness.Difference
