@@ -24,3 +24,9 @@
 - Two labels are alike only if they have the same numbers and symbols, in the same order. A dash is
   punctuation, even where it means minus.
 - A label that's blank or all punctuation is alike only to the same label with other spaces around it.
+- The shorter of two labels needs 2 letters for containment, 3 for truncation, 4 for one typo and 8
+  for two. Swapping two neighboring letters is one typo.
+- Replacing a letter that stands alone ("Plan A", "Plan B") isn't a typo, and a label isn't contained
+  in one that adds "no", "non" or "not".
+- Any difference may come with differences in case and punctuation, but the others don't combine: a
+  label with both a typo and its words in another order isn't matched.

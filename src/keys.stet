@@ -32,6 +32,10 @@ pub fn Keys.of(label: Str) -> Keys {
   }
 }
 
+pub fn Keys.has_word(self, word: Str) -> Bool {
+  @sorted_words.get(@sorted_words.partition_point(each => each < word)) == word
+}
+
 fn words_of(text: Str) -> List<Text> {
   var words = List<Text>(), previous = Role.separator
   for char in text.chars {

@@ -1,12 +1,26 @@
 // Says whether two labels look alike, and how closely.
 
 import ./keys { Keys }
+import ./typos
 
-// How two labels differ. The smaller the distance, the closer they are.
+// The fewest letters that the shorter label needs. Below these, too many real words are alike.
+const letters_for_containment = 2
+const letters_for_truncation = 3
+const letters_for_one_typo = 4
+const letters_for_two_typos = 8
+
+const negations: List<Text> = ["no", "non", "not"]
+
+// How two labels differ. The smaller the distance, the closer they are. The last three are all
+// loose guesses, so none of them beats another.
 pub table Difference | distance: Int {
   case               | 0
   punctuation        | 1
   word_order         | 2
+  one_typo           | 3
+  truncation         | 4
+  containment        | 4
+  two_typos          | 4
 }
 
 // Returns the closest way in which two labels are alike, or none if they aren't.
@@ -21,5 +35,54 @@ pub fn difference(first: Keys, second: Keys) -> Difference? {
 
   if first.joined == second.joined { return :punctuation }
   if first.sorted_words == second.sorted_words { return :word_order }
+
+  letters = min(first.letter_count, second.letter_count)
+  if letters >= letters_for_one_typo and are_typos(first, second, 1) { return :one_typo }
+
+  if letters >= letters_for_containment
+      and (is_contained(first, second) or is_contained(second, first)) {
+    return :containment
+  }
+
+  if letters >= letters_for_truncation
+      and (is_truncated(first, second) or is_truncated(second, first)) {
+    return :truncation
+  }
+
+  if letters >= letters_for_two_typos and are_typos(first, second, 2) { return :two_typos }
   none
+}
+
+fn are_typos(first: Keys, second: Keys, count: Int) -> Bool {
+  typos.is_within(first.joined, second.joined, count) and not differ_in_a_lone_letter(first, second)
+}
+
+// A letter that stands alone names something, as in "Plan A" and "Plan B".
+fn differ_in_a_lone_letter(first: Keys, second: Keys) -> Bool {
+  if first.words.size != second.words.size { return false }
+  for i, word in first.words {
+    other = second.words[i]
+    if word != other and word.char_count() == 1 and other.char_count() == 1 { return true }
+  }
+
+  false
+}
+
+// Whether the longer label has every word of the shorter, and doesn't negate it.
+fn is_contained(shorter: Keys, longer: Keys) -> Bool {
+  shorter.words.size < longer.words.size
+    and shorter.words.all(word => longer.has_word(word))
+    and negations.all(word => shorter.has_word(word) == longer.has_word(word))
+}
+
+// Whether each word of the shorter label begins the longer one's word in the same place, as with
+// "Cust Serv" and "Customer Service Desk".
+fn is_truncated(shorter: Keys, longer: Keys) -> Bool {
+  if shorter.words.size > longer.words.size { return false }
+  for i, word in shorter.words {
+    if not longer.words[i].starts_with(word) { return false }
+  }
+
+  // If only whole words are missing, that's for `is_contained` to judge.
+  shorter.words != longer.words[..shorter.words.size]
 }

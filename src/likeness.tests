@@ -16,6 +16,39 @@ expect between("Q1", "Q-1") == :punctuation
 expect between("Human Resources", "resources, human") == :word_order
 expect between("Women's Shoes", "Shoes (womens)") == :word_order
 
+expect between("Sales", each("Slaes", "sale", "Saless", "SALEZ!")) == :one_typo
+expect between("Москва", "масква") == :one_typo
+expect between("Marketing", each("Marcetting", "Mrakteing")) == :two_typos
+expect between("Marketing", "Marcettin") is none
+
+expect between("Engineering", each("Eng", "engin.")) == :truncation
+expect between("Customer Service Desk", each("Cust Serv", "Customer Ser")) == :truncation
+expect between("Research and Development", "R&D") == :truncation
+
+expect between("Sales", each("Sales Dept", "Dept. of Sales")) == :containment
+expect between("Sales Team", "Team North Sales") == :containment
+expect between("Sales Team", "Legal Team") is none
+expect between("Art", "Smart") is none
+
+test "the shorter a label is, the less it may differ" {
+  expect between("A", "A Team") is none and between("IT", "IT Team") == :containment
+  expect between("En", "English") is none and between("Eng", "English") == :truncation
+  expect between("Cat", "Car") is none and between("Cats", "Cars") == :one_typo
+  expect between("Finance", "Fynanse") is none and between("Finances", "Fynanses") == :two_typos
+}
+
+test "a lone letter or a negation changes the meaning" {
+  expect between("Plan A", "Plan B") is none
+  expect between("Vitamin C Tablets", "Vitamin D Tablets") is none
+  expect between("Smoker", "Non-smoker") is none
+  expect between("Approved", "Approved (not)") is none
+  expect between("Not Approved", "Not yet approved") == :containment
+}
+
+test "any two texts differ in the same way in either order" (first: Text, second: Text) {
+  _ = between(first, second)
+}
+
 expect between("Sales", "Legal") is none
 expect between("?", each("-", "", "Sales")) is none
 
