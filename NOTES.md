@@ -30,3 +30,7 @@
   in one that adds "no", "non" or "not".
 - Any difference may come with differences in case and punctuation, but the others don't combine: a
   label with both a typo and its words in another order isn't matched.
+- Within a batch, an unfamiliar label is a standard form if it has at least two rows and isn't rare
+  enough to fold into another. So labels that each appear once aren't compared with each other.
+- A label is compared only with standard forms. If the closest isn't common enough to take it, the
+  label is listed as a lookalike, and isn't proposed for a farther one.

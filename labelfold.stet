@@ -3,16 +3,35 @@
 
 pub module
 
-import ./src/batch
+import ./src/batch as batches
 import ./src/likeness
-import ./src/mapping
+import ./src/mapping as mappings
+import ./src/review
+import ./src/standards
 
-pub type Batch = batch.Batch
-pub type Count = batch.Count
-pub type CountError = batch.CountError
+pub type Threshold = review.Threshold
 
-pub type Mapping = mapping.Mapping
-pub type Cleaned = mapping.Cleaned
-pub type Conflict = mapping.Conflict
+pub type Ratio = review.Ratio
 
+// The labels of a column, and their counts.
+pub type Batch = batches.Batch
+pub type Count = batches.Count
+pub type CountError = batches.CountError
+
+// The user's decisions, and what comes of applying them.
+pub type Mapping = mappings.Mapping
+pub type Cleaned = mappings.Cleaned
+pub type Conflict = mappings.Conflict
+
+// What the user is asked to decide.
+pub type Options = review.Options
+pub type Review = review.Review
+pub type Tie = review.Tie
+pub type Merge = standards.Merge
 pub type Difference = likeness.Difference
+
+// Looks for a standard form for each label of the batch that the mapping doesn't know. Nothing is
+// merged until it's passed to the mapping's `accept`.
+pub fn propose(mapping: Mapping, batch: Batch, options: Options = Options {}) -> Review {
+  review.propose(mapping, batch, options)
+}

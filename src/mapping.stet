@@ -63,6 +63,13 @@ pub proof fn decisions_survive_saving(mapping: Mapping) {
 // Whether this exact label is a standard form, or has been folded into one.
 pub fn Mapping.is_familiar(self, label: Str) -> Bool { @standard_of.has(label) }
 
+// Returns the standard forms that were approved, or that had something folded into them.
+pub fn Mapping.standards(self) -> List<Text> {
+  claim every label: Text { result.has(label) == (@standard_of.get(label) == label) }
+
+  @standard_of.keys().filter(label => @clean(label) == label)
+}
+
 // Returns a label's standard form, or the label itself if it's unfamiliar.
 pub fn Mapping.clean(self, label: Str) -> Text { look_up(@standard_of, label) }
 

@@ -1,0 +1,114 @@
+fn arrows(merges: [Merge]) -> List<Text> {
+  merges.map(merge => "{merge.variant} > {merge.standard}")
+}
+
+// Describes a whole review, with a line for each entry.
+fn outline(
+  rows: [(Str, Int)],
+  mapping: Mapping = Mapping.new(),
+  options: Options = Options {},
+) -> List<Text> {
+  review = propose(mapping, Batch.of(rows), options)
+  arrows(review.proposals)
+    + review.ties.map(tie => "tie: {arrows(tie.choices).join(", ")}")
+    + arrows(review.lookalikes).map(arrow => "apart: {arrow}")
+}
+
+test "a proposal says what differs, and how common each label is" {
+  review = propose(Mapping.new(), Batch.of([("Slaes", 2), ("Sales", 30), ("Legal", 1)]))
+  merge = Merge {
+    variant: "Slaes",
+    variant_count: 2,
+    standard: "Sales",
+    standard_count: 30,
+    difference: :one_typo,
+  }
+
+  expect review == Review { proposals: [merge] }
+}
+
+expect outline([]) == []
+
+test "a standard form has to be much more common" {
+  expect outline([("Sales", 20), ("sales", 4)]) == ["sales > Sales"]
+  expect outline([("Sales", 19), ("sales", 4)]) == ["apart: sales > Sales"]
+  expect outline([("Sales", 8), ("sales", 4)], options: Options { min_ratio: 2 })
+    == ["sales > Sales"]
+}
+
+test "two popular lookalikes are left apart, however unequal they are" {
+  expect outline([("Iran", 9000), ("Iraq", 49)]) == ["Iraq > Iran"]
+  rows = [("Iran", 9000), ("Iraq", 50)]
+  expect outline(rows) == ["apart: Iraq > Iran"]
+  expect outline(rows, options: Options { popular_count: 51 }) == ["Iraq > Iran"]
+}
+
+test "the largest counts and options don't overflow" {
+  huge = Int.max_value()
+  rows = [("Sales", huge - 1), ("sales", 1), ("SALES", 0)]
+  expect outline(rows) == ["sales > Sales", "SALES > Sales"]
+  expect outline(rows, options: Options { min_ratio: huge, popular_count: huge })
+    == ["SALES > Sales", "apart: sales > Sales"]
+}
+
+test "a variant that's equally close to two standard forms is left to the user" {
+  expect outline([("Iran", 9000), ("Iraq", 60), ("Irak", 1)])
+    == ["tie: Irak > Iran, Irak > Iraq", "apart: Iraq > Iran"]
+  expect outline([("Salesforce", 30), ("Sales Team", 90), ("Sales", 1)])
+    == ["tie: Sales > Sales Team, Sales > Salesforce"]
+}
+
+test "a standard form can tie even if it's rarer than the variant" {
+  expect outline([("Engineering", 900), ("Eng", 9), ("English", 3)])
+    == ["tie: Eng > Engineering, Eng > English"]
+}
+
+test "the closest standard form wins over the most common" {
+  expect outline([("Iran", 9000), ("Iraq", 60), ("iraq", 12)])[0] == "iraq > Iraq"
+  expect outline([("Iran", 9000), ("Iraq", 60), ("iraq", 13)])
+    == ["apart: Iraq > Iran", "apart: iraq > Iraq"]
+}
+
+test "nothing is folded into a variant" {
+  expect outline([("Marketing", 100), ("Marketting", 10), ("marketting", 1)])
+    == ["Marketting > Marketing", "marketting > Marketing"]
+}
+
+test "a one-off isn't a standard form" {
+  expect outline([("Sales", 100), ("Sals", 2), ("Salt", 1)]) == ["Sals > Sales"]
+}
+
+test "a standard form from an earlier batch counts as popular, and is never folded" {
+  var mapping = Mapping.new()
+  mapping.approve("Sales")
+  expect outline([("Slaes", 10)], mapping) == ["Slaes > Sales"]
+  expect outline([("Slaes", 11)], mapping) == ["apart: Slaes > Sales"]
+  expect outline([("Sales", 1), ("SALES", 900)], mapping) == ["apart: SALES > Sales"]
+}
+
+test "accepted variants add to their standard form's count" {
+  var mapping = Mapping.new()
+  mapping.accept("sales", "Sales")
+  expect outline([("Sales", 50), ("sales", 50), ("Slaes", 20)], mapping) == ["Slaes > Sales"]
+}
+
+test "a rejected merge isn't proposed again, even if the counts are reversed" {
+  var mapping = Mapping.new()
+  mapping.reject("Iraq", "Iran")
+  expect outline([("Iran", 90), ("Iraq", 2)], mapping) == []
+  expect outline([("Iran", 2), ("Iraq", 90)], mapping) == []
+}
+
+test "a rejection follows a label into its standard form" {
+  var mapping = Mapping.new()
+  mapping.reject("Sales Tax", "Sale")
+  mapping.accept("Sale", "Sales")
+  expect outline([("Sales", 90), ("Sales Tax", 2)], mapping) == []
+}
+
+test "rejecting one side of a tie settles it" {
+  var mapping = Mapping.new()
+  mapping.reject("Eng", "English")
+  expect outline([("Engineering", 90), ("English", 90), ("Eng", 1)], mapping)
+    == ["Eng > Engineering"]
+}
