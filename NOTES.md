@@ -34,3 +34,7 @@
   enough to fold into another. So labels that each appear once aren't compared with each other.
 - A label is compared only with standard forms. If the closest isn't common enough to take it, the
   label is listed as a lookalike, and isn't proposed for a farther one.
+- A rejection also stops proposals for the same pair in another case, punctuation or word order,
+  unless that was the only difference between the two.
+- A label that differs from an accepted variant only in case, punctuation or word order is as close
+  to that variant's standard form as it is to the variant.

@@ -32,6 +32,9 @@ pub fn Keys.of(label: Str) -> Keys {
   }
 }
 
+// Labels that differ only in case, punctuation or word order have the same characters.
+pub fn Keys.characters(self) -> List<Char> { @joined.sorted() }
+
 pub fn Keys.has_word(self, word: Str) -> Bool {
   @sorted_words.get(@sorted_words.partition_point(each => each < word)) == word
 }

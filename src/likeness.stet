@@ -23,6 +23,9 @@ pub table Difference | distance: Int {
   two_typos          | 4
 }
 
+// Whether the labels have the same words, and only write them differently.
+pub fn Difference.is_formatting(self) -> Bool { self is :case | :punctuation | :word_order }
+
 // Returns the closest way in which two labels are alike, or none if they aren't.
 pub fn difference(first: Keys, second: Keys) -> Difference? {
   if first.caseless == second.caseless { return :case }

@@ -63,11 +63,17 @@ pub proof fn decisions_survive_saving(mapping: Mapping) {
 // Whether this exact label is a standard form, or has been folded into one.
 pub fn Mapping.is_familiar(self, label: Str) -> Bool { @standard_of.has(label) }
 
-// Returns the standard forms that were approved, or that had something folded into them.
-pub fn Mapping.standards(self) -> List<Text> {
-  claim every label: Text { result.has(label) == (@standard_of.get(label) == label) }
+// Returns each standard form that the user chose, with the variants that were folded into it.
+pub fn Mapping.standards(self) -> Map<Text, List<Text>> {
+  claim every label, _ in result { @standard_of.get(label) == label }
 
-  @standard_of.keys().filter(label => @clean(label) == label)
+  var standards = Map<Text, List<Text>>()
+  for label, standard in @standard_of {
+    edit variants = standards.get_or_insert(standard, [])
+    if label != standard { variants.push(label) }
+  }
+
+  standards
 }
 
 // Returns a label's standard form, or the label itself if it's unfamiliar.

@@ -113,3 +113,5 @@ test "a file that's damaged or contradicts itself is refused" {
 
   expect Mapping.from_json(saved) fails json.Error { .. }
 }
+
+expect departments().standards() == Map.of_pairs([("Sales", ["sales", "Slaes"]), ("Legal", [])])

@@ -32,8 +32,11 @@ pub fn propose(mapping: Mapping, batch: Batch, options: Options = Options {}) ->
   cleaned = mapping.apply(batch)
   rejections = Rejections.of(mapping)
 
+  chosen = mapping.standards()
   var standards = Standards.new()
-  for label in by_frequency(mapping.standards(), cleaned.batch) { standards.add(label) }
+  for label in by_frequency(chosen.keys(), cleaned.batch) {
+    standards.add(label, chosen[label.text])
+  }
 
   var review = Review {}, variants = List<Label>()
   for label in by_frequency(cleaned.unfamiliar, cleaned.batch) {

@@ -112,3 +112,28 @@ test "rejecting one side of a tie settles it" {
   expect outline([("Engineering", 90), ("English", 90), ("Eng", 1)], mapping)
     == ["Eng > Engineering"]
 }
+
+test "a rejection covers the same pair written another way" {
+  var mapping = Mapping.new()
+  mapping.reject("North Iraq", "North Iran")
+  variant = each("north iraq", "North-Iraq", "NorthIraq")
+  expect outline([(each("North Iran", "NORTH IRAN"), 90), (variant, 1)], mapping) == []
+  expect outline([("Iran, North", 90), ("Iraq, North", 1)], mapping) == []
+  expect outline([("North Iran", 90), ("North Iarn", 1)], mapping) == ["North Iarn > North Iran"]
+}
+
+test "rejecting a difference in formatting covers only that pair" {
+  var mapping = Mapping.new()
+  mapping.reject("polish", "Polish")
+  expect outline([("Polish", 90), ("polish", 1), ("POLISH", 1)], mapping) == ["POLISH > Polish"]
+}
+
+test "an accepted variant that's written another way leads to its standard form" {
+  var mapping = Mapping.new()
+  mapping.accept("Big Apple", "New York")
+  mapping.accept("new york", "New York")
+  review = propose(mapping, Batch.of([("big-apple", 2), ("NEW YORK", 1), ("Big Aplpe", 1)]))
+  expect review.proposals.map(merge => (merge.standard, merge.difference, merge.via))
+    == [("New York", :punctuation, some("Big Apple")), ("New York", :case, none)]
+  expect review.ties.is_empty()
+}

@@ -16,28 +16,70 @@ pub data Merge {
   standard: Text,
   standard_count: Count,
   difference: Difference,
+  // If the variant looks like a label that was folded into the standard form, this is that label.
+  via: Text? = none,
 }
 
-pub type Standards { pub readonly labels: List<Label> }
+// A label that was folded into the standard form at this index.
+data Alias { text: Text, keys: Keys, index: Size }
 
-pub fn Standards.new() -> Standards { Standards { labels: [] } }
+// How a label resembles the standard form at this index.
+data Hit { index: Size, difference: Difference, via: Text? = none }
 
-pub fn Standards.add(edit self, take label: Label) { @labels.push(label) }
+pub type Standards { labels: List<Label>, aliases_by_characters: Map<List<Char>, List<Alias>> }
+
+pub fn Standards.new() -> Standards { Standards { labels: [], aliases_by_characters: Map() } }
+
+// Adds a standard form, with the variants that have been folded into it.
+pub fn Standards.add(edit self, take label: Label, variants: [Text] = []) {
+  for text in variants {
+    keys = Keys.of(text)
+    @aliases_by_characters.get_or_insert(keys.characters(), [])
+      .push(Alias { text, keys, index: @labels.size })
+  }
+
+  @labels.push(label)
+}
 
 // Returns a merge into each standard form that looks like `label`, unless it was rejected.
 pub fn Standards.merges_for(self, label: Label, rejections: Rejections) -> List<Merge> {
   var merges = List<Merge>()
-  for standard in @labels {
-    difference = likeness.difference(label.keys, standard.keys) else continue
+  for hit in @search(label.keys) {
+    standard = @labels[hit.index]
     if rejections.has(label.text, standard.text) { continue }
+    if rejections.has_reformatted(label.keys, standard.keys) { continue }
     merges.push(Merge {
       variant: label.text,
       variant_count: label.count,
       standard: standard.text,
       standard_count: standard.count,
-      difference,
+      difference: hit.difference,
+      via: hit.via,
     })
   }
 
   merges
+}
+
+// Returns the closest hit on each standard form that has one, in the order they were added.
+fn Standards.search(self, keys: Keys) -> List<Hit> {
+  var hits = List<Hit>()
+  for index, standard in @labels {
+    difference = likeness.difference(keys, standard.keys) else continue
+    hits.push(Hit { index, difference })
+  }
+
+  // Only an alias's formatting may differ. Typos of typos would drift from the standard form.
+  if @aliases_by_characters.get(keys.characters()) is some(aliases) {
+    for alias in aliases {
+      difference = likeness.difference(keys, alias.keys) else continue
+      if difference.is_formatting() {
+        hits.push(Hit { index: alias.index, difference, via: alias.text })
+      }
+    }
+  }
+
+  hits.sort_by(hit => (hit.index, hit.difference.distance))
+  hits.dedup_by(hit => hit.index)
+  hits
 }
