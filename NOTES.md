@@ -38,3 +38,5 @@
   unless that was the only difference between the two.
 - A label that differs from an accepted variant only in case, punctuation or word order is as close
   to that variant's standard form as it is to the variant.
+- If both labels of a rejected pair would be folded into the same standard form, neither is proposed,
+  and both are listed as its lookalikes.

@@ -66,6 +66,10 @@ pub fn propose(mapping: Mapping, batch: Batch, options: Options = Options {}) ->
     }
   }
 
+  contested = contested_variants(review.proposals, mapping)
+  review.lookalikes.append(review.proposals.filter(merge => contested.has(merge.variant)))
+  review.proposals.retain(merge => not contested.has(merge.variant))
+
   review.lookalikes.sort_by(merge => (-merge.variant_count, merge.variant[..]))
   review
 }
@@ -91,4 +95,19 @@ fn is_rare_enough(merge: Merge, mapping: Mapping, options: Options) -> Bool {
 fn closest(merges: [Merge]) -> List<Merge> {
   best = merges.min_by(merge => merge.difference.distance) else return []
   merges.filter(merge => merge.difference.distance == best.difference.distance)
+}
+
+// Finds the rejected pairs whose labels would both be folded into the same standard form. At most
+// one of them belongs there, and only the user knows which.
+fn contested_variants(proposals: [Merge], mapping: Mapping) -> Set<Text> {
+  targets = Map.of(proposals, merge => (merge.variant, merge.standard))
+  var contested = Set<Text>()
+  for pair in mapping.rejected {
+    if targets.has(pair.0) and targets.get(pair.0) == targets.get(pair.1) {
+      contested.add(pair.0)
+      contested.add(pair.1)
+    }
+  }
+
+  contested
 }

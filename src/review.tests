@@ -137,3 +137,10 @@ test "an accepted variant that's written another way leads to its standard form"
     == [("New York", :punctuation, some("Big Apple")), ("New York", :case, none)]
   expect review.ties.is_empty()
 }
+
+test "a rejected pair isn't brought together in a third label" {
+  var mapping = Mapping.new()
+  mapping.reject("Sales East", "Sales West")
+  expect outline([("Sales", 90), ("Sales East", 3), ("Sales West", 2), ("sales", 1)], mapping)
+    == ["sales > Sales", "apart: Sales East > Sales", "apart: Sales West > Sales"]
+}
