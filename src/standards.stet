@@ -4,6 +4,7 @@ import ./batch { Count }
 import ./keys { Keys }
 import ./likeness { Difference }
 import ./rejections { Rejections }
+import ./sketch { Sketch }
 
 pub data Label { text: Text, count: Count, keys: Keys }
 
@@ -26,9 +27,14 @@ data Alias { text: Text, keys: Keys, index: Size }
 // How a label resembles the standard form at this index.
 data Hit { index: Size, difference: Difference, via: Text? = none }
 
-pub type Standards { labels: List<Label>, aliases_by_characters: Map<List<Char>, List<Alias>> }
+pub type Standards {
+  labels: List<Label> = [],
+  // There's one for each label. They're kept apart so that a search reads little memory.
+  sketches: List<Sketch> = [],
+  aliases_by_characters: Map<List<Char>, List<Alias>> = Map(),
+}
 
-pub fn Standards.new() -> Standards { Standards { labels: [], aliases_by_characters: Map() } }
+pub fn Standards.new() -> Standards { Standards {} }
 
 // Adds a standard form, with the variants that have been folded into it.
 pub fn Standards.add(edit self, take label: Label, variants: [Text] = []) {
@@ -38,6 +44,7 @@ pub fn Standards.add(edit self, take label: Label, variants: [Text] = []) {
       .push(Alias { text, keys, index: @labels.size })
   }
 
+  @sketches.push(Sketch.of(label.keys))
   @labels.push(label)
 }
 
@@ -64,8 +71,10 @@ pub fn Standards.merges_for(self, label: Label, rejections: Rejections) -> List<
 // Returns the closest hit on each standard form that has one, in the order they were added.
 fn Standards.search(self, keys: Keys) -> List<Hit> {
   var hits = List<Hit>()
-  for index, standard in @labels {
-    difference = likeness.difference(keys, standard.keys) else continue
+  wanted = Sketch.of(keys)
+  for index, sketch in @sketches {
+    if not wanted.may_resemble(sketch) { continue }
+    difference = likeness.difference(keys, @labels[index].keys) else continue
     hits.push(Hit { index, difference })
   }
 

@@ -1,0 +1,78 @@
+// Reviews a made-up column of about 100,000 different labels, accepts every proposal, and checks
+// that the rules hold at that size and on very long labels.
+
+import labelfold { Batch, Mapping }
+import random
+
+const letters = "eeeeaaaiiooutttnnssrrllcdmphgbfykvw"
+
+fn made_up_word(edit rng: random.Rng) -> Text {
+  var word = ""
+  for _ in 0..4 + rng.below(7) { word.push(letters[rng.below(letters.size)]) }
+  word
+}
+
+fn mistype(label: Str, edit rng: random.Rng) -> Text {
+  at = rng.below(label.size)
+  match rng.below(5) {
+    0 => label[..at].upper_ascii() + label[at..]
+    1 => "{label[..at]}-{label[at..]}"
+    2 => label[..at] + label[at + 1..]
+    3 => label[..max(at, 3)]
+    else => "{label} {made_up_word(edit rng)}"
+  }
+}
+
+fn made_up_column(standard_count: Int) -> Batch {
+  var rng = random.new(1), batch = Batch.new()
+  vocabulary = List.filled_by(standard_count / 2, _ => made_up_word(edit rng))
+  for _ in 0..standard_count {
+    words = List.filled_by(1 + rng.below(3), _ => vocabulary[rng.below(vocabulary.size)])
+    label = words.join(" ")
+    batch.add(label, 20 + rng.below(500))
+    for _ in 0..24 { batch.add(mistype(label, edit rng), 1 + rng.below(3)) }
+  }
+
+  batch
+}
+
+fn check(holds: Bool, rule: Str) {
+  if not holds { panic("broken: {rule}") }
+}
+
+fn review_large_column() {
+  batch = made_up_column(5_000)
+  var mapping = Mapping.new()
+  start = Clock.monotonic()
+  review = labelfold.propose(mapping, batch)
+  Console.print("{batch.counts.size} labels reviewed in {Clock.monotonic() - start}")
+  Console.print("{review.proposals.size} proposals, {review.ties.size} ties")
+  check(review.proposals.size > batch.counts.size / 2, "most variants get a proposal")
+
+  rejected = review.proposals.first_items(1_000)
+  for merge in rejected { mapping.reject(merge.variant, merge.standard) }
+  for merge in review.proposals[rejected.size..] { mapping.accept(merge.variant, merge.standard) }
+  mapping = Mapping.from_json(mapping.to_json())
+  Console.print("decided and saved after {Clock.monotonic() - start}")
+
+  once = mapping.apply(batch).batch
+  check(once.counts.values().sum() == batch.total, "the total is kept")
+  check(mapping.apply(once).batch == once, "cleaning twice is cleaning once")
+
+  offered = Set.of(
+    labelfold.propose(mapping, batch).proposals.map(merge => (merge.variant, merge.standard))
+  )
+  check(not rejected.any(merge => offered.has((merge.variant, merge.standard))), "rejections last")
+  Console.print("reviewed again after {Clock.monotonic() - start}")
+}
+
+fn review_long_labels() {
+  long = "lorem ipsum ".repeat(100_000)
+  batch = Batch.of([(long, 100), ("x{long}x", 1), ("{long} dolor sit", 1)])
+  check(labelfold.propose(Mapping.new(), batch).proposals.size == 2, "long labels are matched")
+}
+
+fn main() {
+  review_large_column()
+  review_long_labels()
+}
