@@ -33,5 +33,7 @@ pub type Difference = likeness.Difference
 // Looks for a standard form for each label of the batch that the mapping doesn't know. Nothing is
 // merged until it's passed to the mapping's `accept`.
 pub fn propose(mapping: Mapping, batch: Batch, options: Options = Options {}) -> Review {
+  claim result.is_sound(mapping, mapping.apply(batch).batch, options)
+
   review.propose(mapping, batch, options)
 }

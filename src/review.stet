@@ -9,8 +9,7 @@ pub type Ratio = Int where it >= 2
 pub type Threshold = Int where it >= 1
 
 pub data Options {
-  // A standard form has to be at least this many times as common as a variant that's folded into
-  // it.
+  // A standard form has to be at least this many times as common as its variant.
   min_ratio: Ratio = 5,
   // A label with this many rows is popular, and is never proposed for folding.
   popular_count: Threshold = 50,
@@ -27,19 +26,24 @@ pub data Review {
   lookalikes: List<Merge> = [],
 }
 
+type Verdict = unmatched | proposed(Merge) | apart(Merge) | tied(List<Merge>)
+
 // Looks for a standard form for each label of the batch that the mapping doesn't know.
 pub fn propose(mapping: Mapping, batch: Batch, options: Options = Options {}) -> Review {
+  claim result.is_sound(mapping, mapping.apply(batch).batch, options)
+
   cleaned = mapping.apply(batch)
   rejections = Rejections.of(mapping)
-
-  chosen = mapping.standards()
-  var standards = Standards.new()
-  for label in by_frequency(chosen.keys(), cleaned.batch) {
-    standards.add(label, chosen[label.text])
-  }
-
+  var standards = chosen_standards(mapping, cleaned.batch)
   var review = Review {}, variants = List<Label>()
   for label in by_frequency(cleaned.unfamiliar, cleaned.batch) {
+    invariant every each in standards.labels { is_clean(each, mapping, cleaned.batch) }
+    invariant every each in variants {
+      is_clean(each, mapping, cleaned.batch) and not mapping.is_familiar(each.text)
+    }
+
+    invariant review.is_sound(mapping, cleaned.batch, options)
+
     // A one-off is no evidence of a standard, and would only get in the way of real ones.
     if label.count < 2 {
       variants.push(label)
@@ -57,12 +61,13 @@ pub fn propose(mapping: Mapping, batch: Batch, options: Options = Options {}) ->
 
   // Variants wait until all the standard forms are known, since a rarer one may be as close.
   for label in variants {
-    choices = closest(standards.merges_for(label, rejections))
-    match choices {
-      [] => {}
-      [merge] if is_rare_enough(merge, mapping, options) => review.proposals.push(merge)
-      [merge] => review.lookalikes.push(merge)
-      else => review.ties.push(Tie { variant: label.text, choices })
+    invariant review.is_sound(mapping, cleaned.batch, options)
+
+    match judge(standards.merges_for(label, rejections), mapping, options) {
+      :unmatched => {}
+      :proposed(merge) => review.proposals.push(merge)
+      :apart(merge) => review.lookalikes.push(merge)
+      :tied(choices) => review.ties.push(Tie { variant: label.text, choices })
     }
   }
 
@@ -74,14 +79,48 @@ pub fn propose(mapping: Mapping, batch: Batch, options: Options = Options {}) ->
   review
 }
 
+fn chosen_standards(mapping: Mapping, batch: Batch) -> Standards {
+  claim every label in result.labels { is_clean(label, mapping, batch) }
+
+  chosen = mapping.standards()
+  var standards = Standards.new()
+  for label in by_frequency(chosen.keys(), batch) { standards.add(label, chosen[label.text]) }
+  standards
+}
+
 // Equal counts go by spelling, so that the order of the rows makes no difference.
 fn by_frequency(texts: [Text], batch: Batch) -> List<Label> {
+  claim every label in result {
+    texts.has(label.text) and label.count == batch.count(label.text)
+  }
+
   var labels = texts.map(text => Label(text, batch.count(text)))
   labels.sort_by(label => (-label.count, label.text[..]))
   labels
 }
 
+// Chooses among all the merges that one variant could make.
+fn judge(merges: [Merge], mapping: Mapping, options: Options) -> Verdict {
+  claim match result {
+    :unmatched => merges.is_empty()
+    :proposed(merge) => is_sole_closest(merge, merges) and is_rare_enough(merge, mapping, options)
+    :apart(merge) => is_sole_closest(merge, merges) and not is_rare_enough(merge, mapping, options)
+    :tied(choices) => choices.size >= 2
+      and every merge: Merge { choices.has(merge) == is_closest(merge, merges) }
+  }
+
+  choices = closest(merges)
+  match choices {
+    [] => :unmatched
+    [merge] if is_rare_enough(merge, mapping, options) => :proposed(merge)
+    [merge] => :apart(merge)
+    else => :tied(choices)
+  }
+}
+
 fn is_rare_enough(merge: Merge, mapping: Mapping, options: Options) -> Bool {
+  claim result == is_rare(merge, mapping, options)
+
   // A standard form that the user chose counts as popular, even in a batch that hardly has it.
   weight = if mapping.is_familiar(merge.standard) {
     max(merge.standard_count, options.popular_count)
@@ -93,6 +132,9 @@ fn is_rare_enough(merge: Merge, mapping: Mapping, options: Options) -> Bool {
 }
 
 fn closest(merges: [Merge]) -> List<Merge> {
+  claim every merge: Merge { result.has(merge) == is_closest(merge, merges) }
+  claim result.is_empty() == merges.is_empty()
+
   best = merges.min_by(merge => merge.difference.distance) else return []
   merges.filter(merge => merge.difference.distance == best.difference.distance)
 }
@@ -110,4 +152,51 @@ fn contested_variants(proposals: [Merge], mapping: Mapping) -> Set<Text> {
   }
 
   contested
+}
+
+// The claims above are written in these terms.
+
+spec fn is_closest(merge: Merge, merges: [Merge]) -> Bool {
+  merges.has(merge)
+    and every other in merges { merge.difference.distance <= other.difference.distance }
+}
+
+spec fn is_sole_closest(merge: Merge, merges: [Merge]) -> Bool {
+  merges.has(merge) and every other in merges {
+    other == merge or merge.difference.distance < other.difference.distance
+  }
+}
+
+spec fn is_clean(label: Label, mapping: Mapping, cleaned: Batch) -> Bool {
+  mapping.clean(label.text) == label.text and label.count == cleaned.count(label.text)
+}
+
+// Every merge in a review is still open, and every proposal is of a rare label.
+pub spec fn Review.is_sound(self, mapping: Mapping, cleaned: Batch, options: Options) -> Bool {
+  (every merge in @proposals {
+    is_open(merge, mapping, cleaned) and is_rare(merge, mapping, options)
+  })
+    and (every merge in @lookalikes { is_open(merge, mapping, cleaned) })
+    and every tie in @ties {
+      every merge in tie.choices { is_open(merge, mapping, cleaned) }
+    }
+}
+
+// The user hasn't decided on the variant or rejected the merge, and the counts are the real ones.
+spec fn is_open(merge: Merge, mapping: Mapping, cleaned: Batch) -> Bool {
+  not mapping.is_familiar(merge.variant)
+    and merge.variant_count == cleaned.count(merge.variant)
+    and merge.standard_count == cleaned.count(merge.standard)
+    and mapping.clean(merge.standard) == merge.standard
+    and every pair in mapping.rejected {
+      (mapping.clean(pair.0), mapping.clean(pair.1)) != (merge.variant, merge.standard)
+        and (mapping.clean(pair.1), mapping.clean(pair.0)) != (merge.variant, merge.standard)
+    }
+}
+
+spec fn is_rare(merge: Merge, mapping: Mapping, options: Options) -> Bool {
+  needed = merge.variant_count * options.min_ratio
+  merge.variant_count < options.popular_count
+    and (needed <= merge.standard_count
+      or (mapping.is_familiar(merge.standard) and needed <= options.popular_count))
 }

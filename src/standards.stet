@@ -28,16 +28,22 @@ data Alias { text: Text, keys: Keys, index: Size }
 data Hit { index: Size, difference: Difference, via: Text? = none }
 
 pub type Standards {
-  labels: List<Label> = [],
+  pub readonly labels: List<Label> = [],
   // There's one for each label. They're kept apart so that a search reads little memory.
   sketches: List<Sketch> = [],
   aliases_by_characters: Map<List<Char>, List<Alias>> = Map(),
 }
 
-pub fn Standards.new() -> Standards { Standards {} }
+pub fn Standards.new() -> Standards {
+  claim result.labels.is_empty()
+
+  Standards {}
+}
 
 // Adds a standard form, with the variants that have been folded into it.
 pub fn Standards.add(edit self, take label: Label, variants: [Text] = []) {
+  claim identical(@labels, old @labels + [old label])
+
   for text in variants {
     keys = Keys.of(text)
     @aliases_by_characters.get_or_insert(keys.characters(), [])
@@ -50,6 +56,13 @@ pub fn Standards.add(edit self, take label: Label, variants: [Text] = []) {
 
 // Returns a merge into each standard form that looks like `label`, unless it was rejected.
 pub fn Standards.merges_for(self, label: Label, rejections: Rejections) -> List<Merge> {
+  claim every merge in result {
+    merge.variant == label.text
+      and merge.variant_count == label.count
+      and @labels.any(each => each.text == merge.standard and each.count == merge.standard_count)
+      and not rejections.has(merge.variant, merge.standard)
+  }
+
   var merges = List<Merge>()
   for hit in @search(label.keys) {
     standard = @labels[hit.index]
