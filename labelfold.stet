@@ -9,10 +9,6 @@ import ./src/mapping as mappings
 import ./src/review
 import ./src/standards
 
-pub type Threshold = review.Threshold
-
-pub type Ratio = review.Ratio
-
 // The labels of a column, and their counts.
 pub type Batch = batches.Batch
 pub type Count = batches.Count
@@ -25,6 +21,8 @@ pub type Conflict = mappings.Conflict
 
 // What the user is asked to decide.
 pub type Options = review.Options
+pub type Ratio = review.Ratio
+pub type Threshold = review.Threshold
 pub type Review = review.Review
 pub type Tie = review.Tie
 pub type Merge = standards.Merge

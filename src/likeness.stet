@@ -57,6 +57,8 @@ pub fn difference(first: Keys, second: Keys) -> Difference? {
 }
 
 fn are_typos(first: Keys, second: Keys, count: Int) -> Bool {
+  require 1 <= count <= 2
+
   typos.is_within(first.joined, second.joined, count) and not differ_in_a_lone_letter(first, second)
 }
 

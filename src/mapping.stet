@@ -65,7 +65,7 @@ pub fn Mapping.is_familiar(self, label: Str) -> Bool { @standard_of.has(label) }
 
 // Returns each standard form that the user chose, with the variants that were folded into it.
 pub fn Mapping.standards(self) -> Map<Text, List<Text>> {
-  claim every label, _ in result { @standard_of.get(label) == label }
+  claim every label: Text { result.has(label) == (@standard_of.get(label) == label) }
 
   var standards = Map<Text, List<Text>>()
   for label, standard in @standard_of {

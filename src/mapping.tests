@@ -115,3 +115,9 @@ test "a file that's damaged or contradicts itself is refused" {
 }
 
 expect departments().standards() == Map.of_pairs([("Sales", ["sales", "Slaes"]), ("Legal", [])])
+
+test "a conflict's message names the earlier decision" {
+  expect "{Conflict.already_folded("a", "b")}" == `"a" is already folded into "b"`
+  expect "{Conflict.already_merged("a", "b")}" == `"a" and "b" are already one label`
+  expect "{Conflict.already_rejected("a", "b")}" == `merging "a" and "b" was rejected`
+}
