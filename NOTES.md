@@ -5,6 +5,8 @@
   taken as 5 times the count, and "popular" as 50 rows. The caller can change both.
 - **Are "New York" and "new york" left apart if both are popular?** Taken as yes, since SPEC.md makes
   no exception for case. The caller is told of the pair, and can merge it by hand.
+- **Does a standard form have to be common in every batch?** Taken as no. One that's in the mapping
+  counts as popular, or a small later batch would get no proposals.
 - **Can a rejection be taken back?** SPEC.md says "never". Taken as: only by a call that does nothing
   else, so that a slip can be mended.
 
