@@ -144,3 +144,118 @@ test "a rejected pair isn't brought together in a third label" {
   expect outline([("Sales", 90), ("Sales East", 3), ("Sales West", 2), ("sales", 1)], mapping)
     == ["sales > Sales", "apart: Sales East > Sales", "apart: Sales West > Sales"]
 }
+
+// The same as `outline`, with how the labels of each entry differ.
+fn reasons(rows: [(Str, Int)], mapping: Mapping = Mapping.new()) -> List<Text> {
+  review = propose(mapping, Batch.of(rows))
+  review.proposals.map(merge => reason(merge))
+    + review.ties.map(tie => "tie: {tie.choices.map(merge => reason(merge)).join(", ")}")
+    + review.lookalikes.map(merge => "apart: {reason(merge)}")
+}
+
+fn reason(merge: Merge) -> Text { "{merge.variant} > {merge.standard} ({merge.difference})" }
+
+const engineers: List<(Str, Int)> = [
+  ("Engineer", 500),
+  ("Software Engineer", 40),
+  ("software engineer", 3),
+  ("Sofware Engineer", 1),
+]
+
+test "a doubtful label gets its own proposal, and keeps its own spellings" {
+  expect reasons(engineers) == [
+    "Software Engineer > Engineer (containment)",
+    "software engineer > Software Engineer (case)",
+    "Sofware Engineer > Software Engineer (one_typo)",
+  ]
+}
+
+test "a chain of proposals can be accepted in any order" {
+  batch = Batch.of(engineers)
+  var mapping = Mapping.new(), waiting = propose(mapping, batch).proposals
+  for at in [each(0..3), each(0..2), 0] {
+    merge = waiting.remove(at)
+    mapping.accept(merge.variant, merge.standard)
+  }
+
+  expect mapping.apply(batch).batch == Batch.of([("Engineer", 544)])
+}
+
+test "rejecting a chain's loose guess leaves the label with its own spellings" {
+  batch = Batch.of(engineers)
+  var mapping = Mapping.new()
+  proposals = propose(mapping, batch).proposals
+  mapping.reject(proposals[0].variant, proposals[0].standard)
+  for merge in proposals[1..] { mapping.accept(merge.variant, merge.standard) }
+  expect mapping.apply(batch).batch == Batch.of([("Engineer", 500), ("Software Engineer", 44)])
+}
+
+test "a doubtful label's rare misspelling isn't a standard form" {
+  rows = [("Virginia", 400), ("West Virginia", 40), ("West Virgina", 5), ("west virginia", 1)]
+  expect reasons(rows) == [
+    "West Virginia > Virginia (containment)",
+    "West Virgina > West Virginia (one_typo)",
+    "west virginia > West Virginia (case)",
+  ]
+}
+
+test "a doubtful label isn't offered as a variant of its rarer misspelling" {
+  expect reasons([("Virginia", 400), ("West Virginia", 9), ("West Virgina", 2)])
+    == ["West Virginia > Virginia (containment)", "apart: West Virgina > West Virginia (one_typo)"]
+}
+
+test "a doubtful label can tie with a standard form" {
+  expect reasons([("Employed", 500), ("Unemployed", 40), ("unemployed", 3), ("Nemployed", 1)]) == [
+    "Unemployed > Employed (two_typos)",
+    "unemployed > Unemployed (case)",
+    "tie: Nemployed > Employed (one_typo), Nemployed > Unemployed (one_typo)",
+  ]
+}
+
+test "a doubtful label that's in a tie keeps its own spellings" {
+  rows = [
+    ("Manager", 500),
+    ("Sales", 400),
+    ("Sales Manager", 45),
+    ("sales manager", 2),
+    ("Sales Manger", 1),
+  ]
+
+  expect reasons(rows) == [
+    "sales manager > Sales Manager (case)",
+    "Sales Manger > Sales Manager (one_typo)",
+    "tie: Sales Manager > Manager (containment), Sales Manager > Sales (containment)",
+  ]
+}
+
+test "a close variant attracts nothing, and a doubtful label attracts no loose guess" {
+  rows = [
+    ("Marketing", 500),
+    ("Marketting", 20),
+    ("Marketing Dept", 10),
+    ("marketting", 2),
+    ("Market", 1),
+  ]
+
+  expect reasons(rows) == [
+    "Marketting > Marketing (one_typo)",
+    "Marketing Dept > Marketing (containment)",
+    "marketting > Marketing (one_typo)",
+    "Market > Marketing (truncation)",
+  ]
+}
+
+test "a chain's loose guess is held back if it would join a rejected pair" {
+  var mapping = Mapping.new()
+  mapping.reject("Sofware Engineer", "Engineer")
+  rows = [("Engineer", 500), ("Software Engineer", 40), ("Sofware Engineer", 1)]
+  expect reasons(rows, mapping) == [
+    "Sofware Engineer > Software Engineer (one_typo)",
+    "apart: Software Engineer > Engineer (containment)",
+  ]
+}
+
+test "a doubtful label still ties with a rarer standard form on a loose guess" {
+  expect reasons([("Sales", 500), ("Sales Marketing", 40), ("Marketing", 10)])
+    == ["tie: Sales Marketing > Sales (containment), Sales Marketing > Marketing (containment)"]
+}
