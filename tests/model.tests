@@ -102,33 +102,108 @@ fn Model.may_fold(self, name: Name, standard: Name, picks: Picks) -> Bool {
   @count(name, picks) < 9 and @count(name, picks) * 3 <= weight
 }
 
-fn Model.is_standard(self, name: Name, picks: Picks) -> Bool {
-  if @knows(name) { return @clean(name) == name }
-  @count(name, picks) >= 2 and not Name.all.any(other => {
-    other != name
-      and @may_fold(name, other, picks)
-      and @distance_to(name, other) is not none
-      and @is_standard(other, picks)
+fn Model.is_close(self, name: Name, other: Name) -> Bool {
+  @distance_to(name, other) is some(steps) and steps < 4
+}
+
+type Role = standard | doubtful | variant
+
+// One batch under review.
+type Sheet { model: Model, picks: Picks, roles: [Role; 8] }
+
+// A label's role depends only on the mapping's standard forms and on the more common labels.
+fn Sheet.of(model: Model, picks: Picks) -> Sheet {
+  var sheet = Sheet { model, picks, roles: [:variant; 8] }
+  for name in Name.all.sorted_by(each => (not model.knows(each), -model.count(each, picks))) {
+    sheet.roles[Int(name)] = sheet.role_for(name)
+  }
+
+  sheet
+}
+
+fn Sheet.count(self, name: Name) -> Int { @model.count(name, @picks) }
+
+fn Sheet.role(self, name: Name) -> Role { @roles[Int(name)] }
+
+fn Sheet.role_for(self, name: Name) -> Role {
+  if @model.knows(name) {
+    return if @model.clean(name) == name { :standard } else { :variant }
+  }
+
+  if @count(name) < 2 { return :variant }
+  above = @matches(name).filter(other => @model.knows(other) or @count(other) > @count(name))
+  if not above.any(other => @model.may_fold(name, other, @picks)) { return :standard }
+  if above.any(other => @model.is_close(name, other)) { :variant } else { :doubtful }
+}
+
+// Whether `name` is unfamiliar, has fewer rows than `other`, and differs from it closely.
+fn Sheet.is_spelling_of(self, name: Name, other: Name) -> Bool {
+  not @model.knows(name) and @count(name) < @count(other) and @model.is_close(name, other)
+}
+
+// Returns the labels that look like this one, and count as standard forms for it.
+fn Sheet.matches(self, name: Name) -> List<Name> {
+  Name.all.filter(other => {
+    other != name and @model.distance_to(name, other) is not none and match @role(other) {
+      :standard => not (@role(name) == :doubtful and @is_spelling_of(other, name))
+      :doubtful => @is_spelling_of(name, other)
+      :variant => false
+    }
   })
 }
 
-// Returns the closest standard forms to a variant, and nothing for any other label.
-fn Model.choices(self, name: Name, picks: Picks) -> List<Name> {
-  if @knows(name) or @is_standard(name, picks) { return [] }
-  standards = Name.all.filter(other => @is_standard(other, picks))
-  best = standards.filter_map(other => @distance_to(name, other)).min() else return []
-  standards.filter(other => @distance_to(name, other) == best)
+// Returns the closest matches of an unfamiliar label. A standard form has only those ahead of it.
+fn Sheet.choices(self, name: Name) -> List<Name> {
+  if @model.knows(name) { return [] }
+  matches = @matches(name).filter(other => {
+    @role(name) != :standard
+      or @model.knows(other)
+      or (-@count(other), other.label) < (-@count(name), name.label)
+  })
+
+  best = matches.filter_map(other => @model.distance_to(name, other)).min() else return []
+  matches.filter(other => @model.distance_to(name, other) == best)
 }
 
-fn Model.target(self, name: Name, picks: Picks) -> Name? {
-  [only] = @choices(name, picks) else return none
-  if @may_fold(name, only, picks) { only } else { none }
+fn Sheet.target(self, name: Name) -> Name? {
+  [only] = @choices(name) else return none
+  if @model.may_fold(name, only, @picks) { only } else { none }
 }
 
-fn Model.proposal(self, name: Name, picks: Picks) -> Name? {
-  target = try @target(name, picks)
-  rivals = Name.all.filter(other => @rejected.has((name, other)) or @rejected.has((other, name)))
-  if rivals.any(other => @target(other, picks) == target) { none } else { target }
+// Where each label is folded, if it is.
+type Targets = [Name?; 8]
+
+fn destination(name: Name, targets: Targets) -> Name {
+  if targets[Int(name)] is some(next) { destination(next, targets) } else { name }
+}
+
+fn Model.rivals(self, name: Name) -> List<Name> {
+  Name.all.filter(other => @rejected.has((name, other)) or @rejected.has((other, name)))
+}
+
+fn Sheet.proposals(self) -> Targets {
+  var wanted: Targets = [none; 8]
+  for name in Name.all { wanted[Int(name)] = @target(name) }
+
+  // A rejected pair isn't folded into one standard form.
+  var allowed = wanted
+  for name in Name.all {
+    if @model.rivals(name).any(other => wanted[Int(other)] == wanted[Int(name)]) {
+      allowed[Int(name)] = none
+    }
+  }
+
+  // Nor is it joined by a chain, whose second step is the loose guess.
+  var proposed = allowed
+  for name in Name.all {
+    middle = allowed[Int(name)] else continue
+    end = destination(name, allowed)
+    if @model.rivals(name).any(other => destination(@model.clean(other), allowed) == end) {
+      proposed[Int(middle)] = none
+    }
+  }
+
+  proposed
 }
 
 fn take_step(edit mapping: Mapping, step: Step) -> Bool {
@@ -160,28 +235,33 @@ fn expect_agreement(mapping: Mapping, model: Model, picks: Picks) {
   cleaned = mapping.apply(batch)
   review = labelfold.propose(mapping, batch, options)
   tied = review.ties.flat_map(tie => tie.choices)
+  sheet = Sheet.of(model, picks)
+  proposed = sheet.proposals()
   for name in Name.all {
     expect mapping.clean(name.label) == model.clean(name).label
     expect cleaned.batch.count(name.label) == model.count(name, picks)
     expect cleaned.unfamiliar.has(name.label) == not model.knows(name)
 
-    choices = model.choices(name, picks)
-    proposal = model.proposal(name, picks)
-    expect standards_for(name, review.proposals) == labels(choices.filter(each => proposal == each))
-    expect standards_for(name, tied) == if choices.size > 1 { labels(choices) } else { [] }
-    if not model.is_standard(name, picks) {
-      is_apart = choices.size == 1 and proposal is none
-      expect standards_for(name, review.lookalikes) == if is_apart { labels(choices) } else { [] }
-    }
+    choices = sheet.choices(name)
+    is_proposed = proposed[Int(name)] is not none
+    is_tied = choices.size > 1 and sheet.role(name) != :standard
+    is_apart = not is_proposed and not is_tied
+    expect standards_for(name, review.proposals) == if is_proposed { labels(choices) } else { [] }
+    expect standards_for(name, tied) == if is_tied { labels(choices) } else { [] }
+    expect standards_for(name, review.lookalikes) == if is_apart { labels(choices) } else { [] }
   }
 
   // The order of the rows makes no difference.
   expect labelfold.propose(mapping, Batch.of(rows.reversed()), options) == review
 
-  // The proposals can all be accepted together.
-  var accepting = copy mapping
-  for merge in review.proposals { accepting.accept(merge.variant, merge.standard) }
-  expect review.proposals.all(merge => accepting.clean(merge.variant) == merge.standard)
+  // The proposals can all be accepted together, from either end of a chain.
+  for proposals in [review.proposals, review.proposals.reversed()] {
+    var accepting = copy mapping
+    for merge in proposals { accepting.accept(merge.variant, merge.standard) }
+    for name in Name.all {
+      expect accepting.clean(name.label) == destination(model.clean(name), proposed).label
+    }
+  }
 }
 
 test "the package agrees with the model after every step" (steps: List<Step>, picks: Picks) {
@@ -192,6 +272,17 @@ test "the package agrees with the model after every step" (steps: List<Step>, pi
     expect take_step(edit mapping, step) == (next is not none)
     if next is some(changed) { model = changed }
     expect_agreement(mapping, model, picks)
+  }
+}
+
+// Long histories leave few labels unfamiliar, so they seldom have a chain of proposals.
+test "the package agrees with the model on chains, whichever pair is rejected" (picks: Picks) {
+  for first in Name.all {
+    for second in Name.all[Int(first) + 1..] {
+      var mapping = Mapping.new()
+      mapping.reject(first.label, second.label)
+      expect_agreement(mapping, Model { rejected: [(first, second)] }, picks)
+    }
   }
 }
 
