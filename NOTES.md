@@ -1,24 +1,27 @@
 # Notes
 
 ## Open questions
-- **How rare is rare, and how popular is popular?** SPEC.md gives no numbers. "Much more common" is
-  taken as 5 times the count, and "popular" as 50 rows. The caller can change both.
-- **Are "New York" and "new york" left apart if both are popular?** Taken as yes, since SPEC.md makes
-  no exception for case. The caller is told of the pair, and can merge it by hand.
-- **Does a standard form have to be common in every batch?** Taken as no. One that's in the mapping
-  counts as popular, or a small later batch would get no proposals.
-- **Can a rejection be taken back?** SPEC.md says "never". Taken as: only by a call that does nothing
-  else, so that a slip can be mended.
+- **What if a doubtful label differs closely from a standard form with exactly as many rows?** The
+  ticket speaks only of more and fewer rows. Taken as: it's still doubtful, but that form is its
+  closest match, so it's listed as a lookalike and gets no loose guess.
+- **Does a rejected pair hold back a chain if it's written another way?** Taken as no, just as for two
+  labels that would be folded into one standard form. Only the pair itself does, or the standard forms
+  that its labels were folded into.
 
 ## Rules that must always hold
 1. Cleaning my data twice gives the same result as cleaning it once.
 2. Cleaning never loses or invents a row: the counts add up to the same total.
 3. A merge that I rejected is never proposed again, either way round or by way of other merges.
+   A rejection ends only when I withdraw it.
 4. If a variant is equally close to two standard forms, the choice is mine.
 5. Only a rare label is proposed for folding, and only into a much more common form, so two popular
-   lookalikes stay apart.
+   lookalikes stay apart, even if only their case differs. By default that's 5 times the rows, and 50
+   rows is popular. A standard form in the mapping counts as popular.
 6. No label changes unless I accepted that, and I'm told of every label that the mapping doesn't know.
 7. My decisions are the same after they've been saved and loaded.
+8. A label is never proposed on a loose guess when a doubtful label with more rows differs from it
+   closely, unless I rejected that pair.
+9. I can accept all of a review's proposals, in any order, and none is refused.
 
 ## Other rules
 - Spaces around a label count as a difference in case. Accents, other spacing, and "&" for "and"
@@ -34,11 +37,16 @@
   label with both a typo and its words in another order isn't matched.
 - Within a batch, an unfamiliar label is a standard form if it has at least two rows and isn't rare
   enough to fold into another. So labels that each appear once aren't compared with each other.
-- A label is compared only with standard forms. If the closest isn't common enough to take it, the
-  label is listed as a lookalike, and isn't proposed for a farther one.
+- A label is compared only with standard forms, and the doubtful labels that count as such for it. If
+  the closest isn't common enough to take it, the label is listed as a lookalike, and isn't proposed
+  for a farther one.
+- A label isn't doubtful if a doubtful label with more rows differs from it closely. A rejected pair
+  isn't a match, so it has no part in whether a label is doubtful.
 - A rejection also stops proposals for the same pair in another case, punctuation or word order,
   unless that was the only difference between the two.
 - A label that differs from an accepted variant only in case, punctuation or word order is as close
   to that variant's standard form as it is to the variant.
 - If both labels of a rejected pair would be folded into the same standard form, neither is proposed,
   and both are listed as its lookalikes.
+- Of the proposals that are left, a chain is held back if it starts at one label of a rejected pair and
+  ends where the other would end up. If both labels start such chains, both loose guesses are held back.

@@ -33,7 +33,8 @@ demo/main.stet is a longer program, with a tie and two popular lookalikes.
 
 ## What it proposes
 `propose(mapping, batch)` compares each unfamiliar label with the standard forms, which are those in
-the mapping and the more common labels of the batch. These are the differences, closest first:
+the mapping and the more common labels of the batch. These are the differences, closest first. The
+first four are *close*, and the last three are *loose* guesses:
 
 | Distance | `Difference` | Example |
 |-|-|-|
@@ -50,6 +51,16 @@ It returns three lists, each with the most common variant first:
 - `ties` has the variants that are equally close to several standard forms, whatever their counts.
   Accept one of the `choices`, or reject the wrong ones.
 - `lookalikes` has the pairs that it leaves apart, such as two popular labels. You can still accept one.
+
+A label is *doubtful* if it's unfamiliar, has two rows or more, and is rare enough to fold, but has only
+loose matches among the standard forms that are more common or in the mapping. It may be a real value,
+as "Software Engineer" is beside "Engineer".
+- It gets its own proposal or tie, and it also counts as a standard form for each label that has fewer
+  rows and differs from it closely. It attracts nothing on a loose guess.
+- It's never offered as a variant of an unfamiliar label that has fewer rows and differs from it closely.
+- So one review may propose "Sofware Engineer" for "Software Engineer", and that for "Engineer". You can
+  accept either or both, in any order. If accepting both would join a rejected pair, the loose guess is
+  listed as a lookalike instead.
 
 A third argument, such as `Options { min_ratio: 10, popular_count: 500 }`, sets the thresholds:
 - A standard form has to have `min_ratio` times the rows of its variant. The default is 5.

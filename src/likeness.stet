@@ -26,6 +26,9 @@ pub table Difference | distance: Int {
 // Whether the labels have the same words, and only write them differently.
 pub fn Difference.is_formatting(self) -> Bool { self is :case | :punctuation | :word_order }
 
+// Whether the labels are spellings of the same thing. Any other difference is a loose guess.
+pub fn Difference.is_close(self) -> Bool { self is :case | :punctuation | :word_order | :one_typo }
+
 // Returns the closest way in which two labels are alike, or none if they aren't.
 pub fn difference(first: Keys, second: Keys) -> Difference? {
   if first.caseless == second.caseless { return :case }

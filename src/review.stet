@@ -20,6 +20,7 @@ pub data Tie { variant: Text, choices: List<Merge> }
 
 // Each list has the most common variant first, and a variant is in at most one of them.
 pub data Review {
+  // These may form chains, of A into B and B into C. They can all be accepted, in any order.
   proposals: List<Merge> = [],
   ties: List<Tie> = [],
   // Labels that look alike, but are left apart.
@@ -35,7 +36,7 @@ pub fn propose(mapping: Mapping, batch: Batch, options: Options = Options {}) ->
   cleaned = mapping.apply(batch)
   rejections = Rejections.of(mapping)
   var standards = chosen_standards(mapping, cleaned.batch)
-  var review = Review {}, variants = List<Label>()
+  var review = Review {}, variants = List<Label>(), doubtful = Set<Text>()
   for label in by_frequency(cleaned.unfamiliar, cleaned.batch) {
     invariant every each in standards.labels { is_clean(each, mapping, cleaned.batch) }
     invariant every each in variants {
@@ -52,6 +53,12 @@ pub fn propose(mapping: Mapping, batch: Batch, options: Options = Options {}) ->
 
     merges = standards.merges_for(label, rejections)
     if merges.any(merge => is_rare_enough(merge, mapping, options)) {
+      // With only loose guesses against it, it may be a real value that has spellings of its own.
+      if not merges.any(merge => merge.difference.is_close() and is_upward(merge, mapping)) {
+        doubtful.add(label.text)
+        standards.add_doubtful(label)
+      }
+
       variants.push(label)
     } else {
       review.lookalikes.append(closest(merges))
@@ -63,7 +70,12 @@ pub fn propose(mapping: Mapping, batch: Batch, options: Options = Options {}) ->
   for label in variants {
     invariant review.is_sound(mapping, cleaned.batch, options)
 
-    match judge(standards.merges_for(label, rejections), mapping, options) {
+    var merges = standards.merges_for(label, rejections)
+    if doubtful.has(label.text) {
+      merges.retain(merge => not is_into_own_spelling(merge, mapping))
+    }
+
+    match judge(merges, mapping, options) {
       :unmatched => {}
       :proposed(merge) => review.proposals.push(merge)
       :apart(merge) => review.lookalikes.push(merge)
@@ -71,10 +83,8 @@ pub fn propose(mapping: Mapping, batch: Batch, options: Options = Options {}) ->
     }
   }
 
-  contested = contested_variants(review.proposals, mapping)
-  review.lookalikes.append(review.proposals.filter(merge => contested.has(merge.variant)))
-  review.proposals.retain(merge => not contested.has(merge.variant))
-
+  review.hold_back(contested_variants(review.proposals, mapping))
+  review.hold_back(contested_chains(review.proposals, mapping))
   review.lookalikes.sort_by(merge => (-merge.variant_count, merge.variant[..]))
   review
 }
@@ -131,12 +141,30 @@ fn is_rare_enough(merge: Merge, mapping: Mapping, options: Options) -> Bool {
   merge.variant_count < options.popular_count and merge.variant_count <= weight / options.min_ratio
 }
 
+// Whether the standard form is in the mapping, or is more common than the variant.
+fn is_upward(merge: Merge, mapping: Mapping) -> Bool {
+  mapping.is_familiar(merge.standard) or merge.standard_count > merge.variant_count
+}
+
+// Whether the standard form is just a rarer way to write the variant.
+fn is_into_own_spelling(merge: Merge, mapping: Mapping) -> Bool {
+  merge.difference.is_close()
+    and merge.standard_count < merge.variant_count
+    and not mapping.is_familiar(merge.standard)
+}
+
 fn closest(merges: [Merge]) -> List<Merge> {
   claim every merge: Merge { result.has(merge) == is_closest(merge, merges) }
   claim result.is_empty() == merges.is_empty()
 
   best = merges.min_by(merge => merge.difference.distance) else return []
   merges.filter(merge => merge.difference.distance == best.difference.distance)
+}
+
+// Turns the proposals for these variants into lookalikes.
+fn Review.hold_back(edit self, variants: Set<Text>) {
+  @lookalikes.append(@proposals.filter(merge => variants.has(merge.variant)))
+  @proposals.retain(merge => not variants.has(merge.variant))
 }
 
 // Finds the rejected pairs whose labels would both be folded into the same standard form. At most
@@ -152,6 +180,29 @@ fn contested_variants(proposals: [Merge], mapping: Mapping) -> Set<Text> {
   }
 
   contested
+}
+
+// Finds the doubtful labels whose loose guess would take one of their spellings to a label that it
+// was rejected for.
+fn contested_chains(proposals: [Merge], mapping: Mapping) -> Set<Text> {
+  targets = Map.of(proposals, merge => (merge.variant, merge.standard))
+  var contested = Set<Text>()
+  for pair in mapping.rejected {
+    sides = [mapping.clean(pair.0), mapping.clean(pair.1)]
+    if destination(sides[0], targets) != destination(sides[1], targets) { continue }
+    for side in sides {
+      if targets.get(side) is some(middle) and targets.has(middle) { contested.add(middle) }
+    }
+  }
+
+  contested
+}
+
+// Returns where a label ends up if every proposal is accepted. A chain has at most two steps, since
+// a doubtful label is only proposed on a loose guess, and attracts none.
+fn destination(label: Str, targets: Map<Text, Text>) -> Text {
+  next = targets.get(label) else return label
+  targets.get(next) else next
 }
 
 // The claims above are written in these terms.

@@ -259,3 +259,68 @@ test "a doubtful label still ties with a rarer standard form on a loose guess" {
   expect reasons([("Sales", 500), ("Sales Marketing", 40), ("Marketing", 10)])
     == ["tie: Sales Marketing > Sales (containment), Sales Marketing > Marketing (containment)"]
 }
+
+test "a chain is held back for a rejection of what was folded into its end" {
+  var mapping = Mapping.new()
+  mapping.accept("Technician", "Engineer")
+  mapping.reject("Technician", "Sofware Engineer")
+  expect outline(engineers, mapping) == [
+    "software engineer > Software Engineer",
+    "Sofware Engineer > Software Engineer",
+    "apart: Software Engineer > Engineer",
+  ]
+}
+
+test "only the chains that carry a rejected label are held back" {
+  rows = [("Sales", 90), ("Sales East", 9), ("Sales West", 8), ("sales east", 1), ("sales west", 1)]
+  spellings: List<Text> = ["sales east > Sales East", "sales west > Sales West"]
+  var one = Mapping.new(), both = Mapping.new()
+  one.reject("sales east", "Sales West")
+  expect outline(rows, one) == ["Sales West > Sales"] + spellings + ["apart: Sales East > Sales"]
+  both.reject("sales east", "sales west")
+  expect outline(rows, both)
+    == spellings + ["apart: Sales East > Sales", "apart: Sales West > Sales"]
+}
+
+test "a loose guess stands if the rejected pair has already been held back" {
+  var mapping = Mapping.new()
+  mapping.reject("Software Enginer", "Sofware Engineer")
+  expect outline(engineers + [("Software Enginer", 1)], mapping) == [
+    "Software Engineer > Engineer",
+    "software engineer > Software Engineer",
+    "apart: Software Enginer > Software Engineer",
+    "apart: Sofware Engineer > Software Engineer",
+  ]
+}
+
+test "a rejection of a doubtful label's spelling covers the same pair written another way" {
+  var mapping = Mapping.new()
+  mapping.reject("software engineer", "Sofware Engineer")
+  expect outline(engineers, mapping) == [
+    "software engineer > Software Engineer",
+    "Sofware Engineer > Engineer",
+    "apart: Software Engineer > Engineer",
+  ]
+}
+
+test "a spelling that was rejected for a doubtful label can get a loose guess" {
+  var mapping = Mapping.new()
+  mapping.reject("Sofware Engineer", "Software Engineer")
+  rows = [("Engineer", 500), ("Software Engineer", 40), ("Sofware Engineer", 1), ("Sofware", 200)]
+  expect outline(rows[..3], mapping)
+    == ["apart: Software Engineer > Engineer", "apart: Sofware Engineer > Engineer"]
+  mapping.reject("Sofware Engineer", "Engineer")
+  expect outline(rows, mapping) == ["Software Engineer > Engineer", "Sofware Engineer > Sofware"]
+}
+
+test "labels with equal counts aren't each other's spellings" {
+  expect outline([("Sales", 90), ("Sales East", 9), ("sales east", 9), ("SALES EAST", 1)]) == [
+    "Sales East > Sales",
+    "sales east > Sales",
+    "tie: SALES EAST > Sales East, SALES EAST > sales east",
+  ]
+
+  // A standard form with as many rows doesn't stop a label from being doubtful.
+  rows = [("Virginia", 400), ("West Virginia", 9), ("West Virgina", 9), ("west virginia", 1)]
+  expect outline(rows) == ["west virginia > West Virginia", "apart: West Virginia > West Virgina"]
+}

@@ -28,9 +28,12 @@ data Alias { text: Text, keys: Keys, index: Size }
 data Hit { index: Size, difference: Difference, via: Text? = none }
 
 pub type Standards {
+  // The standard forms and the doubtful labels.
   pub readonly labels: List<Label> = [],
-  // There's one for each label. They're kept apart so that a search reads little memory.
-  sketches: List<Sketch> = [],
+  // Each standard form's index and sketch. They're kept apart so that a search reads little memory.
+  sketches: List<(Size, Sketch)> = [],
+  // The index of each doubtful label.
+  doubtful: List<Size> = [],
   aliases_by_characters: Map<List<Char>, List<Alias>> = Map(),
 }
 
@@ -50,7 +53,15 @@ pub fn Standards.add(edit self, take label: Label, variants: [Text] = []) {
       .push(Alias { text, keys, index: @labels.size })
   }
 
-  @sketches.push(Sketch.of(label.keys))
+  @sketches.push((@labels.size, Sketch.of(label.keys)))
+  @labels.push(label)
+}
+
+// Adds a label that's a standard form only for those that have fewer rows and differ closely.
+pub fn Standards.add_doubtful(edit self, take label: Label) {
+  claim identical(@labels, old @labels + [old label])
+
+  @doubtful.push(@labels.size)
   @labels.push(label)
 }
 
@@ -64,7 +75,7 @@ pub fn Standards.merges_for(self, label: Label, rejections: Rejections) -> List<
   }
 
   var merges = List<Merge>()
-  for hit in @search(label.keys) {
+  for hit in @search(label) {
     standard = @labels[hit.index]
     if rejections.has(label.text, standard.text) { continue }
     if rejections.has_reformatted(label.keys, standard.keys) { continue }
@@ -82,13 +93,20 @@ pub fn Standards.merges_for(self, label: Label, rejections: Rejections) -> List<
 }
 
 // Returns the closest hit on each standard form that has one, in the order they were added.
-fn Standards.search(self, keys: Keys) -> List<Hit> {
+fn Standards.search(self, label: Label) -> List<Hit> {
+  keys = label.keys
   var hits = List<Hit>()
   wanted = Sketch.of(keys)
-  for index, sketch in @sketches {
+  for (index, sketch) in @sketches {
     if not wanted.may_resemble(sketch) { continue }
     difference = likeness.difference(keys, @labels[index].keys) else continue
     hits.push(Hit { index, difference })
+  }
+
+  for index in @doubtful {
+    if @labels[index].count <= label.count { continue }
+    difference = likeness.difference(keys, @labels[index].keys) else continue
+    if difference.is_close() { hits.push(Hit { index, difference }) }
   }
 
   // Only an alias's formatting may differ. Typos of typos would drift from the standard form.
