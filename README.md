@@ -69,8 +69,8 @@ A third argument, such as `Options { min_ratio: 10, popular_count: 500 }`, sets 
 - A standard form that's in the mapping counts as having at least `popular_count` rows, so that it
   attracts variants even in a batch that lacks it. It's never proposed for folding itself.
 
-Each label is compared with each standard form. A column of 95,000 different labels, from 5,000 real
-values, takes about 6 seconds and 115 MB.
+Each label is compared with each standard form, and doubtful labels are found by an index. A column of
+95,000 different labels, from 5,000 real values, takes about 9 seconds and 145 MB.
 
 ## The mapping
 | Call | What it does |

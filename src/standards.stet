@@ -1,6 +1,7 @@
 // The standard forms of one review, and the search for those that look like a label.
 
 import ./batch { Count }
+import ./fingerprints
 import ./keys { Keys }
 import ./likeness { Difference }
 import ./rejections { Rejections }
@@ -32,8 +33,8 @@ pub type Standards {
   pub readonly labels: List<Label> = [],
   // Each standard form's index and sketch. They're kept apart so that a search reads little memory.
   sketches: List<(Size, Sketch)> = [],
-  // The index of each doubtful label.
-  doubtful: List<Size> = [],
+  // A column may have far more doubtful labels than standard forms, too many to try each one.
+  doubtful_by_fingerprint: Map<u64, List<Size>> = Map(),
   aliases_by_characters: Map<List<Char>, List<Alias>> = Map(),
 }
 
@@ -57,11 +58,15 @@ pub fn Standards.add(edit self, take label: Label, variants: [Text] = []) {
   @labels.push(label)
 }
 
-// Adds a label that's a standard form only for those that have fewer rows and differ closely.
+// Adds a label that's a standard form only for those that have fewer rows and differ closely. The
+// most common have to be added first.
 pub fn Standards.add_doubtful(edit self, take label: Label) {
   claim identical(@labels, old @labels + [old label])
 
-  @doubtful.push(@labels.size)
+  for fingerprint in fingerprints.of(label.keys) {
+    @doubtful_by_fingerprint.get_or_insert(fingerprint, []).push(@labels.size)
+  }
+
   @labels.push(label)
 }
 
@@ -103,8 +108,7 @@ fn Standards.search(self, label: Label) -> List<Hit> {
     hits.push(Hit { index, difference })
   }
 
-  for index in @doubtful {
-    if @labels[index].count <= label.count { continue }
+  for index in @doubtful_candidates(label) {
     difference = likeness.difference(keys, @labels[index].keys) else continue
     if difference.is_close() { hits.push(Hit { index, difference }) }
   }
@@ -122,4 +126,20 @@ fn Standards.search(self, label: Label) -> List<Hit> {
   hits.sort_by(hit => (hit.index, hit.difference.distance))
   hits.dedup_by(hit => hit.index)
   hits
+}
+
+// Returns the index of each doubtful label that has more rows than `label` and may differ closely.
+fn Standards.doubtful_candidates(self, label: Label) -> Set<Size> {
+  if @doubtful_by_fingerprint.is_empty() { return Set() }
+
+  var candidates = Set<Size>()
+  for fingerprint in fingerprints.of(label.keys) {
+    indexes = @doubtful_by_fingerprint.get(fingerprint) else continue
+    for index in indexes {
+      if @labels[index].count <= label.count { break }
+      candidates.add(index)
+    }
+  }
+
+  candidates
 }

@@ -66,13 +66,42 @@ fn review_large_column() {
   Console.print("reviewed again after {Clock.monotonic() - start}")
 }
 
+// Every title but "Engineer" is doubtful, and has two spellings.
+fn review_doubtful_titles() {
+  var rng = random.new(2), batch = Batch.of([("Engineer", 1_000)]), title_of = Map<Text, Text>()
+  for _ in 0..30_000 {
+    title = "{made_up_word(edit rng)} {made_up_word(edit rng)} Engineer"
+    batch.add(title, 10 + rng.below(40))
+    title_of[title] = "Engineer"
+    for spelling in [title.upper_ascii(), "{title}r"] {
+      batch.add(spelling, 1 + rng.below(2))
+      title_of[spelling] = title
+    }
+  }
+
+  var mapping = Mapping.new()
+  start = Clock.monotonic()
+  proposals = labelfold.propose(mapping, batch).proposals
+  Console.print("{batch.counts.size} titles reviewed in {Clock.monotonic() - start}")
+  targets = Map.of(proposals, merge => (merge.variant, merge.standard))
+  check(targets == title_of, "each spelling is proposed for its own title")
+
+  for merge in proposals { mapping.accept(merge.variant, merge.standard) }
+  check(mapping.apply(batch).batch.count("Engineer") == batch.total, "chains can be accepted")
+}
+
 fn review_long_labels() {
   long = "lorem ipsum ".repeat(100_000)
   batch = Batch.of([(long, 100), ("x{long}x", 1), ("{long} dolor sit", 1)])
   check(labelfold.propose(Mapping.new(), batch).proposals.size == 2, "long labels are matched")
+
+  chain = Batch.of([(long, 100), ("{long} dolor sit", 10), ("{long} dolor sat", 1)])
+  differences = labelfold.propose(Mapping.new(), chain).proposals.map(merge => merge.difference)
+  check(differences == [:containment, :one_typo], "a long doubtful label keeps its spelling")
 }
 
 fn main() {
   review_large_column()
+  review_doubtful_titles()
   review_long_labels()
 }
