@@ -84,7 +84,9 @@ pub fn propose(mapping: Mapping, batch: Batch, options: Options = Options {}) ->
   }
 
   review.hold_back(contested_variants(review.proposals, mapping))
+  prove review.is_sound(mapping, cleaned.batch, options)
   review.hold_back(contested_chains(review.proposals, mapping))
+  prove review.is_sound(mapping, cleaned.batch, options)
   review.lookalikes.sort_by(merge => (-merge.variant_count, merge.variant[..]))
   review
 }
@@ -163,6 +165,10 @@ fn closest(merges: [Merge]) -> List<Merge> {
 
 // Turns the proposals for these variants into lookalikes.
 fn Review.hold_back(edit self, variants: Set<Text>) {
+  claim every merge in @proposals { (old @proposals).has(merge) }
+  claim every merge in @lookalikes { (old @lookalikes).has(merge) or (old @proposals).has(merge) }
+  claim identical(@ties, old @ties)
+
   @lookalikes.append(@proposals.filter(merge => variants.has(merge.variant)))
   @proposals.retain(merge => not variants.has(merge.variant))
 }
