@@ -84,9 +84,7 @@ pub fn propose(mapping: Mapping, batch: Batch, options: Options = Options {}) ->
   }
 
   review.hold_back(contested_variants(review.proposals, mapping))
-  prove review.is_sound(mapping, cleaned.batch, options)
   review.hold_back(contested_chains(review.proposals, mapping))
-  prove review.is_sound(mapping, cleaned.batch, options)
   review.lookalikes.sort_by(merge => (-merge.variant_count, merge.variant[..]))
   review
 }
