@@ -98,15 +98,20 @@ Int, with a `CountError`. To count a column a row at a time, call `batch.add(lab
   between the standard forms that its labels were later folded into.
 - A proposal's variant is unfamiliar and isn't popular, and its standard form is much more common, as
   the options define those.
-- Of the standard forms that were found for a variant, one is chosen only if it's closer than all the
-  others. Otherwise all the closest are returned as a tie.
+- Of the standard forms that are considered for a variant, one is chosen only if it's closer than all
+  the others. Otherwise all the closest are returned as a tie.
 - A mapping reads back from its JSON unchanged.
 
 ## What's only tested
-- Which labels look alike and how closely, which are standard forms, and that they're all found. So it's
-  only tested that a review proposes anything, and that each choice or tie reaches the right list.
-- That all of a review's proposals can be accepted together, and that the order of rows doesn't matter.
+- Which labels look alike and how closely, which are standard forms or doubtful, and that the right ones
+  are considered for each variant. So it's only tested that a review proposes anything, and that each
+  choice or tie reaches the right list.
+- That a doubtful label's own spellings get no loose guess, and that it isn't offered as their variant.
+- That all of a review's proposals can be accepted, in any order, so that no chain of them joins a
+  rejected pair.
+- That the order of rows doesn't matter.
 - That decisions carry over to a label in another case, punctuation or word order.
 
-Reviews are compared with a slow model over generated histories of decisions, and typos with the
-textbook algorithm. NOTES.md has the finer rules, and the open questions.
+Reviews are compared with a slow model over generated histories of decisions, and with made-up columns
+whose real values are known. Typos are compared with the textbook algorithm. NOTES.md has the finer
+rules, and the open questions.
