@@ -66,9 +66,22 @@ pub fn Mapping.is_familiar(self, label: Str) -> Bool { @standard_of.has(label) }
 // Returns each standard form that the user chose, with the variants that were folded into it.
 pub fn Mapping.standards(self) -> Map<Text, List<Text>> {
   claim every label: Text { result.has(label) == (@standard_of.get(label) == label) }
+  claim every standard, variants in result {
+    every label: Text {
+      variants.has(label) == (label != standard and @clean(label) == standard)
+    }
+  }
 
   var standards = Map<Text, List<Text>>()
   for label, standard in @standard_of {
+    invariant every each, _ in standards { @standard_of.get(each) == each }
+    invariant every each, target in @standard_of { _rest.has(each) or standards.has(target) }
+    invariant every target, folded in standards {
+      every each: Text {
+        folded.has(each) == (each != target and @clean(each) == target and not _rest.has(each))
+      }
+    }
+
     edit variants = standards.get_or_insert(standard, [])
     if label != standard { variants.push(label) }
   }
@@ -152,6 +165,10 @@ pub fn Mapping.approve(edit self, label: Str) fails Conflict {
   claim fails == ((old self).clean(label) != label)
   claim if succeeds { @is_familiar(label) } else { identical(self, old self) }
   claim every other: Text { @clean(other) == (old self).clean(other) }
+  claim every other: Text {
+    other == label or @is_familiar(other) == (old self).is_familiar(other)
+  }
+
   claim identical(@rejected, old @rejected)
 
   if @clean(label) != label { fail :already_folded(label, @clean(label)) }
@@ -165,6 +182,14 @@ pub fn Mapping.accept(edit self, variant: Str, standard: Str) fails Conflict {
     fails == (old self).keeps_apart(variant, standard)
   }
 
+  // A variant is never given a second meaning, and a decision isn't reversed, but it may be
+  // repeated.
+  claim if (old self).clean(variant) != variant {
+    fails == ((old self).clean(variant) != (old self).clean(standard))
+  }
+
+  claim if (old self).clean(standard) == variant { fails == (standard != variant) }
+
   claim if fails { identical(self, old self) }
   claim identical(@rejected, old @rejected)
   claim if succeeds {
@@ -173,6 +198,20 @@ pub fn Mapping.accept(edit self, variant: Str, standard: Str) fails Conflict {
 
   claim every other: Text {
     (old self).clean(other) == variant or @clean(other) == (old self).clean(other)
+  }
+
+  // The variant's own variants go with it, and only the two labels that were named become familiar.
+  claim if succeeds {
+    every other: Text {
+      if (old self).clean(other) == variant { @clean(other) == @clean(variant) }
+    }
+  }
+
+  claim if succeeds {
+    every other: Text {
+      @is_familiar(other)
+        == ((old self).is_familiar(other) or other == variant or other == standard)
+    }
   }
 
   target = @clean(standard)
@@ -205,6 +244,7 @@ pub fn Mapping.reject(edit self, variant: Str, standard: Str) fails Conflict {
 
   claim if succeeds { @rejected.has((variant, standard)) }
   claim every pair in old @rejected { @rejected.has(pair) }
+  claim every pair in @rejected { (old @rejected).has(pair) or pair == (variant, standard) }
   claim identical(@standard_of, old @standard_of)
 
   if @clean(variant) == @clean(standard) { fail :already_merged(variant, standard) }
@@ -230,6 +270,7 @@ pub fn Mapping.withdraw_rejection(edit self, first: Str, second: Str) -> Bool {
     @rejected.has(pair) == ((old @rejected).has(pair) and not is_withdrawn)
   }
 
+  claim result == ((old @rejected).has((first, second)) or (old @rejected).has((second, first)))
   claim identical(@standard_of, old @standard_of)
 
   size_before = @rejected.size

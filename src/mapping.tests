@@ -26,6 +26,14 @@ test "a standard form that's folded takes its variants along" {
   expect mapping.clean("Legal") == "Legal"
 }
 
+test "a decision makes only the labels that it names familiar" {
+  var mapping = departments()
+  mapping.accept("hr", "HR")
+  mapping.approve("Finance")
+  expect mapping.standard_of.keys().sorted()
+    == ["Finance", "HR", "Legal", "Sales", "Slaes", "hr", "sales"]
+}
+
 test "folding into a variant leads to its standard form" {
   var mapping = departments()
   mapping.accept("SALES", "sales")
