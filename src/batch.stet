@@ -25,7 +25,13 @@ pub fn Batch.new() -> Batch {
 
 // Makes a batch from labels and their counts. The counts of a repeated label are added up.
 pub fn Batch.of(rows: [(Str, Int)]) -> Batch fails CountError {
+  claim fails == (rows.any(row => row.1 < 0) or rows.sum(row => row.1) > Int.max_value())
   claim if succeeds { result.total == rows.sum(row => row.1) }
+  claim if succeeds {
+    every label: Text {
+      result.count(label) == rows.sum(row => if row.0 == label { row.1 } else { 0 })
+    }
+  }
 
   var batch = Batch.new()
   for (label, count) in rows { batch.add(label, count) }

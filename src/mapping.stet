@@ -124,10 +124,18 @@ pub fn Mapping.apply(self, batch: Batch) -> Cleaned {
   claim result.batch.total == batch.total
   claim @is_cleaning_of(result.batch, batch.counts.entry_list())
   claim every label, _ in result.batch.counts { @clean(label) == label }
+
+  // No label is lost or invented, even if it has no rows.
+  claim every label: Text {
+    result.batch.counts.has(label) == any source, _ in batch.counts { @clean(source) == label }
+  }
+
   claim if batch.counts.all((label, _) => @clean(label) == label) { result.batch == batch }
   claim every label: Text {
     result.unfamiliar.has(label) == (batch.counts.has(label) and not @is_familiar(label))
   }
+
+  claim result.unfamiliar.all_distinct(label => label)
 
   rows = batch.counts.entry_list()
   var cleaned = Batch.new()
@@ -135,6 +143,11 @@ pub fn Mapping.apply(self, batch: Batch) -> Cleaned {
     invariant cleaned.total == rows[..at].sum(each => each.value)
     invariant @is_cleaning_of(cleaned, rows[..at])
     invariant every label, _ in cleaned.counts { @clean(label) == label }
+    invariant every each in rows[..at] { cleaned.counts.has(@clean(each.key)) }
+    invariant every label, _ in cleaned.counts {
+      any each in rows { @clean(each.key) == label }
+    }
+
     invariant if batch.counts.all((label, _) => @clean(label) == label) {
       (every i in 0..rows.size {
         cleaned.counts.get(rows[i].key) == if i < at { some(rows[i].value) } else { none }
