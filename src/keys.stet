@@ -3,31 +3,38 @@
 import text_search
 import unicode
 
-pub data Keys {
+pub type Keys {
   // The label without its case, or the spaces around it.
-  caseless: Text,
+  pub readonly caseless: Text,
   // Its words without case or accents. A number or a symbol is a word of its own.
-  words: List<Text>,
-  sorted_words: List<Text>,
+  pub readonly words: List<Text>,
+  pub readonly sorted_words: List<Text>,
   // The words run together, so that "e-mail" and "Email" have the same.
-  joined: List<Char>,
+  pub readonly joined: List<Char>,
   // Its numbers and symbols, in order.
-  figures: List<Text>,
-  letter_count: Int,
+  pub readonly figures: List<Text>,
+  pub readonly letter_count: Int,
 }
+  // The indexes rely on these to find every label that looks alike.
+  claim @words == words_of(plain(@caseless))
+  claim every word in @words { not word.is_empty() }
+  claim is_permutation(@sorted_words, @words)
+  claim @joined == characters_in(@words)
+  claim @figures == figures_in(@words)
 
 type Role = letter | digit | symbol | separator | silent
 
 pub fn Keys.of(label: Str) -> Keys {
   caseless = unicode.name_key(label)
-  words = words_of(text_search.fold(unicode.nfkc(caseless)).replace("&", " and "))
+  words = words_of(plain(caseless))
   joined = words.join("").char_list()
+  proof joining_keeps_characters(words)
   Keys {
     caseless,
     words,
     sorted_words: words.sorted(),
     joined,
-    figures: words.filter(word => word.chars.any(char => role_of(char) != :letter)),
+    figures: figures_in(words),
     letter_count: joined.count(char => role_of(char) == :letter),
   }
 }
@@ -39,7 +46,15 @@ pub fn Keys.has_word(self, word: Str) -> Bool {
   @sorted_words.get(@sorted_words.partition_point(each => each < word)) == word
 }
 
+fn plain(text: Str) -> Text { text_search.fold(unicode.nfkc(text)).replace("&", " and ") }
+
+fn figures_in(words: [Text]) -> List<Text> {
+  words.filter(word => word.chars.any(char => role_of(char) != :letter))
+}
+
 fn words_of(text: Str) -> List<Text> {
+  claim every word in result { not word.is_empty() }
+
   var words = List<Text>(), previous = Role.separator
   for char in text.chars {
     role = role_of(char)
@@ -69,4 +84,49 @@ fn role_of(char: Char) -> Role {
     :math_symbol | :currency_symbol | :other_symbol | :private_use | :unassigned => :symbol
     else => :separator
   }
+}
+
+pub spec fn characters_in(words: [Text]) -> [Char] {
+  words.flat_map(word => word.chars.remaining())
+}
+
+proof fn joining_keeps_characters(words: [Text]) {
+  claim is_utf8(words.join(""))
+  claim codes(characters_in(words)) == utf8_chars(words.join(""))
+
+  if words.last() is some(last) {
+    earlier = words[..words.size - 1]
+    joining_keeps_characters(earlier)
+    prove words.join("") == earlier.join("") + last
+    utf8_chars_join(earlier.join(""), last)
+    decoding(last)
+    prove characters_in(words) == characters_in(earlier) + last.chars.remaining()
+    prove codes(characters_in(words))
+      == codes(characters_in(earlier)) + codes(last.chars.remaining())
+  }
+}
+
+proof fn decoding(word: Str) {
+  claim codes(word.chars.remaining()) == utf8_chars(word)
+  prove word.char_list() == word.chars.remaining()
+}
+
+spec fn codes(chars: [Char]) -> [Int] { chars.map(char => Int(u32(char))) }
+
+pub proof fn reordering_keeps_characters(first: [Text], second: [Text]) {
+  require is_permutation(first, second)
+  claim is_permutation(characters_in(first), characters_in(second))
+
+  prove every char: Char {
+    characters_in(first).count_of(char) == characters_in(second).count_of(char)
+  } by {
+    counts_add_up(first, char)
+    counts_add_up(second, char)
+    permutation_sum(first, second, word => word.chars.remaining().count_of(char))
+  }
+}
+
+proof fn counts_add_up(words: [Text], char: Char) {
+  claim characters_in(words).count_of(char)
+    == words.sum(word => word.chars.remaining().count_of(char))
 }

@@ -31,6 +31,8 @@ pub fn Difference.is_close(self) -> Bool { self is :case | :punctuation | :word_
 
 // Returns the closest way in which two labels are alike, or none if they aren't.
 pub fn difference(first: Keys, second: Keys) -> Difference? {
+  claim if result is some(found) { is_borne_out(found, first, second) }
+
   if first.caseless == second.caseless { return :case }
 
   // Labels such as "?" and "-" are all punctuation, so nothing is left to compare.
@@ -40,7 +42,10 @@ pub fn difference(first: Keys, second: Keys) -> Difference? {
   if first.figures != second.figures { return none }
 
   if first.joined == second.joined { return :punctuation }
-  if first.sorted_words == second.sorted_words { return :word_order }
+  if first.sorted_words == second.sorted_words {
+    proof keys.reordering_keeps_characters(first.words, second.words)
+    return :word_order
+  }
 
   letters = min(first.letter_count, second.letter_count)
   if letters >= letters_for_one_typo and are_typos(first, second, 1) { return :one_typo }
@@ -93,4 +98,14 @@ fn is_truncated(shorter: Keys, longer: Keys) -> Bool {
 
   // If only whole words are missing, that's for `is_contained` to judge.
   shorter.words != longer.words[..shorter.words.size]
+}
+
+// What two labels that differ in this way have in common, which is what the indexes look for.
+pub spec fn is_borne_out(found: Difference, first: Keys, second: Keys) -> Bool {
+  first.figures == second.figures and match found {
+    :case | :punctuation | :word_order => is_permutation(first.joined, second.joined)
+    :one_typo => typos.is_near(first.joined, second.joined, 1)
+    :two_typos => typos.is_near(first.joined, second.joined, 2)
+    :containment | :truncation => true
+  }
 }

@@ -5,11 +5,17 @@
 pub fn is_within(first: [Char], second: [Char], typos: Int) -> Bool {
   require 0 <= typos <= 2
   decreases typos
+  claim result == is_near(first, second, typos)
 
   if (first.size - second.size).abs() > typos { return false }
 
   var same = 0
-  while same < first.size and same < second.size and first[same] == second[same] { same += 1 }
+  while same < first.size and same < second.size and first[same] == second[same] {
+    invariant is_near(first[same..], second[same..], typos) == is_near(first, second, typos)
+
+    same += 1
+  }
+
   left = first[same..]
   right = second[same..]
 
@@ -22,4 +28,23 @@ pub fn is_within(first: [Char], second: [Char], typos: Int) -> Bool {
     or is_within(left[1..], right, typos - 1)
     or is_within(left, right[1..], typos - 1)
     or (is_swapped and is_within(left[2..], right[2..], typos - 1))
+}
+
+// The same, a character at a time.
+pub spec fn is_near(first: [Char], second: [Char], typos: Int) -> Bool {
+  decreases first.size + second.size
+  claim if result { (first.size - second.size).abs() <= typos }
+  claim if result and typos == 0 { first == second }
+
+  if typos < 0 { return false }
+  if first.size == 0 or second.size == 0 { return first.size + second.size <= typos }
+  if first[0] == second[0] { return is_near(first[1..], second[1..], typos) }
+  is_near(first[1..], second[1..], typos - 1)
+    or is_near(first[1..], second, typos - 1)
+    or is_near(first, second[1..], typos - 1)
+    or (first.size >= 2
+      and second.size >= 2
+      and first[0] == second[1]
+      and first[1] == second[0]
+      and is_near(first[2..], second[2..], typos - 1))
 }
