@@ -1,5 +1,7 @@
 // The normalized forms by which labels are compared.
 
+part proofs/keys
+
 import text_search
 import unicode
 
@@ -43,6 +45,8 @@ pub fn Keys.of(label: Str) -> Keys {
 pub fn Keys.characters(self) -> List<Char> { @joined.sorted() }
 
 pub fn Keys.has_word(self, word: Str) -> Bool {
+  claim if result { @words.has(word) }
+
   @sorted_words.get(@sorted_words.partition_point(each => each < word)) == word
 }
 
@@ -90,29 +94,6 @@ pub spec fn characters_in(words: [Text]) -> [Char] {
   words.flat_map(word => word.chars.remaining())
 }
 
-proof fn joining_keeps_characters(words: [Text]) {
-  claim is_utf8(words.join(""))
-  claim codes(characters_in(words)) == utf8_chars(words.join(""))
-
-  if words.last() is some(last) {
-    earlier = words[..words.size - 1]
-    joining_keeps_characters(earlier)
-    prove words.join("") == earlier.join("") + last
-    utf8_chars_join(earlier.join(""), last)
-    decoding(last)
-    prove characters_in(words) == characters_in(earlier) + last.chars.remaining()
-    prove codes(characters_in(words))
-      == codes(characters_in(earlier)) + codes(last.chars.remaining())
-  }
-}
-
-proof fn decoding(word: Str) {
-  claim codes(word.chars.remaining()) == utf8_chars(word)
-  prove word.char_list() == word.chars.remaining()
-}
-
-spec fn codes(chars: [Char]) -> [Int] { chars.map(char => Int(u32(char))) }
-
 pub proof fn reordering_keeps_characters(first: [Text], second: [Text]) {
   require is_permutation(first, second)
   claim is_permutation(characters_in(first), characters_in(second))
@@ -126,7 +107,17 @@ pub proof fn reordering_keeps_characters(first: [Text], second: [Text]) {
   }
 }
 
-proof fn counts_add_up(words: [Text], char: Char) {
-  claim characters_in(words).count_of(char)
-    == words.sum(word => word.chars.remaining().count_of(char))
+// If each of some words is cut short, they start with the same character and gain none.
+pub proof fn shortening_keeps_characters(shorter: [Text], longer: [Text]) {
+  require shorter.size <= longer.size
+  require every i, word in shorter { not word.is_empty() and longer[i].starts_with(word) }
+  claim every char in characters_in(shorter) { characters_in(longer).has(char) }
+  claim shorter.size == 0 or characters_in(shorter).first() == characters_in(longer).first()
+
+  if shorter.size > 0 {
+    shortening_keeps_characters(shorter[1..], longer[1..])
+    prove characters_in(shorter) == shorter[0].chars.remaining() + characters_in(shorter[1..])
+    prove characters_in(longer) == longer[0].chars.remaining() + characters_in(longer[1..])
+    a_prefix_has_the_first_characters(shorter[0], longer[0])
+  }
 }

@@ -83,6 +83,8 @@ fn differ_in_a_lone_letter(first: Keys, second: Keys) -> Bool {
 
 // Whether the longer label has every word of the shorter, and doesn't negate it.
 fn is_contained(shorter: Keys, longer: Keys) -> Bool {
+  claim if result { has_words_of(longer, shorter) }
+
   shorter.words.size < longer.words.size
     and shorter.words.all(word => longer.has_word(word))
     and negations.all(word => shorter.has_word(word) == longer.has_word(word))
@@ -91,10 +93,16 @@ fn is_contained(shorter: Keys, longer: Keys) -> Bool {
 // Whether each word of the shorter label begins the longer one's word in the same place, as with
 // "Cust Serv" and "Customer Service Desk".
 fn is_truncated(shorter: Keys, longer: Keys) -> Bool {
+  claim if result {
+    has_characters_of(longer, shorter) and shorter.joined.first() == longer.joined.first()
+  }
+
   if shorter.words.size > longer.words.size { return false }
   for i, word in shorter.words {
     if not longer.words[i].starts_with(word) { return false }
   }
+
+  proof keys.shortening_keeps_characters(shorter.words, longer.words)
 
   // If only whole words are missing, that's for `is_contained` to judge.
   shorter.words != longer.words[..shorter.words.size]
@@ -106,6 +114,16 @@ pub spec fn is_borne_out(found: Difference, first: Keys, second: Keys) -> Bool {
     :case | :punctuation | :word_order => is_permutation(first.joined, second.joined)
     :one_typo => typos.is_near(first.joined, second.joined, 1)
     :two_typos => typos.is_near(first.joined, second.joined, 2)
-    :containment | :truncation => true
+    :containment => has_words_of(first, second) or has_words_of(second, first)
+    :truncation => first.joined.first() == second.joined.first()
+      and (has_characters_of(first, second) or has_characters_of(second, first))
   }
+}
+
+spec fn has_words_of(longer: Keys, shorter: Keys) -> Bool {
+  every word in shorter.words { longer.words.has(word) }
+}
+
+spec fn has_characters_of(longer: Keys, shorter: Keys) -> Bool {
+  every char in shorter.joined { longer.joined.has(char) }
 }
