@@ -90,6 +90,14 @@ fn role_of(char: Char) -> Role {
   }
 }
 
+// A label's keys, for claims. To a proof, this is none if making them would run out of memory.
+pub fn keys_of(label: Str) -> Keys? { Keys.of(label) }
+
+pub spec fn Keys.are_of(self, label: Str) -> Bool {
+  opaque
+  label.size <= Size.max_items() and keys_of(label) == self
+}
+
 pub spec fn characters_in(words: [Text]) -> [Char] {
   words.flat_map(word => word.chars.remaining())
 }

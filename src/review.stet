@@ -3,7 +3,8 @@
 import ./batch { Batch }
 import ./mapping { Mapping }
 import ./rejections { Rejections }
-import ./standards { Label, Merge, Standards }
+import ./standards { Merge, Standards }
+import ./label
 
 pub type Ratio = Int where it >= 2
 pub type Threshold = Int where it >= 1
@@ -36,7 +37,7 @@ pub fn propose(mapping: Mapping, batch: Batch, options: Options = Options {}) ->
   cleaned = mapping.apply(batch)
   rejections = Rejections.of(mapping)
   var standards = chosen_standards(mapping, cleaned.batch)
-  var review = Review {}, variants = List<Label>(), doubtful = Set<Text>()
+  var review = Review {}, variants = List<label.Label>(), doubtful = Set<Text>()
   for label in by_frequency(cleaned.unfamiliar, cleaned.batch) {
     invariant every each in standards.labels { is_clean(each, mapping, cleaned.batch) }
     invariant every each in variants {
@@ -99,12 +100,12 @@ fn chosen_standards(mapping: Mapping, batch: Batch) -> Standards {
 }
 
 // Equal counts go by spelling, so that the order of the rows makes no difference.
-fn by_frequency(texts: [Text], batch: Batch) -> List<Label> {
+fn by_frequency(texts: [Text], batch: Batch) -> List<label.Label> {
   claim every label in result {
     texts.has(label.text) and label.count == batch.count(label.text)
   }
 
-  var labels = texts.map(text => Label(text, batch.count(text)))
+  var labels = texts.map(text => label.Label(text, batch.count(text)))
   labels.sort_by(label => (-label.count, label.text[..]))
   labels
 }
@@ -222,7 +223,7 @@ spec fn is_sole_closest(merge: Merge, merges: [Merge]) -> Bool {
   }
 }
 
-spec fn is_clean(label: Label, mapping: Mapping, cleaned: Batch) -> Bool {
+spec fn is_clean(label: label.Label, mapping: Mapping, cleaned: Batch) -> Bool {
   mapping.clean(label.text) == label.text and label.count == cleaned.count(label.text)
 }
 

@@ -6,10 +6,7 @@ import ./keys { Keys }
 import ./likeness { Difference }
 import ./rejections { Rejections }
 import ./sketch { Sketch }
-
-pub data Label { text: Text, count: Count, keys: Keys }
-
-pub fn Label.new(text: Str, count: Count) -> Label { Label { text, count, keys: Keys.of(text) } }
+import ./label
 
 // A merge that could be made. The counts are those of the cleaned batch.
 pub data Merge {
@@ -30,7 +27,7 @@ data Hit { index: Size, difference: Difference, via: Text? = none }
 
 pub type Standards {
   // The standard forms and the doubtful labels.
-  pub readonly labels: List<Label> = [],
+  pub readonly labels: List<label.Label> = [],
   // Each standard form's index and sketch. They're kept apart so that a search reads little memory.
   sketches: List<(Size, Sketch)> = [],
   // A column may have far more doubtful labels than standard forms, too many to try each one.
@@ -45,7 +42,7 @@ pub fn Standards.new() -> Standards {
 }
 
 // Adds a standard form, with the variants that have been folded into it.
-pub fn Standards.add(edit self, take label: Label, variants: [Text] = []) {
+pub fn Standards.add(edit self, take label: label.Label, variants: [Text] = []) {
   claim identical(@labels, old @labels + [old label])
 
   for text in variants {
@@ -60,7 +57,7 @@ pub fn Standards.add(edit self, take label: Label, variants: [Text] = []) {
 
 // Adds a label that's a standard form only for those that have fewer rows and differ closely. The
 // most common have to be added first.
-pub fn Standards.add_doubtful(edit self, take label: Label) {
+pub fn Standards.add_doubtful(edit self, take label: label.Label) {
   claim identical(@labels, old @labels + [old label])
 
   for fingerprint in fingerprints.of(label.keys) {
@@ -71,7 +68,7 @@ pub fn Standards.add_doubtful(edit self, take label: Label) {
 }
 
 // Returns a merge into each standard form that looks like `label`, unless it was rejected.
-pub fn Standards.merges_for(self, label: Label, rejections: Rejections) -> List<Merge> {
+pub fn Standards.merges_for(self, label: label.Label, rejections: Rejections) -> List<Merge> {
   claim every merge in result {
     merge.variant == label.text
       and merge.variant_count == label.count
@@ -83,7 +80,7 @@ pub fn Standards.merges_for(self, label: Label, rejections: Rejections) -> List<
   for hit in @search(label) {
     standard = @labels[hit.index]
     if rejections.has(label.text, standard.text) { continue }
-    if rejections.has_reformatted(label.keys, standard.keys) { continue }
+    if rejections.has_reformatted(label, standard) { continue }
     merges.push(Merge {
       variant: label.text,
       variant_count: label.count,
@@ -98,7 +95,7 @@ pub fn Standards.merges_for(self, label: Label, rejections: Rejections) -> List<
 }
 
 // Returns the closest hit on each standard form that has one, in the order they were added.
-fn Standards.search(self, label: Label) -> List<Hit> {
+fn Standards.search(self, label: label.Label) -> List<Hit> {
   keys = label.keys
   var hits = List<Hit>()
   wanted = Sketch.of(keys)
@@ -129,7 +126,7 @@ fn Standards.search(self, label: Label) -> List<Hit> {
 }
 
 // Returns the index of each doubtful label that has more rows than `label` and may differ closely.
-fn Standards.doubtful_candidates(self, label: Label) -> Set<Size> {
+fn Standards.doubtful_candidates(self, label: label.Label) -> Set<Size> {
   if @doubtful_by_fingerprint.is_empty() { return Set() }
 
   var candidates = Set<Size>()
