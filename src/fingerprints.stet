@@ -57,6 +57,7 @@ fn weight(char: Char) -> u64 {
 }
 
 pub spec fn is_filed_under(keys: Keys, fingerprint: u64) -> Bool {
+  opaque
   whole = seed(keys.figures) + total(keys.joined)
   fingerprint == wrapped(whole)
     or any char in keys.joined { fingerprint == wrapped(whole - weight(char)) }

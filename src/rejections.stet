@@ -1,11 +1,10 @@
 // An index of a mapping's rejections, for the many lookups of one review.
 
 import ./keys { Keys }
+import ./label { Label }
 import ./likeness
 import ./mapping { Mapping }
 import ./rules
-import ./standards
-import ./label
 
 // A rejected pair whose labels differ in more than formatting.
 type Unlike { texts: ProofOnly<(Text, Text)>, left: Keys, right: Keys }
@@ -67,7 +66,7 @@ fn Rejections.add(edit self, first: Str, second: Str) {
 pub fn Rejections.has(self, first: Str, second: Str) -> Bool { @pairs.has((first, second)) }
 
 // Whether these are a rejected pair written another way, as "IRAQ" and "iran" may be.
-pub fn Rejections.has_reformatted(self, first: label.Label, second: label.Label) -> Bool {
+pub fn Rejections.has_reformatted(self, first: Label, second: Label) -> Bool {
   claim result == @has_rewriting(first.text, second.text)
 
   prove every _, filed in @by_characters {

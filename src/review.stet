@@ -1,10 +1,10 @@
 // Decides which labels of a batch are standard forms, and what to propose for the others.
 
 import ./batch { Batch }
+import ./label { Label }
 import ./mapping { Mapping }
 import ./rejections { Rejections }
 import ./standards { Merge, Standards }
-import ./label
 
 pub type Ratio = Int where it >= 2
 pub type Threshold = Int where it >= 1
@@ -37,7 +37,7 @@ pub fn propose(mapping: Mapping, batch: Batch, options: Options = Options {}) ->
   cleaned = mapping.apply(batch)
   rejections = Rejections.of(mapping)
   var standards = chosen_standards(mapping, cleaned.batch)
-  var review = Review {}, variants = List<label.Label>(), doubtful = Set<Text>()
+  var review = Review {}, variants = List<Label>()
   for label in by_frequency(cleaned.unfamiliar, cleaned.batch) {
     invariant every each in standards.labels { is_clean(each, mapping, cleaned.batch) }
     invariant every each in variants {
@@ -56,7 +56,6 @@ pub fn propose(mapping: Mapping, batch: Batch, options: Options = Options {}) ->
     if merges.any(merge => is_rare_enough(merge, mapping, options)) {
       // With only loose guesses against it, it may be a real value that has spellings of its own.
       if not merges.any(merge => merge.difference.is_close() and is_upward(merge, mapping)) {
-        doubtful.add(label.text)
         standards.add_doubtful(label)
       }
 
@@ -72,7 +71,7 @@ pub fn propose(mapping: Mapping, batch: Batch, options: Options = Options {}) ->
     invariant review.is_sound(mapping, cleaned.batch, options)
 
     var merges = standards.merges_for(label, rejections)
-    if doubtful.has(label.text) {
+    if standards.doubtful.has(label.text) {
       merges.retain(merge => not is_into_own_spelling(merge, mapping))
     }
 
@@ -94,18 +93,18 @@ fn chosen_standards(mapping: Mapping, batch: Batch) -> Standards {
   claim every label in result.labels { is_clean(label, mapping, batch) }
 
   chosen = mapping.standards()
-  var standards = Standards.new()
+  var standards = Standards.new(proof_only(mapping))
   for label in by_frequency(chosen.keys(), batch) { standards.add(label, chosen[label.text]) }
   standards
 }
 
 // Equal counts go by spelling, so that the order of the rows makes no difference.
-fn by_frequency(texts: [Text], batch: Batch) -> List<label.Label> {
+fn by_frequency(texts: [Text], batch: Batch) -> List<Label> {
   claim every label in result {
     texts.has(label.text) and label.count == batch.count(label.text)
   }
 
-  var labels = texts.map(text => label.Label(text, batch.count(text)))
+  var labels = texts.map(text => Label(text, batch.count(text)))
   labels.sort_by(label => (-label.count, label.text[..]))
   labels
 }
@@ -223,7 +222,7 @@ spec fn is_sole_closest(merge: Merge, merges: [Merge]) -> Bool {
   }
 }
 
-spec fn is_clean(label: label.Label, mapping: Mapping, cleaned: Batch) -> Bool {
+spec fn is_clean(label: Label, mapping: Mapping, cleaned: Batch) -> Bool {
   mapping.clean(label.text) == label.text and label.count == cleaned.count(label.text)
 }
 

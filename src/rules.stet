@@ -28,6 +28,7 @@ pub spec fn is_rewriting(first: Str, second: Str) -> Bool {
 
 // Whether a rejection stops one clean label from being offered for another.
 pub spec fn is_rejected(mapping: Mapping, label: Str, other: Str) -> Bool {
+  opaque
   any pair in mapping.rejected {
     stands_for(mapping.clean(pair.0), mapping.clean(pair.1), label, other)
       or stands_for(mapping.clean(pair.1), mapping.clean(pair.0), label, other)
@@ -40,4 +41,16 @@ pub spec fn stands_for(first: Str, second: Str, label: Str, other: Str) -> Bool 
     or (not is_rewriting(first, second)
       and is_rewriting(first, label)
       and is_rewriting(second, other))
+}
+
+// Whether `label` differs in this way from `other`, or rewrites a label that was folded into it.
+pub spec fn looks_like(mapping: Mapping, label: Str, other: Str, difference: Difference) -> Bool {
+  difference_between(label, other) == difference
+    or (difference.is_formatting() and any alias: Text {
+      is_folded_into(mapping, alias, other) and difference_between(label, alias) == difference
+    })
+}
+
+pub spec fn is_folded_into(mapping: Mapping, variant: Str, standard: Str) -> Bool {
+  variant != standard and mapping.standard_of.get(variant) == standard
 }

@@ -48,6 +48,7 @@ inline fn are_nested(first: u64, second: u64) -> Bool {
 }
 
 pub spec fn Sketch.sums_up(self, keys: Keys) -> Bool {
+  opaque
   @size == keys.joined.size
     and @initial == keys.joined.first()
     and @characters == character_bits(keys.joined)

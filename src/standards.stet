@@ -1,12 +1,16 @@
 // The standard forms of one review, and the search for those that look like a label.
 
+part proofs/standards
+
 import ./batch { Count }
 import ./fingerprints
 import ./keys { Keys }
+import ./label { Label }
 import ./likeness { Difference }
+import ./mapping { Mapping }
 import ./rejections { Rejections }
-import ./sketch { Sketch }
-import ./label
+import ./rules
+import ./sketch as sketches { Sketch }
 
 // A merge that could be made. The counts are those of the cleaned batch.
 pub data Merge {
@@ -22,53 +26,125 @@ pub data Merge {
 // A label that was folded into the standard form at this index.
 data Alias { text: Text, keys: Keys, index: Size }
 
+type Aliases = Map<List<Char>, List<Alias>>
+
 // How a label resembles the standard form at this index.
 data Hit { index: Size, difference: Difference, via: Text? = none }
 
 pub type Standards {
+  // The decisions that the aliases come from.
+  pub readonly mapping: ProofOnly<Mapping>,
   // The standard forms and the doubtful labels.
-  pub readonly labels: List<label.Label> = [],
+  pub readonly labels: List<Label> = [],
+  pub readonly doubtful: Set<Text> = Set(),
   // Each standard form's index and sketch. They're kept apart so that a search reads little memory.
   sketches: List<(Size, Sketch)> = [],
   // A column may have far more doubtful labels than standard forms, too many to try each one.
   doubtful_by_fingerprint: Map<u64, List<Size>> = Map(),
-  aliases_by_characters: Map<List<Char>, List<Alias>> = Map(),
+  aliases_by_characters: Aliases = Map(),
 }
+  claim @labels.all_distinct(label => label.text)
+  claim every text in @doubtful {
+    not @mapping.is_familiar(text) and @labels.any(label => label.text == text)
+  }
+  claim are_sketches_of(@sketches, @labels, @doubtful)
+  claim are_fingerprints_of(@doubtful_by_fingerprint, @labels, @doubtful)
+  claim are_aliases_of(@aliases_by_characters, @labels, @mapping)
 
-pub fn Standards.new() -> Standards {
+pub fn Standards.new(mapping: ProofOnly<Mapping>) -> Standards {
   claim result.labels.is_empty()
+    and result.doubtful.is_empty()
+    and identical(result.mapping, mapping)
 
-  Standards {}
+  Standards { mapping }
 }
 
 // Adds a standard form, with the variants that have been folded into it.
-pub fn Standards.add(edit self, take label: label.Label, variants: [Text] = []) {
-  claim identical(@labels, old @labels + [old label])
-
-  for text in variants {
-    keys = Keys.of(text)
-    @aliases_by_characters.get_or_insert(keys.characters(), [])
-      .push(Alias { text, keys, index: @labels.size })
+pub fn Standards.add(edit self, take label: Label, variants: [Text] = []) {
+  proved require every each in @labels { each.text != label.text }
+  proved require every text: Text {
+    variants.has(text) == rules.is_folded_into(@mapping, text, label.text)
   }
 
+  claim identical(@labels, old @labels + [old label])
+  claim identical(@doubtful, old @doubtful) and identical(@mapping, old @mapping)
+
+  file_aliases(edit @aliases_by_characters, variants, @labels.size)
   @sketches.push((@labels.size, Sketch.of(label.keys)))
   @labels.push(label)
 }
 
-// Adds a label that's a standard form only for those that have fewer rows and differ closely. The
-// most common have to be added first.
-pub fn Standards.add_doubtful(edit self, take label: label.Label) {
-  claim identical(@labels, old @labels + [old label])
-
-  for fingerprint in fingerprints.of(label.keys) {
-    @doubtful_by_fingerprint.get_or_insert(fingerprint, []).push(@labels.size)
+fn file_aliases(edit aliases: Aliases, variants: [Text], index: Size) {
+  claim every text: Text {
+    every other: Size {
+      has_alias(aliases, text, other)
+        == (has_alias(old aliases, text, other) or (other == index and variants.has(text)))
+    }
   }
 
+  claim if are_in_place(old aliases) { are_in_place(aliases) }
+
+  spec before = aliases
+  for at, variant in variants {
+    invariant every text: Text {
+      every other: Size {
+        has_alias(aliases, text, other)
+          == (has_alias(before, text, other) or (other == index and variants[..at].has(text)))
+      }
+    }
+
+    invariant if are_in_place(before) { are_in_place(aliases) }
+
+    keys = Keys.of(variant)
+    prove keys.are_of(variant)
+    aliases.get_or_insert(keys.characters(), []).push(Alias { text: variant, keys, index })
+  }
+}
+
+// Adds a label that's a standard form only for those that have fewer rows and differ closely. The
+// most common have to be added first.
+pub fn Standards.add_doubtful(edit self, take label: Label) {
+  proved require every each in @labels { each.text != label.text }
+  proved require every each in @labels { not @doubtful.has(each.text) or each.count >= label.count }
+  proved require not @mapping.is_familiar(label.text)
+  claim identical(@labels, old @labels + [old label])
+  claim every text: Text {
+    @doubtful.has(text) == ((old @doubtful).has(text) or text == (old label).text)
+  }
+
+  claim identical(@mapping, old @mapping)
+
+  file_fingerprints(edit @doubtful_by_fingerprint, label.keys, @labels.size)
+  @doubtful.add(label.text)
   @labels.push(label)
 }
 
+fn file_fingerprints(edit index: Map<u64, List<Size>>, keys: Keys, at: Size) {
+  proved require every fingerprint: u64 { is_rising_below(filed_under(index, fingerprint), at) }
+  claim every fingerprint: u64 { is_rising_below(filed_under(index, fingerprint), at + 1) }
+  claim every fingerprint: u64 {
+    if fingerprints.is_filed_under(keys, fingerprint) { filed_under(index, fingerprint).has(at) }
+  }
+
+  claim every fingerprint: u64 {
+    every other: Size {
+      other == at
+        or filed_under(index, fingerprint).has(other)
+          == filed_under(old index, fingerprint).has(other)
+    }
+  }
+
+  all = fingerprints.of(keys)
+  for done, fingerprint in all {
+    invariant every earlier in all[..done] { filed_under(index, earlier).has(at) }
+
+    index.get_or_insert(fingerprint, []).push(at)
+  }
+}
+
 // Returns a merge into each standard form that looks like `label`, unless it was rejected.
-pub fn Standards.merges_for(self, label: label.Label, rejections: Rejections) -> List<Merge> {
+pub fn Standards.merges_for(self, label: Label, rejections: Rejections) -> List<Merge> {
+  proved require rejections.is_index_of(@mapping)
   claim every merge in result {
     merge.variant == label.text
       and merge.variant_count == label.count
@@ -76,8 +152,43 @@ pub fn Standards.merges_for(self, label: label.Label, rejections: Rejections) ->
       and not rejections.has(merge.variant, merge.standard)
   }
 
+  // Each merge is with a match, and each match has one merge, which is as close as any.
+  claim every merge in result {
+    any standard in @labels {
+      standard.text == merge.standard and @is_match(standard, label, merge.difference)
+    }
+  }
+
+  claim every standard in @labels {
+    every difference: Difference {
+      if @is_match(standard, label, difference) {
+        any merge in result {
+          merge.standard == standard.text and merge.difference.distance <= difference.distance
+        }
+      }
+    }
+  }
+
+  claim result.all_distinct(merge => merge.standard)
+
   var merges = List<Merge>()
-  for hit in @search(label) {
+  hits = @search(label)
+  for at, hit in hits {
+    invariant every merge in merges {
+      any earlier in hits[..at] {
+        merge.standard == @labels[earlier.index].text and merge.difference == earlier.difference
+      }
+    }
+
+    invariant every merge in merges { not rules.is_rejected(@mapping, label.text, merge.standard) }
+    invariant every earlier in hits[..at] {
+      rules.is_rejected(@mapping, label.text, @labels[earlier.index].text) or any merge in merges {
+        merge.standard == @labels[earlier.index].text and merge.difference == earlier.difference
+      }
+    }
+
+    invariant merges.all_distinct(merge => merge.standard)
+
     standard = @labels[hit.index]
     if rejections.has(label.text, standard.text) { continue }
     if rejections.has_reformatted(label, standard) { continue }
@@ -95,42 +206,226 @@ pub fn Standards.merges_for(self, label: label.Label, rejections: Rejections) ->
 }
 
 // Returns the closest hit on each standard form that has one, in the order they were added.
-fn Standards.search(self, label: label.Label) -> List<Hit> {
-  keys = label.keys
-  var hits = List<Hit>()
-  wanted = Sketch.of(keys)
-  for (index, sketch) in @sketches {
-    if not wanted.may_resemble(sketch) { continue }
-    difference = likeness.difference(keys, @labels[index].keys) else continue
-    hits.push(Hit { index, difference })
+fn Standards.search(self, label: Label) -> List<Hit> {
+  claim every hit in result {
+    hit.index < @labels.size and @attracts(@labels[hit.index], label, hit.difference)
   }
 
-  for index in @doubtful_candidates(label) {
-    difference = likeness.difference(keys, @labels[index].keys) else continue
-    if difference.is_close() { hits.push(Hit { index, difference }) }
-  }
-
-  // Only an alias's formatting may differ. Typos of typos would drift from the standard form.
-  if @aliases_by_characters.get(keys.characters()) is some(aliases) {
-    for alias in aliases {
-      difference = likeness.difference(keys, alias.keys) else continue
-      if difference.is_formatting() {
-        hits.push(Hit { index: alias.index, difference, via: alias.text })
+  claim every index, standard in @labels {
+    every difference: Difference {
+      if @attracts(standard, label, difference) {
+        any hit in result {
+          hit.index == index and hit.difference.distance <= difference.distance
+        }
       }
     }
   }
 
+  claim result.all_distinct(hit => hit.index)
+
+  var hits = @standard_hits(label)
+  hits.append(@doubtful_hits(label))
+  hits.append(@alias_hits(label))
+  prove every index, standard in @labels {
+    every difference: Difference {
+      if @attracts(standard, label, difference) { has_hit(hits, index, difference) }
+    }
+  } by {
+    cases rules.difference_between(label.text, standard.text) == difference,
+      @doubtful.has(standard.text)
+  }
+
+  closest_of_each(hits)
+}
+
+fn Standards.standard_hits(self, label: Label) -> List<Hit> {
+  claim every hit in result {
+    hit.index < @labels.size
+      and not @doubtful.has(@labels[hit.index].text)
+      and rules.difference_between(label.text, @labels[hit.index].text) == hit.difference
+  }
+
+  claim every index, standard in @labels {
+    if not @doubtful.has(standard.text)
+        and rules.difference_between(label.text, standard.text) is some(difference) {
+      has_hit(result, index, difference)
+    }
+  }
+
+  var hits = List<Hit>()
+  wanted = Sketch.of(label.keys)
+  for (index, sketch) in @sketches {
+    proof rules.keys_give_the_difference(
+      label.text,
+      label.keys,
+      @labels[index].text,
+      @labels[index].keys,
+    )
+    proof if likeness.difference(label.keys, @labels[index].keys) is not none {
+      sketches.no_likeness_is_ruled_out(wanted, label.keys, sketch, @labels[index].keys)
+    }
+
+    if not wanted.may_resemble(sketch) { continue }
+    difference = likeness.difference(label.keys, @labels[index].keys) else continue
+    hits.push(Hit { index, difference })
+  }
+
+  hits
+}
+
+fn Standards.doubtful_hits(self, label: Label) -> List<Hit> {
+  claim every hit in result {
+    hit.index < @labels.size
+      and @labels[hit.index].count > label.count
+      and hit.difference.is_close()
+      and rules.difference_between(label.text, @labels[hit.index].text) == hit.difference
+  }
+
+  claim every index, standard in @labels {
+    if @doubtful.has(standard.text)
+        and standard.count > label.count
+        and rules.difference_between(label.text, standard.text) is some(difference)
+        and difference.is_close() {
+      has_hit(result, index, difference)
+    }
+  }
+
+  var hits = List<Hit>()
+  for index in @doubtful_candidates(label) {
+    proof rules.keys_give_the_difference(
+      label.text,
+      label.keys,
+      @labels[index].text,
+      @labels[index].keys,
+    )
+    difference = likeness.difference(label.keys, @labels[index].keys) else continue
+    if difference.is_close() { hits.push(Hit { index, difference }) }
+  }
+
+  hits
+}
+
+// Only an alias's formatting may differ. Typos of typos would drift from the standard form.
+fn Standards.alias_hits(self, label: Label) -> List<Hit> {
+  claim every hit in result {
+    hit.index < @labels.size
+      and not @doubtful.has(@labels[hit.index].text)
+      and rules.looks_like(@mapping, label.text, @labels[hit.index].text, hit.difference)
+  }
+
+  claim every index, standard in @labels {
+    every text: Text {
+      if rules.is_folded_into(@mapping, text, standard.text)
+          and rules.difference_between(label.text, text) is some(difference)
+          and difference.is_formatting() {
+        has_hit(result, index, difference)
+      }
+    }
+  }
+
+  prove every key, filed in @aliases_by_characters {
+    every alias in filed {
+      if rules.is_rewriting(label.text, alias.text) { key == label.keys.characters() }
+    }
+  } by {
+    rules.keys_give_the_difference(label.text, label.keys, alias.text, alias.keys)
+  }
+
+  var hits = List<Hit>()
+  aliases = @aliases_by_characters.get(label.keys.characters()) else return hits
+  for at, alias in aliases {
+    invariant every hit in hits {
+      hit.index < @labels.size
+        and not @doubtful.has(@labels[hit.index].text)
+        and rules.looks_like(@mapping, label.text, @labels[hit.index].text, hit.difference)
+    }
+
+    invariant every earlier in aliases[..at] {
+      if rules.difference_between(label.text, earlier.text) is some(difference)
+          and difference.is_formatting() {
+        has_hit(hits, earlier.index, difference)
+      }
+    }
+
+    prove has_alias(@aliases_by_characters, alias.text, alias.index)
+    prove alias.index < @labels.size
+      and rules.is_folded_into(@mapping, alias.text, @labels[alias.index].text)
+    prove @mapping.is_familiar(@labels[alias.index].text)
+    proof rules.keys_give_the_difference(label.text, label.keys, alias.text, alias.keys)
+    difference = likeness.difference(label.keys, alias.keys) else continue
+    if difference.is_formatting() {
+      hits.push(Hit { index: alias.index, difference, via: alias.text })
+    }
+  }
+
+  prove every text: Text {
+    every index: Size {
+      if has_alias(@aliases_by_characters, text, index) and rules.is_rewriting(label.text, text) {
+        any alias in aliases { alias.text == text and alias.index == index }
+      }
+    }
+  }
+
+  hits
+}
+
+fn closest_of_each(take hits: List<Hit>) -> List<Hit> {
+  claim every hit in result { (old hits).has(hit) }
+  claim every other in old hits {
+    any hit in result {
+      hit.index == other.index and hit.difference.distance <= other.difference.distance
+    }
+  }
+
+  claim result.all_distinct(hit => hit.index)
+
   hits.sort_by(hit => (hit.index, hit.difference.distance))
+  proof first_of_each_is_closest(hits)
   hits.dedup_by(hit => hit.index)
   hits
 }
 
 // Returns the index of each doubtful label that has more rows than `label` and may differ closely.
-fn Standards.doubtful_candidates(self, label: label.Label) -> Set<Size> {
+fn Standards.doubtful_candidates(self, label: Label) -> Set<Size> {
+  claim every index in result { index < @labels.size and @labels[index].count > label.count }
+  claim every index, standard in @labels {
+    if @doubtful.has(standard.text)
+        and standard.count > label.count
+        and rules.difference_between(label.text, standard.text) is some(difference)
+        and difference.is_close() {
+      result.has(index)
+    }
+  }
+
+  prove every index, standard in @labels {
+    if @doubtful.has(standard.text)
+        and rules.difference_between(label.text, standard.text) is some(difference)
+        and difference.is_close() {
+      any fingerprint: u64 {
+        fingerprints.is_filed_under(label.keys, fingerprint)
+          and filed_under(@doubtful_by_fingerprint, fingerprint).has(index)
+      }
+    }
+  } by {
+    rules.keys_give_the_difference(label.text, label.keys, standard.text, standard.keys)
+    fingerprints.close_labels_are_filed_together(label.keys, standard.keys)
+  }
+
   if @doubtful_by_fingerprint.is_empty() { return Set() }
 
   var candidates = Set<Size>()
-  for fingerprint in fingerprints.of(label.keys) {
+  wanted = fingerprints.of(label.keys)
+  for at, fingerprint in wanted {
+    invariant every index in candidates {
+      index < @labels.size and @labels[index].count > label.count
+    }
+
+    invariant every earlier in wanted[..at] {
+      every index in filed_under(@doubtful_by_fingerprint, earlier) {
+        @labels[index].count <= label.count or candidates.has(index)
+      }
+    }
+
     indexes = @doubtful_by_fingerprint.get(fingerprint) else continue
     for index in indexes {
       if @labels[index].count <= label.count { break }
@@ -139,4 +434,26 @@ fn Standards.doubtful_candidates(self, label: label.Label) -> Set<Size> {
   }
 
   candidates
+}
+
+pub spec fn Standards.is_match(
+  self,
+  standard: Label,
+  label: Label,
+  difference: Difference,
+) -> Bool {
+  @attracts(standard, label, difference)
+    and not rules.is_rejected(@mapping, label.text, standard.text)
+}
+
+// Whether `standard` looks like `label` in this way, and counts as a standard form for it.
+pub spec fn Standards.attracts(
+  self,
+  standard: Label,
+  label: Label,
+  difference: Difference,
+) -> Bool {
+  rules.looks_like(@mapping, label.text, standard.text, difference)
+    and (not @doubtful.has(standard.text)
+      or (difference.is_close() and standard.count > label.count))
 }

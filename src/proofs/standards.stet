@@ -1,0 +1,105 @@
+// What the indexes of `Standards` hold, and why a search keeps the closest hits.
+
+part of standards
+
+// Each standard form has its sketch, and no doubtful label has one.
+spec fn are_sketches_of(entries: [(Size, Sketch)], labels: [Label], doubtful: Set<Text>) -> Bool {
+  (every entry in entries {
+    entry.0 < labels.size
+      and not doubtful.has(labels[entry.0].text)
+      and entry.1.sums_up(labels[entry.0].keys)
+  })
+    and every index, label in labels {
+      doubtful.has(label.text) or any entry in entries { entry.0 == index }
+    }
+}
+
+// Each doubtful label is under each of its fingerprints, with the most common first.
+spec fn are_fingerprints_of(
+  index: Map<u64, List<Size>>,
+  labels: [Label],
+  doubtful: Set<Text>,
+) -> Bool {
+  (every fingerprint: u64 {
+    is_rising_below(filed_under(index, fingerprint), labels.size)
+  })
+    and (every fingerprint: u64 {
+      every at in filed_under(index, fingerprint) {
+        at < labels.size and doubtful.has(labels[at].text)
+      }
+    })
+    and (every at, label in labels {
+      every fingerprint: u64 {
+        if doubtful.has(label.text) and fingerprints.is_filed_under(label.keys, fingerprint) {
+          filed_under(index, fingerprint).has(at)
+        }
+      }
+    })
+    and every j in 0..labels.size {
+      every i in 0..j {
+        if doubtful.has(labels[i].text) and doubtful.has(labels[j].text) {
+          labels[i].count >= labels[j].count
+        }
+      }
+    }
+}
+
+spec fn filed_under(index: Map<u64, List<Size>>, fingerprint: u64) -> [Size] {
+  index.get(fingerprint) else []
+}
+
+spec fn is_rising_below(indexes: [Size], end: Int) -> Bool {
+  every j in 0..indexes.size {
+    indexes[j] < end and every i in 0..j { indexes[i] <= indexes[j] }
+  }
+}
+
+// The aliases are just the labels that were folded into these.
+spec fn are_aliases_of(aliases: Aliases, labels: [Label], mapping: Mapping) -> Bool {
+  are_in_place(aliases) and every text: Text {
+    every index: Size {
+      has_alias(aliases, text, index)
+        == (index < labels.size and rules.is_folded_into(mapping, text, labels[index].text))
+    }
+  }
+}
+
+spec fn has_alias(aliases: Aliases, text: Str, index: Int) -> Bool {
+  any _, filed in aliases {
+    any alias in filed { alias.text == text and alias.index == index }
+  }
+}
+
+spec fn are_in_place(aliases: Aliases) -> Bool {
+  every key, filed in aliases {
+    every alias in filed {
+      alias.keys.are_of(alias.text) and key == alias.keys.characters()
+    }
+  }
+}
+
+spec fn has_hit(hits: [Hit], index: Int, difference: Difference) -> Bool {
+  any hit in hits { hit.index == index and hit.difference == difference }
+}
+
+proof fn first_of_each_is_closest(hits: [Hit]) {
+  require every j in 0..hits.size {
+    every i in 0..j {
+      hits[i].index < hits[j].index
+        or (hits[i].index == hits[j].index
+          and hits[i].difference.distance <= hits[j].difference.distance)
+    }
+  }
+
+  spec kept = hits.deduped_by(hit => hit.index)
+  claim every hit in kept { hits.has(hit) }
+  claim every other in hits {
+    any hit in kept {
+      hit.index == other.index and hit.difference.distance <= other.difference.distance
+    }
+  }
+
+  claim kept.all_distinct(hit => hit.index)
+
+  if hits.size > 0 { first_of_each_is_closest(hits[..hits.size - 1]) }
+}
