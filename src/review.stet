@@ -1,9 +1,13 @@
 // Decides which labels of a batch are standard forms, and what to propose for the others.
 
+part proofs/roles
+
 import ./batch { Batch }
 import ./label { Label }
+import ./likeness { Difference }
 import ./mapping { Mapping }
 import ./rejections { Rejections }
+import ./rules { Column }
 import ./standards { Merge, Standards }
 
 pub type Ratio = Int where it >= 2
@@ -30,41 +34,25 @@ pub data Review {
 
 type Verdict = unmatched | proposed(Merge) | apart(Merge) | tied(List<Merge>)
 
+// The labels of a batch, once it's known which are standard forms.
+type Roles {
+  standards: Standards,
+  // The unfamiliar labels that aren't standard forms, which include the doubtful ones.
+  variants: List<Label>,
+  // What the new standard forms look like.
+  lookalikes: List<Merge>,
+}
+
 // Looks for a standard form for each label of the batch that the mapping doesn't know.
 pub fn propose(mapping: Mapping, batch: Batch, options: Options = Options {}) -> Review {
   claim result.is_sound(mapping, mapping.apply(batch).batch, options)
 
   cleaned = mapping.apply(batch)
   rejections = Rejections.of(mapping)
-  var standards = chosen_standards(mapping, cleaned.batch)
-  var review = Review {}, variants = List<Label>()
-  for label in by_frequency(cleaned.unfamiliar, cleaned.batch) {
-    invariant every each in standards.labels { is_clean(each, mapping, cleaned.batch) }
-    invariant every each in variants {
-      is_clean(each, mapping, cleaned.batch) and not mapping.is_familiar(each.text)
-    }
-
-    invariant review.is_sound(mapping, cleaned.batch, options)
-
-    // A one-off is no evidence of a standard, and would only get in the way of real ones.
-    if label.count < 2 {
-      variants.push(label)
-      continue
-    }
-
-    merges = standards.merges_for(label, rejections)
-    if merges.any(merge => is_rare_enough(merge, mapping, options)) {
-      // With only loose guesses against it, it may be a real value that has spellings of its own.
-      if not merges.any(merge => merge.difference.is_close() and is_upward(merge, mapping)) {
-        standards.add_doubtful(label)
-      }
-
-      variants.push(label)
-    } else {
-      review.lookalikes.append(closest(merges))
-      standards.add(label)
-    }
-  }
+  labels = by_frequency(cleaned.unfamiliar, cleaned.batch)
+  Roles { standards, variants, lookalikes } =
+    assign_roles(labels, mapping, cleaned.batch, rejections, options)
+  var review = Review { lookalikes }
 
   // Variants wait until all the standard forms are known, since a rarer one may be as close.
   for label in variants {
@@ -89,12 +77,75 @@ pub fn propose(mapping: Mapping, batch: Batch, options: Options = Options {}) ->
   review
 }
 
+// Goes through the unfamiliar labels, since each one's role depends on those that are ahead of it.
+fn assign_roles(
+  labels: [Label],
+  mapping: Mapping,
+  cleaned: Batch,
+  rejections: Rejections,
+  options: Options,
+) -> Roles {
+  spec column = Column { mapping, cleaned, options }
+  proved require rejections.is_index_of(mapping)
+  proved require are_unfamiliar_labels(labels, column)
+  claim are_forms(result.standards, labels, column)
+  claim are_variants(result.variants, labels, column)
+
+  var standards = chosen_standards(mapping, cleaned)
+  var variants = List<Label>()
+  var lookalikes = List<Merge>()
+  proof chosen_forms_come_first(standards, column)
+  for at, label in labels {
+    invariant are_forms(standards, labels[..at], column)
+    invariant are_variants(variants, labels[..at], column)
+
+    proof label_comes_next(labels, at, column)
+    prove labels[..at + 1] == labels[..at] + [label]
+
+    // A one-off is no evidence of a standard, and would only get in the way of real ones.
+    if label.count < 2 {
+      proof unfold column.role(label.text)
+      variants.push(label)
+      continue
+    }
+
+    merges = standards.merges_for(label, rejections)
+    proof merges_are_candidates(standards, labels[..at], label, merges, column)
+    proof merges_give_the_role(labels[..at], label, merges, column)
+    if merges.any(merge => is_rare_enough(merge, mapping, options)) {
+      // With only loose guesses against it, it may be a real value that has spellings of its own.
+      if not merges.any(merge => merge.difference.is_close() and is_upward(merge, mapping)) {
+        standards.add_doubtful(label)
+      }
+
+      variants.push(label)
+    } else {
+      lookalikes.append(closest(merges))
+      standards.add(label)
+    }
+  }
+
+  Roles { standards, variants, lookalikes }
+}
+
 fn chosen_standards(mapping: Mapping, batch: Batch) -> Standards {
   claim every label in result.labels { is_clean(label, mapping, batch) }
+  claim every text: Text {
+    has_text(result.labels, text) == (mapping.standard_of.get(text) == text)
+  }
+
+  claim result.doubtful.is_empty() and identical(result.mapping, mapping)
 
   chosen = mapping.standards()
   var standards = Standards.new(proof_only(mapping))
-  for label in by_frequency(chosen.keys(), batch) { standards.add(label, chosen[label.text]) }
+  labels = by_frequency(chosen.keys(), batch)
+  for at, label in labels {
+    invariant identical(standards.labels, labels[..at])
+    invariant standards.doubtful.is_empty() and identical(standards.mapping, mapping)
+
+    standards.add(label, chosen[label.text])
+  }
+
   standards
 }
 
@@ -103,6 +154,9 @@ fn by_frequency(texts: [Text], batch: Batch) -> List<Label> {
   claim every label in result {
     texts.has(label.text) and label.count == batch.count(label.text)
   }
+
+  claim every text in texts { has_text(result, text) }
+  claim if texts.all_distinct(text => text) { is_by_frequency(result) }
 
   var labels = texts.map(text => Label(text, batch.count(text)))
   labels.sort_by(label => (-label.count, label.text[..]))

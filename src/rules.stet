@@ -1,9 +1,12 @@
 // What a review has to say, in terms of the labels, their counts and the user's decisions. The
 // claims are written in these terms. Nothing here runs, or knows of the indexes that a review uses.
 
+import ./batch { Batch }
 import ./keys { Keys }
 import ./likeness { Difference }
 import ./mapping { Mapping }
+import ./review { Options }
+import ./standards { Merge }
 
 // How two labels differ. This is taken from `likeness.difference`, whose judgment is only tested.
 pub spec fn difference_between(first: Str, second: Str) -> Difference? {
@@ -53,4 +56,104 @@ pub spec fn looks_like(mapping: Mapping, label: Str, other: Str, difference: Dif
 
 pub spec fn is_folded_into(mapping: Mapping, variant: Str, standard: Str) -> Bool {
   variant != standard and mapping.standard_of.get(variant) == standard
+}
+
+// A cleaned batch, under review.
+pub spec data Column { mapping: Mapping, cleaned: Batch, options: Options }
+
+pub spec fn Column.count(self, label: Str) -> Int { @cleaned.count(label) }
+
+pub spec fn Column.is_unfamiliar(self, label: Str) -> Bool {
+  @cleaned.counts.has(label) and not @mapping.is_familiar(label)
+}
+
+pub spec fn Column.is_alike(self, label: Str, other: Str, difference: Difference) -> Bool {
+  opaque
+  looks_like(@mapping, label, other, difference) and not is_rejected(@mapping, label, other)
+}
+
+// Whether `label` is rare, and `other` is much more common.
+pub spec fn Column.may_fold(self, label: Str, other: Str) -> Bool {
+  opaque
+
+  claim if result and @count(label) > 0 { @is_above(other, label) }
+
+  needed = @count(label) * @options.min_ratio
+  @count(label) < @options.popular_count
+    and (needed <= @count(other)
+      or (@mapping.is_familiar(other) and needed <= @options.popular_count))
+}
+
+pub spec fn Column.is_above(self, other: Str, label: Str) -> Bool {
+  @mapping.is_familiar(other) or @count(other) > @count(label)
+}
+
+// Of two labels with equal counts, the first in the alphabet is ahead.
+pub spec fn Column.is_ahead(self, other: Str, label: Str) -> Bool {
+  @is_above(other, label) or (@count(other) == @count(label) and other < label)
+}
+
+pub spec type Role = standard | doubtful | variant
+
+// A label's role depends only on the roles of those above it.
+pub spec fn Column.role(self, label: Str) -> Role {
+  opaque
+
+  decreases (@rank(label), 1)
+
+  if @mapping.is_familiar(label) {
+    return if @mapping.clean(label) == label { :standard } else { :variant }
+  }
+
+  if @count(label) < 2 { return :variant }
+  if not @is_rare(label) { :standard } else if @is_spelling(label) { :variant } else { :doubtful }
+}
+
+// Whether an unfamiliar label is rare enough to fold into something that it looks like.
+pub spec fn Column.is_rare(self, label: Str) -> Bool {
+  decreases (@rank(label), 0)
+
+  not @mapping.is_familiar(label) and any other: Text {
+    any difference: Difference {
+      @is_above(other, label)
+        and @is_alike(label, other, difference)
+        and attracts(@role(other), difference)
+        and @may_fold(label, other)
+    }
+  }
+}
+
+// Whether an unfamiliar label differs closely from a standard form or a doubtful label that's above
+// it.
+pub spec fn Column.is_spelling(self, label: Str) -> Bool {
+  decreases (@rank(label), 0)
+
+  not @mapping.is_familiar(label) and any other: Text {
+    any difference: Difference {
+      @is_above(other, label)
+        and @is_alike(label, other, difference)
+        and @role(other) != :variant
+        and difference.is_close()
+    }
+  }
+}
+
+// This is lower for a label that's above another.
+spec fn Column.rank(self, label: Str) -> Int {
+  if @mapping.is_familiar(label) { 0 } else { Int.max_value() - @count(label) + 1 }
+}
+
+pub spec fn attracts(role: Role, difference: Difference) -> Bool {
+  role == :standard or (role == :doubtful and difference.is_close())
+}
+
+// Whether `other` looks like `label` in this way, and counts as a standard form for it.
+pub spec fn Column.is_candidate(self, label: Str, other: Str, difference: Difference) -> Bool {
+  @is_alike(label, other, difference)
+    and attracts(@role(other), difference)
+    and (@role(other) == :standard or @count(other) > @count(label))
+}
+
+pub spec fn Column.has_counts_of(self, merge: Merge) -> Bool {
+  merge.variant_count == @count(merge.variant) and merge.standard_count == @count(merge.standard)
 }

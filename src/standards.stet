@@ -152,24 +152,7 @@ pub fn Standards.merges_for(self, label: Label, rejections: Rejections) -> List<
       and not rejections.has(merge.variant, merge.standard)
   }
 
-  // Each merge is with a match, and each match has one merge, which is as close as any.
-  claim every merge in result {
-    any standard in @labels {
-      standard.text == merge.standard and @is_match(standard, label, merge.difference)
-    }
-  }
-
-  claim every standard in @labels {
-    every difference: Difference {
-      if @is_match(standard, label, difference) {
-        any merge in result {
-          merge.standard == standard.text and merge.difference.distance <= difference.distance
-        }
-      }
-    }
-  }
-
-  claim result.all_distinct(merge => merge.standard)
+  claim @are_merges_for(label, result)
 
   var merges = List<Merge>()
   hits = @search(label)
@@ -434,6 +417,29 @@ fn Standards.doubtful_candidates(self, label: Label) -> Set<Size> {
   }
 
   candidates
+}
+
+// Each merge is with a match, and each match has one merge, which is as close as any.
+pub spec fn Standards.are_merges_for(self, label: Label, merges: [Merge]) -> Bool {
+  merges.all_distinct(merge => merge.standard)
+    and (every merge in merges {
+      merge.variant == label.text
+        and merge.variant_count == label.count
+        and any standard in @labels {
+          standard.text == merge.standard
+            and standard.count == merge.standard_count
+            and @is_match(standard, label, merge.difference)
+        }
+    })
+    and every standard in @labels {
+      every difference: Difference {
+        if @is_match(standard, label, difference) {
+          any merge in merges {
+            merge.standard == standard.text and merge.difference.distance <= difference.distance
+          }
+        }
+      }
+    }
 }
 
 pub spec fn Standards.is_match(

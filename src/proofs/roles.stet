@@ -1,0 +1,150 @@
+// Why `assign_roles` gives each label the role that the rules do.
+
+part of review
+
+spec fn has_text(labels: [Label], text: Str) -> Bool {
+  any label in labels { label.text == text }
+}
+
+spec fn is_by_frequency(labels: [Label]) -> Bool {
+  every j in 0..labels.size {
+    every i in 0..j {
+      labels[i].count > labels[j].count
+        or (labels[i].count == labels[j].count and labels[i].text < labels[j].text)
+    }
+  }
+}
+
+spec fn are_unfamiliar_labels(labels: [Label], column: Column) -> Bool {
+  is_by_frequency(labels)
+    and (every label in labels { label.count == column.count(label.text) })
+    and every text: Text { has_text(labels, text) == column.is_unfamiliar(text) }
+}
+
+// These say what's been gathered, once the labels in `done` have their roles.
+
+spec fn are_forms(standards: Standards, done: [Label], column: Column) -> Bool {
+  identical(standards.mapping, column.mapping)
+    and (every form in standards.labels {
+      form.count == column.count(form.text)
+        and column.role(form.text)
+          == if standards.doubtful.has(form.text) { :doubtful } else { :standard }
+    })
+    and every text: Text {
+      has_text(standards.labels, text)
+        == (column.role(text) != :variant and is_known(text, done, column))
+    }
+}
+
+spec fn is_known(text: Str, done: [Label], column: Column) -> Bool {
+  column.mapping.is_familiar(text) or has_text(done, text)
+}
+
+spec fn are_variants(variants: [Label], done: [Label], column: Column) -> Bool {
+  identical(variants, done.filter(label => column.role(label.text) != :standard))
+}
+
+// `merges` has the closest way in which each known candidate looks like `label`.
+spec fn are_candidates(merges: [Merge], done: [Label], label: Str, column: Column) -> Bool {
+  merges.all_distinct(merge => merge.standard)
+    and (every merge in merges {
+      merge.variant == label
+        and column.has_counts_of(merge)
+        and is_known(merge.standard, done, column)
+        and column.is_candidate(label, merge.standard, merge.difference)
+    })
+    and every other: Text {
+      every difference: Difference {
+        if is_known(other, done, column) and column.is_candidate(label, other, difference) {
+          any merge in merges {
+            merge.standard == other and merge.difference.distance <= difference.distance
+          }
+        }
+      }
+    }
+}
+
+spec fn is_next(label: Label, done: [Label], column: Column) -> Bool {
+  column.is_unfamiliar(label.text)
+    and label.count == column.count(label.text)
+    and every text: Text {
+      if column.mapping.is_familiar(text) or column.cleaned.counts.has(text) {
+        is_known(text, done, column) == column.is_ahead(text, label.text)
+      }
+    }
+}
+
+proof fn chosen_forms_come_first(standards: Standards, column: Column) {
+  require every label in standards.labels { is_clean(label, column.mapping, column.cleaned) }
+  require every text: Text {
+    has_text(standards.labels, text) == (column.mapping.standard_of.get(text) == text)
+  }
+
+  require standards.doubtful.is_empty() and identical(standards.mapping, column.mapping)
+  claim are_forms(standards, [], column)
+
+  prove every text: Text {
+    if column.mapping.is_familiar(text) {
+      column.role(text) == if column.mapping.clean(text) == text { :standard } else { :variant }
+    }
+  } by {
+    unfold column.role(text)
+  }
+}
+
+proof fn label_comes_next(labels: [Label], at: Size, column: Column) {
+  require are_unfamiliar_labels(labels, column), at < labels.size
+  claim is_next(labels[at], labels[..at], column)
+  claim not has_text(labels[..at], labels[at].text)
+}
+
+proof fn merges_are_candidates(
+  standards: Standards,
+  done: [Label],
+  label: Label,
+  merges: [Merge],
+  column: Column,
+) {
+  require are_forms(standards, done, column), standards.are_merges_for(label, merges)
+  require label.count == column.count(label.text)
+  claim are_candidates(merges, done, label.text, column)
+
+  prove every form in standards.labels {
+    every difference: Difference {
+      standards.is_match(form, label, difference)
+        == column.is_candidate(label.text, form.text, difference)
+    }
+  } by {
+    unfold column.is_alike(label.text, form.text, difference)
+  }
+}
+
+proof fn merges_give_the_role(done: [Label], label: Label, merges: [Merge], column: Column) {
+  require is_next(label, done, column),
+    label.count >= 2,
+    are_candidates(merges, done, label.text, column)
+
+  spec can_fold = any merge in merges { is_rare(merge, column.mapping, column.options) }
+  spec is_spelling = any merge in merges {
+    merge.difference.is_close() and is_upward(merge, column.mapping)
+  }
+
+  claim column.role(label.text)
+    == if not can_fold { :standard } else if is_spelling { :variant } else { :doubtful }
+
+  prove every merge in merges {
+    is_rare(merge, column.mapping, column.options) == column.may_fold(label.text, merge.standard)
+  } by {
+    unfold column.may_fold(label.text, merge.standard)
+  }
+
+  prove every other: Text {
+    if column.role(other) == :doubtful { not column.mapping.is_familiar(other) }
+  } by {
+    unfold column.role(other)
+  }
+
+  prove can_fold == column.is_rare(label.text)
+  prove is_spelling == column.is_spelling(label.text)
+  unfold column.role(label.text)
+}
