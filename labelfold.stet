@@ -7,6 +7,7 @@ import ./src/batch as batches
 import ./src/likeness
 import ./src/mapping as mappings
 import ./src/review
+import ./src/rules
 import ./src/standards
 
 // The labels of a column, and their counts.
@@ -32,6 +33,7 @@ pub type Difference = likeness.Difference
 // merged until it's passed to the mapping's `accept`.
 pub fn propose(mapping: Mapping, batch: Batch, options: Options = Options {}) -> Review {
   claim result.is_sound(mapping, mapping.apply(batch).batch, options)
+  claim rules.Column.of(mapping, batch, options).is_answered_by(result)
 
   review.propose(mapping, batch, options)
 }

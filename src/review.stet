@@ -1,6 +1,6 @@
 // Decides which labels of a batch are standard forms, and what to propose for the others.
 
-part proofs/roles
+part proofs/roles, proofs/lists
 
 import ./batch { Batch }
 import ./label { Label }
@@ -41,39 +41,96 @@ type Roles {
   variants: List<Label>,
   // What the new standard forms look like.
   lookalikes: List<Merge>,
+  column: ProofOnly<Column>,
+  labels: ProofOnly<List<Label>>,
 }
+  claim are_unfamiliar_labels(@labels, @column)
+  claim are_forms(@standards, @labels, @column)
+  claim are_variants(@variants, @labels, @column)
+  claim are_lookalikes(@lookalikes, @labels, @column)
 
 // Looks for a standard form for each label of the batch that the mapping doesn't know.
 pub fn propose(mapping: Mapping, batch: Batch, options: Options = Options {}) -> Review {
   claim result.is_sound(mapping, mapping.apply(batch).batch, options)
+  claim Column.of(mapping, batch, options).is_answered_by(result)
 
   cleaned = mapping.apply(batch)
+  spec column = Column { mapping, cleaned: cleaned.batch, options }
   rejections = Rejections.of(mapping)
   labels = by_frequency(cleaned.unfamiliar, cleaned.batch)
-  Roles { standards, variants, lookalikes } =
-    assign_roles(labels, mapping, cleaned.batch, rejections, options)
-  var review = Review { lookalikes }
+  prove every text: Text { cleaned.unfamiliar.has(text) == column.is_unfamiliar(text) }
+  prove are_unfamiliar_labels(labels, column)
+  roles = assign_roles(labels, mapping, cleaned.batch, rejections, options)
+  var review = judge_variants(roles, mapping, rejections, options)
+  review.hold_back(contested_variants(review.proposals, mapping))
+  review.hold_back(contested_chains(review.proposals, mapping))
+  prove column.is_answered_by(review)
+  spec unsorted = review
+  review.lookalikes.sort_by(merge => (-merge.variant_count, merge.variant[..]))
+  prove every label: Text {
+    rules.times_listed(review, label) == rules.times_listed(unsorted, label)
+  }
 
-  // Variants wait until all the standard forms are known, since a rarer one may be as close.
-  for label in variants {
-    invariant review.is_sound(mapping, cleaned.batch, options)
+  proof answers_are_sound(review, column)
+  review
+}
 
-    var merges = standards.merges_for(label, rejections)
-    if standards.doubtful.has(label.text) {
+// Variants wait until all the standard forms are known, since a rarer one may be as close.
+fn judge_variants(
+  roles: Roles,
+  mapping: Mapping,
+  rejections: Rejections,
+  options: Options,
+) -> Review {
+  spec column = roles.column
+  spec labels = roles.labels
+  proved require identical(column.mapping, mapping), column.options == options
+  proved require rejections.is_index_of(mapping)
+  claim column.is_answered_by(result)
+  claim every merge in result.lookalikes { not column.may_fold(merge.variant, merge.standard) }
+
+  var review = Review { lookalikes: roles.lookalikes }
+  proof only_variants_are_left(roles.variants, roles.lookalikes, labels, column)
+  for at, label in roles.variants {
+    invariant every merge in review.proposals { column.is_proposal(merge) }
+    invariant every tie in review.ties { column.is_tie(tie) }
+    invariant every merge in review.lookalikes {
+      column.is_lookalike(merge) and not column.may_fold(merge.variant, merge.standard)
+    }
+
+    invariant every text: Text {
+      rules.times_listed(review, text) == Int(
+        column.has_match(text)
+          and (column.role(text) == :standard or has_text(roles.variants[..at], text))
+      )
+    }
+
+    var merges = roles.standards.merges_for(label, rejections)
+    proof merges_are_candidates(roles.standards, labels, label, merges, column)
+    spec candidates = merges
+    if roles.standards.doubtful.has(label.text) {
       merges.retain(merge => not is_into_own_spelling(merge, mapping))
     }
 
-    match judge(merges, mapping, options) {
+    proof candidates_give_the_matches(roles.standards, labels, label, candidates, merges, column)
+    proof closest_are_the_choices(label.text, merges, column)
+    verdict = judge(merges, mapping, options)
+    proof verdict_is_right(label.text, merges, verdict, column)
+    prove rules.times_listed(review, label.text) == 0
+    spec before = review
+    match verdict {
       :unmatched => {}
       :proposed(merge) => review.proposals.push(merge)
       :apart(merge) => review.lookalikes.push(merge)
       :tied(choices) => review.ties.push(Tie { variant: label.text, choices })
     }
+
+    prove every text: Text {
+      rules.times_listed(review, text)
+        == rules.times_listed(before, text) + Int(text == label.text and column.has_match(text))
+    }
   }
 
-  review.hold_back(contested_variants(review.proposals, mapping))
-  review.hold_back(contested_chains(review.proposals, mapping))
-  review.lookalikes.sort_by(merge => (-merge.variant_count, merge.variant[..]))
   review
 }
 
@@ -88,8 +145,7 @@ fn assign_roles(
   spec column = Column { mapping, cleaned, options }
   proved require rejections.is_index_of(mapping)
   proved require are_unfamiliar_labels(labels, column)
-  claim are_forms(result.standards, labels, column)
-  claim are_variants(result.variants, labels, column)
+  claim identical(result.column, column)
 
   var standards = chosen_standards(mapping, cleaned)
   var variants = List<Label>()
@@ -98,6 +154,7 @@ fn assign_roles(
   for at, label in labels {
     invariant are_forms(standards, labels[..at], column)
     invariant are_variants(variants, labels[..at], column)
+    invariant are_lookalikes(lookalikes, labels[..at], column)
 
     proof label_comes_next(labels, at, column)
     prove labels[..at + 1] == labels[..at] + [label]
@@ -120,12 +177,21 @@ fn assign_roles(
 
       variants.push(label)
     } else {
-      lookalikes.append(closest(merges))
+      choices = closest(merges)
+      proof a_standard_form_lists_its_closest(
+        lookalikes,
+        labels[..at],
+        label,
+        merges,
+        choices,
+        column,
+      )
+      lookalikes.append(choices)
       standards.add(label)
     }
   }
 
-  Roles { standards, variants, lookalikes }
+  Roles { standards, variants, lookalikes, column: proof_only(column), labels: proof_only(labels) }
 }
 
 fn chosen_standards(mapping: Mapping, batch: Batch) -> Standards {
@@ -165,13 +231,7 @@ fn by_frequency(texts: [Text], batch: Batch) -> List<Label> {
 
 // Chooses among all the merges that one variant could make.
 fn judge(merges: [Merge], mapping: Mapping, options: Options) -> Verdict {
-  claim match result {
-    :unmatched => merges.is_empty()
-    :proposed(merge) => is_sole_closest(merge, merges) and is_rare_enough(merge, mapping, options)
-    :apart(merge) => is_sole_closest(merge, merges) and not is_rare_enough(merge, mapping, options)
-    :tied(choices) => choices.size >= 2
-      and every merge: Merge { choices.has(merge) == is_closest(merge, merges) }
-  }
+  claim is_verdict(result, merges, mapping, options)
 
   choices = closest(merges)
   match choices {
@@ -210,6 +270,9 @@ fn is_into_own_spelling(merge: Merge, mapping: Mapping) -> Bool {
 fn closest(merges: [Merge]) -> List<Merge> {
   claim every merge: Merge { result.has(merge) == is_closest(merge, merges) }
   claim result.is_empty() == merges.is_empty()
+  claim if merges.all_distinct(merge => merge.standard) {
+    result.all_distinct(merge => merge.standard)
+  }
 
   best = merges.min_by(merge => merge.difference.distance) else return []
   merges.filter(merge => merge.difference.distance == best.difference.distance)
@@ -220,6 +283,11 @@ fn Review.hold_back(edit self, variants: Set<Text>) {
   claim every merge in @proposals { (old @proposals).has(merge) }
   claim every merge in @lookalikes { (old @lookalikes).has(merge) or (old @proposals).has(merge) }
   claim identical(@ties, old @ties)
+  claim every label: Text {
+    if rules.times_listed(old self, label) <= 1 {
+      rules.times_listed(self, label) == rules.times_listed(old self, label)
+    }
+  }
 
   @lookalikes.append(@proposals.filter(merge => variants.has(merge.variant)))
   @proposals.retain(merge => not variants.has(merge.variant))
@@ -264,6 +332,19 @@ fn destination(label: Str, targets: Map<Text, Text>) -> Text {
 }
 
 // The claims above are written in these terms.
+
+spec fn is_verdict(verdict: Verdict, merges: [Merge], mapping: Mapping, options: Options) -> Bool {
+  match verdict {
+    :unmatched => merges.is_empty()
+    :proposed(merge) => is_sole_closest(merge, merges) and is_rare(merge, mapping, options)
+    :apart(merge) => is_sole_closest(merge, merges) and not is_rare(merge, mapping, options)
+    :tied(choices) => choices.size >= 2
+      and (every merge: Merge { choices.has(merge) == is_closest(merge, merges) })
+      and if merges.all_distinct(merge => merge.standard) {
+        choices.all_distinct(merge => merge.standard)
+      }
+  }
+}
 
 spec fn is_closest(merge: Merge, merges: [Merge]) -> Bool {
   merges.has(merge)

@@ -5,7 +5,7 @@ import ./batch { Batch }
 import ./keys { Keys }
 import ./likeness { Difference }
 import ./mapping { Mapping }
-import ./review { Options }
+import ./review { Options, Review, Tie }
 import ./standards { Merge }
 
 // How two labels differ. This is taken from `likeness.difference`, whose judgment is only tested.
@@ -60,6 +60,10 @@ pub spec fn is_folded_into(mapping: Mapping, variant: Str, standard: Str) -> Boo
 
 // A cleaned batch, under review.
 pub spec data Column { mapping: Mapping, cleaned: Batch, options: Options }
+
+pub spec fn Column.of(mapping: Mapping, batch: Batch, options: Options) -> Column {
+  Column { mapping, cleaned: mapping.apply(batch).batch, options }
+}
 
 pub spec fn Column.count(self, label: Str) -> Int { @cleaned.count(label) }
 
@@ -156,4 +160,124 @@ pub spec fn Column.is_candidate(self, label: Str, other: Str, difference: Differ
 
 pub spec fn Column.has_counts_of(self, merge: Merge) -> Bool {
   merge.variant_count == @count(merge.variant) and merge.standard_count == @count(merge.standard)
+}
+
+// Whether a review has to weigh `other` for `label`. A standard form has only the matches that are
+// ahead of it, and a doubtful label isn't a variant of its own spellings.
+pub spec fn Column.is_match(self, label: Str, other: Str, difference: Difference) -> Bool {
+  opaque
+  @is_unfamiliar(label) and @is_candidate(label, other, difference) and match @role(label) {
+    :standard => @is_ahead(other, label)
+    :doubtful => not (difference.is_close()
+      and @count(other) < @count(label)
+      and not @mapping.is_familiar(other))
+    :variant => true
+  }
+}
+
+// There's a merge for each of a label's matches, which is as close as that match can be.
+pub spec fn Column.are_matches(self, label: Str, merges: [Merge]) -> Bool {
+  merges.all_distinct(merge => merge.standard)
+    and (every merge in merges {
+      merge.variant == label
+        and @has_counts_of(merge)
+        and @is_match(label, merge.standard, merge.difference)
+    })
+    and every other: Text {
+      every difference: Difference {
+        if @is_match(label, other, difference) {
+          any merge in merges {
+            merge.standard == other and merge.difference.distance <= difference.distance
+          }
+        }
+      }
+    }
+}
+
+pub spec fn Column.has_match(self, label: Str) -> Bool {
+  opaque
+  any other: Text {
+    any difference: Difference { @is_match(label, other, difference) }
+  }
+}
+
+// No match of the label's is closer.
+pub spec fn Column.is_closest(self, label: Str, other: Str, difference: Difference) -> Bool {
+  @is_match(label, other, difference) and every rival: Text {
+    every rival_difference: Difference {
+      if @is_match(label, rival, rival_difference) {
+        difference.distance <= rival_difference.distance
+      }
+    }
+  }
+}
+
+// A merge that may be shown has the real counts, and is with one of its variant's closest matches.
+pub spec fn Column.is_choice(self, merge: Merge) -> Bool {
+  opaque
+  @has_counts_of(merge) and @is_closest(merge.variant, merge.standard, merge.difference)
+}
+
+// These merges are all of a label's closest matches, once each.
+pub spec fn Column.are_choices(self, label: Str, merges: [Merge]) -> Bool {
+  merges.all_distinct(merge => merge.standard)
+    and (every merge in merges { merge.variant == label and @is_choice(merge) })
+    and every other: Text {
+      every difference: Difference {
+        if @is_closest(label, other, difference) {
+          any merge in merges { merge.standard == other }
+        }
+      }
+    }
+}
+
+// `other` is closer to the label than any other match is.
+pub spec fn Column.is_only_choice(self, label: Str, other: Str) -> Bool {
+  opaque
+  any difference: Difference {
+    @is_match(label, other, difference) and every rival: Text {
+      every rival_difference: Difference {
+        if rival != other and @is_match(label, rival, rival_difference) {
+          difference.distance < rival_difference.distance
+        }
+      }
+    }
+  }
+}
+
+pub spec fn Column.is_proposable(self, label: Str, other: Str) -> Bool {
+  @is_only_choice(label, other) and @may_fold(label, other)
+}
+
+pub spec fn Column.is_proposal(self, merge: Merge) -> Bool {
+  @is_choice(merge) and @is_proposable(merge.variant, merge.standard)
+}
+
+pub spec fn Column.is_tie(self, tie: Tie) -> Bool {
+  opaque
+  @role(tie.variant) != :standard
+    and tie.choices.size >= 2
+    and @are_choices(tie.variant, tie.choices)
+}
+
+// A lookalike is a standard form itself, or has one closest match.
+pub spec fn Column.is_lookalike(self, merge: Merge) -> Bool {
+  @is_choice(merge)
+    and (@role(merge.variant) == :standard or @is_only_choice(merge.variant, merge.standard))
+}
+
+// How many entries a review has for a label. All its lookalikes count as one.
+pub spec fn times_listed(review: Review, label: Str) -> Int {
+  review.proposals.count(merge => merge.variant == label)
+    + review.ties.count(tie => tie.variant == label)
+    + Int(review.lookalikes.any(merge => merge.variant == label))
+}
+
+// Every entry is of the right kind, and a label is listed once if it has a match, and otherwise not
+// at all.
+pub spec fn Column.is_answered_by(self, review: Review) -> Bool {
+  (every merge in review.proposals { @is_proposal(merge) })
+    and (every tie in review.ties { @is_tie(tie) })
+    and (every merge in review.lookalikes { @is_lookalike(merge) })
+    and every label: Text { times_listed(review, label) == Int(@has_match(label)) }
 }

@@ -44,6 +44,16 @@ spec fn are_variants(variants: [Label], done: [Label], column: Column) -> Bool {
   identical(variants, done.filter(label => column.role(label.text) != :standard))
 }
 
+spec fn are_lookalikes(lookalikes: [Merge], done: [Label], column: Column) -> Bool {
+  (every merge in lookalikes {
+    column.is_choice(merge) and not column.may_fold(merge.variant, merge.standard)
+  })
+    and every text: Text {
+      lookalikes.any(merge => merge.variant == text)
+        == (column.role(text) == :standard and has_text(done, text) and column.has_match(text))
+    }
+}
+
 // `merges` has the closest way in which each known candidate looks like `label`.
 spec fn are_candidates(merges: [Merge], done: [Label], label: Str, column: Column) -> Bool {
   merges.all_distinct(merge => merge.standard)
