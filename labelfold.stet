@@ -6,6 +6,7 @@ pub module
 import ./src/batch as batches
 import ./src/likeness
 import ./src/mapping as mappings
+import ./src/promises
 import ./src/review
 import ./src/rules
 import ./src/standards
@@ -32,8 +33,20 @@ pub type Difference = likeness.Difference
 // Looks for a standard form for each label of the batch that the mapping doesn't know. Nothing is
 // merged until it's passed to the mapping's `accept`.
 pub fn propose(mapping: Mapping, batch: Batch, options: Options = Options {}) -> Review {
+  spec column = rules.Column.of(mapping, batch, options)
   claim result.is_sound(mapping, mapping.apply(batch).batch, options)
-  claim rules.Column.of(mapping, batch, options).is_answered_by(result)
+  claim column.is_answered_by(result)
+  claim promises.leaves_ties_to_the_user(result, column) by {
+    promises.ties_are_left_to_the_user(result, column)
+  }
+
+  claim promises.makes_no_needless_guess(result, column) by {
+    promises.no_guess_is_needless(result, column)
+  }
+
+  claim promises.folds_no_label_into_its_spelling(result, column) by {
+    promises.no_label_is_folded_into_its_spelling(result, column)
+  }
 
   review.propose(mapping, batch, options)
 }

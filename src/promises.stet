@@ -1,0 +1,152 @@
+// What a user can count on, whatever the finer rules are. Each promise is stated on its own, and
+// then shown to follow from `Column.is_answered_by`, so a mistake there would break its proof.
+
+import ./likeness { Difference }
+import ./review { Review }
+import ./rules { Column }
+import ./standards { Merge }
+
+// Rule 4. A label that's equally close to two standard forms gets no proposal. Unless it's a
+// standard form itself, it's in a tie that offers both.
+pub spec fn leaves_ties_to_the_user(review: Review, column: Column) -> Bool {
+  every first: Merge {
+    every second: Merge {
+      if first.variant == second.variant
+          and first.standard != second.standard
+          and is_closest(first, column)
+          and is_closest(second, column) {
+        is_left_open(review, first, second, column)
+      }
+    }
+  }
+}
+
+spec fn is_closest(merge: Merge, column: Column) -> Bool {
+  column.is_closest(merge.variant, merge.standard, merge.difference)
+}
+
+spec fn is_left_open(review: Review, first: Merge, second: Merge, column: Column) -> Bool {
+  (every merge in review.proposals { merge.variant != first.variant })
+    and (column.role(first.variant) == :standard or any tie in review.ties {
+      tie.variant == first.variant
+        and tie.choices.any(merge => merge.standard == first.standard)
+        and tie.choices.any(merge => merge.standard == second.standard)
+    })
+}
+
+pub proof fn ties_are_left_to_the_user(review: Review, column: Column) {
+  require column.is_answered_by(review)
+  claim leaves_ties_to_the_user(review, column)
+
+  prove every first: Merge {
+    every second: Merge {
+      if first.variant == second.variant
+          and first.standard != second.standard
+          and is_closest(first, column)
+          and is_closest(second, column) {
+        is_left_open(review, first, second, column)
+      }
+    }
+  } by {
+    a_tie_is_left_open(review, first, second, column)
+  }
+}
+
+proof fn a_tie_is_left_open(review: Review, first: Merge, second: Merge, column: Column) {
+  require column.is_answered_by(review),
+    first.variant == second.variant,
+    first.standard != second.standard
+  require is_closest(first, column), is_closest(second, column)
+  claim is_left_open(review, first, second, column)
+
+  label = first.variant
+  prove every other: Text { not column.is_only_choice(label, other) } by {
+    unfold column.is_only_choice(label, other)
+  }
+
+  prove column.has_match(label) by { unfold column.has_match(label) }
+  prove rules.times_listed(review, label) == 1
+  if column.role(label) != :standard {
+    prove review.ties.count(tie => tie.variant == label) == 1
+    if review.ties.first_where(tie => tie.variant == label) is some(tie) {
+      unfold column.is_tie(tie)
+    }
+  }
+}
+
+// Rule 8. A label is never proposed on a loose guess when a doubtful label with more rows differs
+// from it closely, unless that pair was rejected.
+pub spec fn makes_no_needless_guess(review: Review, column: Column) -> Bool {
+  every merge in review.proposals {
+    every other: Text {
+      merge.difference.is_close() or not is_spelling_of_doubtful(merge.variant, other, column)
+    }
+  }
+}
+
+spec fn is_spelling_of_doubtful(label: Str, other: Str, column: Column) -> Bool {
+  column.role(other) == :doubtful
+    and column.count(other) > column.count(label)
+    and rules.difference_between(label, other) is some(difference)
+    and difference.is_close()
+    and not rules.is_rejected(column.mapping, label, other)
+}
+
+pub proof fn no_guess_is_needless(review: Review, column: Column) {
+  require column.is_answered_by(review)
+  claim makes_no_needless_guess(review, column)
+
+  prove every merge in review.proposals {
+    every other: Text {
+      if is_spelling_of_doubtful(merge.variant, other, column) { merge.difference.is_close() }
+    }
+  } by {
+    unfold column.is_choice(merge)
+    unfold column.is_match(merge.variant, merge.standard, merge.difference)
+    if rules.difference_between(merge.variant, other) is some(difference) {
+      unfold column.is_alike(merge.variant, other, difference)
+      unfold column.is_match(merge.variant, other, difference)
+      prove column.is_match(merge.variant, other, difference)
+    }
+  }
+}
+
+// A doubtful label is never offered as a variant of a new label that's just a rarer way to write
+// it.
+pub spec fn folds_no_label_into_its_spelling(review: Review, column: Column) -> Bool {
+  every merge: Merge {
+    if is_offered(merge, review)
+        and column.role(merge.variant) == :doubtful
+        and merge.difference.is_close() {
+      column.mapping.is_familiar(merge.standard) or merge.standard_count >= merge.variant_count
+    }
+  }
+}
+
+spec fn is_offered(merge: Merge, review: Review) -> Bool {
+  review.proposals.has(merge)
+    or review.lookalikes.has(merge)
+    or any tie in review.ties { tie.choices.has(merge) }
+}
+
+pub proof fn no_label_is_folded_into_its_spelling(review: Review, column: Column) {
+  require column.is_answered_by(review)
+  claim folds_no_label_into_its_spelling(review, column)
+
+  prove every tie in review.ties {
+    every merge in tie.choices { column.is_choice(merge) }
+  } by {
+    unfold column.is_tie(tie)
+  }
+
+  prove every merge: Merge {
+    if column.is_choice(merge)
+        and column.role(merge.variant) == :doubtful
+        and merge.difference.is_close() {
+      column.mapping.is_familiar(merge.standard) or merge.standard_count >= merge.variant_count
+    }
+  } by {
+    unfold column.is_choice(merge)
+    unfold column.is_match(merge.variant, merge.standard, merge.difference)
+  }
+}
