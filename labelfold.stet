@@ -4,6 +4,7 @@
 pub module
 
 import ./src/batch as batches
+import ./src/chains
 import ./src/likeness
 import ./src/mapping as mappings
 import ./src/promises
@@ -35,7 +36,8 @@ pub type Difference = likeness.Difference
 pub fn propose(mapping: Mapping, batch: Batch, options: Options = Options {}) -> Review {
   spec column = rules.Column.of(mapping, batch, options)
   claim result.is_sound(mapping, mapping.apply(batch).batch, options)
-  claim column.is_answered_by(result)
+  claim column.is_answered_by(result) and column.is_held_back_for_a_reason(result)
+  claim chains.join_no_rejected_pair(result.proposals, mapping)
   claim promises.leaves_ties_to_the_user(result, column) by {
     promises.ties_are_left_to_the_user(result, column)
   }

@@ -1,8 +1,9 @@
 // Decides which labels of a batch are standard forms, and what to propose for the others.
 
-part proofs/roles, proofs/lists
+part proofs/roles, proofs/lists, proofs/holding_back
 
 import ./batch { Batch }
+import ./chains
 import ./label { Label }
 import ./likeness { Difference }
 import ./mapping { Mapping }
@@ -53,6 +54,8 @@ type Roles {
 pub fn propose(mapping: Mapping, batch: Batch, options: Options = Options {}) -> Review {
   claim result.is_sound(mapping, mapping.apply(batch).batch, options)
   claim Column.of(mapping, batch, options).is_answered_by(result)
+  claim Column.of(mapping, batch, options).is_held_back_for_a_reason(result)
+  claim chains.join_no_rejected_pair(result.proposals, mapping)
 
   cleaned = mapping.apply(batch)
   spec column = Column { mapping, cleaned: cleaned.batch, options }
@@ -62,9 +65,7 @@ pub fn propose(mapping: Mapping, batch: Batch, options: Options = Options {}) ->
   prove are_unfamiliar_labels(labels, column)
   roles = assign_roles(labels, mapping, cleaned.batch, rejections, options)
   var review = judge_variants(roles, mapping, rejections, options)
-  review.hold_back(contested_variants(review.proposals, mapping))
-  review.hold_back(contested_chains(review.proposals, mapping))
-  prove column.is_answered_by(review)
+  review.keep_rejected_pairs_apart(mapping, proof_only(column))
   spec unsorted = review
   review.lookalikes.sort_by(merge => (-merge.variant_count, merge.variant[..]))
   prove every label: Text {
@@ -278,10 +279,34 @@ fn closest(merges: [Merge]) -> List<Merge> {
   merges.filter(merge => merge.difference.distance == best.difference.distance)
 }
 
+fn Review.keep_rejected_pairs_apart(edit self, mapping: Mapping, column: ProofOnly<Column>) {
+  proved require identical(column.mapping, mapping),
+    column.is_answered_by(self),
+    column.is_held_back_for_a_reason(self)
+  claim column.is_answered_by(self) and column.is_held_back_for_a_reason(self)
+  claim chains.join_no_rejected_pair(@proposals, mapping)
+
+  spec wanted = @proposals
+  proof proposals_form_short_chains(self, column)
+  variants = chains.contested_variants(@proposals, mapping)
+  proof chains_are_real(@proposals, column)
+  @hold_back(variants)
+  prove column.is_answered_by(self) and column.is_held_back_for_a_reason(self)
+
+  proof chains.holding_back_cuts_chains(variants, wanted, mapping)
+  middles = chains.contested_chains(@proposals, mapping)
+  proof chains_are_real(@proposals, column)
+  @hold_back(middles)
+  proof chains.two_rounds_are_enough(wanted, variants, middles, mapping)
+}
+
 // Turns the proposals for these variants into lookalikes.
 fn Review.hold_back(edit self, variants: Set<Text>) {
-  claim every merge in @proposals { (old @proposals).has(merge) }
-  claim every merge in @lookalikes { (old @lookalikes).has(merge) or (old @proposals).has(merge) }
+  claim identical(@proposals, chains.without(variants, old @proposals))
+  claim every merge in @lookalikes {
+    (old @lookalikes).has(merge) or ((old @proposals).has(merge) and variants.has(merge.variant))
+  }
+
   claim identical(@ties, old @ties)
   claim every label: Text {
     if rules.times_listed(old self, label) <= 1 {
@@ -291,44 +316,6 @@ fn Review.hold_back(edit self, variants: Set<Text>) {
 
   @lookalikes.append(@proposals.filter(merge => variants.has(merge.variant)))
   @proposals.retain(merge => not variants.has(merge.variant))
-}
-
-// Finds the rejected pairs whose labels would both be folded into the same standard form. At most
-// one of them belongs there, and only the user knows which.
-fn contested_variants(proposals: [Merge], mapping: Mapping) -> Set<Text> {
-  targets = Map.of(proposals, merge => (merge.variant, merge.standard))
-  var contested = Set<Text>()
-  for pair in mapping.rejected {
-    if targets.has(pair.0) and targets.get(pair.0) == targets.get(pair.1) {
-      contested.add(pair.0)
-      contested.add(pair.1)
-    }
-  }
-
-  contested
-}
-
-// Finds the doubtful labels whose loose guess would take one of their spellings to a label that it
-// was rejected for.
-fn contested_chains(proposals: [Merge], mapping: Mapping) -> Set<Text> {
-  targets = Map.of(proposals, merge => (merge.variant, merge.standard))
-  var contested = Set<Text>()
-  for pair in mapping.rejected {
-    sides = [mapping.clean(pair.0), mapping.clean(pair.1)]
-    if destination(sides[0], targets) != destination(sides[1], targets) { continue }
-    for side in sides {
-      if targets.get(side) is some(middle) and targets.has(middle) { contested.add(middle) }
-    }
-  }
-
-  contested
-}
-
-// Returns where a label ends up if every proposal is accepted. A chain has at most two steps, since
-// a doubtful label is only proposed on a loose guess, and attracts none.
-fn destination(label: Str, targets: Map<Text, Text>) -> Text {
-  next = targets.get(label) else return label
-  targets.get(next) else next
 }
 
 // The claims above are written in these terms.

@@ -281,3 +281,29 @@ pub spec fn Column.is_answered_by(self, review: Review) -> Bool {
     and (every merge in review.lookalikes { @is_lookalike(merge) })
     and every label: Text { times_listed(review, label) == Int(@has_match(label)) }
 }
+
+// Whether a label is `other`, or would be taken there by one or two merges that could be proposed.
+pub spec fn Column.leads_to(self, label: Str, other: Str) -> Bool {
+  opaque
+  label == other or @is_proposable(label, other) or any middle: Text {
+    @is_proposable(label, middle) and @is_proposable(middle, other)
+  }
+}
+
+// Whether a label is on the way from either side of a rejected pair to where both would end up.
+pub spec fn Column.is_contested(self, label: Str) -> Bool {
+  opaque
+  any pair in @mapping.rejected {
+    first = @mapping.clean(pair.0)
+    second = @mapping.clean(pair.1)
+    (@leads_to(first, label) or @leads_to(second, label))
+      and any end: Text { @leads_to(first, end) and @leads_to(second, end) }
+  }
+}
+
+// Only a rejection makes a lookalike of a merge that could be proposed.
+pub spec fn Column.is_held_back_for_a_reason(self, review: Review) -> Bool {
+  every merge in review.lookalikes {
+    not @may_fold(merge.variant, merge.standard) or @is_contested(merge.variant)
+  }
+}
