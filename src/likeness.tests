@@ -28,6 +28,7 @@ expect between("Research and Development", "R&D") == :truncation
 expect between("Sales", each("Sales Dept", "Dept. of Sales")) == :containment
 expect between("Sales Team", "Team North Sales") == :containment
 expect between("Sales Team", "Legal Team") is none
+expect between("Sales Sales", "Sales Team") is none
 expect between("Art", "Smart") is none
 
 test "the shorter a label is, the less it may differ" {
@@ -37,7 +38,18 @@ test "the shorter a label is, the less it may differ" {
   expect between("Finance", "Fynanse") is none and between("Finances", "Fynanses") == :two_typos
 }
 
+test "numbers don't count toward the letters that a label needs" {
+  expect between("Cat 2024", "Car 2024") is none and between("Cats 2024", "Cars 2024") == :one_typo
+}
+
+test "a typo may be beside a lone letter, or make one" {
+  expect between("Plan A", "Plna A") == :one_typo
+  expect between("Head of IT", "Head f IT") == :one_typo
+}
+
 test "a lone letter or a negation changes the meaning" {
+  expect between("Блок А", "Блок Б") is none
+  expect between("Parking", "No Parking") is none
   expect between("Plan A", "Plan B") is none
   expect between("Vitamin C Tablets", "Vitamin D Tablets") is none
   expect between("Smoker", "Non-smoker") is none
@@ -58,4 +70,16 @@ test "labels with different numbers or symbols are never alike" {
   expect between("C", each("C++", "C#")) is none
   expect between("Age <18", "Age >18") is none
   expect between("👍", "👎") is none
+}
+
+test "each close difference beats the next, and no loose guess beats another" {
+  expect Difference.all.map(each => (each.name, each.distance, each.is_close())) == [
+    ("case", 0, true),
+    ("punctuation", 1, true),
+    ("word_order", 2, true),
+    ("one_typo", 3, true),
+    ("truncation", 4, false),
+    ("containment", 4, false),
+    ("two_typos", 4, false),
+  ]
 }

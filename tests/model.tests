@@ -249,6 +249,21 @@ fn expect_agreement(mapping: Mapping, model: Model, picks: Picks) {
     expect standards_for(name, review.proposals) == if is_proposed { labels(choices) } else { [] }
     expect standards_for(name, tied) == if is_tied { labels(choices) } else { [] }
     expect standards_for(name, review.lookalikes) == if is_apart { labels(choices) } else { [] }
+    for merge in review.proposals + tied + review.lookalikes {
+      if merge.variant != name.label { continue }
+      expect merge.difference.distance == model.distance_to(name, choices[0])
+
+      // `via` is the label that it's so close to, if that isn't the standard form itself.
+      like = Name.all.first_where(each => each.label == (merge.via else merge.standard))
+        else panic("an unknown label")
+      expect model.clean(like).label == merge.standard
+        and distance(name, like) == merge.difference.distance
+    }
+  }
+
+  // Each list has the most common variant first, and equal counts go by spelling.
+  for merges in [review.proposals, tied, review.lookalikes] {
+    expect merges.map(merge => (-merge.variant_count, merge.variant[..])).is_sorted()
   }
 
   // The order of the rows makes no difference.
