@@ -114,7 +114,18 @@ pub fn Standards.add_doubtful(edit self, take label: Label) {
 
   claim identical(@mapping, old @mapping)
 
+  spec before = @doubtful_by_fingerprint
   file_fingerprints(edit @doubtful_by_fingerprint, label.keys, @labels.size)
+
+  // Without this step, the search for a proof only sometimes succeeds.
+  prove every fingerprint: u64 {
+    every at in filed_under(@doubtful_by_fingerprint, fingerprint) {
+      at == @labels.size or (at < @labels.size and @doubtful.has(@labels[at].text))
+    }
+  } by {
+    prove at == @labels.size or filed_under(before, fingerprint).has(at)
+  }
+
   @doubtful.add(label.text)
   @labels.push(label)
 }
