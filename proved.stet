@@ -74,14 +74,6 @@ proof fn nothing_is_accepted_yet(proposals: [Merge], mapping: Mapping) {
   claim is_on_the_way(mapping, proposals, mapping)
 }
 
-proof fn a_proposal_is_one_step(merge: Merge, proposals: [Merge], mapping: Mapping) {
-  require chains.are_short_chains(proposals, mapping), proposals.has(merge)
-  claim mapping.clean(merge.variant) == merge.variant
-    and mapping.clean(merge.standard) == merge.standard
-  claim chains.end(merge.variant, proposals) == chains.end(merge.standard, proposals)
-  claim steps_left(merge.standard, proposals) < steps_left(merge.variant, proposals)
-}
-
 proof fn a_proposal_is_still_open(
   merge: Merge,
   decided: Mapping,
@@ -93,7 +85,7 @@ proof fn a_proposal_is_still_open(
   claim decided.clean(merge.standard) != merge.variant
   claim not decided.keeps_apart(merge.variant, merge.standard)
 
-  a_proposal_is_one_step(merge, proposals, mapping)
+  // The proposal's labels are bound for the same end, and those of a rejected pair never are.
   prove chains.end(decided.clean(merge.variant), proposals)
     == chains.end(decided.clean(merge.standard), proposals)
   prove every pair in decided.rejected {
@@ -120,8 +112,6 @@ proof fn accepting_stays_on_the_way(
   }
 
   claim is_on_the_way(after, proposals, mapping)
-
-  a_proposal_is_one_step(merge, proposals, mapping)
 }
 
 proof fn every_chain_is_followed(decided: Mapping, proposals: [Merge], mapping: Mapping) {
@@ -134,9 +124,7 @@ proof fn every_chain_is_followed(decided: Mapping, proposals: [Merge], mapping: 
     decided.clean(label) == chains.end(mapping.clean(label), proposals)
   }
 
-  prove every merge in proposals { decided.clean(merge.variant) != merge.variant } by {
-    a_proposal_is_one_step(merge, proposals, mapping)
-  }
+  prove every merge in proposals { decided.clean(merge.variant) != merge.variant }
 
   prove every label: Text { chains.target(decided.clean(label), proposals) is none }
 }

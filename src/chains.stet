@@ -182,10 +182,6 @@ pub proof fn holding_back_cuts_chains(held: Set<Text>, proposals: [Merge], mappi
   }
 
   claim are_short_chains(kept, mapping)
-
-  prove every label: Text {
-    target(label, kept) == if held.has(label) { none } else { target(label, proposals) }
-  }
 }
 
 // Holding back the contested variants, and then the contested chains, parts every rejected pair.
@@ -212,7 +208,6 @@ pub proof fn two_rounds_are_enough(
   prove every pair in mapping.rejected {
     not would_join(pair, without(middles, fewer), mapping)
   } by {
-    prove not share_a_step(pair, fewer)
     a_pair_is_parted(pair, fewer, without(middles, fewer), middles, mapping)
   }
 }

@@ -22,7 +22,6 @@ pub fn of(keys: Keys) -> List<u64> {
 
   var characters = keys.characters()
   characters.dedup()
-  prove every char: Char { characters.has(char) == keys.joined.has(char) }
   prove every char: Char {
     whole -% weight(char) == wrapped(seed(keys.figures) + total(keys.joined) - weight(char))
   }
@@ -33,7 +32,6 @@ pub fn of(keys: Keys) -> List<u64> {
     shortened.has(wrapped(seed(keys.figures) + total(keys.joined) - weight(char)))
   }
 
-  prove whole == wrapped(seed(keys.figures) + total(keys.joined))
   prove every fingerprint: u64 {
     if is_filed_under(keys, fingerprint) { fingerprint == whole or shortened.has(fingerprint) }
   }
@@ -80,7 +78,6 @@ pub proof fn close_labels_are_filed_together(first: Keys, second: Keys) {
     prove is_filed_under(first, shared) and is_filed_under(second, shared)
   } else {
     prove is_permutation(first.joined, second.joined)
-    permutation_sum(first.joined, second.joined, char => Int(weight(char)))
     shared = wrapped(seed(first.figures) + total(first.joined))
     prove is_filed_under(first, shared) and is_filed_under(second, shared)
   }
@@ -108,8 +105,6 @@ proof fn one_typo_loses_one_weight(first: [Char], second: [Char]) {
   claim lost.1 == 0 or any char in second { lost.1 == weight(char) }
 
   if first.size > 0 and second.size > 0 {
-    prove total(first) == weight(first[0]) + total(first[1..])
-    prove total(second) == weight(second[0]) + total(second[1..])
     if first[0] == second[0] { one_typo_loses_one_weight(first[1..], second[1..]) }
   }
 }

@@ -109,6 +109,7 @@ pub proof fn reordering_keeps_characters(first: [Text], second: [Text]) {
   prove every char: Char {
     characters_in(first).count_of(char) == characters_in(second).count_of(char)
   } by {
+    // A character's count is a sum over the words, which is the same in any order.
     counts_add_up(first, char)
     counts_add_up(second, char)
     permutation_sum(first, second, word => word.chars.remaining().count_of(char))
@@ -126,6 +127,5 @@ pub proof fn shortening_keeps_characters(shorter: [Text], longer: [Text]) {
     shortening_keeps_characters(shorter[1..], longer[1..])
     prove characters_in(shorter) == shorter[0].chars.remaining() + characters_in(shorter[1..])
     prove characters_in(longer) == longer[0].chars.remaining() + characters_in(longer[1..])
-    a_prefix_has_the_first_characters(shorter[0], longer[0])
   }
 }

@@ -60,11 +60,8 @@ proof fn a_tie_is_left_open(review: Review, first: Merge, second: Merge, column:
   claim is_left_open(review, first, second, column)
 
   label = first.variant
-  prove every other: Text { not column.is_only_choice(label, other) } by {
-    unfold column.is_only_choice(label, other)
-  }
+  prove every other: Text { not column.is_only_choice(label, other) }
 
-  prove column.has_match(label) by { unfold column.has_match(label) }
   prove rules.times_listed(review, label) == 1
   if column.role(label) != :standard {
     prove review.ties.count(tie => tie.variant == label) == 1
@@ -105,8 +102,6 @@ pub proof fn no_guess_is_needless(review: Review, column: Column) {
     unfold column.is_match(merge.variant, merge.standard, merge.difference)
     if rules.difference_between(merge.variant, other) is some(difference) {
       unfold column.is_alike(merge.variant, other, difference)
-      unfold column.is_match(merge.variant, other, difference)
-      prove column.is_match(merge.variant, other, difference)
     }
   }
 }
@@ -133,20 +128,11 @@ pub proof fn no_label_is_folded_into_its_spelling(review: Review, column: Column
   require column.is_answered_by(review)
   claim folds_no_label_into_its_spelling(review, column)
 
-  prove every tie in review.ties {
-    every merge in tie.choices { column.is_choice(merge) }
-  } by {
-    unfold column.is_tie(tie)
-  }
-
   prove every merge: Merge {
     if column.is_choice(merge)
         and column.role(merge.variant) == :doubtful
         and merge.difference.is_close() {
       column.mapping.is_familiar(merge.standard) or merge.standard_count >= merge.variant_count
     }
-  } by {
-    unfold column.is_choice(merge)
-    unfold column.is_match(merge.variant, merge.standard, merge.difference)
   }
 }

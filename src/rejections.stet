@@ -34,9 +34,7 @@ pub fn Rejections.of(mapping: Mapping) -> Rejections {
   claim result.is_index_of(mapping)
 
   var rejections = Rejections { pairs: Set(), by_characters: Map() }
-  for at, pair in mapping.rejected {
-    invariant rejections.has_just(mapping.rejected[..at], mapping)
-
+  for pair in mapping.rejected {
     rejections.add(mapping.clean(pair.0), mapping.clean(pair.1))
     rejections.add(mapping.clean(pair.1), mapping.clean(pair.0))
   }
@@ -55,7 +53,6 @@ fn Rejections.add(edit self, first: Str, second: Str) {
   // Rejecting "polish" for "Polish" is about their formatting, so it says nothing of "POLISH".
   left = Keys.of(first)
   right = Keys.of(second)
-  prove left.are_of(first) and right.are_of(second)
   proof rules.keys_give_the_difference(first, left, second, right)
   if is_reformatted(left, right) { return }
   @by_characters.get_or_insert((left.characters(), right.characters()), [])

@@ -42,6 +42,7 @@ type Roles {
   variants: List<Label>,
   // What the new standard forms look like.
   lookalikes: List<Merge>,
+  // The column, and its unfamiliar labels, which the claims are about.
   column: ProofOnly<Column>,
   labels: ProofOnly<List<Label>>,
 }
@@ -62,15 +63,10 @@ pub fn propose(mapping: Mapping, batch: Batch, options: Options = Options {}) ->
   rejections = Rejections.of(mapping)
   labels = by_frequency(cleaned.unfamiliar, cleaned.batch)
   prove every text: Text { cleaned.unfamiliar.has(text) == column.is_unfamiliar(text) }
-  prove are_unfamiliar_labels(labels, column)
   roles = assign_roles(labels, mapping, cleaned.batch, rejections, options)
   var review = judge_variants(roles, mapping, rejections, options)
   review.keep_rejected_pairs_apart(mapping, proof_only(column))
-  spec unsorted = review
   review.lookalikes.sort_by(merge => (-merge.variant_count, merge.variant[..]))
-  prove every label: Text {
-    rules.times_listed(review, label) == rules.times_listed(unsorted, label)
-  }
 
   proof answers_are_sound(review, column)
   review
@@ -93,12 +89,6 @@ fn judge_variants(
   var review = Review { lookalikes: roles.lookalikes }
   proof only_variants_are_left(roles.variants, roles.lookalikes, labels, column)
   for at, label in roles.variants {
-    invariant every merge in review.proposals { column.is_proposal(merge) }
-    invariant every tie in review.ties { column.is_tie(tie) }
-    invariant every merge in review.lookalikes {
-      column.is_lookalike(merge) and not column.may_fold(merge.variant, merge.standard)
-    }
-
     invariant every text: Text {
       rules.times_listed(review, text) == Int(
         column.has_match(text)
@@ -114,7 +104,6 @@ fn judge_variants(
     }
 
     proof candidates_give_the_matches(roles.standards, labels, label, candidates, merges, column)
-    proof closest_are_the_choices(label.text, merges, column)
     verdict = judge(merges, mapping, options)
     proof verdict_is_right(label.text, merges, verdict, column)
     prove rules.times_listed(review, label.text) == 0
@@ -293,7 +282,6 @@ fn Review.keep_rejected_pairs_apart(edit self, mapping: Mapping, column: ProofOn
   @hold_back(variants)
   prove column.is_answered_by(self) and column.is_held_back_for_a_reason(self)
 
-  proof chains.holding_back_cuts_chains(variants, wanted, mapping)
   middles = chains.contested_chains(@proposals, mapping)
   proof chains_are_real(@proposals, column)
   @hold_back(middles)

@@ -224,9 +224,6 @@ fn Standards.search(self, label: Label) -> List<Hit> {
     every difference: Difference {
       if @attracts(standard, label, difference) { has_hit(hits, index, difference) }
     }
-  } by {
-    cases rules.difference_between(label.text, standard.text) == difference,
-      @doubtful.has(standard.text)
   }
 
   closest_of_each(hits)
@@ -410,10 +407,6 @@ fn Standards.doubtful_candidates(self, label: Label) -> Set<Size> {
   var candidates = Set<Size>()
   wanted = fingerprints.of(label.keys)
   for at, fingerprint in wanted {
-    invariant every index in candidates {
-      index < @labels.size and @labels[index].count > label.count
-    }
-
     invariant every earlier in wanted[..at] {
       every index in filed_under(@doubtful_by_fingerprint, earlier) {
         @labels[index].count <= label.count or candidates.has(index)

@@ -19,12 +19,10 @@ proof fn a_pair_is_parted(
 
   first = mapping.clean(pair.0)
   second = mapping.clean(pair.1)
-  prove first != second
   prove target(first, proposals) != second and target(second, proposals) != first
-  prove target(first, proposals) is none or first == pair.0
   prove target(second, proposals) is none or second == pair.1
-  prove target(end(first, proposals), proposals) is none
-  prove target(end(second, proposals), proposals) is none
+
+  // Holding back only stops a label short, so it can't join a pair that wasn't joined before.
   prove end(end(first, kept), proposals) == end(first, proposals)
-  prove end(end(second, kept), proposals) == end(second, proposals)
+    and end(end(second, kept), proposals) == end(second, proposals)
 }

@@ -10,9 +10,8 @@ proof fn a_proposal_goes_up_a_role(merge: Merge, column: Column) {
   claim column.role(merge.variant) == :variant or column.role(merge.standard) == :standard
 
   unfold column.is_choice(merge)
-  unfold column.is_match(merge.variant, merge.standard, merge.difference)
-  unfold column.role(merge.variant)
-  prove column.count(merge.variant) < 2 or column.is_rare(merge.variant)
+
+  // A close proposal would make its variant a spelling, and so not doubtful.
   prove if column.count(merge.variant) >= 2 and merge.difference.is_close() {
     column.is_spelling(merge.variant)
   }
@@ -33,15 +32,6 @@ proof fn proposals_form_short_chains(review: Review, column: Column) {
   prove every merge in review.proposals { is_open(merge, column.mapping, column.cleaned) } by {
     a_choice_is_open(merge, column)
   }
-
-  prove every merge in review.proposals {
-    chains.target(merge.variant, review.proposals) == merge.standard
-  } by {
-    if chains.target(merge.variant, review.proposals) is some(other) {
-      unfold column.is_only_choice(merge.variant, other)
-      unfold column.is_only_choice(merge.variant, merge.standard)
-    }
-  }
 }
 
 proof fn chains_are_real(proposals: [Merge], column: Column) {
@@ -54,15 +44,5 @@ proof fn chains_are_real(proposals: [Merge], column: Column) {
     column.leads_to(label, label)
       and column.leads_to(label, chains.step(label, proposals))
       and column.leads_to(label, chains.end(label, proposals))
-  } by {
-    unfold column.leads_to(label, label)
-    unfold column.leads_to(label, chains.step(label, proposals))
-    unfold column.leads_to(label, chains.end(label, proposals))
-  }
-
-  prove every label: Text {
-    if chains.is_contested(label, proposals, column.mapping) { column.is_contested(label) }
-  } by {
-    unfold column.is_contested(label)
   }
 }

@@ -2,27 +2,6 @@
 
 part of review
 
-proof fn a_standard_form_has_its_candidates(
-  done: [Label],
-  label: Label,
-  merges: [Merge],
-  column: Column,
-) {
-  require is_next(label, done, column), are_candidates(merges, done, label.text, column)
-  require column.role(label.text) == :standard
-  claim column.are_matches(label.text, merges)
-
-  prove every other: Text {
-    every difference: Difference {
-      column.is_match(label.text, other, difference)
-        == (is_known(other, done, column) and column.is_candidate(label.text, other, difference))
-    }
-  } by {
-    unfold column.is_match(label.text, other, difference)
-    roles_are_of_real_labels(other, column)
-  }
-}
-
 proof fn a_standard_form_lists_its_closest(
   lookalikes: [Merge],
   done: [Label],
@@ -38,22 +17,8 @@ proof fn a_standard_form_lists_its_closest(
     every merge in choices { is_closest(merge, merges) }
   claim are_lookalikes(lookalikes + choices, done + [label], column)
 
-  a_standard_form_has_its_candidates(done, label, merges, column)
   closest_are_the_choices(label.text, merges, column)
   prove choices.is_empty() or (choices.has(choices[0]) and choices[0].variant == label.text)
-  prove every text: Text {
-    choices.any(merge => merge.variant == text) == (text == label.text and column.has_match(text))
-  }
-}
-
-proof fn roles_are_of_real_labels(text: Str, column: Column) {
-  claim column.role(text) == :variant or column.mapping.clean(text) == text
-  claim column.role(text) == :variant
-    or column.mapping.is_familiar(text)
-    or (column.is_unfamiliar(text) and column.count(text) >= 2)
-  claim if column.role(text) == :doubtful { column.is_unfamiliar(text) }
-
-  unfold column.role(text)
 }
 
 proof fn only_variants_are_left(
@@ -79,14 +44,6 @@ proof fn only_variants_are_left(
     lookalikes.any(merge => merge.variant == text)
       == (column.role(text) == :standard and column.has_match(text))
   }
-
-  prove every text: Text {
-    if column.has_match(text) { column.is_unfamiliar(text) }
-  } by {
-    unfold column.has_match(text)
-  }
-
-  prove labels.all_distinct(label => label.text)
 }
 
 proof fn candidates_give_the_matches(
@@ -110,18 +67,6 @@ proof fn candidates_give_the_matches(
   claim column.are_matches(label.text, merges)
 
   prove standards.doubtful.has(label.text) == (column.role(label.text) == :doubtful)
-  prove every other: Text {
-    if column.role(other) != :variant { is_known(other, labels, column) }
-  } by {
-    roles_are_of_real_labels(other, column)
-  }
-
-  prove merges.all_distinct(merge => merge.standard)
-  prove every merge in merges {
-    column.is_match(label.text, merge.standard, merge.difference)
-  } by {
-    unfold column.is_match(label.text, merge.standard, merge.difference)
-  }
 
   prove every other: Text {
     every difference: Difference {
@@ -132,14 +77,10 @@ proof fn candidates_give_the_matches(
       }
     }
   } by {
-    unfold column.is_match(label.text, other, difference)
     if candidates.first_where(merge => merge.standard == other) is some(merge) {
-      prove merge.difference.distance <= difference.distance
       if not column.mapping.is_familiar(other) {
         a_new_label_has_no_aliases(label.text, other, difference, merge.difference, column)
       }
-
-      prove merges.has(merge)
     }
   }
 }
@@ -155,9 +96,6 @@ proof fn a_new_label_has_no_aliases(
     column.is_alike(label, other, first),
     column.is_alike(label, other, second)
   claim first == second
-
-  unfold column.is_alike(label, other, first)
-  unfold column.is_alike(label, other, second)
 }
 
 proof fn closest_are_the_choices(label: Str, merges: [Merge], column: Column) {
@@ -170,21 +108,6 @@ proof fn closest_are_the_choices(label: Str, merges: [Merge], column: Column) {
   claim every merge in merges {
     is_rare(merge, column.mapping, column.options) == column.may_fold(label, merge.standard)
   }
-
-  unfold column.has_match(label)
-  prove every merge in merges {
-    if is_closest(merge, merges) { column.is_choice(merge) }
-  } by {
-    unfold column.is_choice(merge)
-  }
-
-  prove every merge in merges {
-    is_rare(merge, column.mapping, column.options) == column.may_fold(label, merge.standard)
-  } by {
-    unfold column.may_fold(label, merge.standard)
-  }
-
-  prove merges.is_empty() or column.is_match(label, merges[0].standard, merges[0].difference)
 }
 
 proof fn verdict_is_right(label: Str, merges: [Merge], verdict: Verdict, column: Column) {
@@ -204,14 +127,11 @@ proof fn verdict_is_right(label: Str, merges: [Merge], verdict: Verdict, column:
   closest_are_the_choices(label, merges, column)
   prove every merge in merges {
     if is_sole_closest(merge, merges) { column.is_only_choice(label, merge.standard) }
-  } by {
-    unfold column.is_only_choice(label, merge.standard)
   }
 
   if verdict is :tied(choices) {
     prove choices.has(choices[0])
     prove column.are_choices(label, choices)
-    unfold column.is_tie(Tie { variant: label, choices })
   }
 }
 
@@ -221,18 +141,6 @@ proof fn answers_are_sound(review: Review, column: Column) {
 
   prove every merge: Merge {
     if column.is_choice(merge) { is_open(merge, column.mapping, column.cleaned) }
-  } by {
-    a_choice_is_open(merge, column)
-  }
-
-  prove every merge in review.proposals { is_rare(merge, column.mapping, column.options) } by {
-    unfold column.may_fold(merge.variant, merge.standard)
-  }
-
-  prove every tie in review.ties {
-    every merge in tie.choices { column.is_choice(merge) }
-  } by {
-    unfold column.is_tie(tie)
   }
 }
 
@@ -241,8 +149,4 @@ proof fn a_choice_is_open(merge: Merge, column: Column) {
   claim is_open(merge, column.mapping, column.cleaned)
 
   unfold column.is_choice(merge)
-  unfold column.is_match(merge.variant, merge.standard, merge.difference)
-  unfold column.is_alike(merge.variant, merge.standard, merge.difference)
-  unfold rules.is_rejected(column.mapping, merge.variant, merge.standard)
-  roles_are_of_real_labels(merge.standard, column)
 }

@@ -92,14 +92,6 @@ proof fn chosen_forms_come_first(standards: Standards, column: Column) {
 
   require standards.doubtful.is_empty() and identical(standards.mapping, column.mapping)
   claim are_forms(standards, [], column)
-
-  prove every text: Text {
-    if column.mapping.is_familiar(text) {
-      column.role(text) == if column.mapping.clean(text) == text { :standard } else { :variant }
-    }
-  } by {
-    unfold column.role(text)
-  }
 }
 
 proof fn label_comes_next(labels: [Label], at: Size, column: Column) {
@@ -118,15 +110,6 @@ proof fn merges_are_candidates(
   require are_forms(standards, done, column), standards.are_merges_for(label, merges)
   require label.count == column.count(label.text)
   claim are_candidates(merges, done, label.text, column)
-
-  prove every form in standards.labels {
-    every difference: Difference {
-      standards.is_match(form, label, difference)
-        == column.is_candidate(label.text, form.text, difference)
-    }
-  } by {
-    unfold column.is_alike(label.text, form.text, difference)
-  }
 }
 
 proof fn merges_give_the_role(done: [Label], label: Label, merges: [Merge], column: Column) {

@@ -55,10 +55,6 @@ proof fn one_character(first: [Char], second: [Char]) {
     one_bit(character_bits(first[1..]), character_bits(second), first[0])
   }
 
-  if second.size > 0 {
-    one_bit(character_bits(first), character_bits(second[1..]), second[0])
-  }
-
   if first.size > 0 and second.size > 0 {
     one_bit(character_bits(first[1..]), character_bits(second[1..]), first[0])
   }
