@@ -90,28 +90,55 @@ with a `Conflict` and changes nothing. A batch refuses a negative count, or a to
 Int, with a `CountError`. To count a column a row at a time, call `batch.add(label)`.
 
 ## What's proved
+These hold for every input, of the calls that return. It isn't proved that a call never panics or runs
+out of memory.
+
+**Batches and the mapping**
+- A batch has exactly the counts that it was given, and refuses only a negative count or too large a total.
 - Applying a mapping twice gives the same labels and counts as applying it once.
 - Applying it keeps the total. Each cleaned label has the counts of exactly the labels that lead to it,
-  and exactly the unfamiliar labels are flagged.
+  no label is lost or invented, and exactly the unfamiliar labels are flagged, once each.
+- `accept` moves the variant and its own variants to the standard form, and changes no other label.
+  `accept` and `approve` make only the labels that they name familiar, and `reject` makes none.
+- A decision is refused exactly when it contradicts an earlier one, and then changes nothing.
 - No mapping merges a rejected pair, even by way of other labels, and even if its JSON was edited.
-- A rejection lasts until it's withdrawn. Until then no review offers that merge, either way round, or
-  between the standard forms that its labels were later folded into.
-- A proposal's variant is unfamiliar and isn't popular, and its standard form is much more common, as
-  the options define those.
-- Of the standard forms that are considered for a variant, one is chosen only if it's closer than all
-  the others. Otherwise all the closest are returned as a tie.
+  A rejection lasts until it's withdrawn.
 - A mapping reads back from its JSON unchanged.
 
+**What `propose` returns.** These proofs take as given whether two labels look alike, and how closely.
+A label's *matches* are the standard forms and doubtful labels that count for it, less the rejected ones.
+src/rules.stet defines all three from the labels, the counts and the decisions.
+- An unfamiliar label that has a match is in exactly one of the three lists, and no other label is in any.
+  The indexes that make the search fast miss no match.
+- Each merge has the real counts, and no match of its variant's is closer.
+- A proposal's variant isn't popular, and its standard form is much more common, as the options define
+  those, and is closer than every other match. Any such merge is proposed, unless it's one of several
+  that together would join a rejected pair.
+- A label that's equally close to two matches gets no proposal. It's in a tie that has just the closest
+  ones, unless it's a standard form itself, and then it's a lookalike.
+- No review offers a rejected merge, either way round, or between the standard forms that its labels were
+  later folded into, or in another case, punctuation or word order unless that was all that the two
+  differed in.
+- Any of a review's proposals can be accepted, in any order, if no other decision comes between. None is
+  refused, so no chain of them joins a rejected pair. Accepting them all cleans each label the same way,
+  whatever the order.
+- A label gets no proposal on a loose guess if a doubtful label with more rows differs from it closely,
+  unless that pair was rejected. A doubtful label isn't offered as a variant of an unfamiliar label
+  that has fewer rows and differs from it closely.
+
+The claims on a review are in labelfold.stet, and the one on accepting its proposals is in proved.stet.
+
 ## What's only tested
-- Which labels look alike and how closely, which are standard forms or doubtful, and that the right ones
-  are considered for each variant. So it's only tested that a review proposes anything, and that each
-  choice or tie reaches the right list.
-- That a doubtful label's own spellings get no loose guess, and that it isn't offered as their variant.
-- That all of a review's proposals can be accepted, in any order, so that no chain of them joins a
-  rejected pair.
-- That the order of rows doesn't matter.
-- That decisions carry over to a label in another case, punctuation or word order.
+- Which labels look alike, and how closely. That includes splitting a label into words, and the distances.
+- Just which proposals are held back, of those that together would join a rejected pair.
+- That a standard form's lookalikes are all of its closest matches, and that none is listed twice.
+- The order within each list, that the order of rows doesn't matter, and a merge's `via`.
+- The default options, and which earlier decision a `Conflict` names.
 
 Reviews are compared with a slow model over generated histories of decisions, and with made-up columns
-whose real values are known. Typos are compared with the textbook algorithm. NOTES.md has the finer
-rules, and the open questions.
+whose real values are known. Typos are compared with the textbook algorithm, and test/large_column.stet
+runs a column of 95,000 labels. NOTES.md has the finer rules, and the open questions.
+
+## What's checked at run time
+`Mapping.from_json` refuses a file in which a standard form doesn't lead to itself, or a rejected pair is
+merged. Making an `Options` with a `min_ratio` below 2 or a `popular_count` below 1 panics.
