@@ -7,7 +7,7 @@ import ./standards { Merge }
 
 // Finds the rejected pairs whose labels would both be folded into the same standard form. At most
 // one of them belongs there, and only the user knows which.
-pub fn contested_variants(proposals: [Merge], mapping: Mapping) -> Set<Text> {
+internal fn contested_variants(proposals: [Merge], mapping: Mapping) -> Set<Text> {
   proved require are_short_chains(proposals, mapping)
   claim every pair in mapping.rejected {
     if share_a_step(pair, proposals) { result.has(pair.0) and result.has(pair.1) }
@@ -37,7 +37,7 @@ pub fn contested_variants(proposals: [Merge], mapping: Mapping) -> Set<Text> {
 
 // Finds the doubtful labels whose loose guess would take one of their spellings to a label that it
 // was rejected for.
-pub fn contested_chains(proposals: [Merge], mapping: Mapping) -> Set<Text> {
+internal fn contested_chains(proposals: [Merge], mapping: Mapping) -> Set<Text> {
   proved require are_short_chains(proposals, mapping)
   claim every pair in mapping.rejected { has_middles_of(result, pair, proposals, mapping) }
   claim every label in result { is_contested(label, proposals, mapping) }

@@ -60,7 +60,7 @@ pub fn Standards.new(mapping: ProofOnly<Mapping>) -> Standards {
 }
 
 // Adds a standard form, with the variants that have been folded into it.
-pub fn Standards.add(edit self, take label: Label, variants: [Text] = []) {
+internal fn Standards.add(edit self, take label: Label, variants: [Text] = []) {
   proved require every each in @labels { each.text != label.text }
   proved require every text: Text {
     variants.has(text) == rules.is_folded_into(@mapping, text, label.text)
@@ -103,7 +103,7 @@ fn file_aliases(edit aliases: Aliases, variants: [Text], index: Size) {
 
 // Adds a label that's a standard form only for those that have fewer rows and differ closely. The
 // most common have to be added first.
-pub fn Standards.add_doubtful(edit self, take label: Label) {
+internal fn Standards.add_doubtful(edit self, take label: Label) {
   proved require every each in @labels { each.text != label.text }
   proved require every each in @labels { not @doubtful.has(each.text) or each.count >= label.count }
   proved require not @mapping.is_familiar(label.text)
@@ -154,7 +154,7 @@ fn file_fingerprints(edit index: Map<u64, List<Size>>, keys: Keys, at: Size) {
 }
 
 // Returns a merge into each standard form that looks like `label`, unless it was rejected.
-pub fn Standards.merges_for(self, label: Label, rejections: Rejections) -> List<Merge> {
+internal fn Standards.merges_for(self, label: Label, rejections: Rejections) -> List<Merge> {
   proved require rejections.is_index_of(@mapping)
   claim every merge in result {
     merge.variant == label.text
