@@ -91,7 +91,7 @@ Int, with a `CountError`. To count a column a row at a time, call `batch.add(lab
 
 ## What's proved
 These hold for every input, of the calls that return. It isn't proved that a call never panics or runs
-out of memory.
+out of memory, and the proofs assume that there's the memory to split any label into words.
 
 **Batches and the mapping**
 - A batch has exactly the counts that it was given, and refuses only a negative count or too large a total.
@@ -127,6 +127,7 @@ src/rules.stet defines all three from the labels, the counts and the decisions.
   that has fewer rows and differs from it closely.
 
 The claims on a review are in labelfold.stet, and the one on accepting its proposals is in proved.stet.
+Your own claims can rely on those in labelfold.stet, though your program then takes minutes to prove.
 
 ## What's only tested
 - Which labels look alike, and how closely. That includes splitting a label into words, and the distances.

@@ -90,16 +90,28 @@ fn role_of(char: Char) -> Role {
   }
 }
 
+// Every real text fits, but a proof's may be longer. The package's own proofs would pass without
+// testing for this, and those of a program that relies on its claims wouldn't.
+pub spec fn fits(text: Str) -> Bool { text.size <= Size.max_items() }
+
 // A label's keys, for claims. To a proof, this is none if making them would run out of memory.
 pub fn keys_of(label: Str) -> Keys? { Keys.of(label) }
 
 pub spec fn Keys.are_of(self, label: Str) -> Bool {
   opaque
-  label.size <= Size.max_items() and keys_of(label) == self
+  fits(label) and keys_of(label) == self
 }
 
 pub spec fn characters_in(words: [Text]) -> [Char] {
-  words.flat_map(word => word.chars.remaining())
+  if words.size == 0 {
+    []
+  } else {
+    characters_in(words[..words.size - 1]) + characters_of(words[words.size - 1])
+  }
+}
+
+spec fn characters_of(word: Str) -> [Char] {
+  if fits(word) { word.chars.remaining() } else { [] }
 }
 
 pub proof fn reordering_keeps_characters(first: [Text], second: [Text]) {
@@ -112,20 +124,22 @@ pub proof fn reordering_keeps_characters(first: [Text], second: [Text]) {
     // A character's count is a sum over the words, which is the same in any order.
     counts_add_up(first, char)
     counts_add_up(second, char)
-    permutation_sum(first, second, word => word.chars.remaining().count_of(char))
+    permutation_sum(first, second, word => characters_of(word).count_of(char))
   }
 }
 
 // If each of some words is cut short, they start with the same character and gain none.
 pub proof fn shortening_keeps_characters(shorter: [Text], longer: [Text]) {
-  require shorter.size <= longer.size
-  require every i, word in shorter { not word.is_empty() and longer[i].starts_with(word) }
+  require shorter.size <= longer.size, every word in longer { fits(word) }
+  require every i, word in shorter { word.size > 0 and longer[i].starts_with(word) }
+
   claim every char in characters_in(shorter) { characters_in(longer).has(char) }
   claim shorter.size == 0 or characters_in(shorter).first() == characters_in(longer).first()
 
   if shorter.size > 0 {
     shortening_keeps_characters(shorter[1..], longer[1..])
-    prove characters_in(shorter) == shorter[0].chars.remaining() + characters_in(shorter[1..])
-    prove characters_in(longer) == longer[0].chars.remaining() + characters_in(longer[1..])
+    first_word_comes_first(shorter)
+    first_word_comes_first(longer)
+    a_prefix_has_the_first_characters(shorter[0], longer[0])
   }
 }

@@ -2,7 +2,7 @@
 // claims are written in these terms. Nothing here runs, or knows of the indexes that a review uses.
 
 import ./batch { Batch }
-import ./keys { Keys }
+import ./keys { Keys, fits }
 import ./likeness { Difference }
 import ./mapping { Mapping }
 import ./review { Options, Review, Tie }
@@ -65,15 +65,24 @@ pub spec fn Column.of(mapping: Mapping, batch: Batch, options: Options) -> Colum
   Column { mapping, cleaned: mapping.apply(batch).batch, options }
 }
 
-pub spec fn Column.count(self, label: Str) -> Int { @cleaned.count(label) }
+pub spec fn Column.count(self, label: Str) -> Int {
+  if fits(label) { @cleaned.count(label) } else { 0 }
+}
+
+pub spec fn Column.is_familiar(self, label: Str) -> Bool {
+  fits(label) and @mapping.is_familiar(label)
+}
 
 pub spec fn Column.is_unfamiliar(self, label: Str) -> Bool {
-  @cleaned.counts.has(label) and not @mapping.is_familiar(label)
+  fits(label) and @cleaned.counts.has(label) and not @is_familiar(label)
 }
 
 pub spec fn Column.is_alike(self, label: Str, other: Str, difference: Difference) -> Bool {
   opaque
-  looks_like(@mapping, label, other, difference) and not is_rejected(@mapping, label, other)
+  fits(label)
+    and fits(other)
+    and looks_like(@mapping, label, other, difference)
+    and not is_rejected(@mapping, label, other)
 }
 
 // Whether `label` is rare, and `other` is much more common.
@@ -84,12 +93,11 @@ pub spec fn Column.may_fold(self, label: Str, other: Str) -> Bool {
 
   needed = @count(label) * @options.min_ratio
   @count(label) < @options.popular_count
-    and (needed <= @count(other)
-      or (@mapping.is_familiar(other) and needed <= @options.popular_count))
+    and (needed <= @count(other) or (@is_familiar(other) and needed <= @options.popular_count))
 }
 
 pub spec fn Column.is_above(self, other: Str, label: Str) -> Bool {
-  @mapping.is_familiar(other) or @count(other) > @count(label)
+  @is_familiar(other) or @count(other) > @count(label)
 }
 
 // Of two labels with equal counts, the first in the alphabet is ahead.
@@ -105,7 +113,7 @@ pub spec fn Column.role(self, label: Str) -> Role {
 
   decreases (@rank(label), 1)
 
-  if @mapping.is_familiar(label) {
+  if @is_familiar(label) {
     return if @mapping.clean(label) == label { :standard } else { :variant }
   }
 
@@ -117,7 +125,7 @@ pub spec fn Column.role(self, label: Str) -> Role {
 pub spec fn Column.is_rare(self, label: Str) -> Bool {
   decreases (@rank(label), 0)
 
-  not @mapping.is_familiar(label) and any other: Text {
+  not @is_familiar(label) and any other: Text {
     any difference: Difference {
       @is_above(other, label)
         and @is_alike(label, other, difference)
@@ -132,7 +140,7 @@ pub spec fn Column.is_rare(self, label: Str) -> Bool {
 pub spec fn Column.is_spelling(self, label: Str) -> Bool {
   decreases (@rank(label), 0)
 
-  not @mapping.is_familiar(label) and any other: Text {
+  not @is_familiar(label) and any other: Text {
     any difference: Difference {
       @is_above(other, label)
         and @is_alike(label, other, difference)
@@ -144,7 +152,7 @@ pub spec fn Column.is_spelling(self, label: Str) -> Bool {
 
 // This is lower for a label that's above another.
 spec fn Column.rank(self, label: Str) -> Int {
-  if @mapping.is_familiar(label) { 0 } else { Int.max_value() - @count(label) + 1 }
+  if @is_familiar(label) { 0 } else { Int.max_value() - @count(label) + 1 }
 }
 
 pub spec fn attracts(role: Role, difference: Difference) -> Bool {
@@ -168,9 +176,8 @@ pub spec fn Column.is_match(self, label: Str, other: Str, difference: Difference
   opaque
   @is_unfamiliar(label) and @is_candidate(label, other, difference) and match @role(label) {
     :standard => @is_ahead(other, label)
-    :doubtful => not (difference.is_close()
-      and @count(other) < @count(label)
-      and not @mapping.is_familiar(other))
+    :doubtful =>
+      not (difference.is_close() and @count(other) < @count(label) and not @is_familiar(other))
     :variant => true
   }
 }

@@ -17,12 +17,21 @@ pub fn Sketch.of(keys: Keys) -> Sketch {
   for at, char in keys.joined {
     invariant (characters | character_bits(keys.joined[at..])) == character_bits(keys.joined)
 
+    prove character_bits(keys.joined[at..])
+      == (character_bit(char) | character_bits(keys.joined[at + 1..]))
+    proof grouping_makes_no_difference(
+      characters,
+      character_bit(char),
+      character_bits(keys.joined[at + 1..]),
+    )
     characters |= character_bit(char)
   }
 
   for at, word in keys.words {
     invariant (words | word_bits(keys.words[at..])) == word_bits(keys.words)
 
+    prove word_bits(keys.words[at..]) == (word_bit(word) | word_bits(keys.words[at + 1..]))
+    proof grouping_makes_no_difference(words, word_bit(word), word_bits(keys.words[at + 1..]))
     words |= word_bit(word)
   }
 
@@ -60,7 +69,11 @@ spec fn character_bits(chars: [Char]) -> u64 {
 }
 
 spec fn word_bits(words: [Text]) -> u64 {
-  if words.size == 0 { 0 } else { word_bit(words[0]) | word_bits(words[1..]) }
+  if words.size == 0 { 0 } else { bit_of(words[0]) | word_bits(words[1..]) }
+}
+
+spec fn bit_of(word: Str) -> u64 {
+  if keys.fits(word) { word_bit(word) } else { 0 }
 }
 
 // Any two labels that look alike get past their sketches.

@@ -3,6 +3,7 @@
 part of keys
 
 proof fn joining_keeps_characters(words: [Text]) {
+  require every word in words { fits(word) and is_utf8(word) }
   claim is_utf8(words.join(""))
   claim codes(characters_in(words)) == utf8_chars(words.join(""))
 
@@ -13,11 +14,31 @@ proof fn joining_keeps_characters(words: [Text]) {
   }
 }
 
-proof fn decoding(word: Str) { claim codes(word.chars.remaining()) == utf8_chars(word) }
+proof fn decoding(word: Str) {
+  require fits(word), is_utf8(word)
+  claim codes(characters_of(word)) == utf8_chars(word)
+}
 
 spec fn codes(chars: [Char]) -> [Int] { chars.map(char => Int(u32(char))) }
 
 proof fn counts_add_up(words: [Text], char: Char) {
-  claim characters_in(words).count_of(char)
-    == words.sum(word => word.chars.remaining().count_of(char))
+  claim characters_in(words).count_of(char) == words.sum(word => characters_of(word).count_of(char))
+}
+
+proof fn first_word_comes_first(words: [Text]) {
+  require words.size > 0
+  claim characters_in(words) == characters_of(words[0]) + characters_in(words[1..])
+
+  if words.size > 1 { first_word_comes_first(words[..words.size - 1]) }
+}
+
+proof fn a_prefix_has_the_first_characters(prefix: Str, word: Str) {
+  require fits(word), word.starts_with(prefix), prefix.size > 0
+  claim characters_of(prefix).is_prefix_of(characters_of(word)) and characters_of(prefix).size > 0
+
+  decoding(prefix)
+  decoding(word)
+  prove word.bytes == prefix.bytes + word.bytes[prefix.size..]
+  utf8_chars_join(prefix, word.bytes[prefix.size..])
+  prove codes(characters_of(prefix)).is_prefix_of(codes(characters_of(word)))
 }

@@ -2,6 +2,11 @@
 
 part of sketch
 
+// Without this, `Sketch.of` takes a long search, which fails in a program that imports the package.
+proof fn grouping_makes_no_difference(first: u64, second: u64, third: u64) {
+  claim ((first | second) | third) == (first | (second | third))
+}
+
 proof fn characters_are_nested(part: [Char], whole: [Char]) {
   claim if every char in part { whole.has(char) } {
     (character_bits(part) & ~character_bits(whole)) == 0
@@ -27,7 +32,7 @@ proof fn words_are_nested(part: [Text], whole: [Text]) {
 }
 
 proof fn word_bit_is_set(words: [Text], word: Text) {
-  claim if words.has(word) { (word_bit(word) & ~word_bits(words)) == 0 }
+  claim if words.has(word) { (bit_of(word) & ~word_bits(words)) == 0 }
 }
 
 // How many characters' bits only one of two texts has.
