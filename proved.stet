@@ -22,7 +22,6 @@ pub fn accept_some(mapping: Mapping, batch: Batch, options: Options, picks: [Siz
 
   offered = labelfold.propose(mapping, batch, options).proposals
   var decided = copy mapping
-  proof nothing_is_accepted_yet(offered, mapping)
   for at, pick in picks {
     invariant is_on_the_way(decided, offered, mapping)
     invariant every earlier in picks[..at] {
@@ -69,11 +68,6 @@ spec fn is_on_the_way(decided: Mapping, proposals: [Merge], mapping: Mapping) ->
     }
 }
 
-proof fn nothing_is_accepted_yet(proposals: [Merge], mapping: Mapping) {
-  require chains.join_no_rejected_pair(proposals, mapping)
-  claim is_on_the_way(mapping, proposals, mapping)
-}
-
 proof fn a_proposal_is_still_open(
   merge: Merge,
   decided: Mapping,
@@ -85,9 +79,11 @@ proof fn a_proposal_is_still_open(
   claim decided.clean(merge.standard) != merge.variant
   claim not decided.keeps_apart(merge.variant, merge.standard)
 
-  // The proposal's labels are bound for the same end, and those of a rejected pair never are.
+  // The proposal's labels are bound for the same end.
   prove chains.end(decided.clean(merge.variant), proposals)
     == chains.end(decided.clean(merge.standard), proposals)
+
+  // Those of a rejected pair never are.
   prove every pair in decided.rejected {
     chains.end(decided.clean(pair.0), proposals) != chains.end(decided.clean(pair.1), proposals)
   }

@@ -121,9 +121,11 @@ pub proof fn reordering_keeps_characters(first: [Text], second: [Text]) {
   prove every char: Char {
     characters_in(first).count_of(char) == characters_in(second).count_of(char)
   } by {
-    // A character's count is a sum over the words, which is the same in any order.
+    // A character's count is a sum over the words.
     counts_add_up(first, char)
     counts_add_up(second, char)
+
+    // That sum is the same in any order.
     permutation_sum(first, second, word => characters_of(word).count_of(char))
   }
 }
@@ -139,7 +141,6 @@ pub proof fn shortening_keeps_characters(shorter: [Text], longer: [Text]) {
   if shorter.size > 0 {
     shortening_keeps_characters(shorter[1..], longer[1..])
     first_word_comes_first(shorter)
-    first_word_comes_first(longer)
     a_prefix_has_the_first_characters(shorter[0], longer[0])
   }
 }

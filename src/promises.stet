@@ -64,7 +64,6 @@ proof fn a_tie_is_left_open(review: Review, first: Merge, second: Merge, column:
 
   prove rules.times_listed(review, label) == 1
   if column.role(label) != :standard {
-    prove review.ties.count(tie => tie.variant == label) == 1
     if review.ties.first_where(tie => tie.variant == label) is some(tie) {
       unfold column.is_tie(tie)
     }
@@ -99,7 +98,6 @@ pub proof fn no_guess_is_needless(review: Review, column: Column) {
     }
   } by {
     unfold column.is_choice(merge)
-    unfold column.is_match(merge.variant, merge.standard, merge.difference)
     if rules.difference_between(merge.variant, other) is some(difference) {
       unfold column.is_alike(merge.variant, other, difference)
     }

@@ -19,11 +19,6 @@ pub fn Sketch.of(keys: Keys) -> Sketch {
 
     prove character_bits(keys.joined[at..])
       == (character_bit(char) | character_bits(keys.joined[at + 1..]))
-    proof grouping_makes_no_difference(
-      characters,
-      character_bit(char),
-      character_bits(keys.joined[at + 1..]),
-    )
     characters |= character_bit(char)
   }
 
@@ -31,7 +26,6 @@ pub fn Sketch.of(keys: Keys) -> Sketch {
     invariant (words | word_bits(keys.words[at..])) == word_bits(keys.words)
 
     prove word_bits(keys.words[at..]) == (word_bit(word) | word_bits(keys.words[at + 1..]))
-    proof grouping_makes_no_difference(words, word_bit(word), word_bits(keys.words[at + 1..]))
     words |= word_bit(word)
   }
 

@@ -35,10 +35,4 @@ proof fn first_word_comes_first(words: [Text]) {
 proof fn a_prefix_has_the_first_characters(prefix: Str, word: Str) {
   require fits(word), word.starts_with(prefix), prefix.size > 0
   claim characters_of(prefix).is_prefix_of(characters_of(word)) and characters_of(prefix).size > 0
-
-  decoding(prefix)
-  decoding(word)
-  prove word.bytes == prefix.bytes + word.bytes[prefix.size..]
-  utf8_chars_join(prefix, word.bytes[prefix.size..])
-  prove codes(characters_of(prefix)).is_prefix_of(codes(characters_of(word)))
 }

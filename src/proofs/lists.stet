@@ -66,8 +66,6 @@ proof fn candidates_give_the_matches(
 
   claim column.are_matches(label.text, merges)
 
-  prove standards.doubtful.has(label.text) == (column.role(label.text) == :doubtful)
-
   prove every other: Text {
     every difference: Difference {
       if column.is_match(label.text, other, difference) {

@@ -2,11 +2,6 @@
 
 part of sketch
 
-// Without this, `Sketch.of` takes a long search, which fails in a program that imports the package.
-proof fn grouping_makes_no_difference(first: u64, second: u64, third: u64) {
-  claim ((first | second) | third) == (first | (second | third))
-}
-
 proof fn characters_are_nested(part: [Char], whole: [Char]) {
   claim if every char in part { whole.has(char) } {
     (character_bits(part) & ~character_bits(whole)) == 0
