@@ -100,7 +100,8 @@ out of memory, and the proofs assume that there's the memory to split any label 
   no label is lost or invented, and exactly the unfamiliar labels are flagged, once each.
 - `accept` moves the variant and its own variants to the standard form, and changes no other label.
   `accept` and `approve` make only the labels that they name familiar, and `reject` makes none.
-- A decision is refused exactly when it contradicts an earlier one, and then changes nothing.
+- A decision is refused only if it contradicts an earlier one or rejects a label for itself, and then
+  it changes nothing.
 - No mapping merges a rejected pair, even by way of other labels, and even if its JSON was edited.
   A rejection lasts until it's withdrawn.
 - A mapping reads back from its JSON unchanged.
