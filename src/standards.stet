@@ -322,6 +322,15 @@ fn Standards.alias_hits(self, label: Label) -> List<Hit> {
     rules.keys_give_the_difference(label.text, label.keys, alias.text, alias.keys)
   }
 
+  // Every label that was folded into a standard form is among the aliases.
+  prove every index, standard in @labels {
+    every text: Text {
+      if rules.is_folded_into(@mapping, text, standard.text) {
+        has_alias(@aliases_by_characters, text, index)
+      }
+    }
+  }
+
   var hits = List<Hit>()
   aliases = @aliases_by_characters.get(label.keys.characters()) else return hits
   for at, alias in aliases {
@@ -353,6 +362,17 @@ fn Standards.alias_hits(self, label: Label) -> List<Hit> {
     every index: Size {
       if has_alias(@aliases_by_characters, text, index) and rules.is_rewriting(label.text, text) {
         any alias in aliases { alias.text == text and alias.index == index }
+      }
+    }
+  }
+
+  // Without this step, the proof takes the longest search.
+  prove every text: Text {
+    every index: Size {
+      if has_alias(@aliases_by_characters, text, index)
+          and rules.difference_between(label.text, text) is some(difference)
+          and difference.is_formatting() {
+        has_hit(hits, index, difference)
       }
     }
   }
