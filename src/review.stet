@@ -126,13 +126,14 @@ fn judge_variants(
 
 // Goes through the unfamiliar labels, since each one's role depends on those that are ahead of it.
 fn assign_roles(
-  labels: [Label],
+  take queue: List<Label>,
   mapping: Mapping,
   cleaned: Batch,
   rejections: Rejections,
   options: Options,
 ) -> Roles {
   spec column = Column { mapping, cleaned, options }
+  spec labels = old queue
   proved require rejections.is_index_of(mapping)
   proved require are_unfamiliar_labels(labels, column)
   claim identical(result.column, column)
@@ -141,7 +142,7 @@ fn assign_roles(
   var variants = List<Label>()
   var lookalikes = List<Merge>()
   proof chosen_forms_come_first(standards, column)
-  for at, label in labels {
+  for at, label in take queue {
     invariant are_forms(standards, labels[..at], column)
     invariant are_variants(variants, labels[..at], column)
     invariant are_lookalikes(lookalikes, labels[..at], column)
