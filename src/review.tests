@@ -122,6 +122,14 @@ test "a rejection covers the same pair written another way" {
   expect outline([("North Iran", 90), ("North Iarn", 1)], mapping) == ["North Iarn > North Iran"]
 }
 
+test "a rejection still covers the pair written another way after one of its labels is folded" {
+  var mapping = Mapping.new()
+  mapping.reject("Iran", "Iraq")
+  mapping.accept("Iraq", "Republic of Iraq")
+  expect outline([("IRAQ", 400), (each("Iran", "iran"), 3)], mapping)
+    == ["apart: IRAQ > Republic of Iraq"]
+}
+
 test "rejecting a difference in formatting covers only that pair" {
   var mapping = Mapping.new()
   mapping.reject("polish", "Polish")
