@@ -38,6 +38,10 @@ pub fn propose(mapping: Mapping, batch: Batch, options: Options = Options {}) ->
   claim result.is_sound(mapping, mapping.apply(batch).batch, options)
   claim column.is_answered_by(result) and column.is_held_back_for_a_reason(result)
   claim chains.join_no_rejected_pair(result.proposals, mapping)
+  claim promises.offers_nothing_rejected(result, mapping) by {
+    promises.nothing_rejected_is_offered(result, column)
+  }
+
   claim promises.leaves_ties_to_the_user(result, column) by {
     promises.ties_are_left_to_the_user(result, column)
   }

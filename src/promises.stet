@@ -2,9 +2,50 @@
 // then shown to follow from `Column.is_answered_by`, so a mistake there would break its proof.
 
 import ./likeness { Difference }
+import ./mapping { Mapping }
 import ./review { Review }
 import ./rules { Column }
 import ./standards { Merge }
+
+// Rule 3. No list offers a merge that was rejected, however it's written and whatever has been
+// decided since.
+pub spec fn offers_nothing_rejected(review: Review, mapping: Mapping) -> Bool {
+  every merge: Merge {
+    if is_offered(merge, review) {
+      every pair in mapping.rejected {
+        not repeats(merge, pair.0, pair.1)
+          and not repeats(merge, mapping.clean(pair.0), mapping.clean(pair.1))
+      }
+    }
+  }
+}
+
+spec fn repeats(merge: Merge, first: Str, second: Str) -> Bool {
+  rules.stands_for(first, second, merge.variant, merge.standard)
+    or rules.stands_for(second, first, merge.variant, merge.standard)
+}
+
+pub proof fn nothing_rejected_is_offered(review: Review, column: Column) {
+  require column.is_answered_by(review)
+  claim offers_nothing_rejected(review, column.mapping)
+
+  prove every merge: Merge {
+    if column.is_choice(merge) {
+      not rules.is_rejected(column.mapping, merge.variant, merge.standard)
+    }
+  }
+
+  prove every merge: Merge {
+    if column.is_choice(merge) {
+      every pair in column.mapping.rejected {
+        not repeats(merge, pair.0, pair.1)
+          and not repeats(merge, column.mapping.clean(pair.0), column.mapping.clean(pair.1))
+      }
+    }
+  } by {
+    unfold rules.is_rejected(column.mapping, merge.variant, merge.standard)
+  }
+}
 
 // Rule 4. A label that's equally close to two standard forms gets no proposal. Unless it's a
 // standard form itself, it's in a tie that offers both.

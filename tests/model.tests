@@ -79,7 +79,7 @@ fn Model.count(self, name: Name, picks: Picks) -> Int {
 }
 
 fn Model.is_rejected(self, a: Name, b: Name) -> Bool {
-  pairs = @rejected.map(((x, y)) => (@clean(x), @clean(y)))
+  pairs = @rejected + @rejected.map(((x, y)) => (@clean(x), @clean(y)))
   (pairs + pairs.map(((x, y)) => (y, x))).any(((x, y)) => {
     if x.family == y.family {
       (x, y) == (a, b)
