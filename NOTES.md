@@ -43,7 +43,8 @@
 - A label isn't doubtful if a doubtful label with more rows differs from it closely. A rejected pair
   isn't a match, so it has no part in whether a label is doubtful.
 - A rejection also stops proposals for the same pair in another case, punctuation or word order,
-  unless that was the only difference between the two. This goes for a doubtful label and its
+  unless that was the only difference between the two. This goes for the labels that were rejected,
+  and for the standard forms that they're later folded into. It goes for a doubtful label and its
   spelling too, and that spelling may then get a loose guess.
 - A label that differs from an accepted variant only in case, punctuation or word order is as close
   to that variant's standard form as it is to the variant.

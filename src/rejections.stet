@@ -10,7 +10,7 @@ import ./rules
 type Unlike { texts: ProofOnly<(Text, Text)>, left: Keys, right: Keys }
   claim @left.are_of(@texts.0) and @right.are_of(@texts.1)
 
-// Each pair is cleaned, and is there in both orders.
+// Each pair is there as it was rejected and as it's now cleaned, in both orders.
 pub type Rejections {
   pairs: Set<(Text, Text)>,
   // The pairs that differ in more than formatting, by the characters of each side.
@@ -35,11 +35,13 @@ pub fn Rejections.of(mapping: Mapping) -> Rejections {
 
   var rejections = Rejections { pairs: Set(), by_characters: Map() }
   for pair in mapping.rejected {
+    rejections.add(pair.0, pair.1)
+    rejections.add(pair.1, pair.0)
     rejections.add(mapping.clean(pair.0), mapping.clean(pair.1))
     rejections.add(mapping.clean(pair.1), mapping.clean(pair.0))
   }
 
-  prove rejections.has_just(mapping.rejected, mapping)
+  proof the_index_is_complete(rejections, mapping)
   rejections
 }
 
@@ -48,7 +50,7 @@ fn Rejections.add(edit self, first: Str, second: Str) {
     @pairs.has(pair) == ((old @pairs).has(pair) or pair == (first, second))
   }
 
-  @pairs.put((first, second))
+  if not @pairs.put((first, second)) { return }
 
   // Rejecting "polish" for "Polish" is about their formatting, so it says nothing of "POLISH".
   left = Keys.of(first)
@@ -112,7 +114,9 @@ pub spec fn Rejections.is_index_of(self, mapping: Mapping) -> Bool {
 spec fn Rejections.has_just(self, rejected: [(Text, Text)], mapping: Mapping) -> Bool {
   every sides: (Text, Text) {
     @pairs.has(sides) == any pair in rejected {
-      sides == (mapping.clean(pair.0), mapping.clean(pair.1))
+      sides == pair
+        or sides == (pair.1, pair.0)
+        or sides == (mapping.clean(pair.0), mapping.clean(pair.1))
         or sides == (mapping.clean(pair.1), mapping.clean(pair.0))
     }
   }
@@ -122,5 +126,24 @@ pub spec fn Rejections.covers(self, mapping: Mapping) -> Bool {
   every pair in mapping.rejected {
     @has(mapping.clean(pair.0), mapping.clean(pair.1))
       and @has(mapping.clean(pair.1), mapping.clean(pair.0))
+  }
+}
+
+proof fn the_index_is_complete(rejections: Rejections, mapping: Mapping) {
+  require rejections.has_just(mapping.rejected, mapping)
+  claim rejections.is_index_of(mapping)
+
+  prove every label: Text {
+    every other: Text {
+      rules.is_rejected(mapping, label, other)
+        == any sides in rejections.pairs { rules.stands_for(sides.0, sides.1, label, other) }
+    }
+  } by {
+    unfold rules.is_rejected(mapping, label, other)
+    prove every pair in mapping.rejected {
+      rejections.pairs.has(pair) and rejections.pairs.has((pair.1, pair.0))
+    }
+
+    prove rejections.covers(mapping)
   }
 }

@@ -29,11 +29,14 @@ pub spec fn is_rewriting(first: Str, second: Str) -> Bool {
   difference_between(first, second) is some(difference) and difference.is_formatting()
 }
 
-// Whether a rejection stops one clean label from being offered for another.
+// Whether a rejection stops one clean label from being offered for another. It covers the labels
+// that were rejected, and the standard forms that they've been folded into.
 pub spec fn is_rejected(mapping: Mapping, label: Str, other: Str) -> Bool {
   opaque
   any pair in mapping.rejected {
-    stands_for(mapping.clean(pair.0), mapping.clean(pair.1), label, other)
+    stands_for(pair.0, pair.1, label, other)
+      or stands_for(pair.1, pair.0, label, other)
+      or stands_for(mapping.clean(pair.0), mapping.clean(pair.1), label, other)
       or stands_for(mapping.clean(pair.1), mapping.clean(pair.0), label, other)
   }
 }
