@@ -57,6 +57,12 @@ test "a lone letter or a negation changes the meaning" {
   expect between("Not Approved", "Not yet approved") == :containment
 }
 
+test "a negation isn't taken for two typos, or lost in a truncation or behind another" {
+  expect between("Insurance", each("No Insurance", "Insurance: no")) is none
+  expect between("Approv", "Approved (not)") is none
+  expect between("No pets, smoking", "No pets, no smoking") is none
+}
+
 test "any two texts differ in the same way in either order" (first: Text, second: Text) {
   _ = between(first, second)
 }
