@@ -63,6 +63,42 @@ test "a negation isn't taken for two typos, or lost in a truncation or behind an
   expect between("No pets, smoking", "No pets, no smoking") is none
 }
 
+// These lie on both sides of each limit on letters.
+const phrases: List<Text> = [
+  "IT",
+  "Tax",
+  "Parking",
+  "Approved",
+  "Notification",
+  "Health insurance",
+  "Customer service desk",
+  "No pets smoking",
+  "Not yet approved",
+]
+
+test "no kind of difference joins a label to its negation" {
+  words = each(phrases).split(' ').list()
+  at = each(0..=words.size)
+  negation = each("no", "NON", "(not)")
+  negated = (words[..at] + [negation] + words[at..]).join(each(" ", "-"))
+  plain = each(
+    words.join(" "),
+    words.reversed().join(", "),
+    words.map(word => word.first_bytes(4)).join(". "),
+    words.join(""),
+  )
+
+  expect (plain, negated, between(plain, negated)) == (plain, negated, none)
+}
+
+test "a negation may be mistyped or shortened like any other word" {
+  expect between("Not Approved", each("Nto Approved", "No Approved")) == :one_typo
+  expect between("Not Approved", "Nto Aproved") == :two_typos
+  expect between("Not Approved", each("Not Appr", "N Approved")) == :truncation
+  expect between("Non-smoker", "Nonsmoker") == :punctuation
+  expect between("North Carolina", "No. Carolina") == :truncation
+}
+
 test "any two texts differ in the same way in either order" (first: Text, second: Text) {
   _ = between(first, second)
 }
