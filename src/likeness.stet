@@ -9,8 +9,6 @@ const letters_for_truncation = 3
 const letters_for_one_typo = 4
 const letters_for_two_typos = 8
 
-const negations: List<Text> = ["no", "non", "not"]
-
 // How two labels differ. The smaller the distance, the closer they are. The last three are all
 // loose guesses, so none of them beats another.
 pub table Difference | distance: Int {
@@ -67,7 +65,40 @@ pub fn difference(first: Keys, second: Keys) -> Difference? {
 fn are_typos(first: Keys, second: Keys, count: Int) -> Bool {
   require 1 <= count <= 2
 
-  typos.is_within(first.joined, second.joined, count) and not differ_in_a_lone_letter(first, second)
+  typos.is_within(first.joined, second.joined, count)
+    and not differ_in_a_lone_letter(first, second)
+    and not is_negated(first, second)
+    and not is_negated(second, first)
+}
+
+// Whether the longer label is the shorter with a negation put in. "No Insurance" has just two
+// letters more than "Insurance", but they aren't typos.
+fn is_negated(shorter: Keys, longer: Keys) -> Bool {
+  (before, after) = shared_ends(shorter.joined, longer.joined)
+  var at = 0
+  for word in longer.words {
+    size = word.char_count()
+    is_all_that_differs = shorter.joined.size + size == longer.joined.size
+      and shorter.joined.size - after <= at <= before
+    if is_all_that_differs and is_negation(word) { return true }
+    at += size
+  }
+
+  false
+}
+
+fn is_negation(word: Str) -> Bool { word is "no" | "non" | "not" }
+
+// Returns how many characters two texts have in common at their start, and at their end.
+fn shared_ends(first: [Char], second: [Char]) -> (Size, Size) {
+  most = min(first.size, second.size)
+  var before = 0, after = 0
+  while before < most and first[before] == second[before] { before += 1 }
+  while after < most and first[first.size - 1 - after] == second[second.size - 1 - after] {
+    after += 1
+  }
+
+  (before, after)
 }
 
 // A letter that stands alone names something, as in "Plan A" and "Plan B".
@@ -87,11 +118,11 @@ fn is_contained(shorter: Keys, longer: Keys) -> Bool {
 
   shorter.words.size < longer.words.size
     and shorter.words.all(word => longer.has_word(word))
-    and negations.all(word => shorter.has_word(word) == longer.has_word(word))
+    and shorter.sorted_words.filter(is_negation) == longer.sorted_words.filter(is_negation)
 }
 
 // Whether each word of the shorter label begins the longer one's word in the same place, as with
-// "Cust Serv" and "Customer Service Desk".
+// "Cust Serv" and "Customer Service Desk", and the words that are left don't negate it.
 fn is_truncated(shorter: Keys, longer: Keys) -> Bool {
   claim if result {
     has_characters_of(longer, shorter) and shorter.joined.first() == longer.joined.first()
@@ -106,6 +137,7 @@ fn is_truncated(shorter: Keys, longer: Keys) -> Bool {
 
   // If only whole words are missing, that's for `is_contained` to judge.
   shorter.words != longer.words[..shorter.words.size]
+    and not longer.words[shorter.words.size..].any(is_negation)
 }
 
 // What two labels that differ in this way have in common, which is what the indexes look for.
