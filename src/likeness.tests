@@ -57,6 +57,11 @@ test "a lone letter or a negation changes the meaning" {
   expect between("Not Approved", "Not yet approved") == :containment
 }
 
+test "a lone letter changes the meaning even if the labels are spaced differently" {
+  expect between("Health Plan A", each("Healthplan B", "Health PlanB")) is none
+  expect between("E-mail Plan A", "Email Plan B") is none
+}
+
 test "a negation isn't taken for two typos, or lost in a truncation or behind another" {
   expect between("Insurance", each("No Insurance", "Insurance: no")) is none
   expect between("Approv", "Approved (not)") is none
