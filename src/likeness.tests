@@ -62,6 +62,34 @@ test "a lone letter changes the meaning even if the labels are spaced differentl
   expect between("E-mail Plan A", "Email Plan B") is none
 }
 
+test "no spacing or further typo joins two labels that differ in a lone letter" {
+  words: List<Text> = ["Health", "Care", "Plan"]
+  at = each(0..=words.size)
+  one = (words[..at] + ["A"] + words[at..]).join(" ")
+
+  var other = ""
+  for i, word in words[..at] + ["B"] + words[at..] {
+    other.add(if i == 0 { word } else { "{each(" ", "", "-")}{word}" })
+  }
+
+  other = each(
+    other,
+    other.replace("Health", "He-alth"),
+    other.replace("Health", "Helth"),
+    other.replace("Care", "Caare"),
+    other.replace("Plan", "Plna"),
+  )
+
+  expect (one, other, between(one, other)) == (one, other, none)
+}
+
+test "only replacing a lone letter changes the meaning" {
+  expect between("E-mail", each("Meail", "Emaill")) == :one_typo
+  expect between("J R Smith", "R Smith") == :one_typo
+  expect between("Vitamin C", "Vitamins C") == :one_typo
+  expect between("Vitamin C Tablets", "Vitamins C Tablet") == :two_typos
+}
+
 test "a negation isn't taken for two typos, or lost in a truncation or behind another" {
   expect between("Insurance", each("No Insurance", "Insurance: no")) is none
   expect between("Approv", "Approved (not)") is none
