@@ -31,7 +31,8 @@
 - A label that's blank or all punctuation is alike only to the same label with other spaces around it.
 - The shorter of two labels needs 2 letters for containment, 3 for truncation, 4 for one typo and 8
   for two. Swapping two neighboring letters is one typo.
-- Replacing a letter that stands alone ("Plan A", "Plan B") isn't a typo.
+- Replacing a letter that stands alone ("Plan A", "Plan B") isn't a typo, even if it stands alone in
+  just one of the labels ("PlanB").
 - Adding the word "no", "non" or "not" to a label is never containment, truncation or two typos.
 - Any difference may come with differences in case and punctuation, but the others don't combine: a
   label with both a typo and its words in another order isn't matched.

@@ -67,6 +67,7 @@ fn are_typos(first: Keys, second: Keys, count: Int) -> Bool {
 
   typos.is_within(first.joined, second.joined, count)
     and not differ_in_a_lone_letter(first, second)
+    and not replace_a_lone_letter(first, second, count)
     and not is_negated(first, second)
     and not is_negated(second, first)
 }
@@ -110,6 +111,44 @@ fn differ_in_a_lone_letter(first: Keys, second: Keys) -> Bool {
   }
 
   false
+}
+
+// The same for labels whose words don't line up, such as "Health Plan A" and "Healthplan B". Each
+// of one or two typos is at the first place where the labels differ, or at the last.
+fn replace_a_lone_letter(first: Keys, second: Keys, count: Int) -> Bool {
+  require 1 <= count <= 2
+
+  (before, after) = shared_ends(first.joined, second.joined)
+  if max(before, after) == min(first.joined.size, second.joined.size) { return false }
+
+  if involves_a_lone_letter(first, before, second, before)
+      and typos.is_within(first.joined[before + 1..], second.joined[before + 1..], count - 1) {
+    return true
+  }
+
+  left = first.joined.size - 1 - after
+  right = second.joined.size - 1 - after
+  involves_a_lone_letter(first, left, second, right)
+    and typos.is_within(first.joined[..left], second.joined[..right], count - 1)
+}
+
+// Whether both labels have a letter at these places in `joined`, and either is a whole word.
+fn involves_a_lone_letter(first: Keys, left: Int, second: Keys, right: Int) -> Bool {
+  one = word_at(first, left)
+  other = word_at(second, right)
+  (one.char_count() == 1 or other.char_count() == 1)
+    and not first.figures.has(one)
+    and not second.figures.has(other)
+}
+
+fn word_at(label: Keys, place: Int) -> Str {
+  var end = 0
+  for word in label.words {
+    end += word.char_count()
+    if place < end { return word }
+  }
+
+  panic("each character of `joined` is in a word")
 }
 
 // Whether the longer label has every word of the shorter, and doesn't negate it.

@@ -88,6 +88,7 @@ test "only replacing a lone letter changes the meaning" {
   expect between("J R Smith", "R Smith") == :one_typo
   expect between("Vitamin C", "Vitamins C") == :one_typo
   expect between("Vitamin C Tablets", "Vitamins C Tablet") == :two_typos
+  expect between("Buildings 1", "Building 1x") == :two_typos
 }
 
 test "a negation isn't taken for two typos, or lost in a truncation or behind another" {
