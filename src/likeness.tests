@@ -148,6 +148,12 @@ test "labels with different numbers or symbols are never alike" {
   expect between("👍", "👎") is none
 }
 
+test "a number isn't changed by losing its point, its mark for feet or its raised digits" {
+  expect between(".5 mg", "5 mg") is none
+  expect between(`5'1" board`, `51" board`) is none
+  expect between("10³ cells", "103 cells") is none
+}
+
 test "each close difference beats the next, and no loose guess beats another" {
   expect Difference.all.map(each => (each.name, each.distance, each.is_close())) == [
     ("case", 0, true),
