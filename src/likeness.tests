@@ -1,3 +1,5 @@
+import unicode
+
 // Which label comes first makes no difference, so each example is tried both ways.
 fn between(first: Str, second: Str) -> Difference? {
   found = difference(Keys.of(first), Keys.of(second))
@@ -152,6 +154,42 @@ test "a number isn't changed by losing its point, its mark for feet or its raise
   expect between(".5 mg", "5 mg") is none
   expect between(`5'1" board`, `51" board`) is none
   expect between("10³ cells", "103 cells") is none
+}
+
+// Whether a reader would see this as a character of its own.
+fn is_visible(char: Char) -> Bool {
+  not unicode.is_default_ignorable(char)
+    and unicode.category(char) is not (:nonspacing_mark | :enclosing_mark | :unassigned)
+}
+
+test "no visible character is lost between digits, or taken for an ordinary digit" {
+  for code in 0..0x20000 {
+    char = Char.of(u32(code)) else continue
+    if not is_visible(char) { continue }
+    expect (char, between("5{char}1 mg", "51 mg")) == (char, none)
+
+    digits = unicode.nfkc("{char}")
+    if unicode.category(char) != :decimal_number and digits.get(0)?.is_digit() == true {
+      expect (char, between("5{char} mg", "5{digits} mg")) == (char, none)
+      expect (char, between("{char}5 mg", "{digits}5 mg")) == (char, none)
+    }
+  }
+}
+
+test "a fraction is the same with or without its zero, and isn't a whole number" {
+  start = each("", "Dose ", "Dose: $", "Dose (", "Dose 2-")
+  digits = each("5", "05", "125")
+  fraction = "{start}{each(".", "．")}{digits} mg"
+  expect between(fraction, "{start}{digits} mg") is none
+  expect between(fraction, "{start}0.{digits} mg") == :punctuation
+}
+
+test "punctuation beside a number is still only punctuation" {
+  expect between("No 5", each("No.5", "No. 5", "No...5", "No 5.")) == :punctuation
+  expect between("1990s", "1990's") == :punctuation
+  expect between(`5'11"`, each(`5' 11"`, "5’11”")) == :punctuation
+  expect between("50 m²", "５0 m2") == :punctuation
+  expect between("10¹²", "10^12") == :punctuation
 }
 
 test "each close difference beats the next, and no loose guess beats another" {
