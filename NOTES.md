@@ -27,7 +27,8 @@
 - Spaces around a label count as a difference in case. Accents, other spacing, and "&" for "and"
   count as differences in punctuation.
 - Two labels are alike only if they have the same numbers and symbols, in the same order. A dash is
-  punctuation, even where it means minus.
+  punctuation, even where it means minus. ".5" is the number "0.5", and an apostrophe or a raised digit
+  ends a number, so neither "5'1" nor "5¹" is "51".
 - A label that's blank or all punctuation is alike only to the same label with other spaces around it.
 - The shorter of two labels needs 2 letters for containment, 3 for truncation, 4 for one typo and 8
   for two. Swapping two neighboring letters is one typo.

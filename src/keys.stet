@@ -50,7 +50,46 @@ pub fn Keys.has_word(self, word: Str) -> Bool {
   @sorted_words.get(@sorted_words.partition_point(each => each < word)) == word
 }
 
-fn plain(text: Str) -> Text { text_search.fold(unicode.nfkc(text)).replace("&", " and ") }
+fn plain(text: Str) -> Text {
+  folded = text_search.fold(unicode.nfkc(with_numbers_apart(text)))
+  with_leading_zeros(folded).replace("&", " and ")
+}
+
+// Normalizing makes an ordinary digit of one that's raised or circled, so "10³" would become "103".
+// It also drops the Arabic stroke that's typed as a dash between numbers, which is a letter.
+fn with_numbers_apart(text: Str) -> Text {
+  var spaced = "", previous = unicode.Category.space_separator
+  for char in text.chars {
+    category = unicode.category(char)
+    match (previous, category) {
+      (:decimal_number, :other_number | :other_symbol) => spaced.push(' ')
+      (:other_number | :other_symbol, :decimal_number) => spaced.push(' ')
+      (:decimal_number, :modifier_letter | :other_letter) => spaced.push(' ')
+      else => {}
+    }
+
+    spaced.push_char(char)
+    previous = category
+  }
+
+  spaced
+}
+
+// Points are dropped, so ".5" has to become "0.5". The point in "No.5" isn't a decimal point.
+fn with_leading_zeros(text: Str) -> Text {
+  chars = text.char_list()
+  var padded = ""
+  for at, char in chars {
+    if char == '.' and chars.get(at + 1) is some(next) and role_of(next) == :digit {
+      previous = chars.get(at - 1) else ' '
+      if previous != '.' and role_of(previous) is not (:letter | :digit) { padded.push('0') }
+    }
+
+    padded.push_char(char)
+  }
+
+  padded
+}
 
 fn figures_in(words: [Text]) -> List<Text> {
   words.filter(word => word.chars.any(char => role_of(char) != :letter))
@@ -61,7 +100,8 @@ fn words_of(text: Str) -> List<Text> {
 
   var words = List<Text>(), previous = Role.separator
   for char in text.chars {
-    role = role_of(char)
+    // An apostrophe is silent within a word, but it ends a number, as in 5'11".
+    role = if char == '\'' and previous == :digit { Role.separator } else { role_of(char) }
     if role == :silent { continue }
     if role != :separator {
       if role != previous or role == :symbol { words.push("") }

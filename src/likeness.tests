@@ -168,10 +168,14 @@ test "no visible character is lost between digits, or taken for an ordinary digi
     if not is_visible(char) { continue }
     expect (char, between("5{char}1 mg", "51 mg")) == (char, none)
 
-    digits = unicode.nfkc("{char}")
-    if unicode.category(char) != :decimal_number and digits.get(0)?.is_digit() == true {
-      expect (char, between("5{char} mg", "5{digits} mg")) == (char, none)
-      expect (char, between("{char}5 mg", "{digits}5 mg")) == (char, none)
+    if unicode.category(char) == :decimal_number { continue }
+    ordinary = unicode.nfkc("{char}")
+    if ordinary.bytes[0].is_digit() {
+      expect (char, between("5{char} mg", "5{ordinary} mg")) == (char, none)
+    }
+
+    if ordinary.bytes[ordinary.size - 1].is_digit() {
+      expect (char, between("{char}5 mg", "{ordinary}5 mg")) == (char, none)
     }
   }
 }
