@@ -78,9 +78,10 @@ fn is_negated(shorter: Keys, longer: Keys) -> Bool {
   (before, after) = shared_ends(shorter.joined, longer.joined)
   var at = 0
   for word in longer.words {
+    if at > before { break }
     size = word.char_count()
-    is_all_that_differs = shorter.joined.size + size == longer.joined.size
-      and shorter.joined.size - after <= at <= before
+    is_all_that_differs =
+      shorter.joined.size + size == longer.joined.size and at + after >= shorter.joined.size
     if is_all_that_differs and is_negation(word) { return true }
     at += size
   }
@@ -92,6 +93,8 @@ fn is_negation(word: Str) -> Bool { word is "no" | "non" | "not" }
 
 // Returns how many characters two texts have in common at their start, and at their end.
 fn shared_ends(first: [Char], second: [Char]) -> (Size, Size) {
+  claim max(result.0, result.1) <= min(first.size, second.size)
+
   most = min(first.size, second.size)
   var before = 0, after = 0
   while before < most and first[before] == second[before] { before += 1 }
@@ -133,22 +136,25 @@ fn replace_a_lone_letter(first: Keys, second: Keys, count: Int) -> Bool {
 }
 
 // Whether both labels have a letter at these places in `joined`, and either is a whole word.
-fn involves_a_lone_letter(first: Keys, left: Int, second: Keys, right: Int) -> Bool {
-  one = word_at(first, left)
-  other = word_at(second, right)
-  (one.char_count() == 1 or other.char_count() == 1)
-    and not first.figures.has(one)
-    and not second.figures.has(other)
+fn involves_a_lone_letter(first: Keys, left: Size, second: Keys, right: Size) -> Bool {
+  word_of_letter(first, left) is some(one)
+    and word_of_letter(second, right) is some(other)
+    and (one.char_count() == 1 or other.char_count() == 1)
 }
 
-fn word_at(label: Keys, place: Int) -> Str {
-  var end = 0
+// Returns the word that has this place in `joined`, or none if there's no letter there.
+fn word_of_letter(label: Keys, place: Size) -> Str? {
+  var ahead = place
   for word in label.words {
-    end += word.char_count()
-    if place < end { return word }
+    size = word.char_count()
+    if ahead < size {
+      return if label.figures.has(word) { none } else { word }
+    }
+
+    ahead -= size
   }
 
-  panic("each character of `joined` is in a word")
+  none
 }
 
 // Whether the longer label has every word of the shorter, and doesn't negate it.
