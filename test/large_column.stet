@@ -88,6 +88,20 @@ fn review_doubtful_titles() {
 
   for merge in proposals { mapping.accept(merge.variant, merge.standard) }
   check(mapping.apply(batch).batch.count("Engineer") == batch.total, "chains can be accepted")
+
+  // The titles are real values, so a user would rather reject each guess and accept the spellings.
+  var choosy = Mapping.new()
+  for merge in proposals {
+    if merge.difference.is_close() {
+      choosy.accept(merge.variant, merge.standard)
+    } else {
+      choosy.reject(merge.variant, merge.standard)
+    }
+  }
+
+  Console.print("accepted all, and then just the spellings, after {Clock.monotonic() - start}")
+  check(choosy.apply(batch).batch.counts.size == 30_001, "each title keeps its own rows")
+  check(Clock.monotonic() - start < 60s, "many rejections don't stall accepting")
 }
 
 fn review_long_labels() {
