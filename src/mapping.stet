@@ -110,7 +110,11 @@ fn Mapping.rejection_between(self, first: Str, second: Str) -> (Text, Text)? {
 
   one = @clean(first)
   other = @clean(second)
+  is_new = not @is_familiar(first)
   for pair in @rejected {
+    // Nothing has been folded into an unfamiliar label, so only a pair that names it needs a
+    // lookup.
+    if is_new and pair.0 != first and pair.1 != first { continue }
     left = @clean(pair.0)
     if left == one and @clean(pair.1) == other { return pair }
     if left == other and @clean(pair.1) == one { return pair }
