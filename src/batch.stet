@@ -33,6 +33,11 @@ pub fn Batch.of(rows: [(Str, Int)]) -> Batch fails CountError {
     }
   }
 
+  // No label is lost or invented, even if it has no rows.
+  claim if succeeds {
+    every label: Text { result.counts.has(label) == rows.any(row => row.0 == label) }
+  }
+
   var batch = Batch.new()
   for (label, count) in rows { batch.add(label, count) }
   batch
