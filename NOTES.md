@@ -6,7 +6,22 @@
   closest match, so it's listed as a lookalike and gets no loose guess.
 - **Does a rejected pair hold back a chain if it's written another way?** Taken as no, just as for two
   labels that would be folded into one standard form. Only the pair itself does, or the standard forms
-  that its labels were folded into.
+  that its labels were folded into. So after "Sales East" is rejected for "Sales West", "sales east"
+  and "sales west" may both be proposed for "Sales". The alternative is to list them as lookalikes.
+- **Is a level or a grade in letters a typo?** Taken as yes: "Engineer III" is one typo from
+  "Engineer II", and "Hepatitis B" from "Hepatitis", so it isn't doubtful and loses its own spellings.
+  The alternative is to treat Roman numerals as numbers, and an added lone letter as a loose guess.
+- **Can punctuation carry meaning?** Taken as no, apart from the rules on numbers below. "1/2", "1.2"
+  and "1-2" differ only in punctuation, which suits dates and times but not sizes. So do "A-" and "A",
+  and "Hotel ***" and "Hotel ****". The alternative is to keep such labels apart.
+- **Should a hyphen or a space inside a word hide the other differences?** Taken as yes, for word order,
+  containment and truncation: "E-mail Marketing" isn't matched with "Marketing, Email" or "Email". The
+  alternative is to try the words run together, which would need another index.
+- **Can a label's rare rewriting cost it its proposal?** Taken as yes. With "Human Resources" (500),
+  "Human Resorces" (20) and "Resorces, Human" (2), the last is a standard form, and the second is only
+  listed as its lookalike. The alternative is to pass over it, as is done for a doubtful label.
+- **Should `forget` undo one step of a chain?** Taken as no. Once A is folded into B and B into C,
+  forgetting B leaves A in C. The alternative would have to save the steps.
 
 ## Rules that must always hold
 1. Cleaning my data twice gives the same result as cleaning it once.
@@ -36,7 +51,8 @@
   just one of the labels ("PlanB").
 - Adding the word "no", "non" or "not" to a label is never containment, truncation or two typos.
 - Any difference may come with differences in case and punctuation, but the others don't combine: a
-  label with both a typo and its words in another order isn't matched.
+  label with both a typo and its words in another order isn't matched. Word order, containment and
+  truncation also need the words to be split in the same places.
 - Within a batch, an unfamiliar label is a standard form if it has at least two rows and isn't rare
   enough to fold into another. So labels that each appear once aren't compared with each other.
 - A label is compared only with standard forms, and the doubtful labels that count as such for it. If

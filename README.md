@@ -89,12 +89,17 @@ The mapping matches labels exactly, and never guesses. A decision that contradic
 with a `Conflict` and changes nothing. A batch refuses a negative count, or a total too large for an
 Int, with a `CountError`. To count a column a row at a time, call `batch.add(label)`.
 
+Each `accept` and `reject` reads the list of rejections, so 60,000 accepts among 30,000 rejections take
+about 8 seconds. Folding a label that's already a standard form also reads the whole mapping, so in bulk,
+accept the proposals in the order that they're listed.
+
 ## What's proved
 These hold for every input, of the calls that return. It isn't proved that a call never panics or runs
 out of memory, and the proofs assume that there's the memory to split any label into words.
 
 **Batches and the mapping**
-- A batch has exactly the counts that it was given, and refuses only a negative count or too large a total.
+- A batch has exactly the labels and counts that it was given, and refuses only a negative count or too
+  large a total.
 - Applying a mapping twice gives the same labels and counts as applying it once.
 - Applying it keeps the total. Each cleaned label has the counts of exactly the labels that lead to it,
   no label is lost or invented, and exactly the unfamiliar labels are flagged, once each.
@@ -117,9 +122,9 @@ src/rules.stet defines all three from the labels, the counts and the decisions.
   that together would join a rejected pair.
 - A label that's equally close to two matches gets no proposal. It's in a tie that has just the closest
   ones, unless it's a standard form itself, and then it's a lookalike.
-- No review offers a rejected merge, either way round, or between the standard forms that its labels were
-  later folded into, or in another case, punctuation or word order unless that was all that the two
-  differed in.
+- No review offers a rejected merge, either way round, or one between the standard forms that its labels
+  were later folded into. Nor does it offer either pair in another case, punctuation or word order,
+  unless that's all that the pair differs in.
 - Any of a review's proposals can be accepted, in any order, if no other decision comes between. None is
   refused, so no chain of them joins a rejected pair. Accepting them all cleans each label the same way,
   whatever the order.
@@ -132,6 +137,7 @@ Your own claims can rely on those in labelfold.stet, though your program then ta
 
 ## What's only tested
 - Which labels look alike, and how closely. That includes splitting a label into words, and the distances.
+  It also includes keeping labels apart that differ in a number, a lone letter or a negation.
 - Just which proposals are held back, of those that together would join a rejected pair.
 - That a standard form's lookalikes are all of its closest matches, and that none is listed twice.
 - The order within each list, that the order of rows doesn't matter, and a merge's `via`.
