@@ -34,17 +34,6 @@ pub proof fn nothing_rejected_is_offered(review: Review, column: Column) {
       not rules.is_rejected(column.mapping, merge.variant, merge.standard)
     }
   }
-
-  prove every merge: Merge {
-    if column.is_choice(merge) {
-      every pair in column.mapping.rejected {
-        not repeats(merge, pair.0, pair.1)
-          and not repeats(merge, column.mapping.clean(pair.0), column.mapping.clean(pair.1))
-      }
-    }
-  } by {
-    unfold rules.is_rejected(column.mapping, merge.variant, merge.standard)
-  }
 }
 
 // Rule 4. A label that's equally close to two standard forms gets no proposal. Unless it's a

@@ -139,7 +139,6 @@ proof fn the_index_is_complete(rejections: Rejections, mapping: Mapping) {
         == any sides in rejections.pairs { rules.stands_for(sides.0, sides.1, label, other) }
     }
   } by {
-    unfold rules.is_rejected(mapping, label, other)
     prove every pair in mapping.rejected {
       rejections.pairs.has(pair) and rejections.pairs.has((pair.1, pair.0))
     }
