@@ -139,6 +139,21 @@ test "any two texts differ in the same way in either order" (first: Text, second
   _ = between(first, second)
 }
 
+// Drawn texts are seldom alike, so they don't reach the rules on lone letters and negations.
+test "labels that are nearly the same differ in the same way in either order" {
+  pieces = ["", "a", " a ", " b ", "no", " no ", " 1 ", "."]
+  var labels = List<Text>()
+  for one in pieces {
+    for other in pieces {
+      labels.append(["{one}{other}notation", "{one}notation{other}", "no{one}tation{other}"])
+    }
+  }
+
+  for first in labels {
+    for second in labels { _ = between(first, second) }
+  }
+}
+
 expect between("Sales", "Legal") is none
 expect between("?", each("-", "", "Sales")) is none
 
