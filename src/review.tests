@@ -332,3 +332,32 @@ test "labels with equal counts aren't each other's spellings" {
   rows = [("Virginia", 400), ("West Virginia", 9), ("West Virgina", 9), ("west virginia", 1)]
   expect outline(rows) == ["west virginia > West Virginia", "apart: West Virginia > West Virgina"]
 }
+
+test "a saved mapping cleans the same, whether or not its labels look alike" {
+  saved = `{"standard_of":{"Stage II":"Stage II","Stage III":"Stage II","O":"O","O-":"O",`
+    + `"1-5":"1-5","1.5":"1-5","Hepatitis":"Hepatitis","Hepatitis B":"Hepatitis"},`
+    + `"rejected":[["I.V.","IV"]]}`
+  mapping = Mapping.from_json(saved)
+  expect mapping.to_json() == saved
+  expect ["Stage III", "O-", "1.5", "Hepatitis B", "1/5"].map(label => mapping.clean(label))
+    == ["Stage II", "O", "1-5", "Hepatitis", "1/5"]
+}
+
+test "a pair that was accepted by hand leads its spellings to the standard form" {
+  var decided = Mapping.new()
+  decided.accept("Stage III", "Stage II")
+  mapping = Mapping.from_json(decided.to_json())
+  expect mapping.clean("Stage III") == "Stage II"
+
+  merge = Merge {
+    variant: "stage iii",
+    variant_count: 2,
+    standard: "Stage II",
+    standard_count: 30,
+    difference: :case,
+    via: "Stage III",
+  }
+
+  expect propose(mapping, Batch.of([("Stage III", 30), ("stage iii", 2)]))
+    == Review { proposals: [merge] }
+}
