@@ -361,3 +361,29 @@ test "a pair that was accepted by hand leads its spellings to the standard form"
   expect propose(mapping, Batch.of([("Stage III", 30), ("stage iii", 2)]))
     == Review { proposals: [merge] }
 }
+
+test "a level in Roman numerals isn't a typo of another, and keeps its own spellings" {
+  rows = [
+    ("Stage II", 200),
+    ("Stage III", 30),
+    ("Stage I", 20),
+    ("Stage IV", 10),
+    ("stage iii", 3),
+    ("Stgae IV", 1),
+  ]
+
+  expect reasons(rows) == ["stage iii > Stage III (case)", "Stgae IV > Stage IV (one_typo)"]
+}
+
+test "numerals keep labels apart only if both have some" {
+  rows = [
+    ("Phase III", 100),
+    ("Phase I/II", 10),
+    ("X-Ray", 100),
+    ("Xray", 4),
+    ("IT", 90),
+    ("I.T.", 3),
+  ]
+
+  expect reasons(rows) == ["Xray > X-Ray (punctuation)", "I.T. > IT (punctuation)"]
+}
