@@ -171,6 +171,49 @@ test "a number isn't changed by losing its point, its mark for feet or its raise
   expect between("10³ cells", "103 cells") is none
 }
 
+// Returns every text of up to `most` of these pieces.
+fn texts_of(pieces: [Str], most: Int) -> List<Text> {
+  var texts: List<Text> = [""]
+  for _ in 0..most {
+    texts = [""] + texts.flat_map(text => pieces.map(piece => "{text}{piece}"))
+  }
+
+  texts
+}
+
+// The ways to write "Cancer Stage _", with one for each kind of difference.
+const rewritings: List<(Str, Difference)> = [
+  ("CANCER STAGE _", :case),
+  ("Cancer-stage (_)", :punctuation),
+  ("Stage _ Cancer", :word_order),
+  ("Cancer Stgae _", :one_typo),
+  ("Canc St _", :truncation),
+  ("Stage _", :containment),
+  ("Cancre Stgae _", :two_typos),
+]
+
+test "labels with numerals are alike in every way if those are the same, and otherwise in none" {
+  numerals = texts_of(["I", "V", "X"], 3)[1..] + ["XVIII", "I II", "II I", "I I", "I V", "I II III"]
+  (rewriting, kind) = each(rewritings)
+  for one in numerals {
+    first = Keys.of("Cancer Stage {one}")
+    for other in numerals {
+      second = Keys.of(rewriting.replace("_", other.lower_ascii()))
+      expected = if one == other { some(kind) } else { none }
+      expect (one, other, difference(first, second), difference(second, first))
+        == (one, other, expected, expected)
+    }
+  }
+}
+
+test "a numeral is a whole word, however it's written" {
+  expect between("Stage III", each("Stage \u{2161}", "Stage-ii", "Stage I.I.I.")) is none
+  expect between("Stage III", "Stage \u{2162}") == :punctuation
+  expect between("I.V.", "IV") is none
+  expect between("Stage II Mix", "Stage II Max") == :one_typo
+  expect between("Stage II", "Stage") == :containment
+}
+
 // Whether a reader would see this as a character of its own.
 fn is_visible(char: Char) -> Bool {
   not unicode.is_default_ignorable(char)
