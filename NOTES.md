@@ -8,9 +8,8 @@
   labels that would be folded into one standard form. Only the pair itself does, or the standard forms
   that its labels were folded into. So after "Sales East" is rejected for "Sales West", "sales east"
   and "sales west" may both be proposed for "Sales". The alternative is to list them as lookalikes.
-- **Is a level or a grade in letters a typo?** Taken as yes: "Engineer III" is one typo from
-  "Engineer II", and "Hepatitis B" from "Hepatitis", so it isn't doubtful and loses its own spellings.
-  The alternative is to treat Roman numerals as numbers, and an added lone letter as a loose guess.
+- **Is an added lone letter a typo?** Taken as yes: "Hepatitis B" is one typo from "Hepatitis", so it
+  isn't doubtful and loses its own spellings. The alternative is to treat it as a loose guess.
 - **Can punctuation carry meaning?** Taken as no, apart from the rules on numbers below. "1/2", "1.2"
   and "1-2" differ only in punctuation, which suits dates and times but not sizes. So do "A-" and "A",
   and "Hotel ***" and "Hotel ****". The alternative is to keep such labels apart.
@@ -33,10 +32,12 @@
    lookalikes stay apart, even if only their case differs. By default that's 5 times the rows, and 50
    rows is popular. A standard form in the mapping counts as popular.
 6. No label changes unless I accepted that, and I'm told of every label that the mapping doesn't know.
-7. My decisions are the same after they've been saved and loaded.
+7. My decisions are the same after they've been saved and loaded. A mapping that I saved with an earlier
+   version still loads, and cleans exactly as it did.
 8. A label is never proposed on a loose guess when a doubtful label with more rows differs from it
    closely, unless I rejected that pair.
 9. I can accept all of a review's proposals, in any order, and none is refused.
+10. Two labels that both have numerals never look alike unless those are the same, in the same order.
 
 ## Other rules
 - Spaces around a label count as a difference in case. Accents, other spacing, and "&" for "and"

@@ -72,6 +72,17 @@ A third argument, such as `Options { min_ratio: 10, popular_count: 500 }`, sets 
 Each label is compared with each standard form, and doubtful labels are found by an index. A column of
 95,000 different labels, from 5,000 real values, takes about 9 seconds and 145 MB.
 
+## What it keeps apart
+A missed match is better than a wrong one, so these rules come before the differences above. They only
+decide which labels look alike, and you can still accept any pair by hand.
+
+**Roman numerals.** A word made only of the letters I, V and X, in any case, is a numeral. Two labels that
+both have numerals are alike only if they have the same ones, in the same order. So "Stage III" doesn't
+match "Stage II", nor "Phase I/II" "Phase III".
+- If just one label has a numeral, the rule doesn't apply. "Xray" matches "X-Ray", but "StageIII" is also
+  one typo from "Stage II".
+- "I.V." doesn't match "IV". "XL" and "IIa" aren't numerals.
+
 ## The mapping
 | Call | What it does |
 |-|-|

@@ -15,6 +15,8 @@ pub type Keys {
   pub readonly joined: List<Char>,
   // Its numbers and symbols, in order.
   pub readonly figures: List<Text>,
+  // Its words that may be Roman numerals, in order.
+  pub readonly numerals: List<Text>,
   pub readonly letter_count: Int,
 }
   // The indexes rely on these to find every label that looks alike.
@@ -37,6 +39,7 @@ pub fn Keys.of(label: Str) -> Keys {
     sorted_words: words.sorted(),
     joined,
     figures: figures_in(words),
+    numerals: words.filter(is_numeral),
     letter_count: joined.count(char => role_of(char) == :letter),
   }
 }
@@ -94,6 +97,8 @@ fn with_leading_zeros(text: Str) -> Text {
 fn figures_in(words: [Text]) -> List<Text> {
   words.filter(word => word.chars.any(char => role_of(char) != :letter))
 }
+
+fn is_numeral(word: Str) -> Bool { word.bytes.all(byte => byte is 'i' | 'v' | 'x') }
 
 fn words_of(text: Str) -> List<Text> {
   claim every word in result { not word.is_empty() }

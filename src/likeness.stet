@@ -38,6 +38,7 @@ pub fn difference(first: Keys, second: Keys) -> Difference? {
 
   // "Grade 1" isn't a way to spell "Grade 2", and nor is "C++" a way to spell "C#".
   if first.figures != second.figures { return none }
+  if differ_in_numerals(first, second) { return none }
 
   if first.joined == second.joined { return :punctuation }
   if first.sorted_words == second.sorted_words {
@@ -60,6 +61,13 @@ pub fn difference(first: Keys, second: Keys) -> Difference? {
 
   if letters >= letters_for_two_typos and are_typos(first, second, 2) { return :two_typos }
   none
+}
+
+// If only one label has a numeral, it may be a mere letter, as in "X-Ray" beside "Xray".
+fn differ_in_numerals(first: Keys, second: Keys) -> Bool {
+  not first.numerals.is_empty()
+    and not second.numerals.is_empty()
+    and first.numerals != second.numerals
 }
 
 fn are_typos(first: Keys, second: Keys, count: Int) -> Bool {
