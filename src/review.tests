@@ -387,3 +387,17 @@ test "numerals keep labels apart only if both have some" {
 
   expect reasons(rows) == ["Xray > X-Ray (punctuation)", "I.T. > IT (punctuation)"]
 }
+
+test "a label with a lone letter added is only a loose guess, and keeps its own spellings" {
+  rows = [("Hepatitis", 300), ("Hepatitis B", 40), ("hepatitis b", 6), ("Hepatits B", 1)]
+  expect reasons(rows) == [
+    "Hepatitis B > Hepatitis (containment)",
+    "hepatitis b > Hepatitis B (case)",
+    "Hepatits B > Hepatitis B (one_typo)",
+  ]
+}
+
+test "a level of one letter is contained like any other" {
+  expect reasons([("Engineer", 500), ("Engineer II", 300), ("Engineer I", 40)])
+    == ["Engineer I > Engineer (containment)", "apart: Engineer II > Engineer (containment)"]
+}
