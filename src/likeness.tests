@@ -85,6 +85,39 @@ test "no spacing or further typo joins two labels that differ in a lone letter" 
   expect (one, other, between(one, other)) == (one, other, none)
 }
 
+test "no spacing makes a close match of a label with a lone letter added" {
+  words: List<Text> = ["Health", "Care", "Plan"]
+  at = each(0..=words.size)
+
+  // Some of these repeat the letter that's before or after them.
+  letter = each("B", "H", "C", "E", "N", "I", "É", "Б")
+  longer = (words[..at] + [letter] + words[at..]).join(each(" ", "-"))
+  expect (longer, between(longer, each("Health Care Plan", "health-care plan")))
+    == (longer, :containment)
+
+  for shorter in ["Healthcare Plan", "HealthCarePlan", "He-alth Care Pl an", "Healt H Care Plan"] {
+    is_close = between(longer, shorter) is some(found) and found.is_close()
+    expect (longer, shorter, is_close) == (longer, shorter, false)
+  }
+}
+
+test "an added letter is one typo just when it doesn't stand alone" {
+  for ending in texts_of(["a", "b", " "], 5) {
+    longer = "plan{ending}"
+    without_lone_letter = List.filled_by(longer.size, at => {
+      is_alone = longer.get(at - 1) == ' ' and (longer.get(at + 1) else ' ') == ' '
+      if is_alone { "{longer[..at]}{longer[at + 1..]}".replace(" ", "") } else { "" }
+    })
+
+    for at in 4..longer.size {
+      if longer[at] == ' ' { continue }
+      shorter = "{longer[..at]}{longer[at + 1..]}".replace(" ", "")
+      is_typo = not without_lone_letter.has(shorter)
+      expect (longer, shorter, between(longer, shorter) == :one_typo) == (longer, shorter, is_typo)
+    }
+  }
+}
+
 test "only replacing a lone letter changes the meaning" {
   expect between("E-mail", each("Meail", "Emaill")) == :one_typo
   expect between("J R Smith", "R Smith") == :one_typo
