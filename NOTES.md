@@ -8,8 +8,6 @@
   labels that would be folded into one standard form. Only the pair itself does, or the standard forms
   that its labels were folded into. So after "Sales East" is rejected for "Sales West", "sales east"
   and "sales west" may both be proposed for "Sales". The alternative is to list them as lookalikes.
-- **Is an added lone letter a typo?** Taken as yes: "Hepatitis B" is one typo from "Hepatitis", so it
-  isn't doubtful and loses its own spellings. The alternative is to treat it as a loose guess.
 - **Can punctuation carry meaning?** Taken as no, apart from the rules on numbers below. "1/2", "1.2"
   and "1-2" differ only in punctuation, which suits dates and times but not sizes. So do "A-" and "A",
   and "Hotel ***" and "Hotel ****". The alternative is to keep such labels apart.
@@ -38,6 +36,7 @@
    closely, unless I rejected that pair.
 9. I can accept all of a review's proposals, in any order, and none is refused.
 10. Two labels that both have numerals never look alike unless those are the same, in the same order.
+11. A label with a lone letter added is never a close match for the label without it.
 
 ## Other rules
 - Spaces around a label count as a difference in case. Accents, other spacing, and "&" for "and"
@@ -50,6 +49,9 @@
   for two. Swapping two neighboring letters is one typo.
 - Replacing a letter that stands alone ("Plan A", "Plan B") isn't a typo, even if it stands alone in
   just one of the labels ("PlanB").
+- If an added lone letter isn't containment, it may still be two typos, given 8 letters: "Health Plan B"
+  is a loose guess for "Healthplan". A letter counts as added whenever the labels can be read that way,
+  so "Class S" isn't one typo from "Clas S".
 - Adding the word "no", "non" or "not" to a label is never containment, truncation or two typos.
 - Any difference may come with differences in case and punctuation, but the others don't combine: a
   label with both a typo and its words in another order isn't matched. Word order, containment and

@@ -83,6 +83,10 @@ match "Stage II", nor "Phase I/II" "Phase III".
   one typo from "Stage II".
 - "I.V." doesn't match "IV". "XL" and "IIa" aren't numerals.
 
+**Lone letters.** Adding a letter that stands alone is never one typo, however the rest is spaced. The pair
+is at most a loose guess, and is containment if that fits, as with "Hepatitis B" and "Hepatitis".
+- A letter that's joined to a word doesn't stand alone, so "HepatitisB" is one typo from "Hepatitis".
+
 ## The mapping
 | Call | What it does |
 |-|-|

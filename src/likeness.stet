@@ -47,7 +47,11 @@ pub fn difference(first: Keys, second: Keys) -> Difference? {
   }
 
   letters = min(first.letter_count, second.letter_count)
-  if letters >= letters_for_one_typo and are_typos(first, second, 1) { return :one_typo }
+  if letters >= letters_for_one_typo
+      and are_typos(first, second, 1)
+      and not differ_by_a_word(first, second, is_lone_letter) {
+    return :one_typo
+  }
 
   if letters >= letters_for_containment
       and (is_contained(first, second) or is_contained(second, first)) {
@@ -76,13 +80,17 @@ fn are_typos(first: Keys, second: Keys, count: Int) -> Bool {
   typos.is_within(first.joined, second.joined, count)
     and not differ_in_a_lone_letter(first, second)
     and not replace_a_lone_letter(first, second, count)
-    and not is_negated(first, second)
-    and not is_negated(second, first)
+    and not differ_by_a_word(first, second, is_negation)
 }
 
-// Whether the longer label is the shorter with a negation put in. "No Insurance" has just two
-// letters more than "Insurance", but they aren't typos.
-fn is_negated(shorter: Keys, longer: Keys) -> Bool {
+// Whether one label is the other with such a word put in, however the rest is spaced. "No
+// Insurance" and "Hepatitis B" have just a letter or two more than they would without it, but those
+// aren't typos.
+fn differ_by_a_word(first: Keys, second: Keys, is_such: fn(Str) -> Bool) -> Bool {
+  adds_a_word(first, second, is_such) or adds_a_word(second, first, is_such)
+}
+
+fn adds_a_word(shorter: Keys, longer: Keys, is_such: fn(Str) -> Bool) -> Bool {
   (before, after) = shared_ends(shorter.joined, longer.joined)
   var at = 0
   for word in longer.words {
@@ -90,7 +98,7 @@ fn is_negated(shorter: Keys, longer: Keys) -> Bool {
     size = word.char_count()
     is_all_that_differs =
       shorter.joined.size + size == longer.joined.size and at + after >= shorter.joined.size
-    if is_all_that_differs and is_negation(word) { return true }
+    if is_all_that_differs and is_such(word) { return true }
     at += size
   }
 
@@ -98,6 +106,9 @@ fn is_negated(shorter: Keys, longer: Keys) -> Bool {
 }
 
 fn is_negation(word: Str) -> Bool { word is "no" | "non" | "not" }
+
+// A letter that stands alone names something, as in "Plan A" and "Plan B".
+fn is_lone_letter(word: Str) -> Bool { word.char_count() == 1 }
 
 // Returns how many characters two texts have in common at their start, and at their end.
 fn shared_ends(first: [Char], second: [Char]) -> (Size, Size) {
@@ -113,12 +124,12 @@ fn shared_ends(first: [Char], second: [Char]) -> (Size, Size) {
   (before, after)
 }
 
-// A letter that stands alone names something, as in "Plan A" and "Plan B".
+// Whether the labels have different lone letters at the same place among their words.
 fn differ_in_a_lone_letter(first: Keys, second: Keys) -> Bool {
   if first.words.size != second.words.size { return false }
   for i, word in first.words {
     other = second.words[i]
-    if word != other and word.char_count() == 1 and other.char_count() == 1 { return true }
+    if word != other and is_lone_letter(word) and is_lone_letter(other) { return true }
   }
 
   false
@@ -147,7 +158,7 @@ fn replace_a_lone_letter(first: Keys, second: Keys, count: Int) -> Bool {
 fn involves_a_lone_letter(first: Keys, left: Size, second: Keys, right: Size) -> Bool {
   word_of_letter(first, left) is some(one)
     and word_of_letter(second, right) is some(other)
-    and (one.char_count() == 1 or other.char_count() == 1)
+    and (is_lone_letter(one) or is_lone_letter(other))
 }
 
 // Returns the word that has this place in `joined`, or none if there's no letter there.

@@ -85,6 +85,12 @@ test "no spacing or further typo joins two labels that differ in a lone letter" 
   expect (one, other, between(one, other)) == (one, other, none)
 }
 
+test "an added lone letter is at most a loose guess" {
+  expect between("J R Smith", "R Smith") == :containment
+  expect between("Health Plan B", "Healthplan") == :two_typos
+  expect between("Day Care B", "Daycare") is none
+}
+
 test "no spacing makes a close match of a label with a lone letter added" {
   words: List<Text> = ["Health", "Care", "Plan"]
   at = each(0..=words.size)
@@ -118,9 +124,8 @@ test "an added letter is one typo just when it doesn't stand alone" {
   }
 }
 
-test "only replacing a lone letter changes the meaning" {
+test "a label that has a lone letter can still be mistyped" {
   expect between("E-mail", each("Meail", "Emaill")) == :one_typo
-  expect between("J R Smith", "R Smith") == :one_typo
   expect between("Vitamin C", "Vitamins C") == :one_typo
   expect between("Vitamin C Tablets", "Vitamins C Tablet") == :two_typos
   expect between("Buildings 1", "Building 1x") == :two_typos
