@@ -401,3 +401,35 @@ test "a level of one letter is contained like any other" {
   expect reasons([("Engineer", 500), ("Engineer II", 300), ("Engineer I", 40)])
     == ["Engineer I > Engineer (containment)", "apart: Engineer II > Engineer (containment)"]
 }
+
+test "a minus sign after a short word isn't punctuation" {
+  rows = [
+    ("O", 300),
+    ("O+", 200),
+    ("O-", 30),
+    ("o-", 3),
+    ("AB", 20),
+    ("AB-", 2),
+    ("Sales", 100),
+    ("Sales-", 2),
+  ]
+
+  expect reasons(rows) == ["o- > O- (case)", "Sales- > Sales (punctuation)"]
+}
+
+test "a minus sign before a number isn't punctuation" {
+  rows = [
+    ("5 C", 200),
+    ("-5 C", 30),
+    ("-5C", 2),
+    ("Store 7", 100),
+    ("Store-7", 4),
+    ("Store - 7", 3),
+  ]
+
+  expect reasons(rows) == [
+    "Store-7 > Store 7 (punctuation)",
+    "Store - 7 > Store 7 (punctuation)",
+    "-5C > -5 C (punctuation)",
+  ]
+}
