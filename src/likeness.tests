@@ -252,6 +252,66 @@ test "a numeral is a whole word, however it's written" {
   expect between("Stage II", "Stage") == :containment
 }
 
+// Whether a dash between these two texts is a minus sign, in README.md's words.
+fn is_minus_between(before: Str, after: Str) -> Bool {
+  is_letter_or_digit = ascii_set_where(byte => byte.is_letter() or byte.is_digit())
+  previous = before.bytes.last() else ' '
+  next = after.bytes.first() else ' '
+  letters = before.size - 1 - (before.bytes.find_last_where(byte => not byte.is_letter()) else -1)
+  (1 <= letters <= 2 and not is_letter_or_digit.has(next))
+    or (next.is_digit() and not is_letter_or_digit.has(previous))
+}
+
+test "a dash keeps two labels apart just where it's a minus sign" {
+  setting = each("_ Group", "Group _")
+  for before in texts_of(["a", "5", " ", "-", "("], 3) {
+    for after in texts_of(["a", "5", " ", "-", ")"], 2) {
+      dashed = setting.replace("_", "{before}-{after}")
+      found = between(dashed, setting.replace("_", "{before} {after}"))
+      expected: Difference? = if is_minus_between(before, after) { none } else { :punctuation }
+      expect (dashed, found) == (dashed, expected)
+    }
+  }
+}
+
+test "a minus sign is the same whichever dash was typed" {
+  // Unicode calls the first three symbols.
+  var dashes: List<Char> = ['\u{2212}', '\u{207b}', '\u{208b}']
+  for code in 0..0x20000 {
+    char = Char.of(u32(code)) else continue
+    if unicode.category(char) == :dash_punctuation and char != '-' { dashes.push(char) }
+  }
+
+  for dash in dashes {
+    for label in ["AB-", "O- donor", "-5", "Level -1"] {
+      typed = label.replace("-", "{dash}")
+      expect (typed, between(typed, label)) == (typed, :punctuation)
+      expect (typed, between(typed, label.replace("-", ""))) == (typed, none)
+      expect (typed, between(typed, label.replace("-", "+"))) == (typed, none)
+    }
+
+    expect (dash, between("Store{dash}7", "Store 7")) == (dash, :punctuation)
+  }
+}
+
+test "a minus sign is found as a reader would see it" {
+  expect between("-.5 mg", each(".5 mg", "0.5 mg")) is none
+  expect between("-.5 mg", "-0.5 mg") == :punctuation
+  expect between(each("É-", "E\u{301}-", "E\u{200b}-"), "E") is none
+  expect between("Блок АБ-", "Блок АБ") is none
+  expect between("-\u{200b}5", "5") is none
+  expect between("E-\u{200b}mail", "Email") == :punctuation
+  expect between("Women's- Shoes", "Womens Shoes") == :punctuation
+}
+
+test "a minus sign has its place among the numbers, and its label can still be mistyped" {
+  expect between("-5 to 3", "5 to -3") is none
+  expect between("O- donor", "Donor, O-") == :word_order
+  expect between("O- donor", "O- donro") == :one_typo
+  expect between("O -", "O") == :punctuation
+  expect between("Hotel ****", "Hotel ***") == :punctuation
+}
+
 // Whether a reader would see this as a character of its own.
 fn is_visible(char: Char) -> Bool {
   not unicode.is_default_ignorable(char)
