@@ -9,8 +9,8 @@
   that its labels were folded into. So after "Sales East" is rejected for "Sales West", "sales east"
   and "sales west" may both be proposed for "Sales". The alternative is to list them as lookalikes.
 - **Can punctuation carry meaning?** Taken as no, apart from the rules on numbers below. "1/2", "1.2"
-  and "1-2" differ only in punctuation, which suits dates and times but not sizes. So do "A-" and "A",
-  and "Hotel ***" and "Hotel ****". The alternative is to keep such labels apart.
+  and "1-2" differ only in punctuation, which suits dates and times but not sizes.
+  The alternative is to keep such labels apart.
 - **Should a hyphen or a space inside a word hide the other differences?** Taken as yes, for word order,
   containment and truncation: "E-mail Marketing" isn't matched with "Marketing, Email" or "Email". The
   alternative is to try the words run together, which would need another index.
@@ -35,15 +35,17 @@
 8. A label is never proposed on a loose guess when a doubtful label with more rows differs from it
    closely, unless I rejected that pair.
 9. I can accept all of a review's proposals, in any order, and none is refused.
-10. Two labels that both have numerals never look alike unless those are the same, in the same order.
+10. Two labels never look alike if they differ in their minus signs, or if both have numerals and they
+    differ in those. README.md defines these.
 11. A label with a lone letter added is never a close match for the label without it.
 
 ## Other rules
 - Spaces around a label count as a difference in case. Accents, other spacing, and "&" for "and"
   count as differences in punctuation.
-- Two labels are alike only if they have the same numbers and symbols, in the same order. A dash is
-  punctuation, even where it means minus. ".5" is the number "0.5", and an apostrophe or a raised digit
-  ends a number, so neither "5'1" nor "5¹" is "51".
+- Two labels are alike only if they have the same numbers and symbols, in the same order. An
+  apostrophe or a raised digit ends a number, so neither "5'1" nor "5¹" is "51".
+- ".5" is read as "0.5" before a dash is judged, so "-.5" has a minus sign, and "A-.5", like "A-0.5", has
+  none. Invisible characters are passed over, and so is an apostrophe when a word's letters are counted.
 - A label that's blank or all punctuation is alike only to the same label with other spaces around it.
 - The shorter of two labels needs 2 letters for containment, 3 for truncation, 4 for one typo and 8
   for two. Swapping two neighboring letters is one typo.

@@ -87,6 +87,15 @@ match "Stage II", nor "Phase I/II" "Phase III".
 is at most a loose guess, and is containment if that fits, as with "Hepatitis B" and "Hepatitis".
 - A letter that's joined to a word doesn't stand alone, so "HepatitisB" is one typo from "Hepatitis".
 
+**Minus signs.** A minus sign is a symbol, as "+" is, whichever dash was typed, and two labels are alike
+only if they have the same symbols. A dash is a minus sign in two places:
+- straight after a word of one or two letters, if no letter or digit comes straight after it, as in "AB-"
+  and "O- donor";
+- straight before a number, if no letter or digit comes straight before it, as in "-5" and "Level -1".
+
+Any other dash is punctuation, so "O -" still matches "O", "-$5" "$5", and "10⁻³" "10³". Stars are
+punctuation too, so "Hotel ****" matches "Hotel ***".
+
 ## The mapping
 | Call | What it does |
 |-|-|

@@ -28,6 +28,9 @@ pub type Keys {
 
 type Role = letter | digit | symbol | separator | silent
 
+// Unicode's own minus sign, which is a symbol. Folding makes a hyphen of any that was typed.
+const minus_sign = '\u{2212}'
+
 pub fn Keys.of(label: Str) -> Keys {
   caseless = unicode.name_key(label)
   words = words_of(plain(caseless))
@@ -54,8 +57,21 @@ pub fn Keys.has_word(self, word: Str) -> Bool {
 }
 
 fn plain(text: Str) -> Text {
-  folded = text_search.fold(unicode.nfkc(with_numbers_apart(text)))
-  with_leading_zeros(folded).replace("&", " and ")
+  folded = text_search.fold(unicode.nfkc(with_numbers_apart(visible(text))))
+
+  // The zeros come first, so that the dash in "-.5" is straight before a digit.
+  with_minus_signs(with_leading_zeros(folded)).replace("&", " and ")
+}
+
+// What a character means can depend on its neighbors, and an invisible one mustn't come between
+// them.
+fn visible(text: Str) -> Text {
+  var shown = ""
+  for char in text.chars {
+    if not unicode.is_default_ignorable(char) { shown.push_char(char) }
+  }
+
+  shown
 }
 
 // Normalizing makes an ordinary digit of one that's raised or circled, so "10³" would become "103".
@@ -94,6 +110,34 @@ fn with_leading_zeros(text: Str) -> Text {
   padded
 }
 
+fn with_minus_signs(text: Str) -> Text {
+  chars = text.char_list()
+  var signed = ""
+  for at, char in chars {
+    is_dash = unicode.category(char) == :dash_punctuation
+    signed.push_char(if is_dash and is_minus_at(chars, at) { minus_sign } else { char })
+  }
+
+  signed
+}
+
+// Whether a dash here is a minus sign, as in "-5" and "AB-", and not as in "Store-7" or "Sales-".
+fn is_minus_at(chars: [Char], at: Size) -> Bool {
+  require at < chars.size
+
+  match (role_of(chars.get(at - 1) else ' '), role_of(chars.get(at + 1) else ' ')) {
+    (:letter | :digit, :letter | :digit) => false
+    (:letter, _) => letters_in_last_word(chars[..at]) <= 2
+    (_, :digit) => true
+    else => false
+  }
+}
+
+fn letters_in_last_word(chars: [Char]) -> Int {
+  gap = chars.find_last_where(char => role_of(char) is not (:letter | :silent)) else -1
+  chars[gap + 1..].count(char => role_of(char) == :letter)
+}
+
 fn figures_in(words: [Text]) -> List<Text> {
   words.filter(word => word.chars.any(char => role_of(char) != :letter))
 }
@@ -120,7 +164,7 @@ fn words_of(text: Str) -> List<Text> {
 }
 
 fn role_of(char: Char) -> Role {
-  if char is '\'' | '’' | 'ʼ' or unicode.is_default_ignorable(char) { return :silent }
+  if char is '\'' | '’' | 'ʼ' { return :silent }
 
   // People use these four otherwise than Unicode's categories say.
   if char is '#' | '%' { return :symbol }
