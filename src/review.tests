@@ -433,3 +433,23 @@ test "a minus sign before a number isn't punctuation" {
     "-5C > -5 C (punctuation)",
   ]
 }
+
+test "a decimal, a fraction and a range are three different things" {
+  rows = [
+    ("1-5 years", 200),
+    ("1.5 years", 20),
+    ("1 - 5 years", 5),
+    ("1.5years", 2),
+    ("1/5 years", 1),
+    ("0.5 mg", 100),
+    (".5 mg", 4),
+  ]
+
+  expect reasons(rows) == [
+    "1 - 5 years > 1-5 years (punctuation)",
+    ".5 mg > 0.5 mg (punctuation)",
+    "1.5years > 1.5 years (punctuation)",
+  ]
+
+  expect reasons([("1/2 inch", 200), ("1.2 inch", 2)]) == []
+}
