@@ -344,6 +344,50 @@ test "a fraction is the same with or without its zero, and isn't a whole number"
   expect between(fraction, "{start}0.{digits} mg") == :punctuation
 }
 
+test "digits are the same numbers just when the same points and slashes join them" {
+  // Each way to write the gap between two digits, and what it adds to the number.
+  gaps: List<(Str, Str)> = [
+    (".", "."),
+    ("．", "."),
+    ("\u{200b}.\u{200b}", "."),
+    ("/", "/"),
+    ("\u{ff0f}", "/"),
+    ("-", " "),
+    (",", " "),
+    (":", " "),
+    (". ", " "),
+    ("..", " "),
+    (" / ", " "),
+    ("/ ", " "),
+    (" /", " "),
+  ]
+
+  (start, end) = each(("", ""), ("Size ", " inch"), ("v", "b"), ("-", ".7"), ("3/", "%"))
+  for (one, one_meaning) in gaps {
+    for (other, other_meaning) in gaps {
+      first = "{start}1{one}25{end}"
+      second = "{start}1{other}25{end}"
+      is_alike = between(first, second) is not none
+      expect (first, second, is_alike) == (first, second, one_meaning == other_meaning)
+    }
+  }
+}
+
+test "a number keeps its point and its slash in every kind of difference" {
+  numbers = ["1.5", "1/5", "1-5", "15", "1.50", "5.1", "1.5.2", "1.5/2", "1/5.2"]
+  (rewriting, kind) = each(rewritings)
+  for one in numbers {
+    for other in numbers {
+      expected = if one == other { some(kind) } else { none }
+      expect (one, other, between("Cancer Stage {one}", rewriting.replace("_", other)))
+        == (one, other, expected)
+    }
+  }
+}
+
+expect between("24/7", "24-7") is none
+expect between("1,5", "1.5") is none
+
 test "punctuation beside a number is still only punctuation" {
   expect between("No 5", each("No.5", "No. 5", "No...5", "No 5.")) == :punctuation
   expect between("1990s", "1990's") == :punctuation
