@@ -8,9 +8,6 @@
   labels that would be folded into one standard form. Only the pair itself does, or the standard forms
   that its labels were folded into. So after "Sales East" is rejected for "Sales West", "sales east"
   and "sales west" may both be proposed for "Sales". The alternative is to list them as lookalikes.
-- **Can punctuation carry meaning?** Taken as no, apart from the rules on numbers below. "1/2", "1.2"
-  and "1-2" differ only in punctuation, which suits dates and times but not sizes.
-  The alternative is to keep such labels apart.
 - **Should a hyphen or a space inside a word hide the other differences?** Taken as yes, for word order,
   containment and truncation: "E-mail Marketing" isn't matched with "Marketing, Email" or "Email". The
   alternative is to try the words run together, which would need another index.
@@ -35,8 +32,8 @@
 8. A label is never proposed on a loose guess when a doubtful label with more rows differs from it
    closely, unless I rejected that pair.
 9. I can accept all of a review's proposals, in any order, and none is refused.
-10. Two labels never look alike if they differ in their minus signs, or if both have numerals and they
-    differ in those. README.md defines these.
+10. Two labels never look alike if they differ in their numbers or minus signs, or if both have numerals
+    and they differ in those. README.md defines these.
 11. A label with a lone letter added is never a close match for the label without it.
 
 ## Other rules

@@ -96,6 +96,12 @@ only if they have the same symbols. A dash is a minus sign in two places:
 Any other dash is punctuation, so "O -" still matches "O", "-$5" "$5", and "10⁻³" "10³". Stars are
 punctuation too, so "Hotel ****" matches "Hotel ***".
 
+**Decimals and fractions.** Two labels are alike only if they have the same numbers, in the same order. A
+point or a slash straight between two digits is part of the number, so "1.5", "1/5" and "1-5" are three
+different things. ".5" is "0.5".
+- "24/7" doesn't match "24-7", nor "1,5" "1.5".
+- Other punctuation between digits only separates them, so "1,5", "1:5" and "1 / 5" all match "1-5".
+
 ## The mapping
 | Call | What it does |
 |-|-|

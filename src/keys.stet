@@ -8,7 +8,8 @@ import unicode
 pub type Keys {
   // The label without its case, or the spaces around it.
   pub readonly caseless: Text,
-  // Its words without case or accents. A number or a symbol is a word of its own.
+  // Its words without case or accents. A number or a symbol is a word of its own, and "1.5" and
+  // "1/5" are each one number.
   pub readonly words: List<Text>,
   pub readonly sorted_words: List<Text>,
   // The words run together, so that "e-mail" and "Email" have the same.
@@ -94,7 +95,8 @@ fn with_numbers_apart(text: Str) -> Text {
   spaced
 }
 
-// Points are dropped, so ".5" has to become "0.5". The point in "No.5" isn't a decimal point.
+// A point is kept only between digits, so ".5" has to become "0.5". The point in "No.5" isn't a
+// decimal point.
 fn with_leading_zeros(text: Str) -> Text {
   chars = text.char_list()
   var padded = ""
@@ -147,10 +149,15 @@ fn is_numeral(word: Str) -> Bool { word.bytes.all(byte => byte is 'i' | 'v' | 'x
 fn words_of(text: Str) -> List<Text> {
   claim every word in result { not word.is_empty() }
 
+  chars = text.char_list()
   var words = List<Text>(), previous = Role.separator
-  for char in text.chars {
-    // An apostrophe is silent within a word, but it ends a number, as in 5'11".
-    role = if char == '\'' and previous == :digit { Role.separator } else { role_of(char) }
+  for at, char in chars {
+    role = if previous == :digit {
+      role_after_digit(char, chars.get(at + 1) else ' ')
+    } else {
+      role_of(char)
+    }
+
     if role == :silent { continue }
     if role != :separator {
       if role != previous or role == :symbol { words.push("") }
@@ -161,6 +168,15 @@ fn words_of(text: Str) -> List<Text> {
   }
 
   words
+}
+
+fn role_after_digit(char: Char, next: Char) -> Role {
+  match char {
+    // An apostrophe is silent within a word, but it ends a number, as in 5'11".
+    '\'' => :separator
+    '.' | '/' if role_of(next) == :digit => :digit
+    else => role_of(char)
+  }
 }
 
 fn role_of(char: Char) -> Role {

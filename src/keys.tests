@@ -10,8 +10,8 @@ expect Keys.of(" -- ? ").words == []
 
 test "numbers and symbols are words of their own" {
   keys = Keys.of("C++17, v1.5")
-  expect keys.words == ["c", "+", "+", "17", "v", "1", "5"]
-  expect keys.figures == ["+", "+", "17", "1", "5"]
+  expect keys.words == ["c", "+", "+", "17", "v", "1.5"]
+  expect keys.figures == ["+", "+", "17", "1.5"]
   expect keys.letter_count == 2
 }
 
