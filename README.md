@@ -162,12 +162,22 @@ src/rules.stet defines all three from the labels, the counts and the decisions.
   unless that pair was rejected. A doubtful label isn't offered as a variant of an unfamiliar label
   that has fewer rows and differs from it closely.
 
+**What it keeps apart.** These proofs take as given how a label is split into words, and which of those are
+numbers, minus signs and numerals.
+- No review offers a pair that differs in its numbers, symbols or minus signs, or in its numerals if both
+  labels have some. Nor does it offer a label as a close match for the same one with a lone letter added
+  or taken away, however the two are spaced.
+- The exception is a label that differs only in case, punctuation or word order from a variant that you
+  accepted. These rules then hold between it and that variant.
+
 The claims on a review are in labelfold.stet, and the one on accepting its proposals is in proved.stet.
 Your own claims can rely on those in labelfold.stet, though your program then takes minutes to prove.
 
 ## What's only tested
-- Which labels look alike, and how closely. That includes splitting a label into words, and the distances.
-  It also includes keeping labels apart that differ in a number, a lone letter or a negation.
+- Otherwise, which labels look alike, and how closely. That includes splitting a label into words, finding
+  its numbers, minus signs and numerals, and the distances. It also includes keeping labels apart that differ
+  in a replaced lone letter or a negation.
+- That a mapping saved by an earlier version still loads, and cleans the same.
 - Just which proposals are held back, of those that together would join a rejected pair.
 - That a standard form's lookalikes are all of its closest matches, and that none is listed twice.
 - The order within each list, that the order of rows doesn't matter, and a merge's `via`.

@@ -54,5 +54,9 @@ pub fn propose(mapping: Mapping, batch: Batch, options: Options = Options {}) ->
     promises.no_label_is_folded_into_its_spelling(result, column)
   }
 
+  claim promises.keeps_meanings_apart(result, mapping) by {
+    promises.meanings_are_kept_apart(result, column)
+  }
+
   review.propose(mapping, batch, options)
 }

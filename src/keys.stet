@@ -26,6 +26,7 @@ pub type Keys {
   claim is_permutation(@sorted_words, @words)
   claim @joined == characters_in(@words)
   claim @figures == figures_in(@words)
+  claim @numerals == numerals_in(@words)
 
 type Role = letter | digit | symbol | separator | silent
 
@@ -43,7 +44,7 @@ pub fn Keys.of(label: Str) -> Keys {
     sorted_words: words.sorted(),
     joined,
     figures: figures_in(words),
-    numerals: words.filter(is_numeral),
+    numerals: numerals_in(words),
     letter_count: joined.count(char => role_of(char) == :letter),
   }
 }
@@ -144,7 +145,9 @@ fn figures_in(words: [Text]) -> List<Text> {
   words.filter(word => word.chars.any(char => role_of(char) != :letter))
 }
 
-fn is_numeral(word: Str) -> Bool { word.bytes.all(byte => byte is 'i' | 'v' | 'x') }
+fn numerals_in(words: [Text]) -> List<Text> {
+  words.filter(word => word.bytes.all(byte => byte is 'i' | 'v' | 'x'))
+}
 
 fn words_of(text: Str) -> List<Text> {
   claim every word in result { not word.is_empty() }
@@ -215,8 +218,25 @@ pub spec fn characters_in(words: [Text]) -> [Char] {
   }
 }
 
-spec fn characters_of(word: Str) -> [Char] {
+pub spec fn characters_of(word: Str) -> [Char] {
   if fits(word) { word.chars.remaining() } else { [] }
+}
+
+pub proof fn characters_lie_around_a_word(words: [Text], at: Int) {
+  require 0 <= at < words.size
+  claim characters_in(words)
+    == characters_in(words[..at]) + characters_of(words[at]) + characters_in(words[at + 1..])
+
+  if at < words.size - 1 { characters_lie_around_a_word(words[..words.size - 1], at) }
+}
+
+pub proof fn later_words_start_later(words: [Text], at: Int) {
+  require 0 <= at <= words.size
+  claim every later in at..=words.size {
+    characters_in(words[..at]).size <= characters_in(words[..later]).size
+  }
+
+  if at < words.size { later_words_start_later(words[..words.size - 1], at) }
 }
 
 pub proof fn reordering_keeps_characters(first: [Text], second: [Text]) {

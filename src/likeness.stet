@@ -1,5 +1,7 @@
 // Says whether two labels look alike, and how closely.
 
+part proofs/likeness
+
 import ./keys { Keys }
 import ./typos
 
@@ -30,7 +32,10 @@ pub fn Difference.is_close(self) -> Bool { self is :case | :punctuation | :word_
 // Returns the closest way in which two labels are alike, or none if they aren't.
 pub fn difference(first: Keys, second: Keys) -> Difference? {
   claim if result is some(found) { is_borne_out(found, first, second) }
+  claim if result is some(found) { keeps_meaning(found, first, second) }
 
+  proof an_added_word_adds_its_size(first, second)
+  proof an_added_word_adds_its_size(second, first)
   if first.caseless == second.caseless { return :case }
 
   // Labels such as "?" and "-" are all punctuation, so nothing is left to compare.
@@ -86,14 +91,25 @@ fn are_typos(first: Keys, second: Keys, count: Int) -> Bool {
 // Whether one label is the other with such a word put in, however the rest is spaced. "No
 // Insurance" and "Hepatitis B" have just a letter or two more than they would without it, but those
 // aren't typos.
-fn differ_by_a_word(first: Keys, second: Keys, is_such: fn(Str) -> Bool) -> Bool {
+fn differ_by_a_word(first: Keys, second: Keys, is_such: pure fn(Str) -> Bool) -> Bool {
   adds_a_word(first, second, is_such) or adds_a_word(second, first, is_such)
 }
 
-fn adds_a_word(shorter: Keys, longer: Keys, is_such: fn(Str) -> Bool) -> Bool {
+fn adds_a_word(shorter: Keys, longer: Keys, is_such: pure fn(Str) -> Bool) -> Bool {
+  claim result
+    or every i, word in longer.words { not (is_such(word) and is_added(i, shorter, longer)) }
+
   (before, after) = shared_ends(shorter.joined, longer.joined)
+  proof an_added_word_adds_its_size(shorter, longer)
+  proof an_added_word_is_within_shared_ends(shorter, longer, before, after)
   var at = 0
-  for word in longer.words {
+  for i, word in longer.words {
+    invariant at == keys.characters_in(longer.words[..i]).size
+    invariant every earlier in 0..i {
+      not (is_such(longer.words[earlier]) and is_added(earlier, shorter, longer))
+    }
+
+    proof keys.later_words_start_later(longer.words, i)
     if at > before { break }
     size = word.char_count()
     is_all_that_differs =
@@ -112,7 +128,7 @@ fn is_lone_letter(word: Str) -> Bool { word.char_count() == 1 }
 
 // Returns how many characters two texts have in common at their start, and at their end.
 fn shared_ends(first: [Char], second: [Char]) -> (Size, Size) {
-  claim max(result.0, result.1) <= min(first.size, second.size)
+  claim are_shared_ends(first, second, result.0, result.1)
 
   most = min(first.size, second.size)
   var before = 0, after = 0
@@ -202,6 +218,30 @@ fn is_truncated(shorter: Keys, longer: Keys) -> Bool {
   // If only whole words are missing, that's for `is_contained` to judge.
   shorter.words != longer.words[..shorter.words.size]
     and not longer.words[shorter.words.size..].any(is_negation)
+}
+
+// Rules 10 and 11. Numbers and minus signs are among the figures.
+pub spec fn keeps_meaning(found: Difference, first: Keys, second: Keys) -> Bool {
+  first.figures == second.figures
+    and (first.numerals == second.numerals
+      or first.numerals.is_empty()
+      or second.numerals.is_empty())
+    and if found.is_close() {
+      not has_lone_letter_added(first, second) and not has_lone_letter_added(second, first)
+    }
+}
+
+// Without one of its lone letters, the longer label would be the shorter, however that's spaced.
+spec fn has_lone_letter_added(shorter: Keys, longer: Keys) -> Bool {
+  any i, word in longer.words {
+    keys.characters_of(word).size == 1 and is_added(i, shorter, longer)
+  }
+}
+
+spec fn is_added(i: Int, shorter: Keys, longer: Keys) -> Bool {
+  0 <= i < longer.words.size
+    and keys.characters_in(longer.words[..i]) + keys.characters_in(longer.words[i + 1..])
+      == shorter.joined
 }
 
 // What two labels that differ in this way have in common, which is what the indexes look for.

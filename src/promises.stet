@@ -1,6 +1,7 @@
 // What a user can count on, whatever the finer rules are. Each promise is stated on its own, and
 // then shown to follow from `Column.is_answered_by`, so a mistake there would break its proof.
 
+import ./keys
 import ./likeness { Difference }
 import ./mapping { Mapping }
 import ./review { Review }
@@ -143,6 +144,49 @@ pub spec fn folds_no_label_into_its_spelling(review: Review, column: Column) -> 
         and merge.difference.is_close() {
       column.mapping.is_familiar(merge.standard) or merge.standard_count >= merge.variant_count
     }
+  }
+}
+
+// Rules 10 and 11. No list offers a merge that changes a number or a sign, or calls an added lone
+// letter close, unless the variant only rewrites a label that the user folded into that standard
+// form.
+pub spec fn keeps_meanings_apart(review: Review, mapping: Mapping) -> Bool {
+  every merge: Merge {
+    if is_offered(merge, review) {
+      is_safe(merge.variant, merge.standard, merge.difference)
+        or (merge.difference.is_formatting() and any alias: Text {
+          rules.is_folded_into(mapping, alias, merge.standard)
+            and is_safe(merge.variant, alias, merge.difference)
+        })
+    }
+  }
+}
+
+spec fn is_safe(label: Str, other: Str, difference: Difference) -> Bool {
+  opaque
+  keys.keys_of(label) is some(first)
+    and keys.keys_of(other) is some(second)
+    and likeness.keeps_meaning(difference, first, second)
+}
+
+pub proof fn meanings_are_kept_apart(review: Review, column: Column) {
+  require column.is_answered_by(review)
+  claim keeps_meanings_apart(review, column.mapping)
+
+  prove every merge: Merge {
+    if column.is_choice(merge) {
+      rules.looks_like(column.mapping, merge.variant, merge.standard, merge.difference)
+    }
+  }
+
+  prove every label: Text {
+    every other: Text {
+      if rules.difference_between(label, other) is some(difference) {
+        is_safe(label, other, difference)
+      }
+    }
+  } by {
+    unfold rules.difference_between(label, other)
   }
 }
 
