@@ -1,21 +1,7 @@
 # Notes
 
 ## Open questions
-- **What if a doubtful label differs closely from a standard form with exactly as many rows?** The
-  ticket speaks only of more and fewer rows. Taken as: it's still doubtful, but that form is its
-  closest match, so it's listed as a lookalike and gets no loose guess.
-- **Does a rejected pair hold back a chain if it's written another way?** Taken as no, just as for two
-  labels that would be folded into one standard form. Only the pair itself does, or the standard forms
-  that its labels were folded into. So after "Sales East" is rejected for "Sales West", "sales east"
-  and "sales west" may both be proposed for "Sales". The alternative is to list them as lookalikes.
-- **Should a hyphen or a space inside a word hide the other differences?** Taken as yes, for word order,
-  containment and truncation: "E-mail Marketing" isn't matched with "Marketing, Email" or "Email". The
-  alternative is to try the words run together, which would need another index.
-- **Can a label's rare rewriting cost it its proposal?** Taken as yes. With "Human Resources" (500),
-  "Human Resorces" (20) and "Resorces, Human" (2), the last is a standard form, and the second is only
-  listed as its lookalike. The alternative is to pass over it, as is done for a doubtful label.
-- **Should `forget` undo one step of a chain?** Taken as no. Once A is folded into B and B into C,
-  forgetting B leaves A in C. The alternative would have to save the steps.
+None.
 
 ## Rules that must always hold
 1. Cleaning my data twice gives the same result as cleaning it once.
@@ -53,13 +39,17 @@
   so "Class S" isn't one typo from "Clas S".
 - Adding the word "no", "non" or "not" to a label is never containment, truncation or two typos.
 - Any difference may come with differences in case and punctuation, but the others don't combine: a
-  label with both a typo and its words in another order isn't matched. Word order, containment and
-  truncation also need the words to be split in the same places.
+  label with both a typo and its words in another order isn't matched.
+- Word order, containment and truncation need the words split in the same places, so "E-mail Marketing"
+  isn't matched with "Marketing, Email" or "Email".
 - Within a batch, an unfamiliar label is a standard form if it has at least two rows and isn't rare
   enough to fold into another. So labels that each appear once aren't compared with each other.
 - A label is compared only with standard forms, and the doubtful labels that count as such for it. If
   the closest isn't common enough to take it, the label is listed as a lookalike, and isn't proposed
   for a farther one.
+- A label's rare rewriting can cost it its proposal. With "Human Resources" (500), "Human Resorces" (20)
+  and "Resorces, Human" (2), the last is a standard form, and the second is only listed as its lookalike.
+- A doubtful label with a close standard form of equal rows is its lookalike, and gets no loose guess.
 - A label isn't doubtful if a doubtful label with more rows differs from it closely. A rejected pair
   isn't a match, so it has no part in whether a label is doubtful.
 - A rejection also stops proposals for the same pair in another case, punctuation or word order,
@@ -72,3 +62,7 @@
   and both are listed as its lookalikes.
 - Of the proposals that are left, a chain is held back if it starts at one label of a rejected pair and
   ends where the other would end up. If both labels start such chains, both loose guesses are held back.
+- Only a rejected pair itself, or what it was folded into, holds back proposals that would join it by way
+  of another label. The same pair written another way doesn't.
+- Forgetting a label doesn't undo one step of a chain. Once A is folded into B and B into C, forgetting B
+  leaves A in C.

@@ -62,6 +62,10 @@ as "Software Engineer" is beside "Engineer".
   accept either or both, in any order. If accepting both would join a rejected pair, the loose guess is
   listed as a lookalike instead.
 
+Only a rejected pair itself, or what it was folded into, holds back proposals that would join it by way of
+another label. So after you reject "Sales East" for "Sales West", "sales east" and "sales west" may both be
+proposed for "Sales".
+
 A third argument, such as `Options { min_ratio: 10, popular_count: 500 }`, sets the thresholds:
 - A standard form has to have `min_ratio` times the rows of its variant. The default is 5.
 - A label with `popular_count` rows is never proposed for folding. The default is 50, so raise it for
@@ -185,7 +189,7 @@ Your own claims can rely on those in labelfold.stet, though your program then ta
 
 Reviews are compared with a slow model over generated histories of decisions, and with made-up columns
 whose real values are known. Typos are compared with the textbook algorithm, and test/large_column.stet
-runs a column of 95,000 labels. NOTES.md has the finer rules, and the open questions.
+runs a column of 95,000 labels. NOTES.md has the finer rules.
 
 ## What's checked at run time
 `Mapping.from_json` refuses a file in which a standard form doesn't lead to itself, or a rejected pair is

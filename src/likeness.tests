@@ -33,6 +33,8 @@ expect between("Sales Team", "Legal Team") is none
 expect between("Sales Sales", "Sales Team") is none
 expect between("Art", "Smart") is none
 
+expect between("E-mail Marketing", each("Marketing, Email", "Email")) is none
+
 test "the shorter a label is, the less it may differ" {
   expect between("A", "A Team") is none and between("IT", "IT Team") == :containment
   expect between("En", "English") is none and between("Eng", "English") == :truncation

@@ -88,6 +88,13 @@ test "a merge that was accepted by mistake can be forgotten" {
   expect mapping.standard_of.keys() == ["Legal"]
 }
 
+test "forgetting the middle of a chain leaves its start where it ended up" {
+  var mapping = departments()
+  mapping.accept("Sales", "Commercial")
+  mapping.forget("Sales")
+  expect mapping.clean("Slaes") == "Commercial" and not mapping.is_familiar("Sales")
+}
+
 test "a rejection that was made by mistake can be withdrawn" {
   var mapping = Mapping.new()
   mapping.reject("Legl", "Legal")

@@ -453,3 +453,15 @@ test "a decimal, a fraction and a range are three different things" {
 
   expect reasons([("1/2 inch", 200), ("1.2 inch", 2)]) == []
 }
+
+test "a rejected pair that's written another way isn't held back from a third label" {
+  var mapping = Mapping.new()
+  mapping.reject("Sales East", "Sales West")
+  expect outline([("Sales", 90), ("sales east", 3), ("sales west", 2)], mapping)
+    == ["sales east > Sales", "sales west > Sales"]
+}
+
+test "a label's rare rewriting can cost it its proposal" {
+  expect outline([("Human Resources", 500), ("Human Resorces", 20), ("Resorces, Human", 2)])
+    == ["apart: Human Resorces > Resorces, Human"]
+}
