@@ -59,26 +59,15 @@ pub fn Keys.has_word(self, word: Str) -> Bool {
 }
 
 fn plain(text: Str) -> Text {
-  folded = text_search.fold(unicode.nfkc(with_numbers_apart(visible(text))))
+  folded = text_search.fold(unicode.nfkc(visible_with_numbers_apart(text)))
 
   // The zeros come first, so that the dash in "-.5" is straight before a digit.
   with_minus_signs(with_leading_zeros(folded)).replace("&", " and ")
 }
 
-// What a character means can depend on its neighbors, and an invisible one mustn't come between
-// them.
-fn visible(text: Str) -> Text {
-  var shown = ""
-  for char in text.chars {
-    if not unicode.is_default_ignorable(char) { shown.push_char(char) }
-  }
-
-  shown
-}
-
 // Normalizing makes an ordinary digit of one that's raised or circled, so "10³" would become "103".
 // It also drops the Arabic stroke that's typed as a dash between numbers, which is a letter.
-fn with_numbers_apart(text: Str) -> Text {
+fn visible_with_numbers_apart(text: Str) -> Text {
   var spaced = "", previous = unicode.Category.space_separator
   for char in text.chars {
     category = unicode.category(char)
@@ -89,6 +78,8 @@ fn with_numbers_apart(text: Str) -> Text {
       else => {}
     }
 
+    // An invisible character would hide its neighbors from each other, here and in the later steps.
+    if unicode.is_default_ignorable(char) { continue }
     spaced.push_char(char)
     previous = category
   }

@@ -254,6 +254,12 @@ test "a numeral is a whole word, however it's written" {
   expect between("Stage II", "Stage") == :containment
 }
 
+test "an invisible character doesn't run two numbers together" {
+  // The first is a Hangul filler, which shows as a blank.
+  expect between("12\u{3164}34 mg", "1234 mg") is none
+  expect between("10\u{200b}³ cells", "103 cells") is none
+}
+
 // Whether a dash between these two texts is a minus sign, in README.md's words.
 fn is_minus_between(before: Str, after: Str) -> Bool {
   is_letter_or_digit = ascii_set_where(byte => byte.is_letter() or byte.is_digit())
