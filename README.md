@@ -85,7 +85,8 @@ both have numerals are alike only if they have the same ones, in the same order.
 match "Stage II", nor "Phase I/II" "Phase III".
 - If just one label has a numeral, the rule doesn't apply. "Xray" matches "X-Ray", but "StageIII" is also
   one typo from "Stage II".
-- "I.V." doesn't match "IV". "XL" and "IIa" aren't numerals.
+- "I.V." doesn't match "IV".
+- "XL" and "IIa" aren't numerals, so "Stage IIIa" is still one typo from "Stage IIa".
 
 **Lone letters.** Adding a letter that stands alone is never one typo, however the rest is spaced. The pair
 is at most a loose guess, and is containment if that fits, as with "Hepatitis B" and "Hepatitis".
