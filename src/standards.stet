@@ -84,21 +84,26 @@ fn file_aliases(edit aliases: Aliases, variants: [Text], index: Size) {
 
   claim if are_in_place(old aliases) { are_in_place(aliases) }
 
-  spec before = aliases
-  for at, variant in variants {
-    invariant every text: Text {
-      every other: Size {
-        has_alias(aliases, text, other)
-          == (has_alias(before, text, other) or (other == index and variants[..at].has(text)))
-      }
-    }
-
-    invariant if are_in_place(before) { are_in_place(aliases) }
-
+  for variant in variants {
     keys = Keys.of(variant)
-    prove keys.are_of(variant)
-    aliases.get_or_insert(keys.characters(), []).push(Alias { text: variant, keys, index })
+    file_alias(edit aliases, Alias { text: variant, keys, index })
   }
+}
+
+fn file_alias(edit aliases: Aliases, take alias: Alias) {
+  claim every text: Text {
+    every other: Size {
+      has_alias(aliases, text, other)
+        == (has_alias(old aliases, text, other)
+          or (text == (old alias).text and other == (old alias).index))
+    }
+  }
+
+  claim if are_in_place(old aliases) and (old alias).keys.are_of((old alias).text) {
+    are_in_place(aliases)
+  }
+
+  aliases.get_or_insert(alias.keys.characters(), []).push(alias)
 }
 
 // Adds a label that's a standard form only for those that have fewer rows and differ closely. The
