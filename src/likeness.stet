@@ -35,7 +35,6 @@ pub fn difference(first: Keys, second: Keys) -> Difference? {
   claim if result is some(found) { keeps_meaning(found, first, second) }
 
   proof an_added_word_adds_its_size(first, second)
-  proof an_added_word_adds_its_size(second, first)
   if first.caseless == second.caseless { return :case }
 
   // Labels such as "?" and "-" are all punctuation, so nothing is left to compare.
@@ -101,7 +100,6 @@ fn adds_a_word(shorter: Keys, longer: Keys, is_such: pure fn(Str) -> Bool) -> Bo
 
   (before, after) = shared_ends(shorter.joined, longer.joined)
   proof an_added_word_adds_its_size(shorter, longer)
-  proof an_added_word_is_within_shared_ends(shorter, longer, before, after)
   var at = 0
   for i, word in longer.words {
     invariant at == keys.characters_in(longer.words[..i]).size

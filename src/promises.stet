@@ -178,16 +178,6 @@ pub proof fn meanings_are_kept_apart(review: Review, column: Column) {
       rules.looks_like(column.mapping, merge.variant, merge.standard, merge.difference)
     }
   }
-
-  prove every label: Text {
-    every other: Text {
-      if rules.difference_between(label, other) is some(difference) {
-        is_safe(label, other, difference)
-      }
-    }
-  } by {
-    unfold rules.difference_between(label, other)
-  }
 }
 
 spec fn is_offered(merge: Merge, review: Review) -> Bool {
