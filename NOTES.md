@@ -11,7 +11,8 @@ None.
 4. If a variant is equally close to two standard forms, the choice is mine.
 5. Only a rare label is proposed for folding, and only into a much more common form, so two popular
    lookalikes stay apart, even if only their case differs. By default that's 5 times the rows, and 50
-   rows is popular. A standard form in the mapping counts as popular.
+   rows is popular. A standard form in the mapping counts as popular. The groups of a grouped review
+   are the one exception: labels that differ only in case or punctuation are grouped whatever their counts.
 6. No label changes unless I accepted that, and I'm told of every label that the mapping doesn't know.
 7. My decisions are the same after they've been saved and loaded. A mapping that I saved with an earlier
    version still loads, and cleans exactly as it did.
@@ -21,6 +22,10 @@ None.
 10. Two labels never look alike if they differ in their numbers or minus signs, or if both have numerals
     and they differ in those. README.md defines these.
 11. A label with a lone letter added is never a close match for the label without it.
+12. Grouping counts every row once. No label is in two groups, and no group holds a pair that I rejected.
+13. I can accept any of a grouped review's proposals and groups, keeping the leaders' spellings, in any
+    order. None is refused, and accepting them all cleans each label the same way, whatever the order.
+14. Accepting a group is all or nothing. If it's refused, my mapping is as it was.
 
 ## Other rules
 - Spaces around a label count as a difference in case. Accents, other spacing, and "&" for "and"
@@ -66,3 +71,11 @@ None.
   of another label. The same pair written another way doesn't.
 - Forgetting a label doesn't undo one step of a chain. Once A is folded into B and B into C, forgetting B
   leaves A in C.
+- A label that fits several leaders joins none, even if it's closer to one of them. A standard form that
+  it fits in several ways is still one leader.
+- For a label's rank, any white space counts as a space, and capital and small letters may be of any
+  script. Unicode order is the order of code points.
+- A group's labels are accepted in the order that it lists them, leader first, and a refusal names the
+  first conflict. So a member that I've since folded into an earlier member goes along with that one,
+  and one that I've folded into a later member is a conflict.
+- If the spelling to keep has since been folded into another label, the whole group follows it there.
