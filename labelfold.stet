@@ -5,6 +5,7 @@ pub module
 
 import ./src/batch as batches
 import ./src/chains
+import ./src/groups
 import ./src/likeness
 import ./src/mapping as mappings
 import ./src/promises
@@ -30,6 +31,9 @@ pub type Review = review.Review
 pub type Tie = review.Tie
 pub type Merge = standards.Merge
 pub type Difference = likeness.Difference
+pub type GroupedReview = groups.GroupedReview
+pub type Group = groups.Group
+pub type Member = groups.Member
 
 // Looks for a standard form for each label of the batch that the mapping doesn't know. Nothing is
 // merged until it's passed to the mapping's `accept`.
@@ -59,4 +63,14 @@ pub fn propose(mapping: Mapping, batch: Batch, options: Options = Options {}) ->
   }
 
   review.propose(mapping, batch, options)
+}
+
+// Like `propose`, but first groups the labels that differ only in case or punctuation, whatever
+// their counts, and then judges each group by its total.
+pub fn propose_grouped(
+  mapping: Mapping,
+  batch: Batch,
+  options: Options = Options {},
+) -> GroupedReview {
+  groups.propose(mapping, batch, options)
 }
