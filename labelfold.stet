@@ -22,6 +22,7 @@ pub type CountError = batches.CountError
 pub type Mapping = mappings.Mapping
 pub type Cleaned = mappings.Cleaned
 pub type Conflict = mappings.Conflict
+pub type NotInGroup = mappings.NotInGroup
 
 // What the user is asked to decide.
 pub type Options = review.Options

@@ -12,6 +12,9 @@ pub data Member { label: Text, count: Count }
 // The members are in order of rank, and the total has their rows and the leader's own.
 pub data Group { leader: Text, leader_count: Count, members: List<Member>, total: Count }
 
+// Returns the leader, and then the members. Any of these can be the spelling to keep.
+pub fn Group.labels(self) -> List<Text> { [@leader] + @members.map(member => member.label) }
+
 // The largest group comes first. The other lists are those of a `Review`, but they count each
 // member's rows as its leader's, and name no member.
 pub data GroupedReview {

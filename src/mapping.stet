@@ -2,6 +2,7 @@
 
 import json { Json }
 import ./batch { Batch, Count }
+import ./groups { Group }
 
 pub type Mapping {
   // Each familiar label leads to its standard form, and a standard form leads to itself.
@@ -35,6 +36,13 @@ pub Conflict is Shown {
       :already_rejected(first, second) => "merging \"{first}\" and \"{second}\" was rejected"
     }
   }
+}
+
+// The spelling to keep isn't one of the group's labels.
+pub data NotInGroup { label: Text }
+
+pub NotInGroup is Shown {
+  fn text(self) -> Text { "\"{@label}\" isn't in the group" }
 }
 
 pub data Cleaned {
@@ -108,16 +116,21 @@ fn Mapping.rejection_between(self, first: Str, second: Str) -> (Text, Text)? {
       and (@clean(pair.1), @clean(pair.0)) != (@clean(first), @clean(second))
   }
 
-  one = @clean(first)
   other = @clean(second)
-  is_new = not @is_familiar(first)
+  @rejection_of(first, rival => rival == other)
+}
+
+// Returns the first rejection that's between a label and such a rival, once both are cleaned.
+fn Mapping.rejection_of(self, label: Str, is_such: pure fn(Str) -> Bool) -> (Text, Text)? {
+  own = @clean(label)
+  is_new = not @is_familiar(label)
   for pair in @rejected {
     // Nothing has been folded into an unfamiliar label, so only a pair that names it needs a
     // lookup.
-    if is_new and pair.0 != first and pair.1 != first { continue }
+    if is_new and pair.0 != label and pair.1 != label { continue }
     left = @clean(pair.0)
-    if left == one and @clean(pair.1) == other { return pair }
-    if left == other and @clean(pair.1) == one { return pair }
+    if left == own and is_such(@clean(pair.1)) { return pair }
+    if is_such(left) and @clean(pair.1) == own { return pair }
   }
 
   none
@@ -249,6 +262,41 @@ pub fn Mapping.accept(edit self, variant: Str, standard: Str) fails Conflict {
 
   @standard_of[target] = target
   @standard_of[variant] = target
+}
+
+// Folds a group's other labels into the one to keep, which by default is its leader. That's the
+// same as accepting each in turn, except that a call that fails changes nothing.
+pub fn Mapping.accept_group(edit self, group: Group, keep: Str? = none)
+    fails Conflict | NotInGroup {
+  standard = keep else group.leader
+  labels = group.labels()
+  if not labels.has(standard) { fail NotInGroup { label: standard } }
+
+  // Trying the merges on a copy would cost the whole mapping for each group.
+  variants = labels.filter(label => label != standard)
+  if @first_conflict(variants, standard) is some(conflict) { fail conflict }
+  for variant in variants { @accept(variant, standard) }
+}
+
+// Returns what would stop these variants from being accepted for `standard`, one after another.
+fn Mapping.first_conflict(self, variants: [Text], standard: Str) -> Conflict? {
+  target = @clean(standard)
+
+  // The clean labels that would be one by now.
+  var merged = Set.of([target])
+  for variant in variants {
+    if variant == target { return :already_folded(standard, variant) }
+    current = @clean(variant)
+    if merged.has(current) { continue }
+    if current != variant { return :already_folded(variant, current) }
+    if @rejection_of(variant, rival => merged.has(rival)) is some((first, second)) {
+      return :already_rejected(first, second)
+    }
+
+    merged.add(variant)
+  }
+
+  none
 }
 
 // Records that two labels mean different things. It doesn't make either of them a standard form.
