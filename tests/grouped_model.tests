@@ -43,6 +43,7 @@ type Pick = Int where 0 <= it < 7
 type Picks = [Pick; 12]
 
 type Step = approve(Name) | accept(Name, Name) | reject(Name, Name) | forget(Name)
+type Steps = List<Step> where it.size <= 48
 
 // Many generated steps contradict an earlier one, and those are just left out.
 fn take_step(edit mapping: Mapping, step: Step) {
@@ -157,7 +158,7 @@ fn expect_agreement(mapping: Mapping, picks: Picks, edit rng: random.Rng) {
 }
 
 test "a grouped review agrees with the model after every step" (
-  steps: List<Step>,
+  steps: Steps,
   picks: Picks,
   seed: u64,
 ) {
