@@ -13,14 +13,12 @@ pub fn of_members(mapping: Mapping, cleaned: Cleaned) -> Map<Text, Text> {
   rejections = Rejections.of(mapping)
   named = Set.of(mapping.rejected.flat_map(pair => [pair.0, pair.1]))
   var leaders = Leaders {}
-  for standard, variants in mapping.standards() {
-    leaders.add(Label(standard, cleaned.batch.count(standard)), variants)
-  }
+  for text, _ in mapping.standard_of { leaders.add(Label(text, cleaned.batch.count(text))) }
 
   var others = List<Label>()
   for text in by_rank(cleaned.unfamiliar, cleaned.batch) {
     label = Label(text, cleaned.batch.count(text))
-    if named.has(text) or leaders.fitted_by(label, rejections).is_empty() {
+    if named.has(text) or leaders.fitted_by(label, mapping, rejections).is_empty() {
       leaders.add(label)
     } else {
       others.push(label)
@@ -30,7 +28,9 @@ pub fn of_members(mapping: Mapping, cleaned: Cleaned) -> Map<Text, Text> {
   // The others wait until all the leaders are known, since they may fit a later one too.
   var leader_of = Map<Text, Text>()
   for label in others {
-    if leaders.fitted_by(label, rejections).keys() is [leader] { leader_of[label.text] = leader }
+    if leaders.fitted_by(label, mapping, rejections).keys() is [leader] {
+      leader_of[label.text] = leader
+    }
   }
 
   leader_of
@@ -48,11 +48,9 @@ fn has_both_cases(label: Str) -> Bool {
   label.chars.any(unicode.is_upper) and label.chars.any(unicode.is_lower)
 }
 
-// The leaders so far. There may be as many as there are labels, too many to try each one.
-type Leaders { labels: List<Label> = [], by_outline: Map<Outline, List<Spelling>> = Map() }
-
-// The leader at this index, or else a variant that was folded into it.
-data Spelling { index: Size, variant: Keys? = none }
+// The leaders so far, and the variants that were folded into them. There may be as many as there
+// are labels, too many to try each one.
+type Leaders { spellings: List<Label> = [], by_outline: Map<Outline, List<Size>> = Map() }
 
 // What labels that differ only in case or punctuation have in common.
 data Outline { characters: List<Char>, figures: List<Text> }
@@ -63,30 +61,25 @@ fn Outline.of(keys: Keys) -> Outline {
   Outline { characters, figures: keys.figures }
 }
 
-// Adds a leader, with the variants that have been folded into it.
-fn Leaders.add(edit self, take label: Label, variants: [Text] = []) {
-  index = @labels.size
-  @by_outline.get_or_insert(Outline.of(label.keys), []).push(Spelling { index })
-  for variant in variants {
-    keys = Keys.of(variant)
-    @by_outline.get_or_insert(Outline.of(keys), []).push(Spelling { index, variant: keys })
-  }
-
-  @labels.push(label)
+fn Leaders.add(edit self, take spelling: Label) {
+  @by_outline.get_or_insert(Outline.of(spelling.keys), []).push(@spellings.size)
+  @spellings.push(spelling)
 }
 
 // Returns the leaders that a label fits.
-fn Leaders.fitted_by(self, label: Label, rejections: Rejections) -> Set<Text> {
+fn Leaders.fitted_by(self, label: Label, mapping: Mapping, rejections: Rejections) -> Set<Text> {
   var fitted = Set<Text>()
-  spellings = @by_outline.get(Outline.of(label.keys)) else return fitted
-  for spelling in spellings {
-    leader = @labels[spelling.index]
-    difference = likeness.difference(label.keys, spelling.variant else leader.keys) else continue
-    if difference is not (:case | :punctuation) { continue }
-    if rejections.has(label.text, leader.text) { continue }
-    if rejections.has_reformatted(label, leader) { continue }
-    fitted.add(leader.text)
+  indexes = @by_outline.get(Outline.of(label.keys)) else return fitted
+  for index in indexes {
+    spelling = @spellings[index]
+    if likeness.difference(label.keys, spelling.keys) is not some(:case | :punctuation) { continue }
+    leader = mapping.clean(spelling.text)
+    if not fitted.has(leader) and not is_rejected(label, leader, rejections) { fitted.add(leader) }
   }
 
   fitted
+}
+
+fn is_rejected(label: Label, leader: Str, rejections: Rejections) -> Bool {
+  rejections.has(label.text, leader) or rejections.has_reformatted(label, Label(leader, 0))
 }
