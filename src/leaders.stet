@@ -2,21 +2,61 @@
 
 import unicode
 import ./batch { Batch }
+import ./group_rules { is_fit, is_named_in_a_rejection, is_standard }
 import ./keys { Keys }
 import ./label { Label }
 import ./likeness
 import ./mapping { Cleaned, Mapping }
 import ./rejections { Rejections }
+import ./rules
 
 // Returns each member with its leader, in the order of the members' ranks.
-pub fn of_members(mapping: Mapping, cleaned: Cleaned) -> Map<Text, Text> {
+internal fn of_members(mapping: Mapping, cleaned: Cleaned) -> Map<Text, Text> {
+  proved require cleaned.unfamiliar.all_distinct(text => text)
+  proved require every text in cleaned.unfamiliar { not mapping.is_familiar(text) }
+  claim every member, leader in result {
+    cleaned.unfamiliar.has(member)
+      and not is_named_in_a_rejection(mapping, member)
+      and (is_standard(mapping, leader) or cleaned.unfamiliar.has(leader))
+      and not result.has(leader)
+      and is_fit(mapping, member, leader)
+  }
+
+  // A member fits no other standard form, and no other group's leader.
+  claim every member, leader in result {
+    every other: Text {
+      if is_standard(mapping, other) and is_fit(mapping, member, other) { other == leader }
+    }
+  }
+
+  claim every member, leader in result {
+    every _, other in result {
+      if is_fit(mapping, member, other) { other == leader }
+    }
+  }
+
   rejections = Rejections.of(mapping)
   named = Set.of(mapping.rejected.flat_map(pair => [pair.0, pair.1]))
-  var leaders = Leaders {}
-  for text, _ in mapping.standard_of { leaders.add(Label(text, cleaned.batch.count(text))) }
+  prove every text: Text {
+    if is_named_in_a_rejection(mapping, text) { named.has(text) }
+  }
 
+  var leaders = Leaders.of(mapping, cleaned.batch)
   var others = List<Label>()
-  for text in by_rank(cleaned.unfamiliar, cleaned.batch) {
+  ranked = by_rank(cleaned.unfamiliar, cleaned.batch)
+  for at, text in ranked {
+    invariant every each: Text {
+      if mapping.is_familiar(each) { leaders.has(each) }
+    }
+
+    invariant every each: Text {
+      if leaders.has(each) { mapping.is_familiar(each) or ranked[..at].has(each) }
+    }
+
+    invariant every other in others {
+      ranked[..at].has(other.text) and not leaders.has(other.text) and not named.has(other.text)
+    }
+
     label = Label(text, cleaned.batch.count(text))
     if named.has(text) or leaders.fitted_by(label, mapping, rejections).is_empty() {
       leaders.add(label)
@@ -28,6 +68,14 @@ pub fn of_members(mapping: Mapping, cleaned: Cleaned) -> Map<Text, Text> {
   // The others wait until all the leaders are known, since they may fit a later one too.
   var leader_of = Map<Text, Text>()
   for label in others {
+    invariant every member, leader in leader_of {
+      others.any(other => other.text == member)
+        and leaders.is_fitted(leader, member, mapping)
+        and every other: Text {
+          if leaders.is_fitted(other, member, mapping) { other == leader }
+        }
+    }
+
     if leaders.fitted_by(label, mapping, rejections).keys() is [leader] {
       leader_of[label.text] = leader
     }
@@ -37,6 +85,9 @@ pub fn of_members(mapping: Mapping, cleaned: Cleaned) -> Map<Text, Text> {
 }
 
 fn by_rank(labels: [Text], batch: Batch) -> List<Text> {
+  claim every label: Text { result.has(label) == labels.has(label) }
+  claim if labels.all_distinct(label => label) { result.all_distinct(label => label) }
+
   labels.sorted_by(
     label => (-batch.count(label), has_spaces_around(label), not has_both_cases(label), label[..])
   )
@@ -51,6 +102,12 @@ fn has_both_cases(label: Str) -> Bool {
 // The leaders so far, and the variants that were folded into them. There may be as many as there
 // are labels, too many to try each one.
 type Leaders { spellings: List<Label> = [], by_outline: Map<Outline, List<Size>> = Map() }
+  claim every at, spelling in @spellings {
+    filed_under(@by_outline, Outline.of(spelling.keys)).has(at)
+  }
+  claim every outline: Outline {
+    every at in filed_under(@by_outline, outline) { at < @spellings.size }
+  }
 
 // What labels that differ only in case or punctuation have in common.
 data Outline { characters: List<Char>, figures: List<Text> }
@@ -61,25 +118,122 @@ fn Outline.of(keys: Keys) -> Outline {
   Outline { characters, figures: keys.figures }
 }
 
+// Every standard form is a leader.
+fn Leaders.of(mapping: Mapping, batch: Batch) -> Leaders {
+  claim every text: Text { result.has(text) == mapping.is_familiar(text) }
+
+  var leaders = Leaders {}
+  for text, _ in mapping.standard_of { leaders.add(Label(text, batch.count(text))) }
+  leaders
+}
+
 fn Leaders.add(edit self, take spelling: Label) {
+  claim every text: Text {
+    @has(text) == ((old self).has(text) or text == (old spelling).text)
+  }
+
   @by_outline.get_or_insert(Outline.of(spelling.keys), []).push(@spellings.size)
   @spellings.push(spelling)
 }
 
 // Returns the leaders that a label fits.
 fn Leaders.fitted_by(self, label: Label, mapping: Mapping, rejections: Rejections) -> Set<Text> {
+  proved require rejections.is_index_of(mapping)
+  proved require every text: Text {
+    if mapping.is_familiar(text) { @has(text) }
+  }
+
+  claim every leader: Text {
+    result.has(leader) == @is_fitted(leader, label.text, mapping)
+  }
+
   var fitted = Set<Text>()
-  indexes = @by_outline.get(Outline.of(label.keys)) else return fitted
-  for index in indexes {
-    spelling = @spellings[index]
-    if likeness.difference(label.keys, spelling.keys) is not some(:case | :punctuation) { continue }
-    leader = mapping.clean(spelling.text)
+  alike = @written_like(label)
+  for at, text in alike {
+    invariant every leader in fitted { @is_fitted(leader, label.text, mapping) }
+    invariant every earlier in alike[..at] {
+      fitted.has(mapping.clean(earlier))
+        or rules.is_rejected(mapping, label.text, mapping.clean(earlier))
+    }
+
+    leader = mapping.clean(text)
+    prove @has(text) and is_written_like(label.text, text)
+    prove text == leader or rules.is_folded_into(mapping, text, leader)
+    proof unfold is_fit(mapping, label.text, leader)
     if not fitted.has(leader) and not is_rejected(label, leader, rejections) { fitted.add(leader) }
+  }
+
+  prove every leader: Text {
+    if @is_fitted(leader, label.text, mapping) { fitted.has(leader) }
+  } by {
+    unfold is_fit(mapping, label.text, leader)
+    prove any text in alike { mapping.clean(text) == leader }
   }
 
   fitted
 }
 
+// Returns the spellings that differ from a label only in case or punctuation.
+fn Leaders.written_like(self, label: Label) -> List<Text> {
+  claim every text: Text {
+    result.has(text) == (@has(text) and is_written_like(label.text, text))
+  }
+
+  prove every spelling in @spellings {
+    rules.difference_between(label.text, spelling.text)
+      == likeness.difference(label.keys, spelling.keys)
+  } by {
+    rules.keys_give_the_difference(label.text, label.keys, spelling.text, spelling.keys)
+  }
+
+  prove every spelling in @spellings {
+    if is_written_like(label.text, spelling.text) {
+      Outline.of(label.keys) == Outline.of(spelling.keys)
+    }
+  }
+
+  var alike = List<Text>()
+  indexes = @by_outline.get(Outline.of(label.keys)) else return alike
+  for at, index in indexes {
+    invariant every text in alike { @has(text) and is_written_like(label.text, text) }
+    invariant every earlier in indexes[..at] {
+      if is_written_like(label.text, @spellings[earlier].text) {
+        alike.has(@spellings[earlier].text)
+      }
+    }
+
+    spelling = @spellings[index]
+    if likeness.difference(label.keys, spelling.keys) is some(:case | :punctuation) {
+      alike.push(spelling.text)
+    }
+  }
+
+  alike
+}
+
 fn is_rejected(label: Label, leader: Str, rejections: Rejections) -> Bool {
+  claim result
+    == (rejections.has(label.text, leader) or rejections.has_rewriting(label.text, leader))
+
   rejections.has(label.text, leader) or rejections.has_reformatted(label, Label(leader, 0))
+}
+
+// The claims above are written in these terms.
+
+spec fn Leaders.has(self, text: Str) -> Bool {
+  any spelling in @spellings { spelling.text == text }
+}
+
+spec fn Leaders.is_fitted(self, leader: Str, label: Str, mapping: Mapping) -> Bool {
+  @has(leader)
+    and (mapping.standard_of.get(leader) else leader) == leader
+    and is_fit(mapping, label, leader)
+}
+
+spec fn is_written_like(label: Str, other: Str) -> Bool {
+  rules.difference_between(label, other) is some(:case | :punctuation)
+}
+
+spec fn filed_under(index: Map<Outline, List<Size>>, outline: Outline) -> [Size] {
+  index.get(outline) else []
 }
