@@ -5,6 +5,7 @@ pub module
 
 import ./src/batch as batches
 import ./src/chains
+import ./src/group_rules
 import ./src/groups
 import ./src/likeness
 import ./src/mapping as mappings
@@ -73,5 +74,19 @@ pub fn propose_grouped(
   batch: Batch,
   options: Options = Options {},
 ) -> GroupedReview {
+  spec cleaned = mapping.apply(batch).batch
+  claim every group in result.groups { group_rules.is_counted_right(group, cleaned) }
+  claim group_rules.are_apart(result.groups)
+  claim group_rules.are_undecided(result.groups, mapping)
+  claim group_rules.hold_no_rejected_pair(result.groups, mapping)
+  claim group_rules.fit_just_their_leaders(result.groups, mapping)
+  claim any totals: Batch {
+    group_rules.has_rows_moved(totals, result.groups, cleaned)
+      and identical(result.lists(), review.propose(mapping, totals, options))
+  }
+
+  claim group_rules.names_no_member(result.lists(), result.groups)
+  claim chains.join_no_rejected_pair(result.proposals, mapping)
+
   groups.propose(mapping, batch, options)
 }

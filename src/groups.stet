@@ -1,9 +1,14 @@
 // A review that first gathers the ways of writing each value into a group.
 
+part proofs/groups
+
 import ./batch { Batch, Count }
+import ./chains
+import ./group_rules { has_member, is_member }
 import ./leaders
 import ./mapping { Mapping }
-import ./review { Options, Tie }
+import ./review { Options, Review, Tie }
+import ./rules { Column }
 import ./standards { Merge }
 
 // A label that fits its group's leader, and its own rows in the cleaned batch.
@@ -26,22 +31,72 @@ pub data GroupedReview {
 
 // Groups the labels that differ only in case or punctuation, and reviews what's left.
 pub fn propose(mapping: Mapping, batch: Batch, options: Options = Options {}) -> GroupedReview {
-  cleaned = mapping.apply(batch)
-  grouping = as_mapping(leaders.of_members(mapping, cleaned))
-  totals = grouping.apply(cleaned.batch).batch
-  rest = review.propose(mapping, totals, options)
-  GroupedReview {
-    groups: groups_of(grouping, cleaned.batch, totals),
-    proposals: rest.proposals,
-    ties: rest.ties,
-    lookalikes: rest.lookalikes,
+  spec rows = mapping.apply(batch).batch
+  claim every group in result.groups { group_rules.is_counted_right(group, rows) }
+  claim group_rules.are_apart(result.groups)
+  claim group_rules.are_undecided(result.groups, mapping)
+  claim group_rules.fit_just_their_leaders(result.groups, mapping)
+  claim any totals: Batch {
+    group_rules.has_rows_moved(totals, result.groups, rows)
+      and identical(result.lists(), review.propose(mapping, totals, options))
   }
+
+  claim chains.join_no_rejected_pair(result.proposals, mapping)
+  claim group_rules.names_no_member(result.lists(), result.groups)
+
+  cleaned = mapping.apply(batch)
+  leader_of = leaders.of_members(mapping, cleaned)
+  (groups, totals) = gather(leader_of, cleaned.batch)
+  proof the_groups_are_sound(groups, leader_of, mapping)
+  rest = review.propose(mapping, totals, options)
+  proof no_member_is_named(rest, groups, Column.of(mapping, totals, options))
+  GroupedReview { groups, proposals: rest.proposals, ties: rest.ties, lookalikes: rest.lookalikes }
+}
+
+// Returns the groups, and the batch with each member's rows moved to its leader.
+fn gather(leader_of: Map<Text, Text>, cleaned: Batch) -> (List<Group>, Batch) {
+  proved require every member, leader in leader_of {
+    cleaned.counts.has(member) and not leader_of.has(leader)
+  }
+
+  claim are_groups_of(result.0, leader_of)
+  claim every group in result.0 { group_rules.is_counted_right(group, cleaned) }
+  claim group_rules.has_rows_moved(result.1, result.0, cleaned)
+
+  grouping = as_mapping(leader_of)
+  totals = grouping.apply(cleaned).batch
+  groups = groups_of(grouping, cleaned, totals)
+  proof the_groups_have_their_members(groups, leader_of, grouping, cleaned, totals)
+  proof the_rows_are_moved(groups, leader_of, grouping, cleaned, totals)
+  prove every group in groups {
+    group.total == group.leader_count + group.members.sum(member => member.count)
+  } by {
+    prove group_rules.is_standard(grouping, group.leader)
+    a_total_adds_up(group, grouping, cleaned, totals)
+  }
+
+  (groups, totals)
 }
 
 // Returns a mapping that only folds each member into its leader.
 fn as_mapping(leader_of: Map<Text, Text>) -> Mapping {
+  proved require every _, leader in leader_of { not leader_of.has(leader) }
+  claim is_mapping_of(result, leader_of)
+
   var grouping = Mapping.new()
   for member, leader in leader_of {
+    invariant grouping.rejected.is_empty()
+    invariant every label: Text {
+      grouping.clean(label)
+        == if _rest.has(label) { label } else { leader_of.get(label) else label }
+    }
+
+    invariant every label: Text {
+      if grouping.is_familiar(label) {
+        leader_of.has(label) or any _, each in leader_of { each == label }
+      }
+    }
+
     grouping.accept(member, leader) catch _ { panic("no member is a leader") }
   }
 
@@ -49,13 +104,36 @@ fn as_mapping(leader_of: Map<Text, Text>) -> Mapping {
 }
 
 fn groups_of(grouping: Mapping, cleaned: Batch, totals: Batch) -> List<Group> {
-  var groups = grouping.standards().map((leader, members) => Group {
-    leader,
-    leader_count: cleaned.count(leader),
-    members: members.map(label => Member { label, count: cleaned.count(label) }),
-    total: totals.count(leader),
-  })
+  claim are_read_from(result, grouping, cleaned, totals)
+
+  var groups = List<Group>()
+  members_of = grouping.standards()
+  for leader, labels in members_of {
+    invariant groups.all_distinct(group => group.leader)
+    invariant every group in groups { is_read_from(group, grouping, cleaned, totals) }
+    invariant every label: Text {
+      groups.any(group => group.leader == label) == (members_of.has(label) and not _rest.has(label))
+    }
+
+    members = labels.map(label => Member { label, count: cleaned.count(label) })
+    prove every label: Text {
+      members.any(member => member.label == label) == labels.has(label)
+    }
+
+    prove members.all_distinct(member => member.label)
+    groups.push(Group {
+      leader,
+      leader_count: cleaned.count(leader),
+      members,
+      total: totals.count(leader),
+    })
+  }
 
   groups.sort_by(group => (-group.total, group.leader[..]))
   groups
+}
+
+// The three lists, for claims.
+pub spec fn GroupedReview.lists(self) -> Review {
+  Review { proposals: @proposals, ties: @ties, lookalikes: @lookalikes }
 }

@@ -14,26 +14,8 @@ import ./rules
 internal fn of_members(mapping: Mapping, cleaned: Cleaned) -> Map<Text, Text> {
   proved require cleaned.unfamiliar.all_distinct(text => text)
   proved require every text in cleaned.unfamiliar { not mapping.is_familiar(text) }
-  claim every member, leader in result {
-    cleaned.unfamiliar.has(member)
-      and not is_named_in_a_rejection(mapping, member)
-      and (is_standard(mapping, leader) or cleaned.unfamiliar.has(leader))
-      and not result.has(leader)
-      and is_fit(mapping, member, leader)
-  }
-
-  // A member fits no other standard form, and no other group's leader.
-  claim every member, leader in result {
-    every other: Text {
-      if is_standard(mapping, other) and is_fit(mapping, member, other) { other == leader }
-    }
-  }
-
-  claim every member, leader in result {
-    every _, other in result {
-      if is_fit(mapping, member, other) { other == leader }
-    }
-  }
+  claim every member, _ in result { cleaned.unfamiliar.has(member) }
+  claim are_sound(result, mapping)
 
   rejections = Rejections.of(mapping)
   named = Set.of(mapping.rejected.flat_map(pair => [pair.0, pair.1]))
@@ -219,6 +201,23 @@ fn is_rejected(label: Label, leader: Str, rejections: Rejections) -> Bool {
 }
 
 // The claims above are written in these terms.
+
+// No member has been decided on or leads, and each fits just its own leader.
+pub spec fn are_sound(leader_of: Map<Text, Text>, mapping: Mapping) -> Bool {
+  every member, leader in leader_of {
+    not mapping.is_familiar(member)
+      and not is_named_in_a_rejection(mapping, member)
+      and mapping.clean(leader) == leader
+      and not leader_of.has(leader)
+      and is_fit(mapping, member, leader)
+      and (every other: Text {
+        if is_standard(mapping, other) and is_fit(mapping, member, other) { other == leader }
+      })
+      and every _, other in leader_of {
+        if is_fit(mapping, member, other) { other == leader }
+      }
+  }
+}
 
 spec fn Leaders.has(self, text: Str) -> Bool {
   any spelling in @spellings { spelling.text == text }

@@ -81,8 +81,11 @@ pub fn Mapping.standards(self) -> Map<Text, List<Text>> {
     }
   }
 
+  claim every _, variants in result { variants.all_distinct(label => label) }
+
   var standards = Map<Text, List<Text>>()
   for label, standard in @standard_of {
+    invariant every _, folded in standards { folded.all_distinct(each => each) }
     invariant every each, _ in standards { @standard_of.get(each) == each }
     invariant every each, target in @standard_of { _rest.has(each) or standards.has(target) }
     invariant every target, folded in standards {
