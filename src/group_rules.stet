@@ -33,6 +33,12 @@ pub spec fn is_in(group: Group, label: Str) -> Bool {
   group.leader == label or has_member(group, label)
 }
 
+pub spec fn labels_of(group: Group) -> [Text] {
+  claim every label: Text { result.has(label) == is_in(group, label) }
+
+  [group.leader] + group.members.map(member => member.label)
+}
+
 pub spec fn is_member(groups: [Group], label: Str) -> Bool {
   any group in groups { has_member(group, label) }
 }

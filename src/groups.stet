@@ -18,7 +18,11 @@ pub data Member { label: Text, count: Count }
 pub data Group { leader: Text, leader_count: Count, members: List<Member>, total: Count }
 
 // Returns the leader, and then the members. Any of these can be the spelling to keep.
-pub fn Group.labels(self) -> List<Text> { [@leader] + @members.map(member => member.label) }
+pub fn Group.labels(self) -> List<Text> {
+  claim result == group_rules.labels_of(self)
+
+  [@leader] + @members.map(member => member.label)
+}
 
 // The largest group comes first. The other lists are those of a `Review`, but they count each
 // member's rows as its leader's, and name no member.

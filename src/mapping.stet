@@ -2,6 +2,7 @@
 
 import json { Json }
 import ./batch { Batch, Count }
+import ./group_rules
 import ./groups { Group }
 import ./keys { fits }
 
@@ -273,8 +274,8 @@ pub fn Mapping.accept(edit self, variant: Str, standard: Str) fails Conflict {
 pub fn Mapping.accept_group(edit self, group: Group, keep: Str? = none)
     fails Conflict | NotInGroup {
   spec kept = keep else group.leader
-  spec others = group.labels().filter(label => label != kept)
-  claim succeeds == (group.labels().has(kept) and (old self).can_fold(others, kept))
+  spec others = group_rules.labels_of(group).filter(label => label != kept)
+  claim succeeds == (group_rules.is_in(group, kept) and (old self).can_fold(others, kept))
   claim if succeeds { @is_folding_of(old self, others, kept) } else { identical(self, old self) }
 
   standard = keep else group.leader
