@@ -127,6 +127,12 @@ fn Mapping.rejection_between(self, first: Str, second: Str) -> (Text, Text)? {
 
 // Returns the first rejection that's between a label and such a rival, once both are cleaned.
 fn Mapping.rejection_of(self, label: Str, is_such: pure fn(Str) -> Bool) -> (Text, Text)? {
+  claim if result is some(pair) {
+    @rejected.has(pair)
+      and ((@clean(pair.0) == @clean(label) and is_such(@clean(pair.1)))
+        or (@clean(pair.1) == @clean(label) and is_such(@clean(pair.0))))
+  }
+
   own = @clean(label)
   is_new = not @is_familiar(label)
   for pair in @rejected {
@@ -327,6 +333,12 @@ fn Mapping.first_conflict(self, variants: [Text], standard: Str) -> Conflict? {
     if merged.has(current) { continue }
     if current != variant { return :already_folded(variant, current) }
     if @rejection_of(variant, rival => merged.has(rival)) is some(pair) {
+      prove @rejected.has(pair) and merged.has(target)
+      prove variants.has(variant)
+      prove every label: Text {
+        if @joins(label, variants[..at], standard) { @joins(label, variants, standard) }
+      }
+
       prove @joins(pair.0, variants, standard) and @joins(pair.1, variants, standard)
       return :already_rejected(pair.0, pair.1)
     }
