@@ -70,6 +70,7 @@ pub fn accept_some_grouped(
   proof the_groups_stand_aside(groups, proposals, mapping)
   var decided = copy mapping
   for at, pick in picks {
+    // This is why the next pick can't be refused.
     invariant is_on_the_way(decided, proposals, groups, mapping)
     invariant every earlier in picks[..at] { is_done(earlier, decided, proposals, groups) }
 
@@ -101,8 +102,6 @@ fn accept_one(
     :group(at) => {
       group = groups.get(at) else return
       spec members = group_rules.labels_of(group).filter(label => label != group.leader)
-      prove groups.has(group) and not has_member(group, group.leader)
-      proof the_others_are_the_members(group, group_rules.labels_of(group))
       proof a_group_is_still_open(group, members, decided, proposals, groups, mapping)
       decided.accept_group(group)
       proof a_group_stays_on_the_way(
@@ -117,6 +116,8 @@ fn accept_one(
     }
     :proposal(at) => {
       merge = proposals.get(at) else return
+
+      // The groups that were accepted don't stand in a proposal's way.
       proof a_proposal_is_still_open(merge, decided, proposals, groups, mapping)
       decided.accept(merge.variant, merge.standard)
       proof accepting_stays_on_the_way(merge, old decided, decided, proposals, groups, mapping)
@@ -276,14 +277,6 @@ proof fn accepting_stays_on_the_way(
   claim is_on_the_way(after, proposals, groups, mapping)
 }
 
-proof fn the_others_are_the_members(group: Group, labels: [Text]) {
-  require every label: Text { labels.has(label) == group_rules.is_in(group, label) }
-  require not has_member(group, group.leader)
-
-  spec others = labels.filter(label => label != group.leader)
-  claim every label: Text { others.has(label) == has_member(group, label) }
-}
-
 proof fn a_group_is_still_open(
   group: Group,
   members: [Text],
@@ -299,10 +292,6 @@ proof fn a_group_is_still_open(
 
   prove every label in members {
     is_member(groups, label) and leader_for(label, groups) == group.leader
-  }
-
-  prove every pair in decided.rejected {
-    not members.has(decided.clean(pair.0)) and not members.has(decided.clean(pair.1))
   }
 }
 
@@ -320,10 +309,6 @@ proof fn a_group_stays_on_the_way(
   require after.is_folding_of(before, members, group.leader)
   claim is_on_the_way(after, proposals, groups, mapping) and only_merges(before, after)
   claim every member in group.members { after.clean(member.label) == after.clean(group.leader) }
-
-  prove every label in members {
-    is_member(groups, label) and leader_for(label, groups) == group.leader
-  }
 
   prove every label: Text {
     after.clean(label) == before.clean(if members.has(label) { group.leader } else { label })

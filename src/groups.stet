@@ -75,7 +75,6 @@ fn gather(leader_of: Map<Text, Text>, cleaned: Batch) -> (List<Group>, Batch) {
   prove every group in groups {
     group.total == group.leader_count + group.members.sum(member => member.count)
   } by {
-    prove group_rules.is_standard(grouping, group.leader)
     a_total_adds_up(group, grouping, cleaned, totals)
   }
 
@@ -89,7 +88,6 @@ fn as_mapping(leader_of: Map<Text, Text>) -> Mapping {
 
   var grouping = Mapping.new()
   for member, leader in leader_of {
-    invariant grouping.rejected.is_empty()
     invariant every label: Text {
       grouping.clean(label)
         == if _rest.has(label) { label } else { leader_of.get(label) else label }
@@ -124,7 +122,6 @@ fn groups_of(grouping: Mapping, cleaned: Batch, totals: Batch) -> List<Group> {
       members.any(member => member.label == label) == labels.has(label)
     }
 
-    prove members.all_distinct(member => member.label)
     groups.push(Group {
       leader,
       leader_count: cleaned.count(leader),

@@ -141,14 +141,12 @@ fn Leaders.fitted_by(self, label: Label, mapping: Mapping, rejections: Rejection
     leader = mapping.clean(text)
     prove @has(text) and is_written_like(label.text, text)
     prove text == leader or rules.is_folded_into(mapping, text, leader)
-    proof unfold is_fit(mapping, label.text, leader)
     if not fitted.has(leader) and not is_rejected(label, leader, rejections) { fitted.add(leader) }
   }
 
   prove every leader: Text {
     if @is_fitted(leader, label.text, mapping) { fitted.has(leader) }
   } by {
-    unfold is_fit(mapping, label.text, leader)
     prove any text in alike { mapping.clean(text) == leader }
   }
 

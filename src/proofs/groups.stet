@@ -52,12 +52,6 @@ proof fn the_groups_have_their_members(
   require is_mapping_of(grouping, leader_of), are_read_from(groups, grouping, cleaned, totals)
   claim are_groups_of(groups, leader_of)
 
-  prove every member, leader in leader_of {
-    grouping.clean(member) == leader
-      and member != leader
-      and group_rules.is_standard(grouping, leader)
-  }
-
   prove every group in groups {
     group_rules.is_standard(grouping, group.leader)
       and any _, leader in leader_of { leader == group.leader }
@@ -113,7 +107,6 @@ proof fn the_rows_are_moved(
   require every group in groups { group.total == totals.count(group.leader) }
   claim group_rules.has_rows_moved(totals, groups, cleaned)
 
-  prove every label: Text { is_member(groups, label) == leader_of.has(label) }
   prove every group in groups { totals.counts.has(group.leader) } by {
     prove has_member(group, group.members[0].label)
   }
@@ -136,9 +129,7 @@ proof fn the_groups_are_sound(groups: [Group], leader_of: Map<Text, Text>, mappi
   claim group_rules.are_undecided(groups, mapping)
   claim group_rules.fit_just_their_leaders(groups, mapping)
 
-  prove every group in groups { leader_of.get(group.members[0].label) == group.leader } by {
-    prove has_member(group, group.members[0].label)
-  }
+  prove every group in groups { leader_of.get(group.members[0].label) == group.leader }
 
   prove every group in groups {
     every member in group.members { leader_of.get(member.label) == group.leader }
@@ -154,17 +145,9 @@ proof fn no_member_is_named(rest: Review, groups: [Group], column: Column) {
 
   claim group_rules.names_no_member(rest, groups)
 
-  prove every label: Text {
-    if is_member(groups, label) { not column.mapping.is_familiar(label) }
-  }
-
   prove every merge: Merge {
     if column.is_choice(merge) {
       not is_member(groups, merge.variant) and not is_member(groups, merge.standard)
     }
-  } by {
-    unfold column.is_choice(merge)
-    unfold column.is_match(merge.variant, merge.standard, merge.difference)
-    unfold column.role(merge.standard)
   }
 }
