@@ -133,6 +133,13 @@ fn Mapping.rejection_of(self, label: Str, is_such: pure fn(Str) -> Bool) -> (Tex
         or (@clean(pair.1) == @clean(label) and is_such(@clean(pair.0))))
   }
 
+  claim if result is none {
+    every pair in @rejected {
+      not (@clean(pair.0) == @clean(label) and is_such(@clean(pair.1)))
+        and not (@clean(pair.1) == @clean(label) and is_such(@clean(pair.0)))
+    }
+  }
+
   own = @clean(label)
   is_new = not @is_familiar(label)
   for pair in @rejected {
