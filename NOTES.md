@@ -1,7 +1,12 @@
 # Notes
 
 ## Open questions
-None.
+- Is a grouped review fast enough where grouping makes many new standard forms? It shouldn't take much
+  longer than an ordinary one, but its lists are the ordinary review of the totals. Two spellings with one
+  row each are never compared, and as a group of two they're a standard form, which every label is compared
+  with. So 20,000 such values take 2 seconds in place of 0.1, and 50,000 can take half a minute. For now the
+  lists are exact, and README.md gives this limit. Ending it would take an index of the standard forms for
+  loose guesses, in the ordinary review.
 
 ## Rules that must always hold
 1. Cleaning my data twice gives the same result as cleaning it once.

@@ -76,6 +76,63 @@ A third argument, such as `Options { min_ratio: 10, popular_count: 500 }`, sets 
 Each label is compared with each standard form, and doubtful labels are found by an index. A column of
 95,000 different labels, from 5,000 real values, takes about 9 seconds and 145 MB.
 
+## Grouped reviews
+`propose_grouped` takes the same arguments as `propose`, and settles all the ways of writing one value
+together. Prefer it when case and punctuation mean nothing in your column. In a big column, popular
+spellings of one value then don't tie for its typos, and in a small one, "Nurse" (3) and "nurse" (2) needn't
+be merged by hand. Use `propose` if you want to judge each spelling, as with "Polish" and "polish".
+
+```stet
+import local/labelfold { Batch, Mapping }
+
+fn main() {
+  batch = Batch.of([("Sales", 500), ("sales", 60), ("SALES", 20), ("Slaes", 2)])
+  var mapping = Mapping.new()
+  review = labelfold.propose_grouped(mapping, batch)
+
+  // Ask your user about each. Here "Slaes" (2) is proposed for "Sales" (580).
+  for merge in review.proposals { mapping.accept(merge.variant, merge.standard) }
+  for group in review.groups {
+    Console.print("{group.total}: {group.labels().join(", ")}")  // 580: Sales, sales, SALES
+    mapping.accept_group(group)  // To keep another spelling, add `keep: "SALES"`.
+  }
+
+  for label, count in mapping.apply(batch).batch.counts {
+    Console.print("{label}: {count}")  // Sales: 582
+  }
+}
+```
+
+It cleans the batch by the mapping first, and decides nothing.
+- A label *fits* another if they differ only in case or punctuation, whatever their counts. It also fits a
+  standard form by way of an accepted variant. A rejection that would stop the proposal stops the fit.
+- Labels *rank* by most rows. With equal rows, one without spaces around it comes first, then one that has
+  both capital and small letters, then the first in Unicode order.
+- Every standard form in the mapping is a *leader*, even with no rows. So is each unfamiliar label, taken by
+  rank, if a rejection names that exact label, or if it fits no leader so far.
+- Each other unfamiliar label is then a *member* of the leader that it fits. If it fits several, it joins
+  none, and is reviewed on its own.
+
+`groups` has each leader that has a member, with the largest total first, and equal totals in the leaders'
+Unicode order. A `Group` has its `leader`, the `leader_count`, its `members` by rank, each with a `label` and
+a `count`, and the `total`. `proposals`, `ties` and `lookalikes` are what `propose` gives once each member's
+rows are moved to its leader, so they go by the totals and name no member. An unfamiliar leader may itself be
+proposed for folding. If you keep the leaders' spellings, you can accept any of the groups and proposals, in
+any order.
+
+Its limits:
+- A label that's named in a rejection never joins a group, whatever it was rejected for. It may lead one.
+- Word order and typos don't make a fit, so a popular typo is still only a lookalike. Grouping can make one
+  popular, as "Marketting" (30) and "marketting" (25) are together.
+- Fitting has the limits of the next section, and no counts to hold it back, so look over a group before
+  you accept it. "Hotel ****" fits "Hotel ***". Members are compared only with their leader, so "Phase III" and
+  "Phase I/II" may both join "PhaseIII".
+- Grouping adds about a second for 200,000 labels, and the rest takes as long as `propose` would on the
+  totals. That's usually less than on the batch itself: the 95,000 labels above take about two thirds of the
+  time. But it's more if grouping makes many new standard forms, since each label is compared with each of
+  those. 20,000 values that each appear just twice, in two spellings, take 2 seconds in place of 0.1, and
+  that grows with the square of their number.
+
 ## What it keeps apart
 A missed match is better than a wrong one, so these rules come before the differences above. They only
 decide which labels look alike, and you can still accept any pair by hand.
@@ -111,6 +168,7 @@ different things. ".5" is "0.5".
 | Call | What it does |
 |-|-|
 | `accept(variant, standard)` | Folds one label into another, along with its own variants. They needn't look alike. |
+| `accept_group(group)`, `accept_group(group, keep: label)` | Folds a group's other labels into its leader, or into the one to keep, as if you had accepted each. |
 | `reject(variant, standard)` | Records that two labels mean different things. Both stay as familiar as they were. |
 | `approve(label)` | Makes a label a standard form, so that it's no longer flagged. |
 | `forget(label)` | Makes a label unfamiliar again, along with its variants. |
@@ -121,12 +179,14 @@ different things. ".5" is "0.5".
 | `to_json()`, `Mapping.from_json(text)` | Save and load the decisions. |
 
 The mapping matches labels exactly, and never guesses. A decision that contradicts an earlier one fails
-with a `Conflict` and changes nothing. A batch refuses a negative count, or a total too large for an
-Int, with a `CountError`. To count a column a row at a time, call `batch.add(label)`.
+with a `Conflict` and changes nothing, and that goes for a whole group. Keeping a label from outside the
+group fails with `NotInGroup`. A batch refuses a negative count, or a total too large for an Int, with a
+`CountError`. To count a column a row at a time, call `batch.add(label)`.
 
 Each `accept` and `reject` reads the list of rejections, so 60,000 accepts among 30,000 rejections take
 about 8 seconds. Folding a label that's already a standard form also reads the whole mapping, so in bulk,
-accept the proposals in the order that they're listed.
+accept the proposals in the order that they're listed, and before the groups. `accept_group` reads the
+rejections twice for each label that it folds.
 
 ## What's proved
 These hold for every input, of the calls that return. It isn't proved that a call never panics or runs
@@ -175,7 +235,19 @@ numbers, minus signs and numerals.
 - The exception is a label that differs only in case, punctuation or word order from a variant that you
   accepted. These rules then hold between it and that variant.
 
-The claims on a review are in labelfold.stet, and the one on accepting its proposals is in proved.stet.
+**Groups.** These too take as given how two labels differ.
+- No label is in two groups, or twice in one. Each has its real rows, and a group's total is their sum.
+- No group holds a rejected pair. A member is unfamiliar, and no rejection names it.
+- A member fits its leader, and fits no other group's leader and no other standard form in the mapping.
+- The three lists are what `propose` gives for the cleaned batch with each member's rows moved to its leader,
+  which has the same total. They name no member.
+- Any of the groups and proposals can be accepted, keeping the leaders' spellings, in any order, if no other
+  decision comes between. None is refused, and accepting them all cleans each label the same way.
+- `accept_group` moves the group's other labels and their variants to the spelling that's kept, and changes no
+  other label. It's refused only if that spelling is from outside the group, or if a merge would contradict
+  a decision, and then it changes nothing.
+
+The claims on a review are in labelfold.stet, and those on accepting what it offers are in proved.stet.
 Your own claims can rely on those in labelfold.stet, though your program then takes minutes to prove.
 
 ## What's only tested
@@ -185,12 +257,14 @@ Your own claims can rely on those in labelfold.stet, though your program then ta
 - That a mapping saved by an earlier version still loads, and cleans the same.
 - Just which proposals are held back, of those that together would join a rejected pair.
 - That a standard form's lookalikes are all of its closest matches, and that none is listed twice.
+- Which labels are leaders, and that each label that should join one does, along with the order of the groups
+  and of their members.
 - The order within each list, that the order of rows doesn't matter, and a merge's `via`.
 - The default options, and which earlier decision a `Conflict` names.
 
-Reviews are compared with a slow model over generated histories of decisions, and with made-up columns
-whose real values are known. Typos are compared with the textbook algorithm, and test/large_column.stet
-runs a column of 95,000 labels. NOTES.md has the finer rules.
+Both kinds of review are compared with slow models over generated histories of decisions, and ordinary ones
+with made-up columns whose real values are known. Typos are compared with the textbook algorithm, and
+test/large_column.stet runs columns of up to 200,000 labels. NOTES.md has the finer rules.
 
 ## What's checked at run time
 `Mapping.from_json` refuses a file in which a standard form doesn't lead to itself, or a rejected pair is
