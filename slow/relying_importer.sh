@@ -1,6 +1,7 @@
 #!/bin/sh
-# A program can rely on a claim of `propose`. It then proves most of the package again, by stricter
-# rules than the package's own proofs go by, which takes minutes. Run this from the project's top.
+# A program can rely on a claim of `propose` or `propose_grouped`. It then proves most of the package
+# again, by stricter rules than the package's own proofs go by, which takes minutes. Run this from the
+# project's top.
 set -eu
 
 package=$PWD
@@ -12,7 +13,7 @@ cd "$app/app"
 stet add "$package" local/labelfold
 rm -f src/*.tests
 cat > src/main.stet <<'END'
-import local/labelfold { Batch, Mapping, Merge }
+import local/labelfold { Batch, Group, Mapping, Merge }
 
 fn offered(mapping: Mapping, batch: Batch) -> List<Merge> {
   claim every merge in result { not mapping.is_familiar(merge.variant) }
@@ -20,9 +21,25 @@ fn offered(mapping: Mapping, batch: Batch) -> List<Merge> {
   labelfold.propose(mapping, batch).proposals
 }
 
+fn groups(mapping: Mapping, batch: Batch) -> List<Group> {
+  claim every group in result {
+    every member in group.members { not mapping.is_familiar(member.label) }
+  }
+
+  labelfold.propose_grouped(mapping, batch).groups
+}
+
+fn settle(edit mapping: Mapping, group: Group) {
+  claim if fails { identical(mapping, old mapping) }
+
+  mapping.accept_group(group)
+}
+
 fn main() {
   batch = Batch.of([("Marketing", 160), ("marketing", 9)])
   Console.print("{offered(Mapping.new(), batch).size}")
+  var mapping = Mapping.new()
+  for group in groups(Mapping.new(), batch) { settle(edit mapping, group) }
 }
 END
 

@@ -197,7 +197,7 @@ pub fn Mapping.apply(self, batch: Batch) -> Cleaned {
 }
 
 // Each label of `cleaned` has the counts of exactly those rows that are cleaned to it.
-spec fn Mapping.is_cleaning_of(self, cleaned: Batch, rows: [MapEntry<Text, Count>]) -> Bool {
+pub spec fn Mapping.is_cleaning_of(self, cleaned: Batch, rows: [MapEntry<Text, Count>]) -> Bool {
   every label: Text {
     cleaned.count(label) == rows.sum(row => if @clean(row.key) == label { row.value } else { 0 })
   }

@@ -12,6 +12,16 @@ spec fn is_mapping_of(grouping: Mapping, leader_of: Map<Text, Text>) -> Bool {
     }
 }
 
+// What `apply` claims. A program that relies on our claims can't prove a lemma that calls it.
+spec fn are_totals_of(totals: Batch, grouping: Mapping, cleaned: Batch) -> Bool {
+  totals.total == cleaned.total
+    and grouping.is_cleaning_of(totals, cleaned.counts.entry_list())
+    and every label: Text {
+      totals.counts.has(label)
+        == any source, _ in cleaned.counts { grouping.clean(source) == label }
+    }
+}
+
 // There's a group for each standard form of `grouping`, with its variants as the members.
 spec fn are_read_from(groups: [Group], grouping: Mapping, cleaned: Batch, totals: Batch) -> Bool {
   groups.all_distinct(group => group.leader)
@@ -59,7 +69,7 @@ proof fn the_groups_have_their_members(
 }
 
 proof fn a_total_adds_up(group: Group, grouping: Mapping, cleaned: Batch, totals: Batch) {
-  require identical(totals, grouping.apply(cleaned).batch)
+  require are_totals_of(totals, grouping, cleaned)
   require is_read_from(group, grouping, cleaned, totals),
     grouping.clean(group.leader) == group.leader
   claim group.total == group.leader_count + group.members.sum(member => member.count)
@@ -98,7 +108,7 @@ proof fn the_rows_are_moved(
   cleaned: Batch,
   totals: Batch,
 ) {
-  require identical(totals, grouping.apply(cleaned).batch)
+  require are_totals_of(totals, grouping, cleaned)
   require every member, leader in leader_of {
     cleaned.counts.has(member) and not leader_of.has(leader)
   }
