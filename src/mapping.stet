@@ -333,26 +333,13 @@ fn Mapping.first_conflict(self, variants: [Text], standard: Str) -> Conflict? {
       merged.has(@clean(label)) == @joins(label, variants[..at], standard)
     }
 
-    prove if @can_fold(variants, standard) { @is_free(variant, variants[..at], standard) }
-    prove variants[..at + 1] == variants[..at] + [variant]
     if variant == target { return :already_folded(standard, variant) }
     current = @clean(variant)
     if merged.has(current) { continue }
     if current != variant { return :already_folded(variant, current) }
     if @rejection_of(variant, rival => merged.has(rival)) is some(pair) {
       prove @rejected.has(pair) and merged.has(target)
-      prove variants.has(variant)
-      prove every label: Text {
-        if @joins(label, variants[..at], standard) { @joins(label, variants, standard) }
-      }
-
-      prove @joins(pair.0, variants, standard) and @joins(pair.1, variants, standard)
       return :already_rejected(pair.0, pair.1)
-    }
-
-    prove every pair in @rejected {
-      not (@clean(pair.0) == variant and merged.has(@clean(pair.1)))
-        and not (@clean(pair.1) == variant and merged.has(@clean(pair.0)))
     }
 
     merged.add(variant)

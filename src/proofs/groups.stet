@@ -120,17 +120,6 @@ proof fn the_rows_are_moved(
   prove every group in groups { totals.counts.has(group.leader) } by {
     prove has_member(group, group.members[0].label)
   }
-
-  prove every label: Text {
-    if not leader_of.has(label) and not groups.any(group => group.leader == label) {
-      totals.counts.get(label) == cleaned.counts.get(label)
-    }
-  } by {
-    one_row_has_the_count(label, cleaned)
-    prove every row in cleaned.counts.entry_list() {
-      (grouping.clean(row.key) == label) == (row.key == label)
-    }
-  }
 }
 
 proof fn the_groups_are_sound(groups: [Group], leader_of: Map<Text, Text>, mapping: Mapping) {
