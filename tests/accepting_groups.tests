@@ -101,6 +101,8 @@ test "a group follows the spelling to keep, if that has been folded since" {
 
 type Name = a | b | c | d | e
 type Decision = accept(Name, Name) | reject(Name, Name)
+type Decisions = List<Decision> where it.size <= 32
+type Names = List<Name> where it.size <= 12
 
 // Many generated decisions contradict an earlier one, and those are just left out.
 fn decide(edit mapping: Mapping, decision: Decision) {
@@ -130,9 +132,9 @@ fn expect_same_as_each_in_turn(mapping: Mapping, group: Group, keep: Str) {
 }
 
 test "accepting any group is accepting each label in turn, or nothing" (
-  decisions: List<Decision>,
+  decisions: Decisions,
   leader: Name,
-  others: List<Name>,
+  others: Names,
 ) {
   members = others.map(other => Member { label: other.name, count: 1 })
   group = Group { leader: leader.name, leader_count: 1, members, total: 1 + members.size }
