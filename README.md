@@ -264,7 +264,7 @@ Your own claims can rely on those in labelfold.stet, though your program then ta
 
 Both kinds of review are compared with slow models over generated histories of decisions, and ordinary ones
 with made-up columns whose real values are known. Typos are compared with the textbook algorithm, and
-test/large_column.stet runs columns of up to 200,000 labels. NOTES.md has the finer rules.
+the scripts in test/ run columns of up to 200,000 labels. NOTES.md has the finer rules.
 
 ## What's checked at run time
 `Mapping.from_json` refuses a file in which a standard form doesn't lead to itself, or a rejected pair is
