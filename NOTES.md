@@ -1,12 +1,13 @@
 # Notes
 
 ## Open questions
-- Is a grouped review fast enough where grouping makes many new standard forms? It shouldn't take much
-  longer than an ordinary one, but its lists are the ordinary review of the totals. Two spellings with one
-  row each are never compared, and as a group of two they're a standard form, which every label is compared
-  with. So 20,000 such values take 2 seconds in place of 0.1, and 50,000 can take half a minute. For now the
-  lists are exact, and README.md gives this limit. Ending it would take an index of the standard forms for
-  loose guesses, in the ordinary review.
+- What should a rename do about rejections? It's meant to take any unfamiliar label as the new name, but
+  rule 3 says that a rejection ends only when I withdraw it. For now rule 3 comes first:
+  - A rename is refused if it would clean both labels of a rejected pair to the new name. So a rejection of
+    just the old name and the new one stops an ordinary rename. It doesn't stop one that retires the old name,
+    since those two stay apart, and so two names that were rejected as a pair can still be swapped.
+  - A rejection that names a retired name may have been about the name, or about the value that had it. So it's
+    kept, and it's also recorded for the new name. I withdraw each of the two separately.
 
 ## Rules that must always hold
 1. Cleaning my data twice gives the same result as cleaning it once.
@@ -31,6 +32,9 @@
 13. I can accept any of a grouped review's proposals and groups, keeping the leaders' spellings, in any
     order. None is refused, and accepting them all cleans each label the same way, whatever the order.
 14. Accepting a group is all or nothing. If it's refused, my mapping is as it was.
+15. After a rename, every label that was cleaned to the old name is cleaned to the new one, except a name
+    that I retired. Every other label is cleaned as before.
+16. A rename that's refused leaves my mapping as it was.
 
 ## Other rules
 - Spaces around a label count as a difference in case. Accents, other spacing, and "&" for "and"
@@ -84,3 +88,5 @@
   first conflict. So a member that I've since folded into an earlier member goes along with that one,
   and one that I've folded into a later member is a conflict.
 - If the spelling to keep has since been folded into another label, the whole group follows it there.
+- A label that isn't a standard form can't be renamed, even to itself. If both names are wrong, the refusal
+  is about the old one.
