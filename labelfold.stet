@@ -24,6 +24,7 @@ pub type Mapping = mappings.Mapping
 pub type Cleaned = mappings.Cleaned
 pub type Conflict = mappings.Conflict
 pub type NotInGroup = mappings.NotInGroup
+pub type RenameError = mappings.RenameError
 
 // What the user is asked to decide.
 pub type Options = review.Options

@@ -47,6 +47,18 @@ pub NotInGroup is Shown {
   fn text(self) -> Text { "\"{@label}\" isn't in the group" }
 }
 
+// The old name isn't a standard form, or the new name is another one.
+pub type RenameError = not_standard(label: Text) | already_standard(label: Text)
+
+pub RenameError is Shown {
+  fn text(self) -> Text {
+    match self {
+      :not_standard(label) => "\"{label}\" isn't a standard form"
+      :already_standard(label) => "\"{label}\" is already another standard form"
+    }
+  }
+}
+
 pub data Cleaned {
   batch: Batch,
   // The labels that the mapping doesn't know. They're still in `batch`, unchanged.
@@ -385,6 +397,27 @@ pub spec fn Mapping.is_folding_of(self, before: Mapping, variants: [Text], stand
           or variants.has(label)
           or (label == standard and variants.size > 0))
   }
+}
+
+// Gives a standard form a new name, which is an unfamiliar label or one of its own variants. Its
+// variants go with it, and the old name becomes one of them.
+pub fn Mapping.rename(edit self, old_name: Str, new_name: Str) fails RenameError | Conflict {
+  if @standard_of.get(old_name) != old_name { fail RenameError.not_standard(old_name) }
+  if new_name == old_name { return }
+  if @standard_of.get(new_name) is some(standard) and standard != old_name {
+    if standard == new_name { fail RenameError.already_standard(new_name) }
+    fail Conflict.already_folded(new_name, standard)
+  }
+
+  if @rejection_between(new_name, old_name) is some((first, second)) {
+    fail Conflict.already_rejected(first, second)
+  }
+
+  for _, edit standard in @standard_of {
+    if standard == old_name { standard = new_name }
+  }
+
+  @standard_of[new_name] = new_name
 }
 
 // Records that two labels mean different things. It doesn't make either of them a standard form.

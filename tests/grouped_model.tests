@@ -42,7 +42,13 @@ const counts: List<Int?> = [none, 0, 1, 2, 3, 8, 30]
 type Pick = Int where 0 <= it < 7
 type Picks = [Pick; 12]
 
-type Step = approve(Name) | accept(Name, Name) | reject(Name, Name) | forget(Name)
+type Step =
+  | approve(Name)
+  | accept(Name, Name)
+  | reject(Name, Name)
+  | rename(Name, Name)
+  | forget(Name)
+
 type Steps = List<Step> where it.size <= 48
 
 // Many generated steps contradict an earlier one, and those are just left out.
@@ -51,6 +57,7 @@ fn take_step(edit mapping: Mapping, step: Step) {
     :approve(name) => mapping.approve(name.label) catch _ {}
     :accept(a, b) => mapping.accept(a.label, b.label) catch _ {}
     :reject(a, b) => mapping.reject(a.label, b.label) catch _ {}
+    :rename(from, to) => mapping.rename(from.label, to.label) catch _ {}
     :forget(name) => mapping.forget(name.label)
   }
 }

@@ -37,6 +37,7 @@ type Step =
   | approve(Name)
   | accept(Name, Name)
   | reject(Name, Name)
+  | rename(Name, Name)
   | forget(Name)
   | withdraw(Name, Name)
   | save_and_load
@@ -64,6 +65,13 @@ fn Model.after(self, step: Step) -> Model? {
       }
     }
     :reject(a, b) => next.rejected.push((a, b))
+    :rename(from, to) => {
+      if not @knows(from) or @clean(from) != from { return none }
+      if @knows(to) and @clean(to) != from { return none }
+      for name in Name.all {
+        if @clean(name) == from or name == to { next.standard_of[Int(name)] = to }
+      }
+    }
     :forget(gone) => for name in Name.all {
       if name == gone or @clean(name) == gone { next.standard_of[Int(name)] = none }
     }
@@ -212,11 +220,12 @@ fn take_step(edit mapping: Mapping, step: Step) -> Bool {
       :approve(name) => mapping.approve(name.label)
       :accept(a, b) => mapping.accept(a.label, b.label)
       :reject(a, b) => mapping.reject(a.label, b.label)
+      :rename(from, to) => mapping.rename(from.label, to.label)
       :forget(name) => mapping.forget(name.label)
       :withdraw(a, b) => _ = mapping.withdraw_rejection(a.label, b.label)
       :save_and_load => mapping = Mapping.from_json(mapping.to_json())
     }
-  } catch labelfold.Conflict(_) {
+  } catch labelfold.Conflict(_) | labelfold.RenameError(_) {
     return false
   }
 
