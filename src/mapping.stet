@@ -400,8 +400,9 @@ pub spec fn Mapping.is_folding_of(self, before: Mapping, variants: [Text], stand
 }
 
 // Gives a standard form a new name, which is an unfamiliar label or one of its own variants. Its
-// variants go with it, and the old name becomes one of them.
-pub fn Mapping.rename(edit self, old_name: Str, new_name: Str) fails RenameError | Conflict {
+// variants go with it, and the old name becomes one of them, or with `retire` becomes unfamiliar.
+pub fn Mapping.rename(edit self, old_name: Str, new_name: Str, retire: Bool = false)
+    fails RenameError | Conflict {
   if @standard_of.get(old_name) != old_name { fail RenameError.not_standard(old_name) }
   if new_name == old_name { return }
   if @standard_of.get(new_name) is some(standard) and standard != old_name {
@@ -409,8 +410,16 @@ pub fn Mapping.rename(edit self, old_name: Str, new_name: Str) fails RenameError
     fail Conflict.already_folded(new_name, standard)
   }
 
-  if @rejection_between(new_name, old_name) is some((first, second)) {
-    fail Conflict.already_rejected(first, second)
+  joined = @rejected.first_where(pair => {
+    @takes_new_name(pair.0, old_name, new_name, retire)
+      and @takes_new_name(pair.1, old_name, new_name, retire)
+  })
+
+  if joined is some((first, second)) { fail Conflict.already_rejected(first, second) }
+  if retire {
+    // The old name will no longer lead to the value, so its rejections alone wouldn't protect that.
+    @rejected.append(carried_over(@rejected, old_name, new_name))
+    @standard_of.retain((label, _) => label != old_name)
   }
 
   for _, edit standard in @standard_of {
@@ -418,6 +427,31 @@ pub fn Mapping.rename(edit self, old_name: Str, new_name: Str) fails RenameError
   }
 
   @standard_of[new_name] = new_name
+}
+
+// Whether a label would be cleaned to the new name, after a rename.
+fn Mapping.takes_new_name(self, label: Str, old_name: Str, new_name: Str, retire: Bool) -> Bool {
+  if label == old_name { not retire } else { label == new_name or @clean(label) == old_name }
+}
+
+// Returns the old name's rejections with the new name in its place, less those that are already
+// there. A rejection of the two names themselves has nothing to carry over.
+fn carried_over(rejected: [(Text, Text)], old_name: Str, new_name: Str) -> List<(Text, Text)> {
+  known = Set.of(rejected)
+  var carried = List<(Text, Text)>()
+  for (first, second) in rejected {
+    pair: (Text, Text) = if first == old_name {
+      (new_name, second)
+    } else if second == old_name {
+      (first, new_name)
+    } else {
+      continue
+    }
+
+    if pair.0 != pair.1 and not known.has(pair) { carried.push(pair) }
+  }
+
+  carried
 }
 
 // Records that two labels mean different things. It doesn't make either of them a standard form.

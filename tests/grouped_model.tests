@@ -46,7 +46,7 @@ type Step =
   | approve(Name)
   | accept(Name, Name)
   | reject(Name, Name)
-  | rename(Name, Name)
+  | rename(Name, Name, Bool)
   | forget(Name)
 
 type Steps = List<Step> where it.size <= 48
@@ -57,7 +57,7 @@ fn take_step(edit mapping: Mapping, step: Step) {
     :approve(name) => mapping.approve(name.label) catch _ {}
     :accept(a, b) => mapping.accept(a.label, b.label) catch _ {}
     :reject(a, b) => mapping.reject(a.label, b.label) catch _ {}
-    :rename(from, to) => mapping.rename(from.label, to.label) catch _ {}
+    :rename(from, to, retire) => mapping.rename(from.label, to.label, retire) catch _ {}
     :forget(name) => mapping.forget(name.label)
   }
 }

@@ -37,7 +37,7 @@ type Step =
   | approve(Name)
   | accept(Name, Name)
   | reject(Name, Name)
-  | rename(Name, Name)
+  | rename(Name, Name, Bool)
   | forget(Name)
   | withdraw(Name, Name)
   | save_and_load
@@ -65,11 +65,18 @@ fn Model.after(self, step: Step) -> Model? {
       }
     }
     :reject(a, b) => next.rejected.push((a, b))
-    :rename(from, to) => {
+    :rename(from, to, retire) => {
       if not @knows(from) or @clean(from) != from { return none }
       if @knows(to) and @clean(to) != from { return none }
       for name in Name.all {
         if @clean(name) == from or name == to { next.standard_of[Int(name)] = to }
+      }
+
+      if retire and from != to {
+        next.standard_of[Int(from)] = none
+        for rival in @rivals(from) {
+          if rival != to { next.rejected.push((rival, to)) }
+        }
       }
     }
     :forget(gone) => for name in Name.all {
@@ -220,7 +227,7 @@ fn take_step(edit mapping: Mapping, step: Step) -> Bool {
       :approve(name) => mapping.approve(name.label)
       :accept(a, b) => mapping.accept(a.label, b.label)
       :reject(a, b) => mapping.reject(a.label, b.label)
-      :rename(from, to) => mapping.rename(from.label, to.label)
+      :rename(from, to, retire) => mapping.rename(from.label, to.label, retire)
       :forget(name) => mapping.forget(name.label)
       :withdraw(a, b) => _ = mapping.withdraw_rejection(a.label, b.label)
       :save_and_load => mapping = Mapping.from_json(mapping.to_json())
@@ -288,7 +295,7 @@ fn expect_agreement(mapping: Mapping, model: Model, picks: Picks) {
   }
 }
 
-test "the package agrees with the model after every step" (steps: List<Step>, picks: Picks) {
+fn expect_agreement_throughout(steps: [Step], picks: Picks) {
   var mapping = Mapping.new(), model = Model {}
   expect_agreement(mapping, model, picks)
   for step in steps {
@@ -299,6 +306,10 @@ test "the package agrees with the model after every step" (steps: List<Step>, pi
   }
 }
 
+test "the package agrees with the model after every step" (steps: List<Step>, picks: Picks) {
+  expect_agreement_throughout(steps, picks)
+}
+
 // Long histories leave few labels unfamiliar, so they seldom have a chain of proposals.
 test "the package agrees with the model on chains, whichever pair is rejected" (picks: Picks) {
   for first in Name.all {
@@ -306,6 +317,29 @@ test "the package agrees with the model on chains, whichever pair is rejected" (
       var mapping = Mapping.new()
       mapping.reject(first.label, second.label)
       expect_agreement(mapping, Model { rejected: [(first, second)] }, picks)
+    }
+  }
+}
+
+// Most generated renames are refused for their old name, so few of them meet a rejection.
+test "the package agrees with the model on every rename of a value with a rejection" (
+  variant: Name,
+  standard: Name,
+  rival: Name,
+  picks: Picks,
+) {
+  for named in [variant, standard] {
+    for name in Name.all {
+      for retire in [false, true] {
+        steps: List<Step> = [
+          :accept(variant, standard),
+          :reject(rival, named),
+          :rename(standard, name, retire),
+          :withdraw(rival, named),
+        ]
+
+        expect_agreement_throughout(steps, picks)
+      }
     }
   }
 }

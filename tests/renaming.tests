@@ -62,13 +62,16 @@ test "a proposal from before a rename follows the new name" {
 test "only a standard form is renamed, and never to a name of another value" {
   var mapping = accepting([("Mktg", "Marketing")])
   mapping.approve("Sales")
+  retire = each(false, true)
   before = mapping.to_json()
-  expect mapping.rename("Mktg", "Promotion") fails RenameError.not_standard("Mktg")
-  expect mapping.rename("sales", "Revenue") fails RenameError.not_standard("sales")
-  expect mapping.rename("Mktg", "Mktg") fails RenameError.not_standard("Mktg")
-  expect mapping.rename("Mktg", "Sales") fails RenameError.not_standard("Mktg")
-  expect mapping.rename("Sales", "Marketing") fails RenameError.already_standard("Marketing")
-  expect mapping.rename("Sales", "Mktg") fails Conflict.already_folded("Mktg", "Marketing")
+  expect mapping.rename("Mktg", "Promotion", retire) fails RenameError.not_standard("Mktg")
+  expect mapping.rename("sales", "Revenue", retire) fails RenameError.not_standard("sales")
+  expect mapping.rename("Mktg", "Mktg", retire) fails RenameError.not_standard("Mktg")
+  expect mapping.rename("Mktg", "Sales", retire) fails RenameError.not_standard("Mktg")
+  expect mapping.rename("Sales", "Marketing", retire) fails RenameError.already_standard(
+    "Marketing"
+  )
+  expect mapping.rename("Sales", "Mktg", retire) fails Conflict.already_folded("Mktg", "Marketing")
   expect mapping.to_json() == before
 }
 
@@ -78,7 +81,7 @@ test "renaming a standard form to itself changes nothing" {
   mapping.reject("Sails", "Sales")
   before = mapping.to_json()
   name = each("Sales", "Marketing")
-  mapping.rename(name, name)
+  mapping.rename(name, name, retire: each(false, true))
   expect mapping.to_json() == before
 }
 
@@ -106,6 +109,82 @@ test "a merge that was rejected isn't offered again under the new name" {
 
   expect mapping.withdraw_rejection("Market", "Marketting")
   expect labelfold.propose(mapping, batch).proposals.size == 1
+}
+
+test "a retired name is unfamiliar, and free for another value" {
+  var mapping = accepting([("Leeds HQ", "Main Office")])
+  mapping.rename("Main Office", "Leeds Office", retire: true)
+  batch = Batch.of([("Main Office", 6), ("Leeds HQ", 2)])
+  cleaned = mapping.apply(batch)
+  expect cleaned.batch == Batch.of([("Main Office", 6), ("Leeds Office", 2)])
+  expect cleaned.unfamiliar == ["Main Office"]
+
+  mapping.accept("Main Office", "York Office")
+  expect mapping.apply(batch).batch == Batch.of([("York Office", 6), ("Leeds Office", 2)])
+}
+
+test "a name can be retired for one of its variants, and then approved" {
+  var mapping = accepting([("SALES", "Sales"), ("Slaes", "Sales")])
+  mapping.rename("Sales", "SALES", retire: true)
+  expect mapping.standards() == Map.of_pairs([("SALES", ["Slaes"])])
+  mapping.approve("Sales")
+  expect mapping.standards() == Map.of_pairs([("SALES", ["Slaes"]), ("Sales", [])])
+}
+
+fn swap_north_and_south(edit mapping: Mapping) {
+  mapping.rename("North", "Spare", retire: true)
+  mapping.rename("South", "North", retire: true)
+  mapping.rename("Spare", "South", retire: true)
+}
+
+test "two names can be swapped by way of a spare one" {
+  var mapping = accepting([("Top", "North"), ("Bottom", "South")])
+  swap_north_and_south(edit mapping)
+  expect mapping.clean("Top") == "South" and mapping.clean("Bottom") == "North"
+  expect not mapping.is_familiar("Spare")
+}
+
+test "two names that were rejected as a pair can be swapped, and stay apart" {
+  var mapping = accepting([("Top", "North"), ("Bottom", "South")])
+  mapping.reject("North", "South")
+  swap_north_and_south(edit mapping)
+  expect mapping.clean("Top") == "South" and mapping.clean("Bottom") == "North"
+  expect mapping.keeps_apart("Top", "Bottom")
+
+  // Swapping back and forth doesn't pile up copies of the rejection.
+  for _ in 0..3 { swap_north_and_south(edit mapping) }
+  expect mapping.rejected.all(pair => mapping.rejected.count(other => other == pair) == 1)
+}
+
+test "retiring the old name doesn't let a rename merge a variant that was rejected" {
+  var mapping = accepting([("Slaes", "Sales")])
+  mapping.reject("Sails", "Sales")
+  mapping.reject("Sails", "Slaes")
+  before = mapping.to_json()
+  expect mapping.rename("Sales", "Sails", retire: true) fails Conflict.already_rejected(
+    "Sails",
+    "Slaes",
+  )
+  expect mapping.to_json() == before
+}
+
+test "a retired name's rejection holds for both names, until each is withdrawn" {
+  var renamed = Mapping.new()
+  renamed.approve("Marketting")
+  (first, second) = each(("Market", "Marketting"), ("Marketting", "Market"))
+  renamed.reject(first, second)
+  renamed.rename("Marketting", "Marketing", retire: true)
+
+  name = each("Marketting", "Marketing")
+  var mapping = Mapping.from_json(renamed.to_json())
+  batch = Batch.of([(name, 100), ("Market", 2)])
+  expect labelfold.propose(mapping, batch).proposals.is_empty()
+  expect labelfold.propose_grouped(mapping, batch).proposals.is_empty()
+  expect mapping.accept("Market", name) fails Conflict.already_rejected(_, _)
+
+  expect mapping.withdraw_rejection("Market", name)
+  expect mapping.rejected.size == 1
+  mapping.accept("Market", name)
 }
 
 test "a refused rename's message says why" {
