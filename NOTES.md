@@ -5,7 +5,8 @@
   rule 3 says that a rejection ends only when I withdraw it. For now rule 3 comes first:
   - A rename is refused if it would clean both labels of a rejected pair to the new name. So a rejection of
     just the old name and the new one stops an ordinary rename. It doesn't stop one that retires the old name,
-    since those two stay apart, and so two names that were rejected as a pair can still be swapped.
+    since those two stay apart, though the old name's variants do go to the new one. So two names that were
+    rejected as a pair can still be swapped.
   - A rejection that names a retired name may have been about the name, or about the value that had it. So it's
     kept, and it's also recorded for the new name. I withdraw each of the two separately.
 

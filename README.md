@@ -171,6 +171,7 @@ different things. ".5" is "0.5".
 | `accept_group(group)`, `accept_group(group, keep: label)` | Folds a group's other labels into its leader, or into the one to keep, as if you had accepted each. |
 | `reject(variant, standard)` | Records that two labels mean different things. Both stay as familiar as they were. |
 | `approve(label)` | Makes a label a standard form, so that it's no longer flagged. |
+| `rename(old_name, new_name)`, `rename(old_name, new_name, retire: true)` | Gives a standard form a new name, as the next section shows. |
 | `forget(label)` | Makes a label unfamiliar again, along with its variants. |
 | `withdraw_rejection(a, b)` | Takes back a rejection. |
 | `apply(batch)` | Returns the cleaned batch, and lists its unfamiliar labels, which are kept as they were. |
@@ -188,6 +189,43 @@ about 8 seconds. Folding a label that's already a standard form also reads the w
 accept the proposals in the order that they're listed, and before the groups. `accept_group` reads the
 rejections twice for each label that it folds.
 
+## Renaming a standard form
+The new name may be an unfamiliar label, or one of the standard form's own variants, and the two needn't look
+alike. The variants go to the new name. The old name becomes one of them, so that old batches still clean. If
+you *retire* it, it's unfamiliar instead, and you can approve it or fold it elsewhere.
+
+```stet
+import local/labelfold { Mapping }
+
+fn main() {
+  var mapping = Mapping.new()
+  mapping.accept("SALES", "Sales")
+  mapping.rename("Sales", "SALES")
+  Console.print(mapping.clean("Sales"))  // SALES
+
+  mapping.accept("Leeds HQ", "Main Office")
+  mapping.rename("Main Office", "Leeds Office", retire: true)
+  Console.print(mapping.clean("Leeds HQ"))  // Leeds Office
+  Console.print("{mapping.is_familiar("Main Office")}")  // false
+}
+```
+
+Renaming a standard form to itself changes nothing, even with `retire`. Nor does a rename that's refused:
+
+| It's refused if | It fails with |
+|-|-|
+| The old name isn't a standard form | `RenameError.not_standard` |
+| The new name is another standard form | `RenameError.already_standard` |
+| The new name is a variant of another | `Conflict.already_folded` |
+| Both labels of a rejected pair would be cleaned to the new name | `Conflict.already_rejected` |
+
+- Your rejections last through a rename. One that names a retired name is kept, and is recorded for the new
+  name too. So if you reject "Leeds Depot" for "Main Office" and then retire that name as above, "Leeds Depot"
+  is kept apart from both "Main Office" and "Leeds Office", and you withdraw each of those separately.
+- A retired name is like any unfamiliar label. A review may propose it for the new name, and accepting an
+  earlier review's proposal for it makes it a standard form again. So review again after you retire one.
+- Each rename reads the whole mapping, which takes about 7 ms for 200,000 labels and 60,000 rejections.
+
 ## What's proved
 These hold for every input, of the calls that return. It isn't proved that a call never panics or runs
 out of memory, and the proofs assume that there's the memory to split any label into words.
@@ -200,8 +238,15 @@ out of memory, and the proofs assume that there's the memory to split any label 
   no label is lost or invented, and exactly the unfamiliar labels are flagged, once each.
 - `accept` moves the variant and its own variants to the standard form, and changes no other label.
   `accept` and `approve` make only the labels that they name familiar, and `reject` makes none.
-- A decision is refused only if it contradicts an earlier one or rejects a label for itself, and then
-  it changes nothing.
+- `accept`, `approve` and `reject` are refused only if they contradict an earlier decision or reject a label
+  for itself, and then they change nothing.
+- After a `rename`, every label that was cleaned to the old name is cleaned to the new one, except a retired
+  name, and every other label is cleaned as before. Only the new name becomes familiar, and only a retired
+  name unfamiliar.
+- A rename is refused in just the four cases above, and then it changes nothing. Nor does renaming a standard
+  form to itself.
+- A rename ends no rejection, and adds none but a retired name's, under the new name. Any label that was kept
+  apart from the old name is kept apart from the new one, unless it's the new name itself.
 - No mapping merges a rejected pair, even by way of other labels, and even if its JSON was edited.
   A rejection lasts until it's withdrawn.
 - A mapping reads back from its JSON unchanged.
@@ -260,7 +305,7 @@ Your own claims can rely on those in labelfold.stet, though your program then ta
 - Which labels are leaders, and that each label that should join one does, along with the order of the groups
   and of their members.
 - The order within each list, that the order of rows doesn't matter, and a merge's `via`.
-- The default options, and which earlier decision a `Conflict` names.
+- The default options, which earlier decision a `Conflict` names, and which reason a refused rename gives.
 
 Both kinds of review are compared with slow models over generated histories of decisions, and ordinary ones
 with made-up columns whose real values are known. Typos are compared with the textbook algorithm, and
