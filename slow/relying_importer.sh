@@ -35,11 +35,18 @@ fn settle(edit mapping: Mapping, group: Group) {
   mapping.accept_group(group)
 }
 
+fn rename(edit mapping: Mapping, from: Str, to: Str) {
+  claim if succeeds { mapping.clean(from) == to } else { identical(mapping, old mapping) }
+
+  mapping.rename(from, to)
+}
+
 fn main() {
   batch = Batch.of([("Marketing", 160), ("marketing", 9)])
   Console.print("{offered(Mapping.new(), batch).size}")
   var mapping = Mapping.new()
   for group in groups(Mapping.new(), batch) { settle(edit mapping, group) }
+  rename(edit mapping, "Marketing", "Promotion")
 }
 END
 
