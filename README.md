@@ -227,8 +227,8 @@ Renaming a standard form to itself changes nothing, even with `retire`. Nor does
 - Each rename reads the whole mapping, which takes about 7 ms for 200,000 labels and 60,000 rejections.
 
 ## What's proved
-These hold for every input, of the calls that return. It isn't proved that a call never panics or runs
-out of memory, and the proofs assume that there's the memory to split any label into words.
+These hold for every input, whenever a call returns. It isn't proved that a call is quick, or that it never
+panics or runs out of memory, and the proofs assume that there's the memory to split any label into words.
 
 **Batches and the mapping**
 - A batch has exactly the labels and counts that it was given, and refuses only a negative count or too
@@ -245,25 +245,28 @@ out of memory, and the proofs assume that there's the memory to split any label 
   name unfamiliar.
 - A rename is refused in just the four cases above, and then it changes nothing. Nor does renaming a standard
   form to itself.
-- A rename ends no rejection, and adds none but a retired name's, under the new name. Any label that was kept
-  apart from the old name is kept apart from the new one, unless it's the new name itself.
-- No mapping merges a rejected pair, even by way of other labels, and even if its JSON was edited.
-  A rejection lasts until it's withdrawn.
+- A rename ends no rejection. It adds none, except that a retired name's rejections are copied to the new name,
+  including any that an earlier rename copied to it.
+- Straight after a rename, any label that was kept apart from the old name is kept apart from the new one,
+  unless it's the new name itself.
+- No mapping merges a rejected pair, even by way of other labels. A rejection of two labels lasts until it's
+  withdrawn. It covers their standard forms only while they're folded into those, so if you rename "Sales" to
+  "Revenue" and then `forget` "Sales", its rejections no longer cover "Revenue".
 - A mapping reads back from its JSON unchanged.
 
 **What `propose` returns.** These proofs take as given whether two labels look alike, and how closely.
-A label's *matches* are the standard forms and doubtful labels that count for it, less the rejected ones.
-src/rules.stet defines all three from the labels, the counts and the decisions.
+A label's *matches* are the standard forms and doubtful labels that it looks like and is compared with, less
+those that a rejection covers. src/rules.stet has the exact definitions.
 - An unfamiliar label that has a match is in exactly one of the three lists, and no other label is in any.
   The indexes that make the search fast miss no match.
 - Each merge has the real counts, and no match of its variant's is closer.
 - A proposal's variant isn't popular, and its standard form is much more common, as the options define
   those, and is closer than every other match. Any such merge is proposed, unless it's one of several
   that together would join a rejected pair.
-- A label that's equally close to two matches gets no proposal. It's in a tie that has just the closest
-  ones, unless it's a standard form itself, and then it's a lookalike.
-- No review offers a rejected merge, either way round, or one between the standard forms that its labels
-  were later folded into. Nor does it offer either pair in another case, punctuation or word order,
+- A label with several closest matches gets no proposal. It's in a tie that has just those, unless it's a
+  standard form itself, and then it's a lookalike.
+- No review offers a pair that a rejection *covers*, either way round. It covers the two labels, and the two
+  that they're now cleaned to. It also covers each of those pairs in another case, punctuation or word order,
   unless that's all that the pair differs in.
 - Any of a review's proposals can be accepted, in any order, if no other decision comes between. None is
   refused, so no chain of them joins a rejected pair. Accepting them all cleans each label the same way,
@@ -272,15 +275,20 @@ src/rules.stet defines all three from the labels, the counts and the decisions.
   unless that pair was rejected. A doubtful label isn't offered as a variant of an unfamiliar label
   that has fewer rows and differs from it closely.
 
+A rejection can cover too much, and then a label loses its best match. If you reject "Re-sign" for "Resign", and
+then rename "Resign" to "Resignation" or fold it into that, "resign" no longer matches "Resignation". It may be
+proposed for "Re-sign" instead, or grouped with it. A tie can become a proposal in the same way (REVIEWS.md, bug 1).
+
 **What it keeps apart.** These proofs take as given how a label is split into words, and which of those are
-numbers, minus signs and numerals.
+numbers, symbols, minus signs and numerals. The dashes in "BBB-" and "-$5" count as punctuation, for example.
+The rules are about one pair at a time, so "Engineer I" and "Engineer II" may both be proposed for "Engineer".
 - No review offers a pair that differs in its numbers, symbols or minus signs, or in its numerals if both
   labels have some. Nor does it offer a label as a close match for the same one with a lone letter added
   or taken away, however the two are spaced.
 - The exception is a label that differs only in case, punctuation or word order from a variant that you
   accepted. These rules then hold between it and that variant.
 
-**Groups.** These too take as given how two labels differ.
+**Groups.** These too take as given how two labels differ, and hold for whichever groups are found.
 - No label is in two groups, or twice in one. Each has its real rows, and a group's total is their sum.
 - No group holds a rejected pair. A member is unfamiliar, and no rejection names it.
 - A member fits its leader, and fits no other group's leader and no other standard form in the mapping.
@@ -297,8 +305,8 @@ Your own claims can rely on those in labelfold.stet, though your program then ta
 
 ## What's only tested
 - Otherwise, which labels look alike, and how closely. That includes splitting a label into words, finding
-  its numbers, minus signs and numerals, and the distances. It also includes keeping labels apart that differ
-  in a replaced lone letter or a negation.
+  its numbers, symbols, minus signs and numerals, and the distances. It also includes keeping labels apart
+  that differ in a replaced lone letter or a negation.
 - That a mapping saved by an earlier version still loads, and cleans the same.
 - Just which proposals are held back, of those that together would join a rejected pair.
 - That a standard form's lookalikes are all of its closest matches, and that none is listed twice.
