@@ -83,3 +83,73 @@ I saw each of these. They follow the written rules, but could hurt a user.
 - "O -" matches "O", and "Hotel ****" "Hotel ***". Both are grouped whatever their counts.
 - After I reject "Sales East" for "Sales West", "sales east" and "sales west" are both proposed for "Sales".
 - "Resorces, Human" (2) costs "Human Resorces" (20) its proposal for "Human Resources" (500).
+
+## 2027-01-07, a second review of the same code
+The examples are written as above, and the bugs are numbered on from those. I looked where the first review didn't,
+through a separate program that imports the package, and found only what's listed below:
+- Columns with a known answer, made from real place and language names with their spellings in other cases.
+- The names of countries and regions in each language of the iso-codes data, each beside itself in capitals.
+- Lookalikes beside a common word, and ties that are settled by rejecting, as README.md suggests.
+- 60,000 generated labels with a lone letter replaced or a negation added, and 10 more odd saved mappings.
+- Times for `forget`, `withdraw_rejection`, saving and loading, numbered labels, sentences and labels of a megabyte.
+
+### Bugs, worst first
+**5. A label's own spellings are proposed for the lookalike that the review keeps it apart from.**
+- Input: review "Manager" (500), "Bank Manager" (60), "Band Manager" (30), "band manager" (3) and "Ban Manager" (1).
+- Right answer: "band manager" is proposed for "Band Manager" (case), and "Ban Manager" is a tie between the two. The
+  review itself leaves "Band Manager" apart, and proposes it for nothing. It gives the right answer if "Manager"
+  isn't in the batch, or if "Band Manager" has 50 rows.
+- It did: both are proposed for "Bank Manager" as one typo, which is a close match, and people accept those in bulk.
+  A grouped review places "band manager" rightly, but still proposes "Ban Manager" for "Bank Manager". It also
+  proposes "Band Manger" (1) for "Bank Manager", as two typos.
+- It spreads. Once I accept "band manager" for "Bank Manager", the next grouped review makes "Band Manager" a member.
+- It came up unprompted in three of six columns of 2,000 real names, as with "al jufrah" for "Al Kufrah" beside
+  "Al Jufrah".
+- The claims and the definition of a doubtful label permit this. But it's the fault of the ticket "A label's own
+  spellings are sent to the wrong label", and it settles a tie that SPEC.md leaves to the user.
+
+**6. Rejecting a tie's wrong choice also removes the right one, and another may then be proposed.**
+- Input: review "Sales" (500), "Scales" (80), "sales" (60) and "Saales" (2), which is a tie between the other three.
+  Reject "Saales" for "sales", and review again.
+- Right answer: a tie between "Sales" and "Scales". README.md says of a tie to "reject the wrong ones", and
+  `keeps_apart("Saales", "Sales")` is false.
+- It did: "Saales" is proposed for "Scales", as one typo. With README.md's own "Sales" (500), "sales" (60) and
+  "Slaes" (2), rejecting "Slaes" for "sales" leaves "Slaes" in no list.
+- It happens even if I've said that the two choices differ. Approve "Polish" and "polish", and reject one for the
+  other. Beside "Police" (80), "Polise" (2) is a tie between all three. Reject it for "polish", and both kinds of
+  review propose it for "Police".
+- NOTES.md's rule that a rejection covers the pair in another case permits this, so that rule and README.md's advice
+  disagree. Unlike bug 1, it needs no rename or accept.
+
+**7. A review of numbered labels takes minutes, though no two of them can match.**
+- Input: 60,000 different labels from "SKU-00000" to "SKU-99999", with 3 rows each.
+- Right answer: an empty review, in no longer than for 60,000 names of two made-up words, which take 17 seconds.
+- It did: an empty review, in 197 seconds. 40,000 five-digit postal codes, which share no word as bug 4's labels do,
+  took 36 seconds, against 8 for as many names.
+
+**8. Undoing accepts in bulk takes minutes.**
+- Input: accept three spellings for each of 50,000 values, and then `forget` the last 20,000 of those spellings.
+- Right answer: a few seconds, as all 150,000 accepts take under 4. README.md lists the calls that read the whole
+  mapping, and `forget` isn't among them.
+- It did: 90 seconds.
+
+### Gaps, for the owner to decide
+I saw each of these. They follow the written rules, but could hurt a user.
+
+- A rejection of a word order is lost on any other spelling. After I reject "Manager Assistant" for "Assistant
+  Manager", "manager assistant" (3) is proposed for "Assistant Manager" (90), and so is "Manager Assistant" with a
+  space after it. Likewise, after I reject "Re-sign" for "Resign", "re-sign" is grouped with "Resign" in a batch
+  that lacks "Re-sign".
+- A group's leader can carry its members past the rules on numerals and lone letters. With "Stage II" (200),
+  "StageIII" (5) and "Stage III" (4), a grouped review proposes all 9 rows for "Stage II" as one typo, where an
+  ordinary one proposes nothing. "HepatitisB" takes "Hepatitis B" to "Hepatitis" in the same way.
+- Those rules, and the one on minus signs, miss languages that are written without spaces. "ステージIII" is one typo
+  from "ステージII" (stages 3 and 2), and "ビタミンB" from "ビタミンA" (vitamins). "血液型O-" is grouped with "血液型O"
+  (blood types), and "温度-5度" with "温度5度" (temperatures).
+- More that are grouped whatever their counts: "(500)" with "500", ",5 mg" with "5 mg", "5‰" with "5", "Confirmed?"
+  with "Confirmed", and the Vietnamese "dừa" with "dưa" (coconut and melon).
+- More that are proposed as close: "Asymptomatic" for "Symptomatic", "Not Hiring" for "Now Hiring", "9 PM shift" for
+  "9 AM shift", and "2 bath 1 bed" for "2 bed 1 bath", though "1 bath 2 bed" isn't matched.
+- A rejection can't be withdrawn under a value's new name. Reject "Revenue Ops" for the standard form "Sales", and
+  rename that to "Revenue". `keeps_apart("Revenue Ops", "Revenue")` is true, but `withdraw_rejection` of that pair
+  returns false. A refused `accept` does name the pair to withdraw.
