@@ -114,6 +114,25 @@ test "the leaders of a rejected pair aren't proposed for one standard form" {
   ]
 }
 
+test "a leader that's left as a lookalike keeps its own typos" {
+  batch = Batch.of([
+    ("Manager", 500),
+    ("Bank Manager", 60),
+    ("Band Manager", 30),
+    ("band manager", 3),
+    ("Ban Manager", 1),
+    ("Band Manger", 1),
+  ])
+  expect outline(batch) == [
+    "33: Band Manager (30) with band manager (3)",
+    "Band Manger (1) > Band Manager (33), one_typo",
+    "tie: Ban Manager (1) > Bank Manager (60), one_typo"
+      + " or Ban Manager (1) > Band Manager (33), one_typo",
+    "apart: Bank Manager (60) > Manager (500), containment",
+    "apart: Band Manager (33) > Bank Manager (60), one_typo",
+  ]
+}
+
 test "equal totals go by the leader's Unicode order" {
   batch = Batch.of([("art", 4), ("ART", 1), ("Zoo", 3), ("zoo", 2)])
   expect outline(batch) == ["5: Zoo (3) with zoo (2)", "5: art (4) with ART (1)"]

@@ -465,3 +465,37 @@ test "a label's rare rewriting can cost it its proposal" {
   expect outline([("Human Resources", 500), ("Human Resorces", 20), ("Resorces, Human", 2)])
     == ["apart: Human Resorces > Resorces, Human"]
 }
+
+test "a lookalike keeps its own spellings, though it's rare enough for a farther match" {
+  rows = [
+    ("Manager", 500),
+    ("Bank Manager", 60),
+    ("Band Manager", 30),
+    ("band manager", 3),
+    ("Ban Manager", 1),
+    ("Band Manger", 1),
+  ]
+
+  expect reasons(rows) == [
+    "band manager > Band Manager (case)",
+    "Band Manger > Band Manager (one_typo)",
+    "tie: Ban Manager > Bank Manager (one_typo), Ban Manager > Band Manager (one_typo)",
+    "apart: Bank Manager > Manager (containment)",
+    "apart: Band Manager > Bank Manager (one_typo)",
+  ]
+}
+
+test "a lookalike that differs only in case isn't doubtful" {
+  rows = [
+    ("Engineer", 500),
+    ("Software Engineer", 20),
+    ("software engineer", 10),
+    ("SOFTWARE ENGINEER", 1),
+  ]
+
+  expect reasons(rows) == [
+    "Software Engineer > Engineer (containment)",
+    "SOFTWARE ENGINEER > Software Engineer (case)",
+    "apart: software engineer > Software Engineer (case)",
+  ]
+}
