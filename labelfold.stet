@@ -57,6 +57,10 @@ pub fn propose(mapping: Mapping, batch: Batch, options: Options = Options {}) ->
     promises.no_guess_is_needless(result, column)
   }
 
+  claim promises.lets_lookalikes_keep_their_spellings(result, column) by {
+    promises.lookalikes_keep_their_spellings(result, column)
+  }
+
   claim promises.folds_no_label_into_its_spelling(result, column) by {
     promises.no_label_is_folded_into_its_spelling(result, column)
   }

@@ -101,22 +101,27 @@ proof fn a_tie_is_left_open(review: Review, first: Merge, second: Merge, column:
   }
 }
 
-// Rule 8. A label is never proposed on a loose guess when a doubtful label with more rows differs
-// from it closely, unless that pair was rejected.
+// Rule 8. If a doubtful label with more rows is a close match for a label, that label is never
+// proposed for another that's no closer. So it's never proposed on a loose guess.
 pub spec fn makes_no_needless_guess(review: Review, column: Column) -> Bool {
   every merge in review.proposals {
     every other: Text {
-      merge.difference.is_close() or not is_spelling_of_doubtful(merge.variant, other, column)
+      if column.role(other) == :doubtful { not takes_a_spelling_from(other, merge, column) }
     }
   }
 }
 
-spec fn is_spelling_of_doubtful(label: Str, other: Str, column: Column) -> Bool {
-  column.role(other) == :doubtful
-    and column.count(other) > column.count(label)
-    and rules.difference_between(label, other) is some(difference)
+// Whether the variant is a rarer spelling of `other`, and the merge takes it somewhere no closer.
+spec fn takes_a_spelling_from(other: Str, merge: Merge, column: Column) -> Bool {
+  column.count(other) > column.count(merge.variant)
+    and rules.difference_between(merge.variant, other) is some(difference)
     and difference.is_close()
-    and not rules.is_rejected(column.mapping, label, other)
+    and not rules.is_rejected(column.mapping, merge.variant, other)
+    and if merge.standard == other {
+      difference.distance < merge.difference.distance
+    } else {
+      difference.distance <= merge.difference.distance
+    }
 }
 
 pub proof fn no_guess_is_needless(review: Review, column: Column) {
@@ -125,14 +130,68 @@ pub proof fn no_guess_is_needless(review: Review, column: Column) {
 
   prove every merge in review.proposals {
     every other: Text {
-      if is_spelling_of_doubtful(merge.variant, other, column) { merge.difference.is_close() }
+      if column.role(other) == :doubtful { not takes_a_spelling_from(other, merge, column) }
     }
   } by {
-    unfold column.is_choice(merge)
-    if rules.difference_between(merge.variant, other) is some(difference) {
-      unfold column.is_alike(merge.variant, other, difference)
+    a_spelling_stays(merge, other, column)
+  }
+}
+
+proof fn a_spelling_stays(merge: Merge, other: Str, column: Column) {
+  require column.is_proposal(merge)
+  claim if column.role(other) != :variant { not takes_a_spelling_from(other, merge, column) }
+
+  unfold column.is_choice(merge)
+  unfold column.is_only_choice(merge.variant, merge.standard)
+  if rules.difference_between(merge.variant, other) is some(difference) {
+    unfold column.is_alike(merge.variant, other, difference)
+    unfold column.is_match(merge.variant, other, difference)
+  }
+}
+
+// A label that's too common to fold into its lookalike keeps its own spellings, unless the two
+// differ only in case. This goes by what the review shows, and not by which labels are doubtful.
+pub spec fn lets_lookalikes_keep_their_spellings(review: Review, column: Column) -> Bool {
+  every apart in review.lookalikes {
+    every merge in review.proposals {
+      if stands_apart(apart, column) { not takes_a_spelling_from(apart.variant, merge, column) }
     }
   }
+}
+
+spec fn stands_apart(merge: Merge, column: Column) -> Bool {
+  merge.variant_count >= 2
+    and merge.difference != :case
+    and column.is_above(merge.standard, merge.variant)
+    and not column.may_fold(merge.variant, merge.standard)
+}
+
+pub proof fn lookalikes_keep_their_spellings(review: Review, column: Column) {
+  require column.is_answered_by(review)
+  claim lets_lookalikes_keep_their_spellings(review, column)
+
+  prove every apart in review.lookalikes {
+    if stands_apart(apart, column) { column.role(apart.variant) != :variant }
+  } by {
+    a_lookalike_is_no_variant(apart, column)
+  }
+
+  prove every merge in review.proposals {
+    every other: Text {
+      if column.role(other) != :variant { not takes_a_spelling_from(other, merge, column) }
+    }
+  } by {
+    a_spelling_stays(merge, other, column)
+  }
+}
+
+proof fn a_lookalike_is_no_variant(merge: Merge, column: Column) {
+  require column.is_lookalike(merge), stands_apart(merge, column)
+  claim column.role(merge.variant) != :variant
+
+  unfold column.is_choice(merge)
+  unfold column.is_only_choice(merge.variant, merge.standard)
+  unfold column.role(merge.variant)
 }
 
 // A doubtful label is never offered as a variant of a new label that's just a rarer way to write

@@ -121,6 +121,11 @@ fn Model.is_close(self, name: Name, other: Name) -> Bool {
   @distance_to(name, other) is some(steps) and steps < 4
 }
 
+fn Model.closest(self, name: Name, others: [Name]) -> List<Name> {
+  best = others.filter_map(other => @distance_to(name, other)).min() else return []
+  others.filter(other => @distance_to(name, other) == best)
+}
+
 type Role = standard | doubtful | variant
 
 // One batch under review.
@@ -148,7 +153,10 @@ fn Sheet.role_for(self, name: Name) -> Role {
   if @count(name) < 2 { return :variant }
   above = @matches(name).filter(other => @model.knows(other) or @count(other) > @count(name))
   if not above.any(other => @model.may_fold(name, other, @picks)) { return :standard }
-  if above.any(other => @model.is_close(name, other)) { :variant } else { :doubtful }
+  if not above.any(other => @model.is_close(name, other)) { return :doubtful }
+  nearest = @model.closest(name, above)
+  if nearest.any(other => @model.distance_to(name, other) == 0) { return :variant }
+  if nearest.any(other => @model.may_fold(name, other, @picks)) { :variant } else { :doubtful }
 }
 
 // Whether `name` is unfamiliar, has fewer rows than `other`, and differs from it closely.
@@ -176,8 +184,7 @@ fn Sheet.choices(self, name: Name) -> List<Name> {
       or (-@count(other), other.label) < (-@count(name), name.label)
   })
 
-  best = matches.filter_map(other => @model.distance_to(name, other)).min() else return []
-  matches.filter(other => @model.distance_to(name, other) == best)
+  @model.closest(name, matches)
 }
 
 fn Sheet.target(self, name: Name) -> Name? {
