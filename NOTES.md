@@ -23,8 +23,8 @@
 6. No label changes unless I accepted that, and I'm told of every label that the mapping doesn't know.
 7. My decisions are the same after they've been saved and loaded. A mapping that I saved with an earlier
    version still loads, and cleans exactly as it did.
-8. A label is never proposed on a loose guess when a doubtful label with more rows differs from it
-   closely, unless I rejected that pair.
+8. If a doubtful label with more rows is a close match for a label, that label is never proposed for
+   another that's no closer, and so never on a loose guess.
 9. I can accept all of a review's proposals, in any order, and none is refused.
 10. Two labels never look alike if they differ in their numbers or minus signs, or if both have numerals
     and they differ in those. README.md defines these.
@@ -65,8 +65,9 @@
 - A label's rare rewriting can cost it its proposal. With "Human Resources" (500), "Human Resorces" (20)
   and "Resorces, Human" (2), the last is a standard form, and the second is only listed as its lookalike.
 - A doubtful label with a close standard form of equal rows is its lookalike, and gets no loose guess.
-- A label isn't doubtful if a doubtful label with more rows differs from it closely. A rejected pair
-  isn't a match, so it has no part in whether a label is doubtful.
+- The matches that decide whether a label is doubtful include the doubtful labels with more rows that
+  differ from it closely. A match by way of an accepted variant's case differs only in case. A rejected
+  pair isn't a match, so it has no part in this.
 - A rejection also stops proposals for the same pair in another case, punctuation or word order,
   unless that was the only difference between the two. This goes for the labels that were rejected,
   and for the standard forms that they're later folded into. It goes for a doubtful label and its

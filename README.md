@@ -52,11 +52,13 @@ It returns three lists, each with the most common variant first:
   Accept one of the `choices`, or reject the wrong ones.
 - `lookalikes` has the pairs that it leaves apart, such as two popular labels. You can still accept one.
 
-A label is *doubtful* if it's unfamiliar, has two rows or more, and is rare enough to fold, but has only
-loose matches among the standard forms that are more common or in the mapping. It may be a real value,
-as "Software Engineer" is beside "Engineer".
-- It gets its own proposal or tie, and it also counts as a standard form for each label that has fewer
-  rows and differs from it closely. It attracts nothing on a loose guess.
+A label is *doubtful* if it's unfamiliar, has two rows or more, and is rare enough to fold, but may be a real
+value. That goes by its closest matches among those that are more common or in the mapping. Either they're
+loose guesses, as "Engineer" is for "Software Engineer", or none of them is common enough to take it, as with
+"Band Manager" (30) beside "Bank Manager" (60) and "Manager" (500). It's never doubtful if one of them differs
+from it only in case.
+- It gets its own proposal, tie or lookalike, and it also counts as a standard form for each label that has
+  fewer rows and differs from it closely. It attracts nothing on a loose guess.
 - It's never offered as a variant of an unfamiliar label that has fewer rows and differs from it closely.
 - So one review may propose "Sofware Engineer" for "Software Engineer", and that for "Engineer". You can
   accept either or both, in any order. If accepting both would join a rejected pair, the loose guess is
@@ -271,9 +273,11 @@ those that a rejection covers. src/rules.stet has the exact definitions.
 - Any of a review's proposals can be accepted, in any order, if no other decision comes between. None is
   refused, so no chain of them joins a rejected pair. Accepting them all cleans each label the same way,
   whatever the order.
-- A label gets no proposal on a loose guess if a doubtful label with more rows differs from it closely,
-  unless that pair was rejected. A doubtful label isn't offered as a variant of an unfamiliar label
-  that has fewer rows and differs from it closely.
+- If a doubtful label with more rows is a close match for a label, that label is never proposed for another
+  that's no closer. A doubtful label isn't offered as a variant of an unfamiliar label that has fewer rows and
+  differs from it closely.
+- A lookalike keeps its spellings in the same way, if it has two rows or more, and is listed beside a label
+  that's more common or in the mapping, differs in more than case, and isn't common enough to take it.
 
 A rejection can cover too much, and then a label loses its best match. If you reject "Re-sign" for "Resign", and
 then rename "Resign" to "Resignation" or fold it into that, "resign" no longer matches "Resignation". It may be

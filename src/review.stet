@@ -161,11 +161,8 @@ fn assign_roles(
     proof merges_are_candidates(standards, labels[..at], label, merges, column)
     proof merges_give_the_role(labels[..at], label, merges, column)
     if merges.any(merge => is_rare_enough(merge, mapping, options)) {
-      // With only loose guesses against it, it may be a real value that has spellings of its own.
-      if not merges.any(merge => merge.difference.is_close() and is_upward(merge, mapping)) {
-        standards.add_doubtful(label)
-      }
-
+      // Unless it's just another label's spelling, it may be a real value that has its own.
+      if not is_spelling(merges, mapping, options) { standards.add_doubtful(label) }
       variants.push(label)
     } else {
       choices = closest(merges)
@@ -244,6 +241,17 @@ fn is_rare_enough(merge: Merge, mapping: Mapping, options: Options) -> Bool {
   }
 
   merge.variant_count < options.popular_count and merge.variant_count <= weight / options.min_ratio
+}
+
+// Whether one of a label's closest upward merges is only a change of case, or is close and could be
+// made. A farther one doesn't count, since the label is never proposed for that.
+fn is_spelling(merges: [Merge], mapping: Mapping, options: Options) -> Bool {
+  claim result == has_spelling_merge(merges, mapping, options)
+
+  closest(merges.filter(merge => is_upward(merge, mapping))).any(merge => {
+    merge.difference == :case
+      or (merge.difference.is_close() and is_rare_enough(merge, mapping, options))
+  })
 }
 
 // Whether the standard form is in the mapping, or is more common than the variant.
@@ -330,6 +338,17 @@ spec fn is_closest(merge: Merge, merges: [Merge]) -> Bool {
 spec fn is_sole_closest(merge: Merge, merges: [Merge]) -> Bool {
   merges.has(merge) and every other in merges {
     other == merge or merge.difference.distance < other.difference.distance
+  }
+}
+
+spec fn has_spelling_merge(merges: [Merge], mapping: Mapping, options: Options) -> Bool {
+  any merge in merges {
+    is_upward(merge, mapping)
+      and (merge.difference == :case
+        or (merge.difference.is_close() and is_rare(merge, mapping, options)))
+      and every other in merges {
+        if is_upward(other, mapping) { merge.difference.distance <= other.difference.distance }
+      }
   }
 }
 

@@ -114,7 +114,7 @@ pub spec type Role = standard | doubtful | variant
 pub spec fn Column.role(self, label: Str) -> Role {
   opaque
 
-  decreases (@rank(label), 1)
+  decreases (@rank(label), 2)
 
   if @is_familiar(label) {
     return if @mapping.clean(label) == label { :standard } else { :variant }
@@ -126,31 +126,43 @@ pub spec fn Column.role(self, label: Str) -> Role {
 
 // Whether an unfamiliar label is rare enough to fold into something that it looks like.
 pub spec fn Column.is_rare(self, label: Str) -> Bool {
-  decreases (@rank(label), 0)
+  decreases (@rank(label), 1)
 
-  not @is_familiar(label) and any other: Text {
+  any other: Text {
     any difference: Difference {
-      @is_above(other, label)
-        and @is_alike(label, other, difference)
-        and attracts(@role(other), difference)
-        and @may_fold(label, other)
+      @is_match_above(label, other, difference) and @may_fold(label, other)
     }
   }
 }
 
-// Whether an unfamiliar label differs closely from a standard form or a doubtful label that's above
-// it.
+// Whether one of an unfamiliar label's closest matches above it differs only in case, or is close
+// and common enough to take it.
 pub spec fn Column.is_spelling(self, label: Str) -> Bool {
-  decreases (@rank(label), 0)
+  decreases (@rank(label), 1)
 
-  not @is_familiar(label) and any other: Text {
+  any other: Text {
     any difference: Difference {
-      @is_above(other, label)
-        and @is_alike(label, other, difference)
-        and @role(other) != :variant
-        and difference.is_close()
+      @is_match_above(label, other, difference)
+        and (difference == :case or (difference.is_close() and @may_fold(label, other)))
+        and every rival: Text {
+          every rival_difference: Difference {
+            if @is_match_above(label, rival, rival_difference) {
+              difference.distance <= rival_difference.distance
+            }
+          }
+        }
     }
   }
+}
+
+// Whether `other` is above an unfamiliar label, and counts as a standard form that looks like it.
+pub spec fn Column.is_match_above(self, label: Str, other: Str, difference: Difference) -> Bool {
+  decreases (@rank(label), 0)
+
+  not @is_familiar(label)
+    and @is_above(other, label)
+    and @is_alike(label, other, difference)
+    and attracts(@role(other), difference)
 }
 
 // This is lower for a label that's above another.

@@ -2,14 +2,30 @@
 
 part of review
 
-// A standard form is never proposed, and a doubtful label only for a standard form, since its
-// guess is loose and no doubtful label attracts one.
+// A standard form is never proposed, and a doubtful label only for a standard form, since it's
+// proposed only on a loose guess and no doubtful label attracts one.
 proof fn a_proposal_goes_up_a_role(merge: Merge, column: Column) {
   require column.is_proposal(merge)
   claim column.role(merge.variant) != :standard and column.role(merge.standard) != :variant
   claim column.role(merge.variant) == :variant or column.role(merge.standard) == :standard
 
   unfold column.is_choice(merge)
+  unfold column.is_match(merge.variant, merge.standard, merge.difference)
+  unfold column.role(merge.variant)
+  prove if column.count(merge.variant) >= 2 {
+    column.is_match_above(merge.variant, merge.standard, merge.difference)
+  }
+
+  prove every rival: Text {
+    every difference: Difference {
+      if column.is_match_above(merge.variant, rival, difference) {
+        column.is_match(merge.variant, rival, difference)
+      }
+    }
+  } by {
+    unfold column.is_match(merge.variant, rival, difference)
+    unfold column.role(rival)
+  }
 
   // A close proposal would make its variant a spelling, and so not doubtful.
   prove if column.count(merge.variant) >= 2 and merge.difference.is_close() {

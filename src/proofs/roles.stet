@@ -118,12 +118,9 @@ proof fn merges_give_the_role(done: [Label], label: Label, merges: [Merge], colu
     are_candidates(merges, done, label.text, column)
 
   spec can_fold = any merge in merges { is_rare(merge, column.mapping, column.options) }
-  spec is_spelling = any merge in merges {
-    merge.difference.is_close() and is_upward(merge, column.mapping)
-  }
-
+  spec is_variant = has_spelling_merge(merges, column.mapping, column.options)
   claim column.role(label.text)
-    == if not can_fold { :standard } else if is_spelling { :variant } else { :doubtful }
+    == if not can_fold { :standard } else if is_variant { :variant } else { :doubtful }
 
   prove every merge in merges {
     is_rare(merge, column.mapping, column.options) == column.may_fold(label.text, merge.standard)
@@ -137,7 +134,24 @@ proof fn merges_give_the_role(done: [Label], label: Label, merges: [Merge], colu
     unfold column.role(other)
   }
 
+  prove every merge in merges {
+    is_upward(merge, column.mapping)
+      == column.is_match_above(label.text, merge.standard, merge.difference)
+  }
+
+  prove every other: Text {
+    every difference: Difference {
+      if column.is_match_above(label.text, other, difference) {
+        any merge in merges {
+          merge.standard == other
+            and is_upward(merge, column.mapping)
+            and merge.difference.distance <= difference.distance
+        }
+      }
+    }
+  }
+
   prove can_fold == column.is_rare(label.text)
-  prove is_spelling == column.is_spelling(label.text)
+  prove is_variant == column.is_spelling(label.text)
   unfold column.role(label.text)
 }
