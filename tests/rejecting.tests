@@ -1,0 +1,49 @@
+// How far a rejection reaches, in both kinds of review.
+
+import labelfold { Batch, Mapping, Merge, Tie }
+
+fn describe(merge: Merge) -> Text {
+  way = if merge.via is some(variant) { ", via {variant}" } else { "" }
+  "{merge.variant} > {merge.standard} ({merge.difference}{way})"
+}
+
+fn describe_lists(proposals: [Merge], ties: [Tie], lookalikes: [Merge]) -> List<Text> {
+  proposals.map(describe)
+    + ties.map(tie => "tie: {tie.choices.map(describe).sorted().join(" or ")}")
+    + lookalikes.map(merge => "apart: {describe(merge)}")
+}
+
+// These two describe a whole review, with a line for each entry.
+
+fn ordinary(mapping: Mapping, rows: [(Str, Int)]) -> List<Text> {
+  review = labelfold.propose(mapping, Batch.of(rows))
+  describe_lists(review.proposals, review.ties, review.lookalikes)
+}
+
+fn grouped(mapping: Mapping, rows: [(Str, Int)]) -> List<Text> {
+  review = labelfold.propose_grouped(mapping, Batch.of(rows))
+  review.groups.map(group => "group: {group.labels().join(", ")}")
+    + describe_lists(review.proposals, review.ties, review.lookalikes)
+}
+
+fn expect_of_both(mapping: Mapping, rows: [(Str, Int)], entries: [Text]) {
+  expect ordinary(mapping, rows) == entries
+  expect grouped(mapping, rows) == entries
+}
+
+test "a rejected word order isn't offered in another case, or with a space after it" {
+  var mapping = Mapping.new()
+  mapping.reject("Manager Assistant", "Assistant Manager")
+  rows = [("Assistant Manager", 90), ("assistant manager", 4), ("manager assistant", 3)]
+  expect ordinary(mapping, rows) == ["assistant manager > Assistant Manager (case)"]
+  expect_of_both(mapping, [("Assistant Manager", 90), ("Manager Assistant ", 2)], [])
+}
+
+test "rejected punctuation is covered in another case, but not with other punctuation" {
+  var mapping = Mapping.new()
+  mapping.reject("Re-sign", "Resign")
+  rows = [("Resign", 90), ("re-sign", 3), ("RESIGN", 2), ("Re sign", 1)]
+  tie: Text = "tie: Re sign > Resign (punctuation) or Re sign > re-sign (punctuation)"
+  expect ordinary(mapping, rows) == ["RESIGN > Resign (case)", tie]
+  expect grouped(mapping, rows) == ["group: Resign, RESIGN", tie]
+}
