@@ -47,3 +47,54 @@ test "rejected punctuation is covered in another case, but not with other punctu
   expect ordinary(mapping, rows) == ["RESIGN > Resign (case)", tie]
   expect grouped(mapping, rows) == ["group: Resign, RESIGN", tie]
 }
+
+const resignations: List<(Str, Int)> = [
+  ("Resign", 500),
+  ("Re-sign", 60),
+  ("resign", 9),
+  ("re-sign", 3),
+]
+
+const each_to_its_own: List<Text> = [
+  "resign > Resignation (case, via Resign)",
+  "re-sign > Re-sign (case)",
+]
+
+test "a renamed or folded label's spellings follow it, and not what it was rejected for" {
+  var mapping = Mapping.new()
+  mapping.approve("Resign")
+  mapping.reject("Re-sign", "Resign")
+  if each(true, false) {
+    mapping.rename("Resign", "Resignation")
+  } else {
+    mapping.accept("Resign", "Resignation")
+  }
+
+  expect ordinary(mapping, resignations) == each_to_its_own
+  expect grouped(mapping, resignations) == ["group: Resignation, resign", "group: Re-sign, re-sign"]
+}
+
+test "so do a variant's spellings, when the rejection names its standard form" {
+  var mapping = Mapping.new()
+  mapping.accept("Resign", "Resignation")
+  mapping.reject("Re-sign", "Resignation")
+  expect ordinary(mapping, resignations) == each_to_its_own
+}
+
+fn polish_kept_apart() -> Mapping {
+  var mapping = Mapping.new()
+  mapping.approve("Polish")
+  mapping.approve("polish")
+  mapping.reject("polish", "Polish")
+  mapping
+}
+
+test "renaming one of a rejected pair doesn't settle a tie between them" {
+  var mapping = polish_kept_apart()
+  mapping.rename("Polish", "Polish Language")
+  expect_of_both(
+    mapping,
+    [("Polish", 500), ("polish", 60), ("POLISH", 5)],
+    ["tie: POLISH > Polish Language (case, via Polish) or POLISH > polish (case)"],
+  )
+}
