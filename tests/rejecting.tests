@@ -98,3 +98,27 @@ test "renaming one of a rejected pair doesn't settle a tie between them" {
     ["tie: POLISH > Polish Language (case, via Polish) or POLISH > polish (case)"],
   )
 }
+
+test "rejecting a tie's wrong choice leaves the right one, if those two are kept apart" {
+  var mapping = polish_kept_apart()
+  mapping.reject("Polise", "polish")
+  rows = [("Police", 80), ("Polise", 2)]
+  expect_of_both(mapping, rows, ["tie: Polise > Police (one_typo) or Polise > Polish (one_typo)"])
+
+  // Without that, nothing tells whether the word or its spelling was rejected.
+  expect mapping.withdraw_rejection("Polish", "polish")
+  expect_of_both(mapping, rows, ["Polise > Police (one_typo)"])
+}
+
+test "two spellings are still kept apart once one of them is renamed" {
+  var mapping = polish_kept_apart()
+  mapping.reject("Polise", "polish")
+  mapping.rename("polish", "Wax")
+  expect_of_both(mapping, [("Polise", 2)], ["Polise > Polish (one_typo)"])
+}
+
+test "a rejection covers a spelling that I haven't kept apart" {
+  var mapping = Mapping.new()
+  mapping.reject("Slaes", "sales")
+  expect_of_both(mapping, [("Sales", 500), ("Slaes", 2)], [])
+}
