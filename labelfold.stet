@@ -49,6 +49,10 @@ pub fn propose(mapping: Mapping, batch: Batch, options: Options = Options {}) ->
     promises.nothing_rejected_is_offered(result, column)
   }
 
+  claim promises.stops_no_other_match(result, column) by {
+    promises.no_other_match_is_stopped(result, column)
+  }
+
   claim promises.leaves_ties_to_the_user(result, column) by {
     promises.ties_are_left_to_the_user(result, column)
   }

@@ -8,22 +8,41 @@ import ./review { Review }
 import ./rules { Column }
 import ./standards { Merge }
 
-// Rule 3. No list offers a merge that was rejected, however it's written and whatever has been
-// decided since.
+// Rules 3 and 17. No list offers a match that a rejection stops, whatever has been decided since.
 pub spec fn offers_nothing_rejected(review: Review, mapping: Mapping) -> Bool {
   every merge: Merge {
     if is_offered(merge, review) {
-      every pair in mapping.rejected {
-        not repeats(merge, pair.0, pair.1)
-          and not repeats(merge, mapping.clean(pair.0), mapping.clean(pair.1))
-      }
+      not is_stopped(mapping, merge.variant, merge.standard)
     }
   }
 }
 
-spec fn repeats(merge: Merge, first: Str, second: Str) -> Bool {
-  rules.stands_for(first, second, merge.variant, merge.standard)
-    or rules.stands_for(second, first, merge.variant, merge.standard)
+// A match is judged at its closest, which may be by way of an accepted variant.
+spec fn is_stopped(mapping: Mapping, label: Str, other: Str) -> Bool {
+  any difference: Difference {
+    is_at_its_closest(mapping, label, other, difference) and any pair in mapping.rejected {
+      repeats(mapping, pair.0, pair.1, label, other, difference)
+        or repeats(mapping, mapping.clean(pair.0), mapping.clean(pair.1), label, other, difference)
+    }
+  }
+}
+
+spec fn is_at_its_closest(mapping: Mapping, label: Str, other: Str, difference: Difference) -> Bool {
+  rules.looks_like(mapping, label, other, difference) and every way: Difference {
+    if rules.looks_like(mapping, label, other, way) { difference.distance <= way.distance }
+  }
+}
+
+spec fn repeats(
+  mapping: Mapping,
+  first: Str,
+  second: Str,
+  label: Str,
+  other: Str,
+  difference: Difference,
+) -> Bool {
+  rules.stops(mapping, first, second, label, other, difference)
+    or rules.stops(mapping, second, first, label, other, difference)
 }
 
 pub proof fn nothing_rejected_is_offered(review: Review, column: Column) {
@@ -32,7 +51,73 @@ pub proof fn nothing_rejected_is_offered(review: Review, column: Column) {
 
   prove every merge: Merge {
     if column.is_choice(merge) {
-      not rules.is_rejected(column.mapping, merge.variant, merge.standard)
+      not is_stopped(column.mapping, merge.variant, merge.standard)
+    }
+  }
+}
+
+// Rule 17. A rejection stops nothing else. An unfamiliar label that looks like one of the mapping's
+// standard forms is listed, and with nothing that's farther, unless that match is stopped.
+pub spec fn stops_no_other_match(review: Review, column: Column) -> Bool {
+  every label: Text {
+    every other: Text {
+      every difference: Difference {
+        if is_open_match(label, other, difference, column) {
+          is_listed_within(difference, label, review)
+        }
+      }
+    }
+  }
+}
+
+spec fn is_open_match(label: Str, other: Str, difference: Difference, column: Column) -> Bool {
+  column.is_unfamiliar(label)
+    and column.is_familiar(other)
+    and column.mapping.clean(other) == other
+    and is_at_its_closest(column.mapping, label, other, difference)
+    and not is_stopped(column.mapping, label, other)
+}
+
+spec fn is_listed_within(difference: Difference, label: Str, review: Review) -> Bool {
+  rules.times_listed(review, label) == 1 and every merge: Merge {
+    if is_offered(merge, review) and merge.variant == label {
+      merge.difference.distance <= difference.distance
+    }
+  }
+}
+
+pub proof fn no_other_match_is_stopped(review: Review, column: Column) {
+  require column.is_answered_by(review)
+  claim stops_no_other_match(review, column)
+
+  prove every label: Text {
+    every other: Text {
+      every difference: Difference {
+        if is_open_match(label, other, difference, column) {
+          is_listed_within(difference, label, review)
+        }
+      }
+    }
+  } by {
+    an_open_match_is_weighed(review, label, other, difference, column)
+  }
+}
+
+proof fn an_open_match_is_weighed(
+  review: Review,
+  label: Str,
+  other: Str,
+  difference: Difference,
+  column: Column,
+) {
+  require column.is_answered_by(review), is_open_match(label, other, difference, column)
+  claim is_listed_within(difference, label, review)
+
+  prove column.is_alike(label, other, difference)
+  prove column.is_match(label, other, difference)
+  prove every merge: Merge {
+    if column.is_choice(merge) and merge.variant == label {
+      merge.difference.distance <= difference.distance
     }
   }
 }

@@ -49,6 +49,33 @@ pub spec fn stands_for(first: Str, second: Str, label: Str, other: Str) -> Bool 
       and is_rewriting(second, other))
 }
 
+// Whether this pair's rejection stops a match of `label` with `other` that has this difference.
+pub spec fn stops(
+  mapping: Mapping,
+  first: Str,
+  second: Str,
+  label: Str,
+  other: Str,
+  difference: Difference,
+) -> Bool {
+  reaches(mapping, first, label, difference) and reaches(mapping, second, other, difference)
+}
+
+// A rejection reaches the label that it names, and any spelling of that which is closer than the
+// match, unless the user has said that the two differ.
+pub spec fn reaches(mapping: Mapping, named: Str, spelling: Str, difference: Difference) -> Bool {
+  named == spelling
+    or (difference_between(named, spelling) is some(own)
+      and own.is_formatting()
+      and own.distance < difference.distance
+      and not are_kept_apart(mapping, named, spelling))
+}
+
+pub spec fn are_kept_apart(mapping: Mapping, label: Str, other: Str) -> Bool {
+  opaque
+  fits(label) and fits(other) and mapping.keeps_apart(label, other)
+}
+
 // Whether `label` differs in this way from `other`, or rewrites a label that was folded into it.
 pub spec fn looks_like(mapping: Mapping, label: Str, other: Str, difference: Difference) -> Bool {
   difference_between(label, other) == difference

@@ -26,8 +26,8 @@ fn is_written_like(a: Name, b: Name) -> Bool {
   a.family == b.family or (min(a.family, b.family), max(a.family, b.family)) is (0, 1) | (1, 2)
 }
 
-fn is_rewriting(a: Name, b: Name) -> Bool {
-  is_written_like(a, b) or (a.family, b.family) is (0, 3) | (3, 0)
+fn differs_in_case(a: Name, b: Name) -> Bool {
+  a.family == b.family and a != :spaced_upper and b != :spaced_upper
 }
 
 fn name_of(label: Str) -> Name {
@@ -72,15 +72,22 @@ fn Model.rejected(self) -> List<(Name, Name)> {
   @mapping.rejected.flat_map(((a, b)) => [(name_of(a), name_of(b)), (name_of(b), name_of(a))])
 }
 
-fn Model.is_rejected(self, a: Name, b: Name) -> Bool {
+// A fit is at worst in punctuation, so only a spelling in another case can be closer than one.
+fn Model.is_stopped(self, a: Name, b: Name, is_fit_in_case: Bool) -> Bool {
   (@rejected() + @rejected().map(((x, y)) => (@clean(x), @clean(y)))).any(((x, y)) => {
-    (x, y) == (a, b) or (not is_rewriting(x, y) and is_rewriting(x, a) and is_rewriting(y, b))
+    [(x, a), (y, b)].all(((named, spelling)) => {
+      spelling == named
+        or (not is_fit_in_case
+          and differs_in_case(named, spelling)
+          and not @mapping.keeps_apart(named.label, spelling.label))
+    })
   })
 }
 
 fn Model.fits(self, name: Name, leader: Name) -> Bool {
-  Name.all.any(each => @clean(each) == leader and is_written_like(name, each))
-    and not @is_rejected(name, leader)
+  ways = Name.all.filter(each => @clean(each) == leader and is_written_like(name, each))
+  not ways.is_empty()
+    and not @is_stopped(name, leader, ways.any(each => differs_in_case(name, each)))
 }
 
 fn Model.unfamiliar_by_rank(self) -> List<Name> {

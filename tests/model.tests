@@ -11,6 +11,8 @@ table Name   | label: Str | family: Int {
   iraq_upper | "IRAQ"     | 1
   irak       | "Irak"     | 2
   iran_air   | "Iran Air" | 3
+  lower_air  | "iran air" | 3
+  dashed_air | "Iran-Air" | 3
   air_iran   | "Air Iran" | 3
   ira        | "Ira"      | 4
 }
@@ -18,10 +20,12 @@ table Name   | label: Str | family: Int {
 fn distance(a: Name, b: Name) -> Int? {
   match (min(a.family, b.family), max(a.family, b.family)) {
     (0, 0) | (1, 1) => 0
-    (3, 3) => 2
+    (3, 3) if a == :air_iran or b == :air_iran => 2
+    (3, 3) if a == :dashed_air or b == :dashed_air => 1
+    (3, 3) => 0
     (0, 1) | (0, 2) | (1, 2) => 3
     (0, 3) | (0, 4) | (1, 4) | (2, 4) => 4
-    (3, 4) if a == :iran_air or b == :iran_air => 4
+    (3, 4) if a != :air_iran and b != :air_iran => 4
     else => none
   }
 }
@@ -31,7 +35,7 @@ const options = Options { min_ratio: 3, popular_count: 9 }
 const counts = [0, 1, 2, 3, 4, 6, 8, 9, 30]
 
 type Pick = Int where 0 <= it < 9
-type Picks = [Pick; 8]
+type Picks = [Pick; 10]
 
 type Step =
   | approve(Name)
@@ -42,7 +46,7 @@ type Step =
   | withdraw(Name, Name)
   | save_and_load
 
-type Model { standard_of: [Name?; 8] = [none; 8], rejected: List<(Name, Name)> = [] }
+type Model { standard_of: [Name?; 10] = [none; 10], rejected: List<(Name, Name)> = [] }
 
 fn Model.clean(self, name: Name) -> Name { @standard_of[Int(name)] else name }
 
@@ -93,23 +97,36 @@ fn Model.count(self, name: Name, picks: Picks) -> Int {
   Name.all.filter(each => @clean(each) == name).sum(each => counts[picks[Int(each)]])
 }
 
-fn Model.is_rejected(self, a: Name, b: Name) -> Bool {
-  pairs = @rejected + @rejected.map(((x, y)) => (@clean(x), @clean(y)))
-  (pairs + pairs.map(((x, y)) => (y, x))).any(((x, y)) => {
-    if x.family == y.family {
-      (x, y) == (a, b)
-    } else {
-      (x.family, y.family) == (a.family, b.family)
-    }
+fn Model.keeps_apart(self, a: Name, b: Name) -> Bool {
+  @rejected.any(((x, y)) => {
+    (@clean(x), @clean(y)) == (@clean(a), @clean(b))
+      or (@clean(y), @clean(x)) == (@clean(a), @clean(b))
+  })
+}
+
+// Whether a rejection that names one label reaches this spelling, in a match of this distance.
+fn Model.reaches(self, named: Name, spelling: Name, steps: Int) -> Bool {
+  spelling == named
+    or (spelling.family == named.family
+      and distance(named, spelling) is some(own)
+      and own < steps
+      and not @keeps_apart(named, spelling))
+}
+
+fn Model.is_stopped(self, a: Name, b: Name, steps: Int) -> Bool {
+  @rejected.any(((x, y)) => {
+    [(x, y), (y, x), (@clean(x), @clean(y)), (@clean(y), @clean(x))].any(
+      ((first, second)) => @reaches(first, a, steps) and @reaches(second, b, steps)
+    )
   })
 }
 
 fn Model.distance_to(self, name: Name, standard: Name) -> Int? {
-  if @is_rejected(name, standard) { return none }
-  Name.all
+  steps = try Name.all
     .filter(each => each == standard or (@clean(each) == standard and each.family == name.family))
     .filter_map(each => distance(name, each))
     .min()
+  if @is_stopped(name, standard, steps) { none } else { steps }
 }
 
 fn Model.may_fold(self, name: Name, standard: Name, picks: Picks) -> Bool {
@@ -129,11 +146,11 @@ fn Model.closest(self, name: Name, others: [Name]) -> List<Name> {
 type Role = standard | doubtful | variant
 
 // One batch under review.
-type Sheet { model: Model, picks: Picks, roles: [Role; 8] }
+type Sheet { model: Model, picks: Picks, roles: [Role; 10] }
 
 // A label's role depends only on the mapping's standard forms and on the more common labels.
 fn Sheet.of(model: Model, picks: Picks) -> Sheet {
-  var sheet = Sheet { model, picks, roles: [:variant; 8] }
+  var sheet = Sheet { model, picks, roles: [:variant; 10] }
   for name in Name.all.sorted_by(each => (not model.knows(each), -model.count(each, picks))) {
     sheet.roles[Int(name)] = sheet.role_for(name)
   }
@@ -193,7 +210,7 @@ fn Sheet.target(self, name: Name) -> Name? {
 }
 
 // Where each label is folded, if it is.
-type Targets = [Name?; 8]
+type Targets = [Name?; 10]
 
 fn destination(name: Name, targets: Targets) -> Name {
   if targets[Int(name)] is some(next) { destination(next, targets) } else { name }
@@ -204,7 +221,7 @@ fn Model.rivals(self, name: Name) -> List<Name> {
 }
 
 fn Sheet.proposals(self) -> Targets {
-  var wanted: Targets = [none; 8]
+  var wanted: Targets = [none; 10]
   for name in Name.all { wanted[Int(name)] = @target(name) }
 
   // A rejected pair isn't folded into one standard form.
@@ -361,6 +378,19 @@ test "rejecting whatever is offered never brings the same merge back" (picks: Pi
     for merge in offered {
       expect seen.put([merge.variant, merge.standard].sorted())
       mapping.reject(merge.variant, merge.standard)
+    }
+  }
+}
+
+// Few generated histories have two rejections that bear on each other.
+test "the package agrees with the model when a rejected label has spellings that are kept apart" (
+  step: Step,
+  rival: Name,
+  picks: Picks,
+) {
+  for named in Name.all {
+    for spelling in Name.all.filter(each => each != named and each.family == named.family) {
+      expect_agreement_throughout([:reject(rival, named), :reject(named, spelling), step], picks)
     }
   }
 }
