@@ -1,14 +1,7 @@
 # Notes
 
 ## Open questions
-- What should a rename do about rejections? It's meant to take any unfamiliar label as the new name, but
-  rule 3 says that a rejection ends only when I withdraw it. For now rule 3 comes first:
-  - A rename is refused if it would clean both labels of a rejected pair to the new name. So a rejection of
-    just the old name and the new one stops an ordinary rename. It doesn't stop one that retires the old name,
-    since those two stay apart, though the old name's variants do go to the new one. So two names that were
-    rejected as a pair can still be swapped.
-  - A rejection that names a retired name may have been about the name, or about the value that had it. So it's
-    kept, and it's also recorded for the new name. I withdraw each of the two separately.
+None.
 
 ## Rules that must always hold
 1. Cleaning my data twice gives the same result as cleaning it once.
@@ -36,6 +29,8 @@
 15. After a rename, every label that was cleaned to the old name is cleaned to the new one, except a name
     that I retired. Every other label is cleaned as before.
 16. A rename that's refused leaves my mapping as it was.
+17. A rejection stops exactly the matches that README.md's rule gives: its two labels, the two that they're
+    cleaned to, and their spellings that are closer than the match and aren't kept apart from them.
 
 ## Other rules
 - Spaces around a label count as a difference in case. Accents, other spacing, and "&" for "and"
@@ -68,10 +63,9 @@
 - The matches that decide whether a label is doubtful include the doubtful labels with more rows that
   differ from it closely. A match by way of an accepted variant's case differs only in case. A rejected
   pair isn't a match, so it has no part in this.
-- A rejection also stops proposals for the same pair in another case, punctuation or word order,
-  unless that was the only difference between the two. This goes for the labels that were rejected,
-  and for the standard forms that they're later folded into. It goes for a doubtful label and its
-  spelling too, and that spelling may then get a loose guess.
+- A spelling is kept apart from a rejected label if `keeps_apart` says so, which goes by what the two are
+  cleaned to. So "Polish" is still kept apart from "polish" once that's renamed.
+- A rejection may stop the match of a doubtful label and its spelling, which may then get a loose guess.
 - A label that differs from an accepted variant only in case, punctuation or word order is as close
   to that variant's standard form as it is to the variant.
 - If both labels of a rejected pair would be folded into the same standard form, neither is proposed,
@@ -92,3 +86,6 @@
 - If the spelling to keep has since been folded into another label, the whole group follows it there.
 - A label that isn't a standard form can't be renamed, even to itself. If both names are wrong, the refusal
   is about the old one.
+- A rejection of just the old name and the new one stops an ordinary rename. It doesn't stop one that retires
+  the old name, since those two stay apart, though the old name's variants do go to the new one. So two names
+  that were rejected as a pair can still be swapped.

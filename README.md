@@ -49,7 +49,8 @@ first four are *close*, and the last three are *loose* guesses:
 It returns three lists, each with the most common variant first:
 - `proposals` has the rare variants that have one closest standard form, which is much more common.
 - `ties` has the variants that are equally close to several standard forms, whatever their counts.
-  Accept one of the `choices`, or reject the wrong ones.
+  Accept one of the `choices`, or reject the wrong ones. If they're spellings of each other, as "Sales" and
+  "sales" are, accept the right one, since rejecting one may cover the other too.
 - `lookalikes` has the pairs that it leaves apart, such as two popular labels. You can still accept one.
 
 A label is *doubtful* if it's unfamiliar, has two rows or more, and is rare enough to fold, but may be a real
@@ -64,10 +65,6 @@ from it only in case.
   accept either or both, in any order. If accepting both would join a rejected pair, the loose guess is
   listed as a lookalike instead.
 
-Only a rejected pair itself, or what it was folded into, holds back proposals that would join it by way of
-another label. So after you reject "Sales East" for "Sales West", "sales east" and "sales west" may both be
-proposed for "Sales".
-
 A third argument, such as `Options { min_ratio: 10, popular_count: 500 }`, sets the thresholds:
 - A standard form has to have `min_ratio` times the rows of its variant. The default is 5.
 - A label with `popular_count` rows is never proposed for folding. The default is 50, so raise it for
@@ -77,6 +74,24 @@ A third argument, such as `Options { min_ratio: 10, popular_count: 500 }`, sets 
 
 Each label is compared with each standard form, and doubtful labels are found by an index. A column of
 95,000 different labels, from 5,000 real values, takes about 9 seconds and 145 MB.
+
+## What a rejection stops
+In both kinds of review, a rejection covers its two labels, and the two that they're cleaned to. It also stops
+a match in which either label of such a pair is spelled another way, just when each such spelling:
+- differs from its label only in case, punctuation or word order;
+- differs from it more closely than the match does at its closest, even if that's by way of an accepted variant;
+- isn't itself kept apart from that label, as `keeps_apart` tells.
+
+So after you reject "Re-sign" for "Resign", "re-sign" isn't offered for "Resign". "RESIGN" still is, and so is
+"Re sign", which is no closer to "Re-sign" than to "Resign".
+
+Its limits:
+- If you haven't kept two spellings apart, nothing tells whether you rejected the word or its spelling. So
+  rejecting "Slaes" for "sales" covers "Sales" too. Once you've rejected "Polish" for "polish", rejecting
+  "Polise" for one of them leaves the other.
+- Only a rejected pair itself, or what it was folded into, holds back proposals that would join it by way of
+  another label. So after you reject "Sales East" for "Sales West", "sales east" and "sales west" may both be
+  proposed for "Sales".
 
 ## Grouped reviews
 `propose_grouped` takes the same arguments as `propose`, and settles all the ways of writing one value
@@ -224,6 +239,8 @@ Renaming a standard form to itself changes nothing, even with `retire`. Nor does
 - Your rejections last through a rename. One that names a retired name is kept, and is recorded for the new
   name too. So if you reject "Leeds Depot" for "Main Office" and then retire that name as above, "Leeds Depot"
   is kept apart from both "Main Office" and "Leeds Office", and you withdraw each of those separately.
+- To swap two names, go by way of a spare one, and retire at each step. Use a fresh spare name for each swap,
+  since it keeps the rejections of the value that had it, and would pass them on to the next.
 - A retired name is like any unfamiliar label. A review may propose it for the new name, and accepting an
   earlier review's proposal for it makes it a standard form again. So review again after you retire one.
 - Each rename reads the whole mapping, which takes about 7 ms for 200,000 labels and 60,000 rejections.
@@ -258,7 +275,7 @@ panics or runs out of memory, and the proofs assume that there's the memory to s
 
 **What `propose` returns.** These proofs take as given whether two labels look alike, and how closely.
 A label's *matches* are the standard forms and doubtful labels that it looks like and is compared with, less
-those that a rejection covers. src/rules.stet has the exact definitions.
+those that a rejection stops. src/rules.stet has the exact definitions.
 - An unfamiliar label that has a match is in exactly one of the three lists, and no other label is in any.
   The indexes that make the search fast miss no match.
 - Each merge has the real counts, and no match of its variant's is closer.
@@ -267,9 +284,8 @@ those that a rejection covers. src/rules.stet has the exact definitions.
   that together would join a rejected pair.
 - A label with several closest matches gets no proposal. It's in a tie that has just those, unless it's a
   standard form itself, and then it's a lookalike.
-- No review offers a pair that a rejection *covers*, either way round. It covers the two labels, and the two
-  that they're now cleaned to. It also covers each of those pairs in another case, punctuation or word order,
-  unless that's all that the pair differs in.
+- No review offers a match that a rejection stops, by the rule above, either way round. No other match is lost
+  to a rejection.
 - Any of a review's proposals can be accepted, in any order, if no other decision comes between. None is
   refused, so no chain of them joins a rejected pair. Accepting them all cleans each label the same way,
   whatever the order.
@@ -278,10 +294,6 @@ those that a rejection covers. src/rules.stet has the exact definitions.
   differs from it closely.
 - A lookalike keeps its spellings in the same way, if it has two rows or more, and is listed beside a label
   that's more common or in the mapping, differs in more than case, and isn't common enough to take it.
-
-A rejection can cover too much, and then a label loses its best match. If you reject "Re-sign" for "Resign", and
-then rename "Resign" to "Resignation" or fold it into that, "resign" no longer matches "Resignation". It may be
-proposed for "Re-sign" instead, or grouped with it. A tie can become a proposal in the same way (REVIEWS.md, bug 1).
 
 **What it keeps apart.** These proofs take as given how a label is split into words, and which of those are
 numbers, symbols, minus signs and numerals. The dashes in "BBB-" and "-$5" count as punctuation, for example.

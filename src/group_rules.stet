@@ -7,14 +7,19 @@ import ./mapping { Mapping }
 import ./review { Review }
 import ./rules
 import ./standards { Merge }
+import ./likeness { Difference }
 
 // Whether a label differs only in case or punctuation from a leader, or from a variant that was
-// folded into it, and no rejection stands between them.
+// folded into it, and no rejection stops that match.
 pub spec fn is_fit(mapping: Mapping, label: Str, leader: Str) -> Bool {
   opaque
-  (rules.looks_like(mapping, label, leader, :case)
-      or rules.looks_like(mapping, label, leader, :punctuation))
-    and not rules.is_rejected(mapping, label, leader)
+  is_open_match(mapping, label, leader, :case)
+    or is_open_match(mapping, label, leader, :punctuation)
+}
+
+spec fn is_open_match(mapping: Mapping, label: Str, leader: Str, difference: Difference) -> Bool {
+  rules.looks_like(mapping, label, leader, difference)
+    and not rules.is_rejected(mapping, label, leader, difference)
 }
 
 pub spec fn is_named_in_a_rejection(mapping: Mapping, label: Str) -> Bool {

@@ -5,7 +5,7 @@ import ./batch { Batch }
 import ./group_rules { is_fit, is_named_in_a_rejection, is_standard }
 import ./keys { Keys }
 import ./label { Label }
-import ./likeness
+import ./likeness { Difference }
 import ./mapping { Cleaned, Mapping }
 import ./rejections { Rejections }
 import ./rules
@@ -131,32 +131,43 @@ fn Leaders.fitted_by(self, label: Label, mapping: Mapping, rejections: Rejection
 
   var fitted = Set<Text>()
   alike = @written_like(label)
-  for at, text in alike {
+  for at, (text, difference) in alike {
     invariant every leader in fitted { @is_fitted(leader, label.text, mapping) }
     invariant every earlier in alike[..at] {
-      fitted.has(mapping.clean(earlier))
-        or rules.is_rejected(mapping, label.text, mapping.clean(earlier))
+      fitted.has(mapping.clean(earlier.0))
+        or rules.is_rejected(mapping, label.text, mapping.clean(earlier.0), earlier.1)
     }
 
     leader = mapping.clean(text)
-    prove @has(text) and is_written_like(label.text, text)
+    prove @has(text) and is_written_like(label.text, text, difference)
     prove text == leader or rules.is_folded_into(mapping, text, leader)
-    if not fitted.has(leader) and not is_rejected(label, leader, rejections) { fitted.add(leader) }
+    if fitted.has(leader) { continue }
+    if not rejections.stops(label, Label(leader, 0), difference, mapping) { fitted.add(leader) }
   }
 
   prove every leader: Text {
     if @is_fitted(leader, label.text, mapping) { fitted.has(leader) }
   } by {
-    prove any text in alike { mapping.clean(text) == leader }
+    unfold is_fit(mapping, label.text, leader)
+    prove every difference: Difference {
+      if difference is :case | :punctuation
+          and rules.looks_like(mapping, label.text, leader, difference) {
+        any each in alike { mapping.clean(each.0) == leader and each.1 == difference }
+      }
+    }
   }
 
   fitted
 }
 
-// Returns the spellings that differ from a label only in case or punctuation.
-fn Leaders.written_like(self, label: Label) -> List<Text> {
+// Returns the spellings that differ from a label only in case or punctuation, each with which it
+// is.
+fn Leaders.written_like(self, label: Label) -> List<(Text, Difference)> {
   claim every text: Text {
-    result.has(text) == (@has(text) and is_written_like(label.text, text))
+    every difference: Difference {
+      result.has((text, difference))
+        == (@has(text) and is_written_like(label.text, text, difference))
+    }
   }
 
   prove every spelling in @spellings {
@@ -167,35 +178,29 @@ fn Leaders.written_like(self, label: Label) -> List<Text> {
   }
 
   prove every spelling in @spellings {
-    if is_written_like(label.text, spelling.text) {
+    if rules.difference_between(label.text, spelling.text) is some(:case | :punctuation) {
       Outline.of(label.keys) == Outline.of(spelling.keys)
     }
   }
 
-  var alike = List<Text>()
+  var alike = List<(Text, Difference)>()
   indexes = @by_outline.get(Outline.of(label.keys)) else return alike
   for at, index in indexes {
-    invariant every text in alike { @has(text) and is_written_like(label.text, text) }
+    invariant every each in alike { @has(each.0) and is_written_like(label.text, each.0, each.1) }
     invariant every earlier in indexes[..at] {
-      if is_written_like(label.text, @spellings[earlier].text) {
-        alike.has(@spellings[earlier].text)
+      every difference: Difference {
+        if is_written_like(label.text, @spellings[earlier].text, difference) {
+          alike.has((@spellings[earlier].text, difference))
+        }
       }
     }
 
     spelling = @spellings[index]
-    if likeness.difference(label.keys, spelling.keys) is some(:case | :punctuation) {
-      alike.push(spelling.text)
-    }
+    difference = likeness.difference(label.keys, spelling.keys) else continue
+    if difference is :case | :punctuation { alike.push((spelling.text, difference)) }
   }
 
   alike
-}
-
-fn is_rejected(label: Label, leader: Str, rejections: Rejections) -> Bool {
-  claim result
-    == (rejections.has(label.text, leader) or rejections.has_rewriting(label.text, leader))
-
-  rejections.has(label.text, leader) or rejections.has_reformatted(label, Label(leader, 0))
 }
 
 // The claims above are written in these terms.
@@ -227,8 +232,8 @@ spec fn Leaders.is_fitted(self, leader: Str, label: Str, mapping: Mapping) -> Bo
     and is_fit(mapping, label, leader)
 }
 
-spec fn is_written_like(label: Str, other: Str) -> Bool {
-  rules.difference_between(label, other) is some(:case | :punctuation)
+spec fn is_written_like(label: Str, other: Str, difference: Difference) -> Bool {
+  rules.difference_between(label, other) == difference and difference is :case | :punctuation
 }
 
 spec fn filed_under(index: Map<Outline, List<Size>>, outline: Outline) -> [Size] {

@@ -82,9 +82,16 @@ test "a label that a rejection names is a leader, on either side" {
   expect joins([("Sales", 9), ("SALES", 1)], mapping) == ["SALES > Sales"]
 }
 
-test "a rejection stops a fit that's written another way" {
+test "a rejection stops a fit that's written another way, if that's closer than the fit" {
   var mapping = Mapping.new()
   mapping.accept("Mktg", "Marketing")
   mapping.reject("MKTG", "marketing")
-  expect joins([("mktg", 2), ("mktg.", 1)], mapping) == ["mktg. > mktg"]
+  expect joins([("mktg", 2), ("mktg.", 1)], mapping) == ["mktg > Marketing", "mktg. > Marketing"]
+
+  mapping.reject("MKTG.", "marketing")
+  expect joins([("mktg.", 2), ("Mktg.", 1)], mapping) == ["Mktg. > mktg."]
+
+  // The fit is taken at its closest, which is now in case.
+  mapping.accept("MKtg.", "Marketing")
+  expect joins([("mktg.", 2)], mapping) == ["mktg. > Marketing"]
 }

@@ -11,9 +11,7 @@ import ./standards { Merge }
 // Rules 3 and 17. No list offers a match that a rejection stops, whatever has been decided since.
 pub spec fn offers_nothing_rejected(review: Review, mapping: Mapping) -> Bool {
   every merge: Merge {
-    if is_offered(merge, review) {
-      not is_stopped(mapping, merge.variant, merge.standard)
-    }
+    if is_offered(merge, review) { not is_stopped(mapping, merge.variant, merge.standard) }
   }
 }
 
@@ -27,7 +25,12 @@ spec fn is_stopped(mapping: Mapping, label: Str, other: Str) -> Bool {
   }
 }
 
-spec fn is_at_its_closest(mapping: Mapping, label: Str, other: Str, difference: Difference) -> Bool {
+spec fn is_at_its_closest(
+  mapping: Mapping,
+  label: Str,
+  other: Str,
+  difference: Difference,
+) -> Bool {
   rules.looks_like(mapping, label, other, difference) and every way: Difference {
     if rules.looks_like(mapping, label, other, way) { difference.distance <= way.distance }
   }
@@ -201,7 +204,7 @@ spec fn takes_a_spelling_from(other: Str, merge: Merge, column: Column) -> Bool 
   column.count(other) > column.count(merge.variant)
     and rules.difference_between(merge.variant, other) is some(difference)
     and difference.is_close()
-    and not rules.is_rejected(column.mapping, merge.variant, other)
+    and not rules.is_rejected(column.mapping, merge.variant, other, difference)
     and if merge.standard == other {
       difference.distance < merge.difference.distance
     } else {

@@ -1,36 +1,30 @@
 // An index of a mapping's rejections, for the many lookups of one review.
 
-import ./keys { Keys }
+import ./keys { fits }
 import ./label { Label }
-import ./likeness
+import ./likeness { Difference }
 import ./mapping { Mapping }
 import ./rules
-
-// A rejected pair whose labels differ in more than formatting.
-type Unlike { texts: ProofOnly<(Text, Text)>, left: Keys, right: Keys }
-  claim @left.are_of(@texts.0) and @right.are_of(@texts.1)
 
 // Each pair is there as it was rejected and as it's now cleaned, in both orders.
 pub type Rejections {
   pairs: Set<(Text, Text)>,
-  // The pairs that differ in more than formatting, by the characters of each side.
-  by_characters: Map<(List<Char>, List<Char>), List<Unlike>>,
+  // The same pairs, by the characters of each side, which all its spellings share.
+  by_characters: Map<(List<Char>, List<Char>), List<(Label, Label)>>,
 }
   claim every pair in @pairs {
-    rules.is_rewriting(pair.0, pair.1) or any _, filed in @by_characters {
-      any unlike in filed { unlike.texts == pair }
+    any _, filed in @by_characters {
+      any sides in filed { (sides.0.text, sides.1.text) == pair }
     }
   }
   claim every key, filed in @by_characters {
-    every unlike in filed {
-      @pairs.has(unlike.texts)
-        and not rules.is_rewriting(unlike.texts.0, unlike.texts.1)
-        and key == (unlike.left.characters(), unlike.right.characters())
+    every sides in filed {
+      @pairs.has((sides.0.text, sides.1.text))
+        and key == (sides.0.keys.characters(), sides.1.keys.characters())
     }
   }
 
 pub fn Rejections.of(mapping: Mapping) -> Rejections {
-  claim result.covers(mapping)
   claim result.is_index_of(mapping)
 
   var rejections = Rejections { pairs: Set(), by_characters: Map() }
@@ -41,7 +35,7 @@ pub fn Rejections.of(mapping: Mapping) -> Rejections {
     rejections.add(mapping.clean(pair.1), mapping.clean(pair.0))
   }
 
-  proof the_index_is_complete(rejections, mapping)
+  prove rejections.has_just(mapping.rejected, mapping)
   rejections
 }
 
@@ -51,64 +45,78 @@ fn Rejections.add(edit self, first: Str, second: Str) {
   }
 
   if not @pairs.put((first, second)) { return }
-
-  // Rejecting "polish" for "Polish" is about their formatting, so it says nothing of "POLISH".
-  left = Keys.of(first)
-  right = Keys.of(second)
-  proof rules.keys_give_the_difference(first, left, second, right)
-  if is_reformatted(left, right) { return }
-  @by_characters.get_or_insert((left.characters(), right.characters()), [])
-    .push(Unlike { texts: proof_only((first, second)), left, right })
+  left = Label(first, 0)
+  right = Label(second, 0)
+  @by_characters.get_or_insert((left.keys.characters(), right.keys.characters()), [])
+    .push((left, right))
 }
 
-// Both labels have to be clean already.
-pub fn Rejections.has(self, first: Str, second: Str) -> Bool { @pairs.has((first, second)) }
+// Whether a rejection stops a match of `label` with `other` that has this difference.
+internal fn Rejections.stops(
+  self,
+  label: Label,
+  other: Label,
+  difference: Difference,
+  mapping: Mapping,
+) -> Bool {
+  proved require @is_index_of(mapping)
+  claim result == rules.is_rejected(mapping, label.text, other.text, difference)
 
-// Whether these are a rejected pair written another way, as "IRAQ" and "iran" may be.
-pub fn Rejections.has_reformatted(self, first: Label, second: Label) -> Bool {
-  claim result == @has_rewriting(first.text, second.text)
+  proof the_index_is_complete(self, label.text, other.text, difference, mapping)
 
-  prove every _, filed in @by_characters {
-    every pair in filed {
-      rules.is_rewriting(pair.texts.0, first.text) == is_reformatted(pair.left, first.keys)
-        and rules.is_rewriting(pair.texts.1, second.text) == is_reformatted(pair.right, second.keys)
-        and if rules.is_rewriting(pair.texts.0, first.text)
-            and rules.is_rewriting(pair.texts.1, second.text) {
-              pair.left.characters() == first.keys.characters()
-                and pair.right.characters() == second.keys.characters()
-            }
+  // No spelling is closer than a change of case, so only the labels themselves can stop one.
+  if difference == :case { return @pairs.has((label.text, other.text)) }
+
+  prove every key, filed in @by_characters {
+    every sides in filed {
+      if rules.stops(mapping, sides.0.text, sides.1.text, label.text, other.text, difference) {
+        key == (label.keys.characters(), other.keys.characters())
+      }
     }
   } by {
-    rules.keys_give_the_difference(pair.texts.0, pair.left, first.text, first.keys)
-    rules.keys_give_the_difference(pair.texts.1, pair.right, second.text, second.keys)
+    a_spelling_has_the_same_characters(sides.0, label, difference, mapping)
+    a_spelling_has_the_same_characters(sides.1, other, difference, mapping)
   }
 
-  pairs = @by_characters.get((first.keys.characters(), second.keys.characters())) else return false
-  pairs.any(
-    pair => is_reformatted(pair.left, first.keys) and is_reformatted(pair.right, second.keys)
-  )
-}
+  filed = @by_characters.get((label.keys.characters(), other.keys.characters())) else return false
+  for at, sides in filed {
+    invariant every earlier in filed[..at] {
+      not rules.stops(mapping, earlier.0.text, earlier.1.text, label.text, other.text, difference)
+    }
 
-fn is_reformatted(first: Keys, second: Keys) -> Bool {
-  likeness.difference(first, second) is some(difference) and difference.is_formatting()
-}
-
-pub spec fn Rejections.has_rewriting(self, label: Str, other: Str) -> Bool {
-  any pair in @pairs {
-    not rules.is_rewriting(pair.0, pair.1)
-      and rules.is_rewriting(pair.0, label)
-      and rules.is_rewriting(pair.1, other)
-  }
-}
-
-// The two lookups find every rejection, and nothing else.
-pub spec fn Rejections.is_index_of(self, mapping: Mapping) -> Bool {
-  every label: Text {
-    every other: Text {
-      rules.is_rejected(mapping, label, other)
-        == (@has(label, other) or @has_rewriting(label, other))
+    if @reaches(sides.0, label, difference, mapping)
+        and @reaches(sides.1, other, difference, mapping) {
+      return true
     }
   }
+
+  false
+}
+
+// Whether a rejection of `named` also holds for this spelling, in a match with this difference.
+fn Rejections.reaches(
+  self,
+  named: Label,
+  spelling: Label,
+  difference: Difference,
+  mapping: Mapping,
+) -> Bool {
+  proved require @is_index_of(mapping)
+  claim result == rules.reaches(mapping, named.text, spelling.text, difference)
+
+  proof rules.keys_give_the_difference(named.text, named.keys, spelling.text, spelling.keys)
+  proof clean_pairs_are_kept_apart(self, named.text, spelling.text, mapping)
+  if named.text == spelling.text { return true }
+  own = likeness.difference(named.keys, spelling.keys) else return false
+  own.is_formatting()
+    and own.distance < difference.distance
+    and not @pairs.has((mapping.clean(named.text), mapping.clean(spelling.text)))
+}
+
+// The index has every rejection, and nothing else.
+pub spec fn Rejections.is_index_of(self, mapping: Mapping) -> Bool {
+  opaque
+  @has_just(mapping.rejected, mapping)
 }
 
 spec fn Rejections.has_just(self, rejected: [(Text, Text)], mapping: Mapping) -> Bool {
@@ -122,27 +130,53 @@ spec fn Rejections.has_just(self, rejected: [(Text, Text)], mapping: Mapping) ->
   }
 }
 
-pub spec fn Rejections.covers(self, mapping: Mapping) -> Bool {
-  every pair in mapping.rejected {
-    @has(mapping.clean(pair.0), mapping.clean(pair.1))
-      and @has(mapping.clean(pair.1), mapping.clean(pair.0))
+proof fn the_index_is_complete(
+  rejections: Rejections,
+  label: Str,
+  other: Str,
+  difference: Difference,
+  mapping: Mapping,
+) {
+  require rejections.is_index_of(mapping)
+  claim rules.is_rejected(mapping, label, other, difference) == any sides in rejections.pairs {
+    rules.stops(mapping, sides.0, sides.1, label, other, difference)
+  }
+
+  unfold rejections.is_index_of(mapping)
+  unfold rules.is_rejected(mapping, label, other, difference)
+  prove every pair in mapping.rejected {
+    rejections.pairs.has(pair)
+      and rejections.pairs.has((pair.1, pair.0))
+      and rejections.pairs.has((mapping.clean(pair.0), mapping.clean(pair.1)))
+      and rejections.pairs.has((mapping.clean(pair.1), mapping.clean(pair.0)))
   }
 }
 
-proof fn the_index_is_complete(rejections: Rejections, mapping: Mapping) {
-  require rejections.has_just(mapping.rejected, mapping)
-  claim rejections.is_index_of(mapping)
+proof fn clean_pairs_are_kept_apart(
+  rejections: Rejections,
+  label: Str,
+  other: Str,
+  mapping: Mapping,
+) {
+  require rejections.is_index_of(mapping), fits(label), fits(other)
+  claim rules.are_kept_apart(mapping, label, other)
+    == rejections.pairs.has((mapping.clean(label), mapping.clean(other)))
 
-  prove every label: Text {
-    every other: Text {
-      rules.is_rejected(mapping, label, other)
-        == any sides in rejections.pairs { rules.stands_for(sides.0, sides.1, label, other) }
-    }
-  } by {
-    prove every pair in mapping.rejected {
-      rejections.pairs.has(pair) and rejections.pairs.has((pair.1, pair.0))
-    }
+  unfold rejections.is_index_of(mapping)
+  unfold rules.are_kept_apart(mapping, label, other)
+}
 
-    prove rejections.covers(mapping)
+proof fn a_spelling_has_the_same_characters(
+  named: Label,
+  spelling: Label,
+  difference: Difference,
+  mapping: Mapping,
+) {
+  claim if rules.reaches(mapping, named.text, spelling.text, difference) {
+    named.keys.characters() == spelling.keys.characters()
   }
+
+  rules.keys_give_the_difference(named.text, named.keys, spelling.text, spelling.keys)
+  unfold named.keys.are_of(named.text)
+  unfold spelling.keys.are_of(spelling.text)
 }

@@ -96,7 +96,7 @@ fn judge_variants(
       )
     }
 
-    var merges = roles.standards.merges_for(label, rejections)
+    var merges = roles.standards.merges_for(label, mapping, rejections)
     proof merges_are_candidates(roles.standards, labels, label, merges, column)
     spec candidates = merges
     if roles.standards.doubtful.has(label.text) {
@@ -157,7 +157,7 @@ fn assign_roles(
       continue
     }
 
-    merges = standards.merges_for(label, rejections)
+    merges = standards.merges_for(label, mapping, rejections)
     proof merges_are_candidates(standards, labels[..at], label, merges, column)
     proof merges_give_the_role(labels[..at], label, merges, column)
     if merges.any(merge => is_rare_enough(merge, mapping, options)) {

@@ -130,7 +130,7 @@ test "a rejection still covers the pair written another way after one of its lab
     == ["apart: IRAQ > Republic of Iraq"]
 }
 
-test "rejecting a difference in formatting covers only that pair" {
+test "rejecting a difference in case says nothing of a third case" {
   var mapping = Mapping.new()
   mapping.reject("polish", "Polish")
   expect outline([("Polish", 90), ("polish", 1), ("POLISH", 1)], mapping) == ["POLISH > Polish"]

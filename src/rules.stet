@@ -29,24 +29,30 @@ pub spec fn is_rewriting(first: Str, second: Str) -> Bool {
   difference_between(first, second) is some(difference) and difference.is_formatting()
 }
 
-// Whether a rejection stops one clean label from being offered for another. It covers the labels
-// that were rejected, and the standard forms that they've been folded into.
-pub spec fn is_rejected(mapping: Mapping, label: Str, other: Str) -> Bool {
+// Whether a rejection stops a match of two clean labels that has this difference. It covers the
+// labels that were rejected, and the standard forms that they've been folded into. What stops a
+// match stops any farther one too, so two labels still match unless their closest way is stopped.
+pub spec fn is_rejected(mapping: Mapping, label: Str, other: Str, difference: Difference) -> Bool {
   opaque
   any pair in mapping.rejected {
-    stands_for(pair.0, pair.1, label, other)
-      or stands_for(pair.1, pair.0, label, other)
-      or stands_for(mapping.clean(pair.0), mapping.clean(pair.1), label, other)
-      or stands_for(mapping.clean(pair.1), mapping.clean(pair.0), label, other)
+    stops(mapping, pair.0, pair.1, label, other, difference)
+      or stops(mapping, pair.1, pair.0, label, other, difference)
+      or stops(mapping, mapping.clean(pair.0), mapping.clean(pair.1), label, other, difference)
+      or stops(mapping, mapping.clean(pair.1), mapping.clean(pair.0), label, other, difference)
   }
 }
 
-// A pair also stands for itself written another way, unless that's all that its labels differ in.
-pub spec fn stands_for(first: Str, second: Str, label: Str, other: Str) -> Bool {
-  (first == label and second == other)
-    or (not is_rewriting(first, second)
-      and is_rewriting(first, label)
-      and is_rewriting(second, other))
+pub proof fn farther_matches_are_stopped_too(
+  mapping: Mapping,
+  label: Str,
+  other: Str,
+  closer: Difference,
+) {
+  claim every farther: Difference {
+    if is_rejected(mapping, label, other, closer) and closer.distance <= farther.distance {
+      is_rejected(mapping, label, other, farther)
+    }
+  }
 }
 
 // Whether this pair's rejection stops a match of `label` with `other` that has this difference.
@@ -112,7 +118,7 @@ pub spec fn Column.is_alike(self, label: Str, other: Str, difference: Difference
   fits(label)
     and fits(other)
     and looks_like(@mapping, label, other, difference)
-    and not is_rejected(@mapping, label, other)
+    and not is_rejected(@mapping, label, other, difference)
 }
 
 // Whether `label` is rare, and `other` is much more common.

@@ -158,14 +158,19 @@ fn file_fingerprints(edit index: Map<u64, List<Size>>, keys: Keys, at: Size) {
   }
 }
 
-// Returns a merge into each standard form that looks like `label`, unless it was rejected.
-internal fn Standards.merges_for(self, label: Label, rejections: Rejections) -> List<Merge> {
-  proved require rejections.is_index_of(@mapping)
+// Returns a merge into each standard form that looks like `label`, unless a rejection stops it.
+internal fn Standards.merges_for(
+  self,
+  label: Label,
+  mapping: Mapping,
+  rejections: Rejections,
+) -> List<Merge> {
+  proved require identical(@mapping, mapping), rejections.is_index_of(mapping)
   claim every merge in result {
     merge.variant == label.text
       and merge.variant_count == label.count
       and @labels.any(each => each.text == merge.standard and each.count == merge.standard_count)
-      and not rejections.has(merge.variant, merge.standard)
+      and not rules.is_rejected(mapping, merge.variant, merge.standard, merge.difference)
   }
 
   claim @are_merges_for(label, result)
@@ -179,18 +184,21 @@ internal fn Standards.merges_for(self, label: Label, rejections: Rejections) -> 
       }
     }
 
-    invariant every merge in merges { not rules.is_rejected(@mapping, label.text, merge.standard) }
+    invariant every merge in merges {
+      not rules.is_rejected(mapping, label.text, merge.standard, merge.difference)
+    }
+
     invariant every earlier in hits[..at] {
-      rules.is_rejected(@mapping, label.text, @labels[earlier.index].text) or any merge in merges {
-        merge.standard == @labels[earlier.index].text and merge.difference == earlier.difference
-      }
+      rules.is_rejected(mapping, label.text, @labels[earlier.index].text, earlier.difference)
+        or any merge in merges {
+          merge.standard == @labels[earlier.index].text and merge.difference == earlier.difference
+        }
     }
 
     invariant merges.all_distinct(merge => merge.standard)
 
     standard = @labels[hit.index]
-    if rejections.has(label.text, standard.text) { continue }
-    if rejections.has_reformatted(label, standard) { continue }
+    if rejections.stops(label, standard, hit.difference, mapping) { continue }
     merges.push(Merge {
       variant: label.text,
       variant_count: label.count,
@@ -199,6 +207,22 @@ internal fn Standards.merges_for(self, label: Label, rejections: Rejections) -> 
       difference: hit.difference,
       via: hit.via,
     })
+  }
+
+  prove every hit in hits {
+    every farther: Difference {
+      if rules.is_rejected(mapping, label.text, @labels[hit.index].text, hit.difference)
+          and hit.difference.distance <= farther.distance {
+        rules.is_rejected(mapping, label.text, @labels[hit.index].text, farther)
+      }
+    }
+  } by {
+    rules.farther_matches_are_stopped_too(
+      mapping,
+      label.text,
+      @labels[hit.index].text,
+      hit.difference,
+    )
   }
 
   merges
@@ -478,7 +502,7 @@ pub spec fn Standards.is_match(
   difference: Difference,
 ) -> Bool {
   @attracts(standard, label, difference)
-    and not rules.is_rejected(@mapping, label.text, standard.text)
+    and not rules.is_rejected(@mapping, label.text, standard.text, difference)
 }
 
 // Whether `standard` looks like `label` in this way, and counts as a standard form for it.

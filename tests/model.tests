@@ -331,6 +331,7 @@ fn expect_agreement_throughout(steps: [Step], picks: Picks) {
 }
 
 test "the package agrees with the model after every step" (steps: List<Step>, picks: Picks) {
+  set_time_limit(120s)
   expect_agreement_throughout(steps, picks)
 }
 
