@@ -1,3 +1,4 @@
+import random
 import ./likeness
 
 fn expect_no_miss(first: Str, second: Str) {
@@ -60,3 +61,41 @@ fn splice(text: Str, pick: u8, removed: Int, added: Str) -> Text {
 }
 
 expect not Sketch.of(Keys.of("Marketing")).may_resemble(Sketch.of(Keys.of("Human Resources")))
+
+fn made_up_words(count: Int, edit rng: random.Rng) -> List<Text> {
+  List.filled_by(count, _ => {
+    var word = ""
+    for _ in 0..3 {
+      word.push("bdfgklmnprstvz"[rng.below(14)])
+      word.push("aeiou"[rng.below(5)])
+    }
+
+    word
+  })
+}
+
+type SharedCount = Int where 0 <= it <= 3
+
+// A pair that gets past its sketches costs about a hundred times as much as one that doesn't.
+test "few unlike labels get past their sketches, whatever words they share" (
+  before: SharedCount,
+  between: SharedCount,
+  after: SharedCount,
+  seed: u64,
+) {
+  var rng = random.new(seed)
+  shared = [before, between, after].map(count => made_up_words(count, edit rng))
+  sketches = List.filled_by(100, _ => {
+    first = made_up_words(1 + rng.below(2), edit rng)
+    second = made_up_words(1, edit rng)
+    Sketch.of(Keys.of((shared[0] + first + shared[1] + second + shared[2]).join(" ")))
+  })
+
+  var passed = 0
+  for at, sketch in sketches {
+    passed += sketches[..at].count(other => sketch.may_resemble(other))
+  }
+
+  // That's one in a hundred of the 4,950 pairs.
+  expect passed < 50
+}

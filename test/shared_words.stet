@@ -52,4 +52,6 @@ fn compare(names: [Text], before: Str, after: Str) {
 fn main() {
   names = made_up_names()
   compare(names, "", " Primary School")
+  compare(names, "University of ", "")
+  compare(names, "The ", " Inn")
 }
