@@ -73,7 +73,9 @@ A third argument, such as `Options { min_ratio: 10, popular_count: 500 }`, sets 
   attracts variants even in a batch that lacks it. It's never proposed for folding itself.
 
 Each label is compared with each standard form, and doubtful labels are found by an index. A column of
-95,000 different labels, from 5,000 real values, takes about 9 seconds and 145 MB.
+95,000 different labels, from 5,000 real values, takes about 3 seconds and 145 MB. Words that the labels share
+add little: 40,000 names of two words, each a standard form, take about 3 seconds, and 4 with " Primary School"
+after each.
 
 ## What a rejection stops
 In both kinds of review, a rejection covers its two labels, and the two that they're cleaned to. It also stops
@@ -145,10 +147,10 @@ Its limits:
   you accept it. "Hotel ****" fits "Hotel ***". Members are compared only with their leader, so "Phase III" and
   "Phase I/II" may both join "PhaseIII".
 - Grouping adds about a second for 200,000 labels, and the rest takes as long as `propose` would on the
-  totals. That's usually less than on the batch itself: the 95,000 labels above take about two thirds of the
+  totals. That's usually less than on the batch itself: the 95,000 labels above take about three quarters of the
   time. But it's more if grouping makes many new standard forms, since each label is compared with each of
-  those. 20,000 values that each appear just twice, in two spellings, take 2 seconds in place of 0.1, and
-  that grows with the square of their number.
+  those. 20,000 values that each appear just twice, in two spellings, take half a second, which is ten
+  times as long, and that grows with the square of their number.
 
 ## What it keeps apart
 A missed match is better than a wrong one, so these rules come before the differences above. They only
@@ -333,7 +335,8 @@ Your own claims can rely on those in labelfold.stet, though your program then ta
 
 Both kinds of review are compared with slow models over generated histories of decisions, and ordinary ones
 with made-up columns whose real values are known. Typos are compared with the textbook algorithm, and
-the scripts in test/ run columns of up to 200,000 labels. NOTES.md has the finer rules.
+the scripts in test/ run columns of up to 200,000 labels, and time names with and without shared words.
+NOTES.md has the finer rules.
 
 ## What's checked at run time
 `Mapping.from_json` refuses a file in which a standard form doesn't lead to itself, or a rejected pair is

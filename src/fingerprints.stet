@@ -39,7 +39,7 @@ pub fn of(keys: Keys) -> List<u64> {
   [whole] + shortened
 }
 
-fn seed(figures: [Text]) -> u64 {
+pub fn seed(figures: [Text]) -> u64 {
   var hash = fnv.hash_64("")
   for figure in figures {
     hash = fnv.hash_64(" ", earlier: fnv.hash_64(figure, earlier: hash))

@@ -27,6 +27,7 @@ pub type Keys {
   claim @joined == characters_in(@words)
   claim @figures == figures_in(@words)
   claim @numerals == numerals_in(@words)
+  claim @letter_count <= @joined.size
 
 type Role = letter | digit | symbol | separator | silent
 
@@ -246,17 +247,20 @@ pub proof fn reordering_keeps_characters(first: [Text], second: [Text]) {
   }
 }
 
-// If each of some words is cut short, they start with the same character and gain none.
-pub proof fn shortening_keeps_characters(shorter: [Text], longer: [Text]) {
-  require shorter.size <= longer.size, every word in longer { fits(word) }
-  require every i, word in shorter { word.size > 0 and longer[i].starts_with(word) }
+// Each of the shorter words begins the longer one in the same place.
+pub spec fn is_shortening(shorter: [Text], longer: [Text]) -> Bool {
+  shorter.size <= longer.size
+    and every i, word in shorter { word.bytes.is_prefix_of(longer[i].bytes) }
+}
 
-  claim every char in characters_in(shorter) { characters_in(longer).has(char) }
+pub proof fn shortening_keeps_the_initial(shorter: [Text], longer: [Text]) {
+  require is_shortening(shorter, longer), every word in longer { fits(word) }
+  require every word in shorter { word.size > 0 }
   claim shorter.size == 0 or characters_in(shorter).first() == characters_in(longer).first()
 
   if shorter.size > 0 {
-    shortening_keeps_characters(shorter[1..], longer[1..])
     first_word_comes_first(shorter)
+    first_word_comes_first(longer)
     a_prefix_has_the_first_characters(shorter[0], longer[0])
   }
 }

@@ -9,7 +9,7 @@ import ./typos
 const letters_for_containment = 2
 const letters_for_truncation = 3
 const letters_for_one_typo = 4
-const letters_for_two_typos = 8
+pub const letters_for_two_typos = 8
 
 // How two labels differ. The smaller the distance, the closer they are. The last three are all
 // loose guesses, so none of them beats another.
@@ -203,7 +203,8 @@ fn is_contained(shorter: Keys, longer: Keys) -> Bool {
 // "Cust Serv" and "Customer Service Desk", and the words that are left don't negate it.
 fn is_truncated(shorter: Keys, longer: Keys) -> Bool {
   claim if result {
-    has_characters_of(longer, shorter) and shorter.joined.first() == longer.joined.first()
+    keys.is_shortening(shorter.words, longer.words)
+      and shorter.joined.first() == longer.joined.first()
   }
 
   if shorter.words.size > longer.words.size { return false }
@@ -211,7 +212,7 @@ fn is_truncated(shorter: Keys, longer: Keys) -> Bool {
     if not longer.words[i].starts_with(word) { return false }
   }
 
-  proof keys.shortening_keeps_characters(shorter.words, longer.words)
+  proof keys.shortening_keeps_the_initial(shorter.words, longer.words)
 
   // If only whole words are missing, that's for `is_contained` to judge.
   shorter.words != longer.words[..shorter.words.size]
@@ -245,19 +246,18 @@ spec fn is_added(i: Int, shorter: Keys, longer: Keys) -> Bool {
 // What two labels that differ in this way have in common, which is what the indexes look for.
 pub spec fn is_borne_out(found: Difference, first: Keys, second: Keys) -> Bool {
   first.figures == second.figures and match found {
-    :case | :punctuation | :word_order => is_permutation(first.joined, second.joined)
+    :case | :punctuation => first.joined == second.joined
+    :word_order => is_permutation(first.joined, second.joined) and has_words_of(first, second)
     :one_typo => typos.is_near(first.joined, second.joined, 1)
-    :two_typos => typos.is_near(first.joined, second.joined, 2)
+    :two_typos =>
+      typos.is_near(first.joined, second.joined, 2) and first.joined.size >= letters_for_two_typos
     :containment => has_words_of(first, second) or has_words_of(second, first)
     :truncation => first.joined.first() == second.joined.first()
-      and (has_characters_of(first, second) or has_characters_of(second, first))
+      and (keys.is_shortening(first.words, second.words)
+        or keys.is_shortening(second.words, first.words))
   }
 }
 
 spec fn has_words_of(longer: Keys, shorter: Keys) -> Bool {
   every word in shorter.words { longer.words.has(word) }
-}
-
-spec fn has_characters_of(longer: Keys, shorter: Keys) -> Bool {
-  every char in shorter.joined { longer.joined.has(char) }
 }

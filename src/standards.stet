@@ -10,7 +10,7 @@ import ./likeness { Difference }
 import ./mapping { Mapping }
 import ./rejections { Rejections }
 import ./rules
-import ./sketch as sketches { Sketch }
+import ./sketch as sketches { Glance, Sketch }
 
 // A merge that could be made. The counts are those of the cleaned batch.
 pub data Merge {
@@ -37,8 +37,10 @@ pub type Standards {
   // The standard forms and the doubtful labels.
   pub readonly labels: List<Label> = [],
   pub readonly doubtful: Set<Text> = Set(),
-  // Each standard form's index and sketch. They're kept apart so that a search reads little memory.
+  // Each standard form's index and sketch.
   sketches: List<(Size, Sketch)> = [],
+  // A glance at each sketch. They're kept apart so that a search reads little memory.
+  glances: List<Glance> = [],
   // A column may have far more doubtful labels than standard forms, too many to try each one.
   doubtful_by_fingerprint: Map<u64, List<Size>> = Map(),
   aliases_by_characters: Aliases = Map(),
@@ -48,6 +50,7 @@ pub type Standards {
     not @mapping.is_familiar(text) and @labels.any(label => label.text == text)
   }
   claim are_sketches_of(@sketches, @labels, @doubtful)
+  claim are_glances_at(@glances, @sketches)
   claim are_fingerprints_of(@doubtful_by_fingerprint, @labels, @doubtful)
   claim are_aliases_of(@aliases_by_characters, @labels, @mapping)
 
@@ -70,7 +73,9 @@ internal fn Standards.add(edit self, take label: Label, variants: [Text] = []) {
   claim identical(@doubtful, old @doubtful) and identical(@mapping, old @mapping)
 
   file_aliases(edit @aliases_by_characters, variants, @labels.size)
-  @sketches.push((@labels.size, Sketch.of(label.keys)))
+  sketch = Sketch.of(label.keys)
+  @glances.push(sketch.glance())
+  @sketches.push((@labels.size, sketch))
   @labels.push(label)
 }
 
@@ -273,8 +278,11 @@ fn Standards.standard_hits(self, label: Label) -> List<Hit> {
   }
 
   var hits = List<Hit>()
+  if @sketches.is_empty() { return hits }
   wanted = Sketch.of(label.keys)
-  for (index, sketch) in @sketches {
+  wanted_glance = wanted.glance()
+  for at, glance in @glances {
+    (index, sketch) = @sketches[at]
     proof rules.keys_give_the_difference(
       label.text,
       label.keys,
@@ -285,7 +293,7 @@ fn Standards.standard_hits(self, label: Label) -> List<Hit> {
       sketches.no_likeness_is_ruled_out(wanted, label.keys, sketch, @labels[index].keys)
     }
 
-    if not wanted.may_resemble(sketch) { continue }
+    if not (wanted_glance.may_resemble(glance) and wanted.may_resemble(sketch)) { continue }
     difference = likeness.difference(label.keys, @labels[index].keys) else continue
     hits.push(Hit { index, difference })
   }
@@ -361,6 +369,7 @@ fn Standards.alias_hits(self, label: Label) -> List<Hit> {
   }
 
   var hits = List<Hit>()
+  if @aliases_by_characters.is_empty() { return hits }
   aliases = @aliases_by_characters.get(label.keys.characters()) else return hits
   for at, alias in aliases {
     invariant every hit in hits {

@@ -14,6 +14,10 @@ spec fn are_sketches_of(entries: [(Size, Sketch)], labels: [Label], doubtful: Se
     }
 }
 
+spec fn are_glances_at(glances: [Glance], entries: [(Size, Sketch)]) -> Bool {
+  glances.size == entries.size and every at, glance in glances { glance == entries[at].1.glance() }
+}
+
 // Each doubtful label is under each of its fingerprints, with the most common first.
 spec fn are_fingerprints_of(
   index: Map<u64, List<Size>>,
