@@ -258,9 +258,5 @@ pub proof fn shortening_keeps_the_initial(shorter: [Text], longer: [Text]) {
   require every word in shorter { word.size > 0 }
   claim shorter.size == 0 or characters_in(shorter).first() == characters_in(longer).first()
 
-  if shorter.size > 0 {
-    first_word_comes_first(shorter)
-    first_word_comes_first(longer)
-    a_prefix_has_the_first_characters(shorter[0], longer[0])
-  }
+  if shorter.size > 0 { a_prefix_has_the_first_characters(shorter[0], longer[0]) }
 }

@@ -148,7 +148,6 @@ fn Leaders.fitted_by(self, label: Label, mapping: Mapping, rejections: Rejection
   prove every leader: Text {
     if @is_fitted(leader, label.text, mapping) { fitted.has(leader) }
   } by {
-    unfold is_fit(mapping, label.text, leader)
     prove every difference: Difference {
       if difference is :case | :punctuation
           and rules.looks_like(mapping, label.text, leader, difference) {

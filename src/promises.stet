@@ -116,7 +116,6 @@ proof fn an_open_match_is_weighed(
   require column.is_answered_by(review), is_open_match(label, other, difference, column)
   claim is_listed_within(difference, label, review)
 
-  prove column.is_alike(label, other, difference)
   prove column.is_match(label, other, difference)
   prove every merge: Merge {
     if column.is_choice(merge) and merge.variant == label {
@@ -229,7 +228,6 @@ proof fn a_spelling_stays(merge: Merge, other: Str, column: Column) {
   require column.is_proposal(merge)
   claim if column.role(other) != :variant { not takes_a_spelling_from(other, merge, column) }
 
-  unfold column.is_choice(merge)
   unfold column.is_only_choice(merge.variant, merge.standard)
   if rules.difference_between(merge.variant, other) is some(difference) {
     unfold column.is_alike(merge.variant, other, difference)
@@ -336,12 +334,4 @@ spec fn is_offered(merge: Merge, review: Review) -> Bool {
 pub proof fn no_label_is_folded_into_its_spelling(review: Review, column: Column) {
   require column.is_answered_by(review)
   claim folds_no_label_into_its_spelling(review, column)
-
-  prove every merge: Merge {
-    if column.is_choice(merge)
-        and column.role(merge.variant) == :doubtful
-        and merge.difference.is_close() {
-      column.mapping.is_familiar(merge.standard) or merge.standard_count >= merge.variant_count
-    }
-  }
 }

@@ -104,7 +104,6 @@ fn Rejections.reaches(
   proved require @is_index_of(mapping)
   claim result == rules.reaches(mapping, named.text, spelling.text, difference)
 
-  proof rules.keys_give_the_difference(named.text, named.keys, spelling.text, spelling.keys)
   proof clean_pairs_are_kept_apart(self, named.text, spelling.text, mapping)
   if named.text == spelling.text { return true }
   own = likeness.difference(named.keys, spelling.keys) else return false
@@ -142,8 +141,6 @@ proof fn the_index_is_complete(
     rules.stops(mapping, sides.0, sides.1, label, other, difference)
   }
 
-  unfold rejections.is_index_of(mapping)
-  unfold rules.is_rejected(mapping, label, other, difference)
   prove every pair in mapping.rejected {
     rejections.pairs.has(pair)
       and rejections.pairs.has((pair.1, pair.0))
@@ -161,9 +158,6 @@ proof fn clean_pairs_are_kept_apart(
   require rejections.is_index_of(mapping), fits(label), fits(other)
   claim rules.are_kept_apart(mapping, label, other)
     == rejections.pairs.has((mapping.clean(label), mapping.clean(other)))
-
-  unfold rejections.is_index_of(mapping)
-  unfold rules.are_kept_apart(mapping, label, other)
 }
 
 proof fn a_spelling_has_the_same_characters(
@@ -177,6 +171,4 @@ proof fn a_spelling_has_the_same_characters(
   }
 
   rules.keys_give_the_difference(named.text, named.keys, spelling.text, spelling.keys)
-  unfold named.keys.are_of(named.text)
-  unfold spelling.keys.are_of(spelling.text)
 }

@@ -115,6 +115,7 @@ fn judge_variants(
       :tied(choices) => review.ties.push(Tie { variant: label.text, choices })
     }
 
+    // Just this label has gained an entry, and only if it has a match.
     prove every text: Text {
       rules.times_listed(review, text)
         == rules.times_listed(before, text) + Int(text == label.text and column.has_match(text))

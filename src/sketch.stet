@@ -216,8 +216,6 @@ pub proof fn no_likeness_is_ruled_out(one: Sketch, first: Keys, other: Sketch, s
   require likeness.difference(first, second) is not none
   claim one.glance().may_resemble(other.glance()) and one.may_resemble(other)
 
-  unfold one.sums_up(first)
-  unfold other.sums_up(second)
   if are_near(first, second) {
     typos_get_past(one.spelling, first, other.spelling, second)
   } else {

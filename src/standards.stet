@@ -189,10 +189,6 @@ internal fn Standards.merges_for(
       }
     }
 
-    invariant every merge in merges {
-      not rules.is_rejected(mapping, label.text, merge.standard, merge.difference)
-    }
-
     invariant every earlier in hits[..at] {
       rules.is_rejected(mapping, label.text, @labels[earlier.index].text, earlier.difference)
         or any merge in merges {

@@ -25,13 +25,6 @@ proof fn counts_add_up(words: [Text], char: Char) {
   claim characters_in(words).count_of(char) == words.sum(word => characters_of(word).count_of(char))
 }
 
-proof fn first_word_comes_first(words: [Text]) {
-  require words.size > 0
-  claim characters_in(words) == characters_of(words[0]) + characters_in(words[1..])
-
-  if words.size > 1 { first_word_comes_first(words[..words.size - 1]) }
-}
-
 proof fn a_prefix_has_the_first_characters(prefix: Str, word: Str) {
   require fits(word), word.starts_with(prefix), prefix.size > 0
   claim characters_of(prefix).is_prefix_of(characters_of(word)) and characters_of(prefix).size > 0

@@ -124,14 +124,6 @@ proof fn merges_give_the_role(done: [Label], label: Label, merges: [Merge], colu
 
   prove every merge in merges {
     is_rare(merge, column.mapping, column.options) == column.may_fold(label.text, merge.standard)
-  } by {
-    unfold column.may_fold(label.text, merge.standard)
-  }
-
-  prove every other: Text {
-    if column.role(other) == :doubtful { not column.mapping.is_familiar(other) }
-  } by {
-    unfold column.role(other)
   }
 
   prove every merge in merges {
@@ -153,5 +145,4 @@ proof fn merges_give_the_role(done: [Label], label: Label, merges: [Merge], colu
 
   prove can_fold == column.is_rare(label.text)
   prove is_variant == column.is_spelling(label.text)
-  unfold column.role(label.text)
 }

@@ -85,8 +85,6 @@ proof fn a_word_has_the_bits_of_its_prefix(prefix: [u8], word: [u8], place: Int,
 
   if prefix.size < word.size {
     a_word_has_the_bits_of_its_prefix(prefix, word[..word.size - 1], place, angle)
-  } else {
-    prove prefix == word
   }
 }
 
@@ -119,13 +117,8 @@ proof fn one_character(first: [Char], second: [Char]) {
     one_flip(rest, character_bits(second), character_bit(first[0]))
   }
 
-  if second.size > 0 {
-    rest = character_bits(second[1..])
-    prove character_bits(second) == (character_bit(second[0]) ^ rest)
-    one_flip(character_bits(first), rest, character_bit(second[0]))
-    if first.size > 0 {
-      one_flip(character_bits(first[1..]), rest, character_bit(first[0]))
-    }
+  if first.size > 0 and second.size > 0 {
+    one_flip(character_bits(first[1..]), character_bits(second[1..]), character_bit(first[0]))
   }
 }
 
@@ -171,20 +164,10 @@ proof fn one_pair(left: Char, first: [Char], right: Char, second: [Char]) {
     whole == pair_gap(first[0], first[1..], second[0], second[1..])
   }
 
-  if first.size > 0 {
-    rest = neighbor_bits(first[0], first[1..])
-    prove neighbor_bits(left, first) == (pair_bit(left, first[0]) ^ rest)
-    one_flip(rest, neighbor_bits(right, second), pair_bit(left, first[0]))
-  }
-
-  if second.size > 0 {
+  if first.size > 0 and second.size > 0 {
     rest = neighbor_bits(second[0], second[1..])
-    prove neighbor_bits(right, second) == (pair_bit(right, second[0]) ^ rest)
-    one_flip(neighbor_bits(left, first), rest, pair_bit(right, second[0]))
-    if first.size > 0 {
-      prove pair_bit(right, second[0]) == pair_bit(second[0], right)
-      one_flip(neighbor_bits(first[0], first[1..]), rest, pair_bit(left, first[0]))
-    }
+    prove pair_bit(right, second[0]) == pair_bit(second[0], right)
+    one_flip(neighbor_bits(first[0], first[1..]), rest, pair_bit(left, first[0]))
   }
 }
 
