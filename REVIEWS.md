@@ -1,4 +1,7 @@
 # Reviews
+These say what was found at the time. Since then, bugs 1, 4 and 5 have been fixed, along with the first gap of the
+second review. Bug 6 is fixed where the two spellings are kept apart, and README.md has advice for the rest of it, and
+for bug 2.
 
 ## 2027-01-07, after renaming was added
 Each example starts with an empty mapping, and has the default options. Row counts are in brackets.
