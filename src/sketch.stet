@@ -3,7 +3,6 @@
 
 part proofs/sketch
 
-import arrays
 import ./fingerprints
 import ./keys { Keys }
 import ./likeness
@@ -45,26 +44,20 @@ const edge = ' '
 pub fn Sketch.of(keys: Keys) -> Sketch {
   claim result.sums_up(keys)
 
-  var words: [u64; view_count] = [0; view_count], prefixes: [u64; view_count] = [0; view_count]
+  var views = [View { initial: keys.joined.first(), words: 0, prefixes: 0 }; view_count]
   for place, word in keys.words {
     invariant every angle in 0..view_count {
-      words[angle] == word_bits(keys.words[..place], angle)
-        and prefixes[angle] == all_prefix_bits(keys.words[..place], angle)
+      views[angle].initial == keys.joined.first()
+        and views[angle].words == word_bits(keys.words[..place], angle)
+        and views[angle].prefixes == all_prefix_bits(keys.words[..place], angle)
     }
 
     (hash, bits) = hash_with_prefixes(word.bytes, place)
     for angle in 0..view_count {
-      words[angle] |= bit(hash, angle)
-      prefixes[angle] |= bits[angle]
+      views[angle].words |= bit(hash, angle)
+      views[angle].prefixes |= bits[angle]
     }
   }
-
-  initial = keys.joined.first()
-  views = arrays.map([0, 1, 2, 3], angle => View {
-    initial,
-    words: words[angle],
-    prefixes: prefixes[angle],
-  })
 
   Sketch { spelling: Spelling.of(keys), views }
 }
