@@ -11,6 +11,7 @@ import ./standards { Merge }
 // How two labels differ. This is taken from `likeness.difference`, whose judgment is only tested.
 pub spec fn difference_between(first: Str, second: Str) -> Difference? {
   opaque
+  if not (fits(first) and fits(second)) { return none }
   likeness.difference(try keys.keys_of(first), try keys.keys_of(second))
 }
 
