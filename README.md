@@ -72,6 +72,9 @@ A third argument, such as `Options { min_ratio: 10, popular_count: 500 }`, sets 
 - A standard form that's in the mapping counts as having at least `popular_count` rows, so that it
   attracts variants even in a batch that lacks it. It's never proposed for folding itself.
 
+A label's rare rewriting can cost it its proposal. With "Human Resources" (500), "Human Resorces" (20) and
+"Resorces, Human" (2), the last is a standard form, and the second is only listed as its lookalike.
+
 Each label is compared with each standard form, and doubtful labels are found by an index. A column of
 95,000 different labels, from 5,000 real values, takes about 3 seconds and 145 MB. Words that the labels share
 add little: 40,000 names of two words, each a standard form, take about 3 seconds, and 4 with " Primary School"
@@ -191,7 +194,7 @@ different things. ".5" is "0.5".
 | `reject(variant, standard)` | Records that two labels mean different things. Both stay as familiar as they were. |
 | `approve(label)` | Makes a label a standard form, so that it's no longer flagged. |
 | `rename(old_name, new_name)`, `rename(old_name, new_name, retire: true)` | Gives a standard form a new name, as the next section shows. |
-| `forget(label)` | Makes a label unfamiliar again, along with its variants. |
+| `forget(label)` | Makes a label unfamiliar again, along with its variants. Once A is folded into B and B into C, forgetting B leaves A in C. |
 | `withdraw_rejection(a, b)` | Takes back a rejection. |
 | `apply(batch)` | Returns the cleaned batch, and lists its unfamiliar labels, which are kept as they were. |
 | `clean(label)`, `is_familiar(label)` | Do the same for one label. |

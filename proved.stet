@@ -48,7 +48,7 @@ pub fn accept_some(mapping: Mapping, batch: Batch, options: Options, picks: [Siz
 // One entry of a grouped review, by its position in its list.
 pub type Pick = group(Size) | proposal(Size)
 
-// Rule 13. The same for a grouped review's groups and proposals, keeping the leaders' spellings.
+// Rule 9. The same for a grouped review's groups and proposals, keeping the leaders' spellings.
 pub fn accept_some_grouped(
   mapping: Mapping,
   batch: Batch,

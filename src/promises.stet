@@ -8,7 +8,7 @@ import ./review { Review }
 import ./rules { Column }
 import ./standards { Merge }
 
-// Rules 3 and 17. No list offers a match that a rejection stops, whatever has been decided since.
+// Rule 3. No list offers a match that a rejection stops, whatever has been decided since.
 pub spec fn offers_nothing_rejected(review: Review, mapping: Mapping) -> Bool {
   every merge: Merge {
     if is_offered(merge, review) { not is_stopped(mapping, merge.variant, merge.standard) }
@@ -59,7 +59,7 @@ pub proof fn nothing_rejected_is_offered(review: Review, column: Column) {
   }
 }
 
-// Rule 17. A rejection stops nothing else. An unfamiliar label that looks like one of the mapping's
+// Rule 3. A rejection stops nothing else. An unfamiliar label that looks like one of the mapping's
 // standard forms is listed, and with nothing that's farther, unless that match is stopped.
 pub spec fn stops_no_other_match(review: Review, column: Column) -> Bool {
   every label: Text {
