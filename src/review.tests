@@ -1,18 +1,4 @@
-fn arrows(merges: [Merge]) -> List<Text> {
-  merges.map(merge => "{merge.variant} > {merge.standard}")
-}
-
-// Describes a whole review, with a line for each entry.
-fn outline(
-  rows: [(Str, Int)],
-  mapping: Mapping = Mapping.new(),
-  options: Options = Options {},
-) -> List<Text> {
-  review = propose(mapping, Batch.of(rows), options)
-  arrows(review.proposals)
-    + review.ties.map(tie => "tie: {arrows(tie.choices).join(", ")}")
-    + arrows(review.lookalikes).map(arrow => "apart: {arrow}")
-}
+import /tests/helpers/entries { ordinary }
 
 test "a proposal says what differs, and how common each label is" {
   review = propose(Mapping.new(), Batch.of([("Slaes", 2), ("Sales", 30), ("Legal", 1)]))
@@ -27,113 +13,122 @@ test "a proposal says what differs, and how common each label is" {
   expect review == Review { proposals: [merge] }
 }
 
-expect outline([]) == []
+expect ordinary([]) == []
 
 test "a standard form has to be much more common" {
-  expect outline([("Sales", 20), ("sales", 4)]) == ["sales > Sales"]
-  expect outline([("Sales", 19), ("sales", 4)]) == ["apart: sales > Sales"]
-  expect outline([("Sales", 8), ("sales", 4)], options: Options { min_ratio: 2 })
-    == ["sales > Sales"]
+  expect ordinary([("Sales", 20), ("sales", 4)]) == ["sales (4) > Sales (20), case"]
+  expect ordinary([("Sales", 19), ("sales", 4)]) == ["apart: sales (4) > Sales (19), case"]
+  expect ordinary([("Sales", 8), ("sales", 4)], options: Options { min_ratio: 2 })
+    == ["sales (4) > Sales (8), case"]
 }
 
 test "two popular lookalikes are left apart, however unequal they are" {
-  expect outline([("Iran", 9000), ("Iraq", 49)]) == ["Iraq > Iran"]
+  expect ordinary([("Iran", 9000), ("Iraq", 49)]) == ["Iraq (49) > Iran (9000), one_typo"]
   rows = [("Iran", 9000), ("Iraq", 50)]
-  expect outline(rows) == ["apart: Iraq > Iran"]
-  expect outline(rows, options: Options { popular_count: 51 }) == ["Iraq > Iran"]
+  expect ordinary(rows) == ["apart: Iraq (50) > Iran (9000), one_typo"]
+  expect ordinary(rows, options: Options { popular_count: 51 })
+    == ["Iraq (50) > Iran (9000), one_typo"]
 }
 
 test "the largest counts and options don't overflow" {
   huge = Int.max_value()
   rows = [("Sales", huge - 1), ("sales", 1), ("SALES", 0)]
-  expect outline(rows) == ["sales > Sales", "SALES > Sales"]
-  expect outline(rows, options: Options { min_ratio: huge, popular_count: huge })
-    == ["SALES > Sales", "apart: sales > Sales"]
+  expect ordinary(rows)
+    == ["sales (1) > Sales ({huge - 1}), case", "SALES (0) > Sales ({huge - 1}), case"]
+  expect ordinary(rows, options: Options { min_ratio: huge, popular_count: huge })
+    == ["SALES (0) > Sales ({huge - 1}), case", "apart: sales (1) > Sales ({huge - 1}), case"]
 }
 
 test "a variant that's equally close to two standard forms is left to the user" {
-  expect outline([("Iran", 9000), ("Iraq", 60), ("Irak", 1)])
-    == ["tie: Irak > Iran, Irak > Iraq", "apart: Iraq > Iran"]
-  expect outline([("Salesforce", 30), ("Sales Team", 90), ("Sales", 1)])
-    == ["tie: Sales > Sales Team, Sales > Salesforce"]
+  expect ordinary([("Iran", 9000), ("Iraq", 60), ("Irak", 1)]) == [
+    "tie: Irak (1) > Iran (9000), one_typo or Irak (1) > Iraq (60), one_typo",
+    "apart: Iraq (60) > Iran (9000), one_typo",
+  ]
+  expect ordinary([("Salesforce", 30), ("Sales Team", 90), ("Sales", 1)])
+    == ["tie: Sales (1) > Sales Team (90), containment or Sales (1) > Salesforce (30), truncation"]
 }
 
 test "a standard form can tie even if it's rarer than the variant" {
-  expect outline([("Engineering", 900), ("Eng", 9), ("English", 3)])
-    == ["tie: Eng > Engineering, Eng > English"]
+  expect ordinary([("Engineering", 900), ("Eng", 9), ("English", 3)])
+    == ["tie: Eng (9) > Engineering (900), truncation or Eng (9) > English (3), truncation"]
 }
 
 test "the closest standard form wins over the most common" {
-  expect outline([("Iran", 9000), ("Iraq", 60), ("iraq", 12)])[0] == "iraq > Iraq"
-  expect outline([("Iran", 9000), ("Iraq", 60), ("iraq", 13)])
-    == ["apart: Iraq > Iran", "apart: iraq > Iraq"]
+  expect ordinary([("Iran", 9000), ("Iraq", 60), ("iraq", 12)])[0] == "iraq (12) > Iraq (60), case"
+  expect ordinary([("Iran", 9000), ("Iraq", 60), ("iraq", 13)])
+    == ["apart: Iraq (60) > Iran (9000), one_typo", "apart: iraq (13) > Iraq (60), case"]
 }
 
 test "nothing is folded into a variant" {
-  expect outline([("Marketing", 100), ("Marketting", 10), ("marketting", 1)])
-    == ["Marketting > Marketing", "marketting > Marketing"]
+  expect ordinary([("Marketing", 100), ("Marketting", 10), ("marketting", 1)])
+    == ["Marketting (10) > Marketing (100), one_typo", "marketting (1) > Marketing (100), one_typo"]
 }
 
 test "a one-off isn't a standard form" {
-  expect outline([("Sales", 100), ("Sals", 2), ("Salt", 1)]) == ["Sals > Sales"]
+  expect ordinary([("Sales", 100), ("Sals", 2), ("Salt", 1)])
+    == ["Sals (2) > Sales (100), one_typo"]
 }
 
 test "a standard form from an earlier batch counts as popular, and is never folded" {
   var mapping = Mapping.new()
   mapping.approve("Sales")
-  expect outline([("Slaes", 10)], mapping) == ["Slaes > Sales"]
-  expect outline([("Slaes", 11)], mapping) == ["apart: Slaes > Sales"]
-  expect outline([("Sales", 1), ("SALES", 900)], mapping) == ["apart: SALES > Sales"]
+  expect ordinary([("Slaes", 10)], mapping) == ["Slaes (10) > Sales (0), one_typo"]
+  expect ordinary([("Slaes", 11)], mapping) == ["apart: Slaes (11) > Sales (0), one_typo"]
+  expect ordinary([("Sales", 1), ("SALES", 900)], mapping)
+    == ["apart: SALES (900) > Sales (1), case"]
 }
 
 test "accepted variants add to their standard form's count" {
   var mapping = Mapping.new()
   mapping.accept("sales", "Sales")
-  expect outline([("Sales", 50), ("sales", 50), ("Slaes", 20)], mapping) == ["Slaes > Sales"]
+  expect ordinary([("Sales", 50), ("sales", 50), ("Slaes", 20)], mapping)
+    == ["Slaes (20) > Sales (100), one_typo"]
 }
 
 test "a rejected merge isn't proposed again, even if the counts are reversed" {
   var mapping = Mapping.new()
   mapping.reject("Iraq", "Iran")
-  expect outline([("Iran", 90), ("Iraq", 2)], mapping) == []
-  expect outline([("Iran", 2), ("Iraq", 90)], mapping) == []
+  expect ordinary([("Iran", 90), ("Iraq", 2)], mapping) == []
+  expect ordinary([("Iran", 2), ("Iraq", 90)], mapping) == []
 }
 
 test "a rejection follows a label into its standard form" {
   var mapping = Mapping.new()
   mapping.reject("Sales Tax", "Sale")
   mapping.accept("Sale", "Sales")
-  expect outline([("Sales", 90), ("Sales Tax", 2)], mapping) == []
+  expect ordinary([("Sales", 90), ("Sales Tax", 2)], mapping) == []
 }
 
 test "rejecting one side of a tie settles it" {
   var mapping = Mapping.new()
   mapping.reject("Eng", "English")
-  expect outline([("Engineering", 90), ("English", 90), ("Eng", 1)], mapping)
-    == ["Eng > Engineering"]
+  expect ordinary([("Engineering", 90), ("English", 90), ("Eng", 1)], mapping)
+    == ["Eng (1) > Engineering (90), truncation"]
 }
 
 test "a rejection covers the same pair written another way" {
   var mapping = Mapping.new()
   mapping.reject("North Iraq", "North Iran")
   variant = each("north iraq", "North-Iraq", "NorthIraq")
-  expect outline([(each("North Iran", "NORTH IRAN"), 90), (variant, 1)], mapping) == []
-  expect outline([("Iran, North", 90), ("Iraq, North", 1)], mapping) == []
-  expect outline([("North Iran", 90), ("North Iarn", 1)], mapping) == ["North Iarn > North Iran"]
+  expect ordinary([(each("North Iran", "NORTH IRAN"), 90), (variant, 1)], mapping) == []
+  expect ordinary([("Iran, North", 90), ("Iraq, North", 1)], mapping) == []
+  expect ordinary([("North Iran", 90), ("North Iarn", 1)], mapping)
+    == ["North Iarn (1) > North Iran (90), one_typo"]
 }
 
 test "a rejection still covers the pair written another way after one of its labels is folded" {
   var mapping = Mapping.new()
   mapping.reject("Iran", "Iraq")
   mapping.accept("Iraq", "Republic of Iraq")
-  expect outline([("IRAQ", 400), (each("Iran", "iran"), 3)], mapping)
-    == ["apart: IRAQ > Republic of Iraq"]
+  expect ordinary([("IRAQ", 400), (each("Iran", "iran"), 3)], mapping)
+    == ["apart: IRAQ (400) > Republic of Iraq (0), case via Iraq"]
 }
 
 test "rejecting a difference in case says nothing of a third case" {
   var mapping = Mapping.new()
   mapping.reject("polish", "Polish")
-  expect outline([("Polish", 90), ("polish", 1), ("POLISH", 1)], mapping) == ["POLISH > Polish"]
+  expect ordinary([("Polish", 90), ("polish", 1), ("POLISH", 1)], mapping)
+    == ["POLISH (1) > Polish (90), case"]
 }
 
 test "an accepted variant that's written another way leads to its standard form" {
@@ -149,19 +144,12 @@ test "an accepted variant that's written another way leads to its standard form"
 test "a rejected pair isn't brought together in a third label" {
   var mapping = Mapping.new()
   mapping.reject("Sales East", "Sales West")
-  expect outline([("Sales", 90), ("Sales East", 3), ("Sales West", 2), ("sales", 1)], mapping)
-    == ["sales > Sales", "apart: Sales East > Sales", "apart: Sales West > Sales"]
+  expect ordinary([("Sales", 90), ("Sales East", 3), ("Sales West", 2), ("sales", 1)], mapping) == [
+    "sales (1) > Sales (90), case",
+    "apart: Sales East (3) > Sales (90), containment",
+    "apart: Sales West (2) > Sales (90), containment",
+  ]
 }
-
-// The same as `outline`, with how the labels of each entry differ.
-fn reasons(rows: [(Str, Int)], mapping: Mapping = Mapping.new()) -> List<Text> {
-  review = propose(mapping, Batch.of(rows))
-  review.proposals.map(merge => reason(merge))
-    + review.ties.map(tie => "tie: {tie.choices.map(merge => reason(merge)).join(", ")}")
-    + review.lookalikes.map(merge => "apart: {reason(merge)}")
-}
-
-fn reason(merge: Merge) -> Text { "{merge.variant} > {merge.standard} ({merge.difference})" }
 
 const engineers: List<(Str, Int)> = [
   ("Engineer", 500),
@@ -171,10 +159,10 @@ const engineers: List<(Str, Int)> = [
 ]
 
 test "a doubtful label gets its own proposal, and keeps its own spellings" {
-  expect reasons(engineers) == [
-    "Software Engineer > Engineer (containment)",
-    "software engineer > Software Engineer (case)",
-    "Sofware Engineer > Software Engineer (one_typo)",
+  expect ordinary(engineers) == [
+    "Software Engineer (40) > Engineer (500), containment",
+    "software engineer (3) > Software Engineer (40), case",
+    "Sofware Engineer (1) > Software Engineer (40), one_typo",
   ]
 }
 
@@ -200,23 +188,25 @@ test "rejecting a chain's loose guess leaves the label with its own spellings" {
 
 test "a doubtful label's rare misspelling isn't a standard form" {
   rows = [("Virginia", 400), ("West Virginia", 40), ("West Virgina", 5), ("west virginia", 1)]
-  expect reasons(rows) == [
-    "West Virginia > Virginia (containment)",
-    "West Virgina > West Virginia (one_typo)",
-    "west virginia > West Virginia (case)",
+  expect ordinary(rows) == [
+    "West Virginia (40) > Virginia (400), containment",
+    "West Virgina (5) > West Virginia (40), one_typo",
+    "west virginia (1) > West Virginia (40), case",
   ]
 }
 
 test "a doubtful label isn't offered as a variant of its rarer misspelling" {
-  expect reasons([("Virginia", 400), ("West Virginia", 9), ("West Virgina", 2)])
-    == ["West Virginia > Virginia (containment)", "apart: West Virgina > West Virginia (one_typo)"]
+  expect ordinary([("Virginia", 400), ("West Virginia", 9), ("West Virgina", 2)]) == [
+    "West Virginia (9) > Virginia (400), containment",
+    "apart: West Virgina (2) > West Virginia (9), one_typo",
+  ]
 }
 
 test "a doubtful label can tie with a standard form" {
-  expect reasons([("Employed", 500), ("Unemployed", 40), ("unemployed", 3), ("Nemployed", 1)]) == [
-    "Unemployed > Employed (two_typos)",
-    "unemployed > Unemployed (case)",
-    "tie: Nemployed > Employed (one_typo), Nemployed > Unemployed (one_typo)",
+  expect ordinary([("Employed", 500), ("Unemployed", 40), ("unemployed", 3), ("Nemployed", 1)]) == [
+    "Unemployed (40) > Employed (500), two_typos",
+    "unemployed (3) > Unemployed (40), case",
+    "tie: Nemployed (1) > Employed (500), one_typo or Nemployed (1) > Unemployed (40), one_typo",
   ]
 }
 
@@ -229,10 +219,11 @@ test "a doubtful label that's in a tie keeps its own spellings" {
     ("Sales Manger", 1),
   ]
 
-  expect reasons(rows) == [
-    "sales manager > Sales Manager (case)",
-    "Sales Manger > Sales Manager (one_typo)",
-    "tie: Sales Manager > Manager (containment), Sales Manager > Sales (containment)",
+  expect ordinary(rows) == [
+    "sales manager (2) > Sales Manager (45), case",
+    "Sales Manger (1) > Sales Manager (45), one_typo",
+    "tie: Sales Manager (45) > Manager (500), containment"
+      + " or Sales Manager (45) > Sales (400), containment",
   ]
 }
 
@@ -245,11 +236,11 @@ test "a close variant attracts nothing, and a doubtful label attracts no loose g
     ("Market", 1),
   ]
 
-  expect reasons(rows) == [
-    "Marketting > Marketing (one_typo)",
-    "Marketing Dept > Marketing (containment)",
-    "marketting > Marketing (one_typo)",
-    "Market > Marketing (truncation)",
+  expect ordinary(rows) == [
+    "Marketting (20) > Marketing (500), one_typo",
+    "Marketing Dept (10) > Marketing (500), containment",
+    "marketting (2) > Marketing (500), one_typo",
+    "Market (1) > Marketing (500), truncation",
   ]
 }
 
@@ -257,57 +248,68 @@ test "a chain's loose guess is held back if it would join a rejected pair" {
   var mapping = Mapping.new()
   mapping.reject("Sofware Engineer", "Engineer")
   rows = [("Engineer", 500), ("Software Engineer", 40), ("Sofware Engineer", 1)]
-  expect reasons(rows, mapping) == [
-    "Sofware Engineer > Software Engineer (one_typo)",
-    "apart: Software Engineer > Engineer (containment)",
+  expect ordinary(rows, mapping) == [
+    "Sofware Engineer (1) > Software Engineer (40), one_typo",
+    "apart: Software Engineer (40) > Engineer (500), containment",
   ]
 }
 
 test "a doubtful label still ties with a rarer standard form on a loose guess" {
-  expect reasons([("Sales", 500), ("Sales Marketing", 40), ("Marketing", 10)])
-    == ["tie: Sales Marketing > Sales (containment), Sales Marketing > Marketing (containment)"]
+  expect ordinary([("Sales", 500), ("Sales Marketing", 40), ("Marketing", 10)]) == [
+    "tie: Sales Marketing (40) > Sales (500), containment"
+      + " or Sales Marketing (40) > Marketing (10), containment",
+  ]
 }
 
 test "a chain is held back for a rejection of what was folded into its end" {
   var mapping = Mapping.new()
   mapping.accept("Technician", "Engineer")
   mapping.reject("Technician", "Sofware Engineer")
-  expect outline(engineers, mapping) == [
-    "software engineer > Software Engineer",
-    "Sofware Engineer > Software Engineer",
-    "apart: Software Engineer > Engineer",
+  expect ordinary(engineers, mapping) == [
+    "software engineer (3) > Software Engineer (40), case",
+    "Sofware Engineer (1) > Software Engineer (40), one_typo",
+    "apart: Software Engineer (40) > Engineer (500), containment",
   ]
 }
 
 test "only the chains that carry a rejected label are held back" {
   rows = [("Sales", 90), ("Sales East", 9), ("Sales West", 8), ("sales east", 1), ("sales west", 1)]
-  spellings: List<Text> = ["sales east > Sales East", "sales west > Sales West"]
+  spellings: List<Text> = [
+    "sales east (1) > Sales East (9), case",
+    "sales west (1) > Sales West (8), case",
+  ]
   var one = Mapping.new(), both = Mapping.new()
   one.reject("sales east", "Sales West")
-  expect outline(rows, one) == ["Sales West > Sales"] + spellings + ["apart: Sales East > Sales"]
+  expect ordinary(rows, one)
+    == ["Sales West (8) > Sales (90), containment"]
+      + spellings
+      + ["apart: Sales East (9) > Sales (90), containment"]
   both.reject("sales east", "sales west")
-  expect outline(rows, both)
-    == spellings + ["apart: Sales East > Sales", "apart: Sales West > Sales"]
+  expect ordinary(rows, both)
+    == spellings + [
+      "apart: Sales East (9) > Sales (90), containment",
+      "apart: Sales West (8) > Sales (90), containment",
+    ]
 }
 
 test "a loose guess stands if the rejected pair has already been held back" {
   var mapping = Mapping.new()
   mapping.reject("Software Enginer", "Sofware Engineer")
-  expect outline(engineers + [("Software Enginer", 1)], mapping) == [
-    "Software Engineer > Engineer",
-    "software engineer > Software Engineer",
-    "apart: Software Enginer > Software Engineer",
-    "apart: Sofware Engineer > Software Engineer",
+  expect ordinary(engineers + [("Software Enginer", 1)], mapping) == [
+    "Software Engineer (40) > Engineer (500), containment",
+    "software engineer (3) > Software Engineer (40), case",
+    "apart: Software Enginer (1) > Software Engineer (40), one_typo",
+    "apart: Sofware Engineer (1) > Software Engineer (40), one_typo",
   ]
 }
 
 test "a rejection of a doubtful label's spelling covers the same pair written another way" {
   var mapping = Mapping.new()
   mapping.reject("software engineer", "Sofware Engineer")
-  expect outline(engineers, mapping) == [
-    "software engineer > Software Engineer",
-    "Sofware Engineer > Engineer",
-    "apart: Software Engineer > Engineer",
+  expect ordinary(engineers, mapping) == [
+    "software engineer (3) > Software Engineer (40), case",
+    "Sofware Engineer (1) > Engineer (500), containment",
+    "apart: Software Engineer (40) > Engineer (500), containment",
   ]
 }
 
@@ -315,22 +317,30 @@ test "a spelling that was rejected for a doubtful label can get a loose guess" {
   var mapping = Mapping.new()
   mapping.reject("Sofware Engineer", "Software Engineer")
   rows = [("Engineer", 500), ("Software Engineer", 40), ("Sofware Engineer", 1), ("Sofware", 200)]
-  expect outline(rows[..3], mapping)
-    == ["apart: Software Engineer > Engineer", "apart: Sofware Engineer > Engineer"]
+  expect ordinary(rows[..3], mapping) == [
+    "apart: Software Engineer (40) > Engineer (500), containment",
+    "apart: Sofware Engineer (1) > Engineer (500), containment",
+  ]
   mapping.reject("Sofware Engineer", "Engineer")
-  expect outline(rows, mapping) == ["Software Engineer > Engineer", "Sofware Engineer > Sofware"]
+  expect ordinary(rows, mapping) == [
+    "Software Engineer (40) > Engineer (500), containment",
+    "Sofware Engineer (1) > Sofware (200), containment",
+  ]
 }
 
 test "labels with equal counts aren't each other's spellings" {
-  expect outline([("Sales", 90), ("Sales East", 9), ("sales east", 9), ("SALES EAST", 1)]) == [
-    "Sales East > Sales",
-    "sales east > Sales",
-    "tie: SALES EAST > Sales East, SALES EAST > sales east",
+  expect ordinary([("Sales", 90), ("Sales East", 9), ("sales east", 9), ("SALES EAST", 1)]) == [
+    "Sales East (9) > Sales (90), containment",
+    "sales east (9) > Sales (90), containment",
+    "tie: SALES EAST (1) > Sales East (9), case or SALES EAST (1) > sales east (9), case",
   ]
 
   // A standard form with as many rows doesn't stop a label from being doubtful.
   rows = [("Virginia", 400), ("West Virginia", 9), ("West Virgina", 9), ("west virginia", 1)]
-  expect outline(rows) == ["west virginia > West Virginia", "apart: West Virginia > West Virgina"]
+  expect ordinary(rows) == [
+    "west virginia (1) > West Virginia (9), case",
+    "apart: West Virginia (9) > West Virgina (9), one_typo",
+  ]
 }
 
 test "a saved mapping cleans the same, whether or not its labels look alike" {
@@ -372,7 +382,8 @@ test "a level in Roman numerals isn't a typo of another, and keeps its own spell
     ("Stgae IV", 1),
   ]
 
-  expect reasons(rows) == ["stage iii > Stage III (case)", "Stgae IV > Stage IV (one_typo)"]
+  expect ordinary(rows)
+    == ["stage iii (3) > Stage III (30), case", "Stgae IV (1) > Stage IV (10), one_typo"]
 }
 
 test "numerals keep labels apart only if both have some" {
@@ -385,21 +396,24 @@ test "numerals keep labels apart only if both have some" {
     ("I.T.", 3),
   ]
 
-  expect reasons(rows) == ["Xray > X-Ray (punctuation)", "I.T. > IT (punctuation)"]
+  expect ordinary(rows)
+    == ["Xray (4) > X-Ray (100), punctuation", "I.T. (3) > IT (90), punctuation"]
 }
 
 test "a label with a lone letter added is only a loose guess, and keeps its own spellings" {
   rows = [("Hepatitis", 300), ("Hepatitis B", 40), ("hepatitis b", 6), ("Hepatits B", 1)]
-  expect reasons(rows) == [
-    "Hepatitis B > Hepatitis (containment)",
-    "hepatitis b > Hepatitis B (case)",
-    "Hepatits B > Hepatitis B (one_typo)",
+  expect ordinary(rows) == [
+    "Hepatitis B (40) > Hepatitis (300), containment",
+    "hepatitis b (6) > Hepatitis B (40), case",
+    "Hepatits B (1) > Hepatitis B (40), one_typo",
   ]
 }
 
 test "a level of one letter is contained like any other" {
-  expect reasons([("Engineer", 500), ("Engineer II", 300), ("Engineer I", 40)])
-    == ["Engineer I > Engineer (containment)", "apart: Engineer II > Engineer (containment)"]
+  expect ordinary([("Engineer", 500), ("Engineer II", 300), ("Engineer I", 40)]) == [
+    "Engineer I (40) > Engineer (500), containment",
+    "apart: Engineer II (300) > Engineer (500), containment",
+  ]
 }
 
 test "a minus sign after a short word isn't punctuation" {
@@ -414,7 +428,7 @@ test "a minus sign after a short word isn't punctuation" {
     ("Sales-", 2),
   ]
 
-  expect reasons(rows) == ["o- > O- (case)", "Sales- > Sales (punctuation)"]
+  expect ordinary(rows) == ["o- (3) > O- (30), case", "Sales- (2) > Sales (100), punctuation"]
 }
 
 test "a minus sign before a number isn't punctuation" {
@@ -427,10 +441,10 @@ test "a minus sign before a number isn't punctuation" {
     ("Store - 7", 3),
   ]
 
-  expect reasons(rows) == [
-    "Store-7 > Store 7 (punctuation)",
-    "Store - 7 > Store 7 (punctuation)",
-    "-5C > -5 C (punctuation)",
+  expect ordinary(rows) == [
+    "Store-7 (4) > Store 7 (100), punctuation",
+    "Store - 7 (3) > Store 7 (100), punctuation",
+    "-5C (2) > -5 C (30), punctuation",
   ]
 }
 
@@ -445,25 +459,25 @@ test "a decimal, a fraction and a range are three different things" {
     (".5 mg", 4),
   ]
 
-  expect reasons(rows) == [
-    "1 - 5 years > 1-5 years (punctuation)",
-    ".5 mg > 0.5 mg (punctuation)",
-    "1.5years > 1.5 years (punctuation)",
+  expect ordinary(rows) == [
+    "1 - 5 years (5) > 1-5 years (200), punctuation",
+    ".5 mg (4) > 0.5 mg (100), punctuation",
+    "1.5years (2) > 1.5 years (20), punctuation",
   ]
 
-  expect reasons([("1/2 inch", 200), ("1.2 inch", 2)]) == []
+  expect ordinary([("1/2 inch", 200), ("1.2 inch", 2)]) == []
 }
 
 test "a rejected pair that's written another way isn't held back from a third label" {
   var mapping = Mapping.new()
   mapping.reject("Sales East", "Sales West")
-  expect outline([("Sales", 90), ("sales east", 3), ("sales west", 2)], mapping)
-    == ["sales east > Sales", "sales west > Sales"]
+  expect ordinary([("Sales", 90), ("sales east", 3), ("sales west", 2)], mapping)
+    == ["sales east (3) > Sales (90), containment", "sales west (2) > Sales (90), containment"]
 }
 
 test "a label's rare rewriting can cost it its proposal" {
-  expect outline([("Human Resources", 500), ("Human Resorces", 20), ("Resorces, Human", 2)])
-    == ["apart: Human Resorces > Resorces, Human"]
+  expect ordinary([("Human Resources", 500), ("Human Resorces", 20), ("Resorces, Human", 2)])
+    == ["apart: Human Resorces (20) > Resorces, Human (2), word_order"]
 }
 
 test "a lookalike keeps its own spellings, though it's rare enough for a farther match" {
@@ -476,12 +490,13 @@ test "a lookalike keeps its own spellings, though it's rare enough for a farther
     ("Band Manger", 1),
   ]
 
-  expect reasons(rows) == [
-    "band manager > Band Manager (case)",
-    "Band Manger > Band Manager (one_typo)",
-    "tie: Ban Manager > Bank Manager (one_typo), Ban Manager > Band Manager (one_typo)",
-    "apart: Bank Manager > Manager (containment)",
-    "apart: Band Manager > Bank Manager (one_typo)",
+  expect ordinary(rows) == [
+    "band manager (3) > Band Manager (30), case",
+    "Band Manger (1) > Band Manager (30), one_typo",
+    "tie: Ban Manager (1) > Bank Manager (60), one_typo"
+      + " or Ban Manager (1) > Band Manager (30), one_typo",
+    "apart: Bank Manager (60) > Manager (500), containment",
+    "apart: Band Manager (30) > Bank Manager (60), one_typo",
   ]
 }
 
@@ -493,9 +508,9 @@ test "a lookalike that differs only in case isn't doubtful" {
     ("SOFTWARE ENGINEER", 1),
   ]
 
-  expect reasons(rows) == [
-    "Software Engineer > Engineer (containment)",
-    "SOFTWARE ENGINEER > Software Engineer (case)",
-    "apart: software engineer > Software Engineer (case)",
+  expect ordinary(rows) == [
+    "Software Engineer (20) > Engineer (500), containment",
+    "SOFTWARE ENGINEER (1) > Software Engineer (20), case",
+    "apart: software engineer (10) > Software Engineer (20), case",
   ]
 }
