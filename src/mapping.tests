@@ -113,6 +113,16 @@ test "decisions are saved as JSON, and read back" {
   expect Mapping.from_json(saved) == mapping
 }
 
+test "a saved mapping cleans the same, whether or not its labels look alike" {
+  saved = `{"standard_of":{"Stage II":"Stage II","Stage III":"Stage II","O":"O","O-":"O",`
+    + `"1-5":"1-5","1.5":"1-5","Hepatitis":"Hepatitis","Hepatitis B":"Hepatitis"},`
+    + `"rejected":[["I.V.","IV"]]}`
+  mapping = Mapping.from_json(saved)
+  expect mapping.to_json() == saved
+  expect ["Stage III", "O-", "1.5", "Hepatitis B", "1/5"].map(label => mapping.clean(label))
+    == ["Stage II", "O", "1-5", "Hepatitis", "1/5"]
+}
+
 test "a file that's damaged or contradicts itself is refused" {
   saved = each(
     "",

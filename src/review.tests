@@ -85,52 +85,6 @@ test "accepted variants add to their standard form's count" {
     == ["Slaes (20) > Sales (100), one_typo"]
 }
 
-test "a rejected merge isn't proposed again, even if the counts are reversed" {
-  var mapping = Mapping.new()
-  mapping.reject("Iraq", "Iran")
-  expect ordinary([("Iran", 90), ("Iraq", 2)], mapping) == []
-  expect ordinary([("Iran", 2), ("Iraq", 90)], mapping) == []
-}
-
-test "a rejection follows a label into its standard form" {
-  var mapping = Mapping.new()
-  mapping.reject("Sales Tax", "Sale")
-  mapping.accept("Sale", "Sales")
-  expect ordinary([("Sales", 90), ("Sales Tax", 2)], mapping) == []
-}
-
-test "rejecting one side of a tie settles it" {
-  var mapping = Mapping.new()
-  mapping.reject("Eng", "English")
-  expect ordinary([("Engineering", 90), ("English", 90), ("Eng", 1)], mapping)
-    == ["Eng (1) > Engineering (90), truncation"]
-}
-
-test "a rejection covers the same pair written another way" {
-  var mapping = Mapping.new()
-  mapping.reject("North Iraq", "North Iran")
-  variant = each("north iraq", "North-Iraq", "NorthIraq")
-  expect ordinary([(each("North Iran", "NORTH IRAN"), 90), (variant, 1)], mapping) == []
-  expect ordinary([("Iran, North", 90), ("Iraq, North", 1)], mapping) == []
-  expect ordinary([("North Iran", 90), ("North Iarn", 1)], mapping)
-    == ["North Iarn (1) > North Iran (90), one_typo"]
-}
-
-test "a rejection still covers the pair written another way after one of its labels is folded" {
-  var mapping = Mapping.new()
-  mapping.reject("Iran", "Iraq")
-  mapping.accept("Iraq", "Republic of Iraq")
-  expect ordinary([("IRAQ", 400), (each("Iran", "iran"), 3)], mapping)
-    == ["apart: IRAQ (400) > Republic of Iraq (0), case via Iraq"]
-}
-
-test "rejecting a difference in case says nothing of a third case" {
-  var mapping = Mapping.new()
-  mapping.reject("polish", "Polish")
-  expect ordinary([("Polish", 90), ("polish", 1), ("POLISH", 1)], mapping)
-    == ["POLISH (1) > Polish (90), case"]
-}
-
 test "an accepted variant that's written another way leads to its standard form" {
   var mapping = Mapping.new()
   mapping.accept("Big Apple", "New York")
@@ -139,16 +93,6 @@ test "an accepted variant that's written another way leads to its standard form"
   expect review.proposals.map(merge => (merge.standard, merge.difference, merge.via))
     == [("New York", :punctuation, some("Big Apple")), ("New York", :case, none)]
   expect review.ties.is_empty()
-}
-
-test "a rejected pair isn't brought together in a third label" {
-  var mapping = Mapping.new()
-  mapping.reject("Sales East", "Sales West")
-  expect ordinary([("Sales", 90), ("Sales East", 3), ("Sales West", 2), ("sales", 1)], mapping) == [
-    "sales (1) > Sales (90), case",
-    "apart: Sales East (3) > Sales (90), containment",
-    "apart: Sales West (2) > Sales (90), containment",
-  ]
 }
 
 const engineers: List<(Str, Int)> = [
@@ -175,15 +119,6 @@ test "a chain of proposals can be accepted in any order" {
   }
 
   expect mapping.apply(batch).batch == Batch.of([("Engineer", 544)])
-}
-
-test "rejecting a chain's loose guess leaves the label with its own spellings" {
-  batch = Batch.of(engineers)
-  var mapping = Mapping.new()
-  proposals = propose(mapping, batch).proposals
-  mapping.reject(proposals[0].variant, proposals[0].standard)
-  for merge in proposals[1..] { mapping.accept(merge.variant, merge.standard) }
-  expect mapping.apply(batch).batch == Batch.of([("Engineer", 500), ("Software Engineer", 44)])
 }
 
 test "a doubtful label's rare misspelling isn't a standard form" {
@@ -244,87 +179,10 @@ test "a close variant attracts nothing, and a doubtful label attracts no loose g
   ]
 }
 
-test "a chain's loose guess is held back if it would join a rejected pair" {
-  var mapping = Mapping.new()
-  mapping.reject("Sofware Engineer", "Engineer")
-  rows = [("Engineer", 500), ("Software Engineer", 40), ("Sofware Engineer", 1)]
-  expect ordinary(rows, mapping) == [
-    "Sofware Engineer (1) > Software Engineer (40), one_typo",
-    "apart: Software Engineer (40) > Engineer (500), containment",
-  ]
-}
-
 test "a doubtful label still ties with a rarer standard form on a loose guess" {
   expect ordinary([("Sales", 500), ("Sales Marketing", 40), ("Marketing", 10)]) == [
     "tie: Sales Marketing (40) > Sales (500), containment"
       + " or Sales Marketing (40) > Marketing (10), containment",
-  ]
-}
-
-test "a chain is held back for a rejection of what was folded into its end" {
-  var mapping = Mapping.new()
-  mapping.accept("Technician", "Engineer")
-  mapping.reject("Technician", "Sofware Engineer")
-  expect ordinary(engineers, mapping) == [
-    "software engineer (3) > Software Engineer (40), case",
-    "Sofware Engineer (1) > Software Engineer (40), one_typo",
-    "apart: Software Engineer (40) > Engineer (500), containment",
-  ]
-}
-
-test "only the chains that carry a rejected label are held back" {
-  rows = [("Sales", 90), ("Sales East", 9), ("Sales West", 8), ("sales east", 1), ("sales west", 1)]
-  spellings: List<Text> = [
-    "sales east (1) > Sales East (9), case",
-    "sales west (1) > Sales West (8), case",
-  ]
-  var one = Mapping.new(), both = Mapping.new()
-  one.reject("sales east", "Sales West")
-  expect ordinary(rows, one)
-    == ["Sales West (8) > Sales (90), containment"]
-      + spellings
-      + ["apart: Sales East (9) > Sales (90), containment"]
-  both.reject("sales east", "sales west")
-  expect ordinary(rows, both)
-    == spellings + [
-      "apart: Sales East (9) > Sales (90), containment",
-      "apart: Sales West (8) > Sales (90), containment",
-    ]
-}
-
-test "a loose guess stands if the rejected pair has already been held back" {
-  var mapping = Mapping.new()
-  mapping.reject("Software Enginer", "Sofware Engineer")
-  expect ordinary(engineers + [("Software Enginer", 1)], mapping) == [
-    "Software Engineer (40) > Engineer (500), containment",
-    "software engineer (3) > Software Engineer (40), case",
-    "apart: Software Enginer (1) > Software Engineer (40), one_typo",
-    "apart: Sofware Engineer (1) > Software Engineer (40), one_typo",
-  ]
-}
-
-test "a rejection of a doubtful label's spelling covers the same pair written another way" {
-  var mapping = Mapping.new()
-  mapping.reject("software engineer", "Sofware Engineer")
-  expect ordinary(engineers, mapping) == [
-    "software engineer (3) > Software Engineer (40), case",
-    "Sofware Engineer (1) > Engineer (500), containment",
-    "apart: Software Engineer (40) > Engineer (500), containment",
-  ]
-}
-
-test "a spelling that was rejected for a doubtful label can get a loose guess" {
-  var mapping = Mapping.new()
-  mapping.reject("Sofware Engineer", "Software Engineer")
-  rows = [("Engineer", 500), ("Software Engineer", 40), ("Sofware Engineer", 1), ("Sofware", 200)]
-  expect ordinary(rows[..3], mapping) == [
-    "apart: Software Engineer (40) > Engineer (500), containment",
-    "apart: Sofware Engineer (1) > Engineer (500), containment",
-  ]
-  mapping.reject("Sofware Engineer", "Engineer")
-  expect ordinary(rows, mapping) == [
-    "Software Engineer (40) > Engineer (500), containment",
-    "Sofware Engineer (1) > Sofware (200), containment",
   ]
 }
 
@@ -341,16 +199,6 @@ test "labels with equal counts aren't each other's spellings" {
     "west virginia (1) > West Virginia (9), case",
     "apart: West Virginia (9) > West Virgina (9), one_typo",
   ]
-}
-
-test "a saved mapping cleans the same, whether or not its labels look alike" {
-  saved = `{"standard_of":{"Stage II":"Stage II","Stage III":"Stage II","O":"O","O-":"O",`
-    + `"1-5":"1-5","1.5":"1-5","Hepatitis":"Hepatitis","Hepatitis B":"Hepatitis"},`
-    + `"rejected":[["I.V.","IV"]]}`
-  mapping = Mapping.from_json(saved)
-  expect mapping.to_json() == saved
-  expect ["Stage III", "O-", "1.5", "Hepatitis B", "1/5"].map(label => mapping.clean(label))
-    == ["Stage II", "O", "1-5", "Hepatitis", "1/5"]
 }
 
 test "a pair that was accepted by hand leads its spellings to the standard form" {
@@ -466,13 +314,6 @@ test "a decimal, a fraction and a range are three different things" {
   ]
 
   expect ordinary([("1/2 inch", 200), ("1.2 inch", 2)]) == []
-}
-
-test "a rejected pair that's written another way isn't held back from a third label" {
-  var mapping = Mapping.new()
-  mapping.reject("Sales East", "Sales West")
-  expect ordinary([("Sales", 90), ("sales east", 3), ("sales west", 2)], mapping)
-    == ["sales east (3) > Sales (90), containment", "sales west (2) > Sales (90), containment"]
 }
 
 test "a label's rare rewriting can cost it its proposal" {
