@@ -1,6 +1,6 @@
 // Reviews labels that differ in a numeral, a lone letter, a minus sign or a number.
 
-import ./helpers/entries { ordinary }
+import ./helpers/entries { grouped, ordinary }
 
 test "a level in Roman numerals isn't a typo of another, and keeps its own spellings" {
   rows = [
@@ -96,4 +96,20 @@ test "a decimal, a fraction and a range are three different things" {
   ]
 
   expect ordinary([("1/2 inch", 200), ("1.2 inch", 2)]) == []
+}
+
+// The limits of these rules, which README.md gives.
+
+test "a group's leader can carry its members past the rule on numerals" {
+  rows = [("Stage II", 200), ("StageIII", 5), ("Stage III", 4)]
+  expect ordinary(rows) == ["apart: StageIII (5) > Stage III (4), punctuation"]
+  expect grouped(rows)
+    == ["9: StageIII (5) with Stage III (4)", "StageIII (9) > Stage II (200), one_typo"]
+}
+
+test "a close match or a group can differ in meaning" {
+  rows = [("BBB", 100), ("BBB-", 60), ("500 mg tablet", 100), ("500 mcg tablet", 2)]
+  dose: Text = "500 mcg tablet (2) > 500 mg tablet (100), one_typo"
+  expect ordinary(rows) == [dose, "apart: BBB- (60) > BBB (100), punctuation"]
+  expect grouped(rows) == ["160: BBB (100) with BBB- (60)", dose]
 }

@@ -1,6 +1,7 @@
 // Renames standard forms as a caller would, and then cleans and reviews batches.
 
 import labelfold { Batch, Conflict, Group, Mapping, Member, RenameError }
+import ./helpers/entries { expect_of_both, grouped, ordinary }
 
 fn accepting(merges: [(Str, Str)]) -> Mapping {
   var mapping = Mapping.new()
@@ -190,4 +191,70 @@ test "a retired name's rejection holds for both names, until each is withdrawn" 
 test "a refused rename's message says why" {
   expect "{RenameError.not_standard("a")}" == `"a" isn't a standard form`
   expect "{RenameError.already_standard("a")}" == `"a" is already another standard form`
+}
+
+// The limits of a rename, which README.md gives.
+
+test "a rejection stays under the old name, and is lost to the new one if I forget the old" {
+  var mapping = Mapping.new()
+  mapping.approve("Sales")
+  mapping.reject("Revenue Ops", "Sales")
+  mapping.rename("Sales", "Revenue")
+  rows = [("Revenue Ops", 2)]
+  expect_of_both(rows, mapping, [])
+
+  expect not mapping.withdraw_rejection("Revenue Ops", "Revenue")
+  expect mapping.keeps_apart("Revenue Ops", "Revenue")
+
+  mapping.forget("Sales")
+  expect_of_both(rows, mapping, ["Revenue Ops (2) > Revenue (0), containment"])
+}
+
+test "a new typo of the old name isn't matched, so it can go elsewhere" {
+  var mapping = Mapping.new()
+  mapping.approve("Personnel")
+  mapping.approve("Personal")
+  rows = [("Personel", 2)]
+  expect_of_both(rows, mapping, [
+    "tie: Personel (2) > Personal (0), one_typo or Personel (2) > Personnel (0), one_typo",
+  ])
+
+  mapping.rename("Personnel", "Human Resources")
+  expect_of_both(rows, mapping, ["Personel (2) > Personal (0), one_typo"])
+}
+
+test "a rejection can refuse the last step of a swap, until it's withdrawn" {
+  var mapping = accepting([("Top", "North"), ("Bottom", "South")])
+  mapping.reject("Top", "South")
+  mapping.rename("North", "Spare", retire: true)
+  mapping.rename("South", "North", retire: true)
+  expect mapping.rename("Spare", "South", retire: true) fails Conflict.already_rejected(
+    "Top",
+    "South",
+  )
+  expect mapping.clean("Top") == "Spare"
+
+  expect mapping.withdraw_rejection("Top", "South")
+  mapping.rename("Spare", "South", retire: true)
+  expect mapping.clean("Top") == "South" and mapping.clean("Bottom") == "North"
+}
+
+test "a rejection of a spelling that isn't in the mapping doesn't follow a rename" {
+  var mapping = Mapping.new()
+  mapping.approve("Production")
+  mapping.reject("Product", "production")
+  rows = [("Product", 2)]
+  expect_of_both(rows, mapping, [])
+
+  mapping.rename("Production", "Productions")
+  expect_of_both(rows, mapping, ["Product (2) > Productions (0), truncation"])
+}
+
+test "a retired name is drawn back by its old spellings" {
+  var mapping = accepting([("main office", "Main Office")])
+  mapping.rename("Main Office", "Leeds Office", retire: true)
+  rows = [("Main Office", 600)]
+  expect ordinary(rows, mapping)
+    == ["apart: Main Office (600) > Leeds Office (0), case via main office"]
+  expect grouped(rows, mapping) == ["600: Leeds Office (0) with Main Office (600)"]
 }
