@@ -1,6 +1,7 @@
 // Takes a grouped review, and accepts its groups as a caller would.
 
 import labelfold { Batch, Conflict, Group, Mapping, Member, NotInGroup }
+import ./helpers/steps { Step, take_step }
 
 fn sales() -> Batch {
   Batch.of([("Sales", 500), ("sales", 60), ("SALES", 20), ("Slaes", 2)])
@@ -100,17 +101,9 @@ test "a group follows the spelling to keep, if that has been folded since" {
 }
 
 type Name = a | b | c | d | e
-type Decision = accept(Name, Name) | reject(Name, Name)
+type Decision = Step<Name> where it is :accept(_, _) | :reject(_, _)
 type Decisions = List<Decision> where it.size <= 32
 type Names = List<Name> where it.size <= 12
-
-// Many generated decisions contradict an earlier one, and those are just left out.
-fn decide(edit mapping: Mapping, decision: Decision) {
-  match decision {
-    :accept(first, second) => mapping.accept(first.name, second.name) catch _ {}
-    :reject(first, second) => mapping.reject(first.name, second.name) catch _ {}
-  }
-}
 
 fn expect_same_as_each_in_turn(mapping: Mapping, group: Group, keep: Str) {
   var together = copy mapping, in_turn = copy mapping
@@ -140,7 +133,7 @@ test "accepting any group is accepting each label in turn, or nothing" (
   group = Group { leader: leader.name, leader_count: 1, members, total: 1 + members.size }
   var mapping = Mapping.new()
   for decision in decisions {
-    decide(edit mapping, decision)
+    _ = take_step(edit mapping, decision, name => name.name)
     for keep in group.labels() { expect_same_as_each_in_turn(mapping, group, keep) }
   }
 }

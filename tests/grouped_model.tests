@@ -3,6 +3,7 @@
 
 import labelfold { Batch, Group, GroupedReview, Mapping, Member, Options }
 import random
+import ./helpers/steps { Step, take_step }
 
 // With equal rows, the labels rank in this order. Those of one family differ only in case or
 // punctuation, and look like the same other labels.
@@ -42,25 +43,8 @@ const counts: List<Int?> = [none, 0, 1, 2, 3, 8, 30]
 type Pick = Int where 0 <= it < 7
 type Picks = [Pick; 12]
 
-type Step =
-  | approve(Name)
-  | accept(Name, Name)
-  | reject(Name, Name)
-  | rename(Name, Name, Bool)
-  | forget(Name)
-
-type Steps = List<Step> where it.size <= 48
-
-// Many generated steps contradict an earlier one, and those are just left out.
-fn take_step(edit mapping: Mapping, step: Step) {
-  match step {
-    :approve(name) => mapping.approve(name.label) catch _ {}
-    :accept(a, b) => mapping.accept(a.label, b.label) catch _ {}
-    :reject(a, b) => mapping.reject(a.label, b.label) catch _ {}
-    :rename(from, to, retire) => mapping.rename(from.label, to.label, retire) catch _ {}
-    :forget(name) => mapping.forget(name.label)
-  }
-}
+type Decision = Step<Name> where it is not (:withdraw(_, _) | :save_and_load)
+type Decisions = List<Decision> where it.size <= 48
 
 type Model { mapping: Mapping, cleaned: Batch }
 
@@ -172,21 +156,21 @@ fn expect_agreement(mapping: Mapping, picks: Picks, edit rng: random.Rng) {
 }
 
 test "a grouped review agrees with the model after every step" (
-  steps: Steps,
+  steps: Decisions,
   picks: Picks,
   seed: u64,
 ) {
   var mapping = Mapping.new(), rng = random.new(seed)
   expect_agreement(mapping, picks, edit rng)
   for step in steps {
-    take_step(edit mapping, step)
+    _ = take_step(edit mapping, step, name => name.label)
     expect_agreement(mapping, picks, edit rng)
   }
 }
 
 // Long histories leave few labels that can be members.
 test "a grouped review agrees with the model, whichever pair is rejected" (
-  step: Step,
+  step: Decision,
   picks: Picks,
   seed: u64,
 ) {
@@ -195,7 +179,7 @@ test "a grouped review agrees with the model, whichever pair is rejected" (
     for second in Name.all[Int(first) + 1..] {
       var mapping = Mapping.new()
       mapping.reject(first.label, second.label)
-      take_step(edit mapping, step)
+      _ = take_step(edit mapping, step, name => name.label)
       expect_agreement(mapping, picks, edit rng)
     }
   }

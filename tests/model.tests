@@ -2,6 +2,7 @@
 // model calls nothing of the package's: how alike its few labels are is written out by hand.
 
 import labelfold { Batch, Mapping, Merge, Options }
+import ./helpers/steps { Step, take_step }
 
 // Labels of one family differ only in formatting.
 table Name   | label: Str | family: Int {
@@ -37,15 +38,6 @@ const counts = [0, 1, 2, 3, 4, 6, 8, 9, 30]
 type Pick = Int where 0 <= it < 9
 type Picks = [Pick; 10]
 
-type Step =
-  | approve(Name)
-  | accept(Name, Name)
-  | reject(Name, Name)
-  | rename(Name, Name, Bool)
-  | forget(Name)
-  | withdraw(Name, Name)
-  | save_and_load
-
 type Model { standard_of: [Name?; 10] = [none; 10], rejected: List<(Name, Name)> = [] }
 
 fn Model.clean(self, name: Name) -> Name { @standard_of[Int(name)] else name }
@@ -53,7 +45,7 @@ fn Model.clean(self, name: Name) -> Name { @standard_of[Int(name)] else name }
 fn Model.knows(self, name: Name) -> Bool { @standard_of[Int(name)] is not none }
 
 // Returns the model after a step, or none if the step has to be refused.
-fn Model.after(self, step: Step) -> Model? {
+fn Model.after(self, step: Step<Name>) -> Model? {
   var next = copy self
   match step {
     :approve(name) => {
@@ -245,24 +237,6 @@ fn Sheet.proposals(self) -> Targets {
   proposed
 }
 
-fn take_step(edit mapping: Mapping, step: Step) -> Bool {
-  {
-    match step {
-      :approve(name) => mapping.approve(name.label)
-      :accept(a, b) => mapping.accept(a.label, b.label)
-      :reject(a, b) => mapping.reject(a.label, b.label)
-      :rename(from, to, retire) => mapping.rename(from.label, to.label, retire)
-      :forget(name) => mapping.forget(name.label)
-      :withdraw(a, b) => _ = mapping.withdraw_rejection(a.label, b.label)
-      :save_and_load => mapping = Mapping.from_json(mapping.to_json())
-    }
-  } catch labelfold.Conflict(_) | labelfold.RenameError(_) {
-    return false
-  }
-
-  true
-}
-
 fn standards_for(name: Name, merges: [Merge]) -> List<Text> {
   merges.filter(merge => merge.variant == name.label).map(merge => merge.standard).sorted()
 }
@@ -319,18 +293,18 @@ fn expect_agreement(mapping: Mapping, model: Model, picks: Picks) {
   }
 }
 
-fn expect_agreement_throughout(steps: [Step], picks: Picks) {
+fn expect_agreement_throughout(steps: [Step<Name>], picks: Picks) {
   var mapping = Mapping.new(), model = Model {}
   expect_agreement(mapping, model, picks)
   for step in steps {
     next = model.after(step)
-    expect take_step(edit mapping, step) == (next is not none)
+    expect take_step(edit mapping, step, name => name.label) == (next is not none)
     if next is some(changed) { model = changed }
     expect_agreement(mapping, model, picks)
   }
 }
 
-test "the package agrees with the model after every step" (steps: List<Step>, picks: Picks) {
+test "the package agrees with the model after every step" (steps: List<Step<Name>>, picks: Picks) {
   set_time_limit(120s)
   expect_agreement_throughout(steps, picks)
 }
@@ -356,7 +330,7 @@ test "the package agrees with the model on every rename of a value with a reject
   for named in [variant, standard] {
     for name in Name.all {
       for retire in [false, true] {
-        steps: List<Step> = [
+        steps: List<Step<Name>> = [
           :accept(variant, standard),
           :reject(rival, named),
           :rename(standard, name, retire),
@@ -385,7 +359,7 @@ test "rejecting whatever is offered never brings the same merge back" (picks: Pi
 
 // Few generated histories have two rejections that bear on each other.
 test "the package agrees with the model when a rejected label has spellings that are kept apart" (
-  step: Step,
+  step: Step<Name>,
   rival: Name,
   picks: Picks,
 ) {
