@@ -1,4 +1,5 @@
 import random
+import /test/helpers/made_up
 import ./likeness
 
 fn expect_no_miss(first: Str, second: Str) {
@@ -63,15 +64,7 @@ fn splice(text: Str, pick: u8, removed: Int, added: Str) -> Text {
 expect not Sketch.of(Keys.of("Marketing")).may_resemble(Sketch.of(Keys.of("Human Resources")))
 
 fn made_up_words(count: Int, edit rng: random.Rng) -> List<Text> {
-  List.filled_by(count, _ => {
-    var word = ""
-    for _ in 0..3 {
-      word.push("bdfgklmnprstvz"[rng.below(14)])
-      word.push("aeiou"[rng.below(5)])
-    }
-
-    word
-  })
+  List.filled_by(count, _ => made_up.syllables(edit rng))
 }
 
 type SharedCount = Int where 0 <= it <= 3

@@ -3,14 +3,8 @@
 
 import labelfold { Batch, Mapping }
 import random
-
-const letters = "eeeeaaaiiooutttnnssrrllcdmphgbfykvw"
-
-pub fn made_up_word(edit rng: random.Rng) -> Text {
-  var word = ""
-  for _ in 0..4 + rng.below(7) { word.push(letters[rng.below(letters.size)]) }
-  word
-}
+import ./helpers/checks { check }
+import ./helpers/made_up
 
 fn mistype(label: Str, edit rng: random.Rng) -> Text {
   at = rng.below(label.size)
@@ -19,13 +13,13 @@ fn mistype(label: Str, edit rng: random.Rng) -> Text {
     1 => "{label[..at]}-{label[at..]}"
     2 => label[..at] + label[at + 1..]
     3 => label[..max(at, 3)]
-    else => "{label} {made_up_word(edit rng)}"
+    else => "{label} {made_up.word(edit rng)}"
   }
 }
 
 fn made_up_column(standard_count: Int) -> Batch {
   var rng = random.new(1), batch = Batch.new()
-  vocabulary = List.filled_by(standard_count / 2, _ => made_up_word(edit rng))
+  vocabulary = List.filled_by(standard_count / 2, _ => made_up.word(edit rng))
   for _ in 0..standard_count {
     words = List.filled_by(1 + rng.below(3), _ => vocabulary[rng.below(vocabulary.size)])
     label = words.join(" ")
@@ -34,10 +28,6 @@ fn made_up_column(standard_count: Int) -> Batch {
   }
 
   batch
-}
-
-pub fn check(holds: Bool, rule: Str) {
-  if not holds { panic("broken: {rule}") }
 }
 
 fn review_large_column() {
@@ -70,7 +60,7 @@ fn review_large_column() {
 fn review_doubtful_titles() {
   var rng = random.new(2), batch = Batch.of([("Engineer", 1_000)]), title_of = Map<Text, Text>()
   for _ in 0..30_000 {
-    title = "{made_up_word(edit rng)} {made_up_word(edit rng)} Engineer"
+    title = "{made_up.word(edit rng)} {made_up.word(edit rng)} Engineer"
     batch.add(title, 10 + rng.below(40))
     title_of[title] = "Engineer"
     for spelling in [title.upper_ascii(), "{title}r"] {

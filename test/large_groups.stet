@@ -3,7 +3,8 @@
 
 import labelfold { Batch, Mapping }
 import random
-import ./large_column { check, made_up_word }
+import ./helpers/checks { check }
+import ./helpers/made_up
 
 // Reviews a batch both ways, and accepts all that the grouped review offers. Returns how long the
 // ordinary and the grouped review took.
@@ -30,14 +31,14 @@ fn settle_in_groups(name: Str, batch: Batch, group_count: Int) -> (Duration, Dur
 fn group_job_titles() {
   var rng = random.new(3), batch = Batch.new()
   for _ in 0..2_000 {
-    title = "{made_up_word(edit rng)} {made_up_word(edit rng)}"
+    title = "{made_up.word(edit rng)} {made_up.word(edit rng)}"
     batch.add(title, 500)
     batch.add(title.upper_ascii(), 60)
-    for _ in 0..4 { batch.add("{title} {made_up_word(edit rng)}") }
+    for _ in 0..4 { batch.add("{title} {made_up.word(edit rng)}") }
   }
 
   while batch.counts.size < 200_000 {
-    batch.add("{made_up_word(edit rng)} {made_up_word(edit rng)} {made_up_word(edit rng)}")
+    batch.add("{made_up.word(edit rng)} {made_up.word(edit rng)} {made_up.word(edit rng)}")
   }
 
   (ordinary, grouped) = settle_in_groups("job titles", batch, 2_000)

@@ -2,7 +2,7 @@
 
 import json
 import labelfold { Mapping }
-import ./large_column { check }
+import ./helpers/checks { check }
 
 // There are 5,000 values with 40 labels each, and every rejection names "value 0".
 fn large_mapping() -> Mapping {

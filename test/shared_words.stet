@@ -3,23 +3,18 @@
 
 import labelfold { Batch, Mapping }
 import random
-import ./large_column { check }
+import ./helpers/checks { check }
+import ./helpers/made_up
 
-fn made_up_word(edit rng: random.Rng) -> Text {
-  consonants = "bdfgklmnprstvz"
-  var word = ""
-  for _ in 0..3 {
-    word.push(consonants[rng.below(consonants.size)])
-    word.push("aeiou"[rng.below(5)])
-  }
-
+fn capitalized_word(edit rng: random.Rng) -> Text {
+  word = made_up.syllables(edit rng)
   word[..1].upper_ascii() + word[1..]
 }
 
 // The names are like "Bakodu Temasa". The last is a typo of the first, and no others look alike.
 fn made_up_names() -> List<Text> {
   var rng = random.new(5)
-  names = List.filled_by(7_999, _ => "{made_up_word(edit rng)} {made_up_word(edit rng)}")
+  names = List.filled_by(7_999, _ => "{capitalized_word(edit rng)} {capitalized_word(edit rng)}")
   names + ["{names[0]}s"]
 }
 
