@@ -57,8 +57,8 @@ pub fn propose(mapping: Mapping, batch: Batch, options: Options = Options {}) ->
     promises.ties_are_left_to_the_user(result, column)
   }
 
-  claim promises.makes_no_needless_guess(result, column) by {
-    promises.no_guess_is_needless(result, column)
+  claim promises.lets_doubtful_labels_keep_their_spellings(result, column) by {
+    promises.doubtful_labels_keep_their_spellings(result, column)
   }
 
   claim promises.lets_lookalikes_keep_their_spellings(result, column) by {

@@ -2,7 +2,7 @@
 
 import ./batch { Batch }
 import ./groups { Group }
-import ./keys { fits }
+import ./keys { has_real_size }
 import ./mapping { Mapping }
 import ./review { Review }
 import ./rules
@@ -13,11 +13,16 @@ import ./likeness { Difference }
 // folded into it, and no rejection stops that match.
 pub spec fn is_fit(mapping: Mapping, label: Str, leader: Str) -> Bool {
   opaque
-  is_open_match(mapping, label, leader, :case)
-    or is_open_match(mapping, label, leader, :punctuation)
+  is_unstopped_match(mapping, label, leader, :case)
+    or is_unstopped_match(mapping, label, leader, :punctuation)
 }
 
-spec fn is_open_match(mapping: Mapping, label: Str, leader: Str, difference: Difference) -> Bool {
+spec fn is_unstopped_match(
+  mapping: Mapping,
+  label: Str,
+  leader: Str,
+  difference: Difference,
+) -> Bool {
   rules.looks_like(mapping, label, leader, difference)
     and not rules.is_rejected(mapping, label, leader, difference)
 }

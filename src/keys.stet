@@ -190,16 +190,16 @@ fn role_of(char: Char) -> Role {
   }
 }
 
-// Every real text fits, but a proof's may be longer. The package's own proofs would pass without
+// A proof's text may be longer than any real one. The package's own proofs would pass without
 // testing for this, and those of a program that relies on its claims wouldn't.
-pub spec fn fits(text: Str) -> Bool { text.size <= Size.max_items() }
+pub spec fn has_real_size(text: Str) -> Bool { text.size <= Size.max_items() }
 
 // A label's keys, for claims. To a proof, this is none if making them would run out of memory.
 pub fn keys_of(label: Str) -> Keys? { Keys.of(label) }
 
 pub spec fn Keys.are_of(self, label: Str) -> Bool {
   opaque
-  fits(label) and keys_of(label) == self
+  has_real_size(label) and keys_of(label) == self
 }
 
 pub spec fn characters_in(words: [Text]) -> [Char] {
@@ -211,7 +211,7 @@ pub spec fn characters_in(words: [Text]) -> [Char] {
 }
 
 pub spec fn characters_of(word: Str) -> [Char] {
-  if fits(word) { word.chars.remaining() } else { [] }
+  if has_real_size(word) { word.chars.remaining() } else { [] }
 }
 
 pub proof fn characters_lie_around_a_word(words: [Text], at: Int) {
@@ -254,7 +254,7 @@ pub spec fn is_shortening(shorter: [Text], longer: [Text]) -> Bool {
 }
 
 pub proof fn shortening_keeps_the_initial(shorter: [Text], longer: [Text]) {
-  require is_shortening(shorter, longer), every word in longer { fits(word) }
+  require is_shortening(shorter, longer), every word in longer { has_real_size(word) }
   require every word in shorter { word.size > 0 }
   claim shorter.size == 0 or characters_in(shorter).first() == characters_in(longer).first()
 

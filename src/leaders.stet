@@ -83,12 +83,10 @@ fn has_both_cases(label: Str) -> Bool {
 
 // The leaders so far, and the variants that were folded into them. There may be as many as there
 // are labels, too many to try each one.
-type Leaders { spellings: List<Label> = [], by_outline: Map<Outline, List<Size>> = Map() }
-  claim every at, spelling in @spellings {
-    filed_under(@by_outline, Outline.of(spelling.keys)).has(at)
-  }
+type Leaders { labels: List<Label> = [], by_outline: Map<Outline, List<Size>> = Map() }
+  claim every at, label in @labels { filed_under(@by_outline, Outline.of(label.keys)).has(at) }
   claim every outline: Outline {
-    every at in filed_under(@by_outline, outline) { at < @spellings.size }
+    every at in filed_under(@by_outline, outline) { at < @labels.size }
   }
 
 // What labels that differ only in case or punctuation have in common.
@@ -109,13 +107,13 @@ fn Leaders.of(mapping: Mapping, batch: Batch) -> Leaders {
   leaders
 }
 
-fn Leaders.add(edit self, take spelling: Label) {
+fn Leaders.add(edit self, take label: Label) {
   claim every text: Text {
-    @has(text) == ((old self).has(text) or text == (old spelling).text)
+    @has(text) == ((old self).has(text) or text == (old label).text)
   }
 
-  @by_outline.get_or_insert(Outline.of(spelling.keys), []).push(@spellings.size)
-  @spellings.push(spelling)
+  @by_outline.get_or_insert(Outline.of(label.keys), []).push(@labels.size)
+  @labels.push(label)
 }
 
 // Returns the leaders that a label fits.
@@ -159,8 +157,7 @@ fn Leaders.fitted_by(self, label: Label, mapping: Mapping, rejections: Rejection
   fitted
 }
 
-// Returns the spellings that differ from a label only in case or punctuation, each with which it
-// is.
+// Returns those that differ from a label only in case or punctuation, each with its difference.
 fn Leaders.written_like(self, label: Label) -> List<(Text, Difference)> {
   claim every text: Text {
     every difference: Difference {
@@ -169,16 +166,15 @@ fn Leaders.written_like(self, label: Label) -> List<(Text, Difference)> {
     }
   }
 
-  prove every spelling in @spellings {
-    rules.difference_between(label.text, spelling.text)
-      == likeness.difference(label.keys, spelling.keys)
+  prove every other in @labels {
+    rules.difference_between(label.text, other.text) == likeness.difference(label.keys, other.keys)
   } by {
-    rules.keys_give_the_difference(label.text, label.keys, spelling.text, spelling.keys)
+    rules.keys_give_the_difference(label.text, label.keys, other.text, other.keys)
   }
 
-  prove every spelling in @spellings {
-    if rules.difference_between(label.text, spelling.text) is some(:case | :punctuation) {
-      Outline.of(label.keys) == Outline.of(spelling.keys)
+  prove every other in @labels {
+    if rules.difference_between(label.text, other.text) is some(:case | :punctuation) {
+      Outline.of(label.keys) == Outline.of(other.keys)
     }
   }
 
@@ -188,15 +184,15 @@ fn Leaders.written_like(self, label: Label) -> List<(Text, Difference)> {
     invariant every each in alike { @has(each.0) and is_written_like(label.text, each.0, each.1) }
     invariant every earlier in indexes[..at] {
       every difference: Difference {
-        if is_written_like(label.text, @spellings[earlier].text, difference) {
-          alike.has((@spellings[earlier].text, difference))
+        if is_written_like(label.text, @labels[earlier].text, difference) {
+          alike.has((@labels[earlier].text, difference))
         }
       }
     }
 
-    spelling = @spellings[index]
-    difference = likeness.difference(label.keys, spelling.keys) else continue
-    if difference is :case | :punctuation { alike.push((spelling.text, difference)) }
+    other = @labels[index]
+    difference = likeness.difference(label.keys, other.keys) else continue
+    if difference is :case | :punctuation { alike.push((other.text, difference)) }
   }
 
   alike
@@ -222,7 +218,7 @@ pub spec fn are_sound(leader_of: Map<Text, Text>, mapping: Mapping) -> Bool {
 }
 
 spec fn Leaders.has(self, text: Str) -> Bool {
-  any spelling in @spellings { spelling.text == text }
+  any other in @labels { other.text == text }
 }
 
 spec fn Leaders.is_fitted(self, leader: Str, label: Str, mapping: Mapping) -> Bool {

@@ -4,7 +4,7 @@ import json { Json }
 import ./batch { Batch, Count }
 import ./group_rules
 import ./groups { Group }
-import ./keys { fits }
+import ./keys { has_real_size }
 
 pub type Mapping {
   // Each familiar label leads to its standard form, and a standard form leads to itself.
@@ -362,21 +362,21 @@ fn Mapping.first_conflict(self, variants: [Text], standard: Str) -> Conflict? {
 
 // Whether a label would be one with `standard`, once these variants were folded into that.
 pub spec fn Mapping.joins(self, label: Str, variants: [Text], standard: Str) -> Bool {
-  fits(label)
-    and fits(standard)
+  has_real_size(label)
+    and has_real_size(standard)
     and (@clean(label) == @clean(standard) or variants.has(@clean(label)))
 }
 
 // No merge is reversed, no variant gets a second meaning, and no rejected pair is joined.
 pub spec fn Mapping.can_fold(self, variants: [Text], standard: Str) -> Bool {
-  fits(standard)
+  has_real_size(standard)
     and (every at, variant in variants { @is_free(variant, variants[..at], standard) })
     and not @joins_rejected(variants, standard)
 }
 
 spec fn Mapping.is_free(self, variant: Str, earlier: [Text], standard: Str) -> Bool {
-  fits(variant)
-    and fits(standard)
+  has_real_size(variant)
+    and has_real_size(standard)
     and variant != @clean(standard)
     and (@clean(variant) == variant or @joins(variant, earlier, standard))
 }
@@ -389,7 +389,7 @@ spec fn Mapping.joins_rejected(self, variants: [Text], standard: Str) -> Bool {
 
 // These variants and their own have moved to `standard`, and nothing else has changed.
 pub spec fn Mapping.is_folding_of(self, before: Mapping, variants: [Text], standard: Str) -> Bool {
-  fits(standard) and identical(@rejected, before.rejected) and every label: Text {
+  has_real_size(standard) and identical(@rejected, before.rejected) and every label: Text {
     @clean(label)
         == before.clean(if before.joins(label, variants, standard) { standard } else { label })
       and @is_familiar(label)

@@ -65,7 +65,7 @@ pub spec fn stops_no_other_match(review: Review, column: Column) -> Bool {
   every label: Text {
     every other: Text {
       every difference: Difference {
-        if is_open_match(label, other, difference, column) {
+        if matches_a_chosen_form(label, other, difference, column) {
           is_listed_within(difference, label, review)
         }
       }
@@ -73,7 +73,12 @@ pub spec fn stops_no_other_match(review: Review, column: Column) -> Bool {
   }
 }
 
-spec fn is_open_match(label: Str, other: Str, difference: Difference, column: Column) -> Bool {
+spec fn matches_a_chosen_form(
+  label: Str,
+  other: Str,
+  difference: Difference,
+  column: Column,
+) -> Bool {
   column.is_unfamiliar(label)
     and column.is_familiar(other)
     and column.mapping.clean(other) == other
@@ -96,24 +101,24 @@ pub proof fn no_other_match_is_stopped(review: Review, column: Column) {
   prove every label: Text {
     every other: Text {
       every difference: Difference {
-        if is_open_match(label, other, difference, column) {
+        if matches_a_chosen_form(label, other, difference, column) {
           is_listed_within(difference, label, review)
         }
       }
     }
   } by {
-    an_open_match_is_weighed(review, label, other, difference, column)
+    a_chosen_form_is_weighed(review, label, other, difference, column)
   }
 }
 
-proof fn an_open_match_is_weighed(
+proof fn a_chosen_form_is_weighed(
   review: Review,
   label: Str,
   other: Str,
   difference: Difference,
   column: Column,
 ) {
-  require column.is_answered_by(review), is_open_match(label, other, difference, column)
+  require column.is_answered_by(review), matches_a_chosen_form(label, other, difference, column)
   claim is_listed_within(difference, label, review)
 
   prove column.is_match(label, other, difference)
@@ -129,18 +134,16 @@ proof fn an_open_match_is_weighed(
 pub spec fn leaves_ties_to_the_user(review: Review, column: Column) -> Bool {
   every first: Merge {
     every second: Merge {
-      if first.variant == second.variant
-          and first.standard != second.standard
-          and is_closest(first, column)
-          and is_closest(second, column) {
-        is_left_open(review, first, second, column)
-      }
+      if are_tied(first, second, column) { is_left_open(review, first, second, column) }
     }
   }
 }
 
-spec fn is_closest(merge: Merge, column: Column) -> Bool {
-  column.is_closest(merge.variant, merge.standard, merge.difference)
+spec fn are_tied(first: Merge, second: Merge, column: Column) -> Bool {
+  first.variant == second.variant
+    and first.standard != second.standard
+    and column.is_closest_match(first.variant, first.standard, first.difference)
+    and column.is_closest_match(second.variant, second.standard, second.difference)
 }
 
 spec fn is_left_open(review: Review, first: Merge, second: Merge, column: Column) -> Bool {
@@ -158,12 +161,7 @@ pub proof fn ties_are_left_to_the_user(review: Review, column: Column) {
 
   prove every first: Merge {
     every second: Merge {
-      if first.variant == second.variant
-          and first.standard != second.standard
-          and is_closest(first, column)
-          and is_closest(second, column) {
-        is_left_open(review, first, second, column)
-      }
+      if are_tied(first, second, column) { is_left_open(review, first, second, column) }
     }
   } by {
     a_tie_is_left_open(review, first, second, column)
@@ -171,10 +169,7 @@ pub proof fn ties_are_left_to_the_user(review: Review, column: Column) {
 }
 
 proof fn a_tie_is_left_open(review: Review, first: Merge, second: Merge, column: Column) {
-  require column.is_answered_by(review),
-    first.variant == second.variant,
-    first.standard != second.standard
-  require is_closest(first, column), is_closest(second, column)
+  require column.is_answered_by(review), are_tied(first, second, column)
   claim is_left_open(review, first, second, column)
 
   label = first.variant
@@ -190,7 +185,7 @@ proof fn a_tie_is_left_open(review: Review, first: Merge, second: Merge, column:
 
 // Rule 8. If a doubtful label with more rows is a close match for a label, that label is never
 // proposed for another that's no closer. So it's never proposed on a loose guess.
-pub spec fn makes_no_needless_guess(review: Review, column: Column) -> Bool {
+pub spec fn lets_doubtful_labels_keep_their_spellings(review: Review, column: Column) -> Bool {
   every merge in review.proposals {
     every other: Text {
       if column.role(other) == :doubtful { not takes_a_spelling_from(other, merge, column) }
@@ -211,9 +206,9 @@ spec fn takes_a_spelling_from(other: Str, merge: Merge, column: Column) -> Bool 
     }
 }
 
-pub proof fn no_guess_is_needless(review: Review, column: Column) {
+pub proof fn doubtful_labels_keep_their_spellings(review: Review, column: Column) {
   require column.is_answered_by(review)
-  claim makes_no_needless_guess(review, column)
+  claim lets_doubtful_labels_keep_their_spellings(review, column)
 
   prove every merge in review.proposals {
     every other: Text {
@@ -299,9 +294,9 @@ pub spec fn keeps_meanings_apart(review: Review, mapping: Mapping) -> Bool {
   every merge: Merge {
     if is_offered(merge, review) {
       is_safe(merge.variant, merge.standard, merge.difference)
-        or (merge.difference.is_formatting() and any alias: Text {
-          rules.is_folded_into(mapping, alias, merge.standard)
-            and is_safe(merge.variant, alias, merge.difference)
+        or (merge.difference.is_formatting() and any accepted: Text {
+          rules.is_folded_into(mapping, accepted, merge.standard)
+            and is_safe(merge.variant, accepted, merge.difference)
         })
     }
   }

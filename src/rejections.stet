@@ -1,6 +1,6 @@
 // An index of a mapping's rejections, for the many lookups of one review.
 
-import ./keys { fits }
+import ./keys { has_real_size }
 import ./label { Label }
 import ./likeness { Difference }
 import ./mapping { Mapping }
@@ -155,7 +155,7 @@ proof fn clean_pairs_are_kept_apart(
   other: Str,
   mapping: Mapping,
 ) {
-  require rejections.is_index_of(mapping), fits(label), fits(other)
+  require rejections.is_index_of(mapping), has_real_size(label), has_real_size(other)
   claim rules.are_kept_apart(mapping, label, other)
     == rejections.pairs.has((mapping.clean(label), mapping.clean(other)))
 }

@@ -163,7 +163,7 @@ fn assign_roles(
     proof merges_give_the_role(labels[..at], label, merges, column)
     if merges.any(merge => is_rare_enough(merge, mapping, options)) {
       // Unless it's just another label's spelling, it may be a real value that has its own.
-      if not is_spelling(merges, mapping, options) { standards.add_doubtful(label) }
+      if not is_plain_variant(merges, mapping, options) { standards.add_doubtful(label) }
       variants.push(label)
     } else {
       choices = closest(merges)
@@ -232,7 +232,7 @@ fn judge(merges: [Merge], mapping: Mapping, options: Options) -> Verdict {
 }
 
 fn is_rare_enough(merge: Merge, mapping: Mapping, options: Options) -> Bool {
-  claim result == is_rare(merge, mapping, options)
+  claim result == may_fold_by_its_counts(merge, mapping, options)
 
   // A standard form that the user chose counts as popular, even in a batch that hardly has it.
   weight = if mapping.is_familiar(merge.standard) {
@@ -246,8 +246,8 @@ fn is_rare_enough(merge: Merge, mapping: Mapping, options: Options) -> Bool {
 
 // Whether one of a label's closest upward merges is only a change of case, or is close and could be
 // made. A farther one doesn't count, since the label is never proposed for that.
-fn is_spelling(merges: [Merge], mapping: Mapping, options: Options) -> Bool {
-  claim result == has_spelling_merge(merges, mapping, options)
+fn is_plain_variant(merges: [Merge], mapping: Mapping, options: Options) -> Bool {
+  claim result == show_a_plain_variant(merges, mapping, options)
 
   closest(merges.filter(merge => is_upward(merge, mapping))).any(merge => {
     merge.difference == :case
@@ -268,7 +268,7 @@ fn is_into_own_spelling(merge: Merge, mapping: Mapping) -> Bool {
 }
 
 fn closest(merges: [Merge]) -> List<Merge> {
-  claim every merge: Merge { result.has(merge) == is_closest(merge, merges) }
+  claim every merge: Merge { result.has(merge) == is_closest_among(merge, merges) }
   claim result.is_empty() == merges.is_empty()
   claim if merges.all_distinct(merge => merge.standard) {
     result.all_distinct(merge => merge.standard)
@@ -321,32 +321,34 @@ fn Review.hold_back(edit self, variants: Set<Text>) {
 spec fn is_verdict(verdict: Verdict, merges: [Merge], mapping: Mapping, options: Options) -> Bool {
   match verdict {
     :unmatched => merges.is_empty()
-    :proposed(merge) => is_sole_closest(merge, merges) and is_rare(merge, mapping, options)
-    :apart(merge) => is_sole_closest(merge, merges) and not is_rare(merge, mapping, options)
+    :proposed(merge) =>
+      is_sole_closest_among(merge, merges) and may_fold_by_its_counts(merge, mapping, options)
+    :apart(merge) =>
+      is_sole_closest_among(merge, merges) and not may_fold_by_its_counts(merge, mapping, options)
     :tied(choices) => choices.size >= 2
-      and (every merge: Merge { choices.has(merge) == is_closest(merge, merges) })
+      and (every merge: Merge { choices.has(merge) == is_closest_among(merge, merges) })
       and if merges.all_distinct(merge => merge.standard) {
         choices.all_distinct(merge => merge.standard)
       }
   }
 }
 
-spec fn is_closest(merge: Merge, merges: [Merge]) -> Bool {
+spec fn is_closest_among(merge: Merge, merges: [Merge]) -> Bool {
   merges.has(merge)
     and every other in merges { merge.difference.distance <= other.difference.distance }
 }
 
-spec fn is_sole_closest(merge: Merge, merges: [Merge]) -> Bool {
+spec fn is_sole_closest_among(merge: Merge, merges: [Merge]) -> Bool {
   merges.has(merge) and every other in merges {
     other == merge or merge.difference.distance < other.difference.distance
   }
 }
 
-spec fn has_spelling_merge(merges: [Merge], mapping: Mapping, options: Options) -> Bool {
+spec fn show_a_plain_variant(merges: [Merge], mapping: Mapping, options: Options) -> Bool {
   any merge in merges {
     is_upward(merge, mapping)
       and (merge.difference == :case
-        or (merge.difference.is_close() and is_rare(merge, mapping, options)))
+        or (merge.difference.is_close() and may_fold_by_its_counts(merge, mapping, options)))
       and every other in merges {
         if is_upward(other, mapping) { merge.difference.distance <= other.difference.distance }
       }
@@ -360,7 +362,7 @@ spec fn is_clean(label: Label, mapping: Mapping, cleaned: Batch) -> Bool {
 // Every merge in a review is still open, and every proposal is of a rare label.
 pub spec fn Review.is_sound(self, mapping: Mapping, cleaned: Batch, options: Options) -> Bool {
   (every merge in @proposals {
-    is_open(merge, mapping, cleaned) and is_rare(merge, mapping, options)
+    is_open(merge, mapping, cleaned) and may_fold_by_its_counts(merge, mapping, options)
   })
     and (every merge in @lookalikes { is_open(merge, mapping, cleaned) })
     and every tie in @ties {
@@ -380,7 +382,7 @@ spec fn is_open(merge: Merge, mapping: Mapping, cleaned: Batch) -> Bool {
     }
 }
 
-spec fn is_rare(merge: Merge, mapping: Mapping, options: Options) -> Bool {
+spec fn may_fold_by_its_counts(merge: Merge, mapping: Mapping, options: Options) -> Bool {
   needed = merge.variant_count * options.min_ratio
   merge.variant_count < options.popular_count
     and (needed <= merge.standard_count

@@ -2,7 +2,7 @@
 // claims are written in these terms. Nothing here runs, or knows of the indexes that a review uses.
 
 import ./batch { Batch }
-import ./keys { Keys, fits }
+import ./keys { Keys, has_real_size }
 import ./likeness { Difference }
 import ./mapping { Mapping }
 import ./review { Options, Review, Tie }
@@ -11,7 +11,7 @@ import ./standards { Merge }
 // How two labels differ. This is taken from `likeness.difference`, whose judgment is only tested.
 pub spec fn difference_between(first: Str, second: Str) -> Difference? {
   opaque
-  if not (fits(first) and fits(second)) { return none }
+  if not (has_real_size(first) and has_real_size(second)) { return none }
   likeness.difference(try keys.keys_of(first), try keys.keys_of(second))
 }
 
@@ -80,14 +80,14 @@ pub spec fn reaches(mapping: Mapping, named: Str, spelling: Str, difference: Dif
 
 pub spec fn are_kept_apart(mapping: Mapping, label: Str, other: Str) -> Bool {
   opaque
-  fits(label) and fits(other) and mapping.keeps_apart(label, other)
+  has_real_size(label) and has_real_size(other) and mapping.keeps_apart(label, other)
 }
 
 // Whether `label` differs in this way from `other`, or rewrites a label that was folded into it.
 pub spec fn looks_like(mapping: Mapping, label: Str, other: Str, difference: Difference) -> Bool {
   difference_between(label, other) == difference
-    or (difference.is_formatting() and any alias: Text {
-      is_folded_into(mapping, alias, other) and difference_between(label, alias) == difference
+    or (difference.is_formatting() and any accepted: Text {
+      is_folded_into(mapping, accepted, other) and difference_between(label, accepted) == difference
     })
 }
 
@@ -103,21 +103,21 @@ pub spec fn Column.of(mapping: Mapping, batch: Batch, options: Options) -> Colum
 }
 
 pub spec fn Column.count(self, label: Str) -> Int {
-  if fits(label) { @cleaned.count(label) } else { 0 }
+  if has_real_size(label) { @cleaned.count(label) } else { 0 }
 }
 
 pub spec fn Column.is_familiar(self, label: Str) -> Bool {
-  fits(label) and @mapping.is_familiar(label)
+  has_real_size(label) and @mapping.is_familiar(label)
 }
 
 pub spec fn Column.is_unfamiliar(self, label: Str) -> Bool {
-  fits(label) and @cleaned.counts.has(label) and not @is_familiar(label)
+  has_real_size(label) and @cleaned.counts.has(label) and not @is_familiar(label)
 }
 
 pub spec fn Column.is_alike(self, label: Str, other: Str, difference: Difference) -> Bool {
   opaque
-  fits(label)
-    and fits(other)
+  has_real_size(label)
+    and has_real_size(other)
     and looks_like(@mapping, label, other, difference)
     and not is_rejected(@mapping, label, other, difference)
 }
@@ -148,19 +148,25 @@ pub spec type Role = standard | doubtful | variant
 pub spec fn Column.role(self, label: Str) -> Role {
   opaque
 
-  decreases (@rank(label), 2)
+  decreases (@depth(label), 2)
 
   if @is_familiar(label) {
     return if @mapping.clean(label) == label { :standard } else { :variant }
   }
 
   if @count(label) < 2 { return :variant }
-  if not @is_rare(label) { :standard } else if @is_spelling(label) { :variant } else { :doubtful }
+  if not @may_fold_into_a_match(label) {
+    :standard
+  } else if @is_plain_variant(label) {
+    :variant
+  } else {
+    :doubtful
+  }
 }
 
 // Whether an unfamiliar label is rare enough to fold into something that it looks like.
-pub spec fn Column.is_rare(self, label: Str) -> Bool {
-  decreases (@rank(label), 1)
+pub spec fn Column.may_fold_into_a_match(self, label: Str) -> Bool {
+  decreases (@depth(label), 1)
 
   any other: Text {
     any difference: Difference {
@@ -170,9 +176,9 @@ pub spec fn Column.is_rare(self, label: Str) -> Bool {
 }
 
 // Whether one of an unfamiliar label's closest matches above it differs only in case, or is close
-// and common enough to take it.
-pub spec fn Column.is_spelling(self, label: Str) -> Bool {
-  decreases (@rank(label), 1)
+// and common enough to take it. Such a label attracts nothing, unlike a doubtful one.
+pub spec fn Column.is_plain_variant(self, label: Str) -> Bool {
+  decreases (@depth(label), 1)
 
   any other: Text {
     any difference: Difference {
@@ -191,7 +197,7 @@ pub spec fn Column.is_spelling(self, label: Str) -> Bool {
 
 // Whether `other` is above an unfamiliar label, and counts as a standard form that looks like it.
 pub spec fn Column.is_match_above(self, label: Str, other: Str, difference: Difference) -> Bool {
-  decreases (@rank(label), 0)
+  decreases (@depth(label), 0)
 
   not @is_familiar(label)
     and @is_above(other, label)
@@ -200,7 +206,7 @@ pub spec fn Column.is_match_above(self, label: Str, other: Str, difference: Diff
 }
 
 // This is lower for a label that's above another.
-spec fn Column.rank(self, label: Str) -> Int {
+spec fn Column.depth(self, label: Str) -> Int {
   if @is_familiar(label) { 0 } else { Int.max_value() - @count(label) + 1 }
 }
 
@@ -258,7 +264,7 @@ pub spec fn Column.has_match(self, label: Str) -> Bool {
 }
 
 // No match of the label's is closer.
-pub spec fn Column.is_closest(self, label: Str, other: Str, difference: Difference) -> Bool {
+pub spec fn Column.is_closest_match(self, label: Str, other: Str, difference: Difference) -> Bool {
   @is_match(label, other, difference) and every rival: Text {
     every rival_difference: Difference {
       if @is_match(label, rival, rival_difference) {
@@ -271,7 +277,7 @@ pub spec fn Column.is_closest(self, label: Str, other: Str, difference: Differen
 // A merge that may be shown has the real counts, and is with one of its variant's closest matches.
 pub spec fn Column.is_choice(self, merge: Merge) -> Bool {
   opaque
-  @has_counts_of(merge) and @is_closest(merge.variant, merge.standard, merge.difference)
+  @has_counts_of(merge) and @is_closest_match(merge.variant, merge.standard, merge.difference)
 }
 
 // These merges are all of a label's closest matches, once each.
@@ -280,7 +286,7 @@ pub spec fn Column.are_choices(self, label: Str, merges: [Merge]) -> Bool {
     and (every merge in merges { merge.variant == label and @is_choice(merge) })
     and every other: Text {
       every difference: Difference {
-        if @is_closest(label, other, difference) {
+        if @is_closest_match(label, other, difference) {
           any merge in merges { merge.standard == other }
         }
       }

@@ -8,14 +8,14 @@ import ./keys { Keys }
 import ./likeness
 import ./typos
 
-pub type Sketch { spelling: Spelling, views: [View; view_count] }
+pub type Sketch { typo_bits: TypoBits, views: [View; view_count] }
 
 // Enough of a sketch to rule out most pairs, in little memory.
-pub type Glance { spelling: Spelling, view: View }
+pub type Glance { typo_bits: TypoBits, view: View }
 
 // What tells whether two labels may be a typo or two apart. Its bits are flipped, and not set, so
 // that whatever two labels share cancels out.
-type Spelling {
+type TypoBits {
   size: Size,
   // A bit for each character, on top of a hash of the figures, which have to be the same.
   characters: u64,
@@ -59,7 +59,7 @@ pub fn Sketch.of(keys: Keys) -> Sketch {
     }
   }
 
-  Sketch { spelling: Spelling.of(keys), views }
+  Sketch { typo_bits: TypoBits.of(keys), views }
 }
 
 // Returns a word's hash, and the bits of its prefixes, which are dealt out to the views in turn.
@@ -79,7 +79,7 @@ inline fn hash_with_prefixes(word: [u8], place: Size) -> (u64, [u64; view_count]
   (hash, bits)
 }
 
-fn Spelling.of(keys: Keys) -> Spelling {
+fn TypoBits.of(keys: Keys) -> TypoBits {
   claim result.sums_up(keys)
 
   var characters: u64 = 0, neighbors: u64 = 0, previous = edge
@@ -97,7 +97,7 @@ fn Spelling.of(keys: Keys) -> Spelling {
     previous = char
   }
 
-  Spelling {
+  TypoBits {
     size: keys.joined.size,
     characters: fingerprints.seed(keys.figures) ^ characters,
     neighbors: neighbors ^ pair_bit(previous, edge),
@@ -117,14 +117,14 @@ inline fn mixed(hash: u64, number: u64) -> u64 { (hash ^ number) *% 0x9e37_79b9_
 // Each angle reads another six of a hash's high bits.
 inline fn bit(hash: u64, angle: Angle = 0) -> u64 { u64(1) << ((hash >> (58 - 6 * angle)) % 64) }
 
-pub fn Sketch.glance(self) -> Glance { Glance { spelling: @spelling, view: @views[0] } }
+pub fn Sketch.glance(self) -> Glance { Glance { typo_bits: @typo_bits, view: @views[0] } }
 
 pub inline fn Glance.may_resemble(self, other: Glance) -> Bool {
-  @view.may_be_nested(other.view) or @spelling.may_be_mistyped(other.spelling)
+  @view.may_be_nested(other.view) or @typo_bits.may_be_mistyped(other.typo_bits)
 }
 
 pub fn Sketch.may_resemble(self, other: Sketch) -> Bool {
-  if @spelling.may_be_mistyped(other.spelling) { return true }
+  if @typo_bits.may_be_mistyped(other.typo_bits) { return true }
   for angle, view in @views {
     if not view.may_be_nested(other.views[angle]) { return false }
   }
@@ -134,7 +134,7 @@ pub fn Sketch.may_resemble(self, other: Sketch) -> Bool {
 
 // A typo takes away at most one character and adds at most one. It parts at most two pairs of
 // neighbors and makes at most two, even if it's a swap, since a pair's order doesn't count.
-inline fn Spelling.may_be_mistyped(self, other: Spelling) -> Bool {
+inline fn TypoBits.may_be_mistyped(self, other: TypoBits) -> Bool {
   most = if @size < likeness.letters_for_two_typos { 1 } else { 2 }
   (@neighbors ^ other.neighbors).count_ones() <= 4 * most
     and (@characters ^ other.characters).count_ones() <= 2 * most
@@ -153,10 +153,10 @@ inline fn are_nested(first: u64, second: u64) -> Bool {
 
 pub spec fn Sketch.sums_up(self, keys: Keys) -> Bool {
   opaque
-  @spelling.sums_up(keys) and every angle in 0..view_count { @views[angle].sums_up(keys, angle) }
+  @typo_bits.sums_up(keys) and every angle in 0..view_count { @views[angle].sums_up(keys, angle) }
 }
 
-spec fn Spelling.sums_up(self, keys: Keys) -> Bool {
+spec fn TypoBits.sums_up(self, keys: Keys) -> Bool {
   @size == keys.joined.size
     and @characters == (fingerprints.seed(keys.figures) ^ character_bits(keys.joined))
     and @neighbors == neighbor_bits(edge, keys.joined)
@@ -210,7 +210,7 @@ pub proof fn no_likeness_is_ruled_out(one: Sketch, first: Keys, other: Sketch, s
   claim one.glance().may_resemble(other.glance()) and one.may_resemble(other)
 
   if are_near(first, second) {
-    typos_get_past(one.spelling, first, other.spelling, second)
+    typos_get_past(one.typo_bits, first, other.typo_bits, second)
   } else {
     prove every angle in 0..view_count { one.views[angle].may_be_nested(other.views[angle]) } by {
       parts_get_past(one.views[angle], first, other.views[angle], second, angle)

@@ -29,7 +29,7 @@ proof fn a_proposal_goes_up_a_role(merge: Merge, column: Column) {
 
   // A close proposal would make its variant a spelling, and so not doubtful.
   prove if column.count(merge.variant) >= 2 and merge.difference.is_close() {
-    column.is_spelling(merge.variant)
+    column.is_plain_variant(merge.variant)
   }
 }
 

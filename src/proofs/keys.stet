@@ -3,7 +3,7 @@
 part of keys
 
 proof fn joining_keeps_characters(words: [Text]) {
-  require every word in words { fits(word) and is_utf8(word) }
+  require every word in words { has_real_size(word) and is_utf8(word) }
   claim is_utf8(words.join(""))
   claim codes(characters_in(words)) == utf8_chars(words.join(""))
 
@@ -15,7 +15,7 @@ proof fn joining_keeps_characters(words: [Text]) {
 }
 
 proof fn decoding(word: Str) {
-  require fits(word), is_utf8(word)
+  require has_real_size(word), is_utf8(word)
   claim codes(characters_of(word)) == utf8_chars(word)
 }
 
@@ -26,6 +26,6 @@ proof fn counts_add_up(words: [Text], char: Char) {
 }
 
 proof fn a_prefix_has_the_first_characters(prefix: Str, word: Str) {
-  require fits(word), word.starts_with(prefix), prefix.size > 0
+  require has_real_size(word), word.starts_with(prefix), prefix.size > 0
   claim characters_of(prefix).is_prefix_of(characters_of(word)) and characters_of(prefix).size > 0
 }

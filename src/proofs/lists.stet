@@ -12,9 +12,12 @@ proof fn a_standard_form_lists_its_closest(
 ) {
   require is_next(label, done, column), are_candidates(merges, done, label.text, column)
   require column.role(label.text) == :standard, are_lookalikes(lookalikes, done, column)
-  require every merge in merges { not is_rare(merge, column.mapping, column.options) }
+  require every merge in merges {
+    not may_fold_by_its_counts(merge, column.mapping, column.options)
+  }
+
   require choices.is_empty() == merges.is_empty(),
-    every merge in choices { is_closest(merge, merges) }
+    every merge in choices { is_closest_among(merge, merges) }
   claim are_lookalikes(lookalikes + choices, done + [label], column)
 
   closest_are_the_choices(label.text, merges, column)
@@ -77,13 +80,13 @@ proof fn candidates_give_the_matches(
   } by {
     if candidates.first_where(merge => merge.standard == other) is some(merge) {
       if not column.mapping.is_familiar(other) {
-        a_new_label_has_no_aliases(label.text, other, difference, merge.difference, column)
+        a_new_label_is_alike_in_one_way(label.text, other, difference, merge.difference, column)
       }
     }
   }
 }
 
-proof fn a_new_label_has_no_aliases(
+proof fn a_new_label_is_alike_in_one_way(
   label: Str,
   other: Str,
   first: Difference,
@@ -100,11 +103,12 @@ proof fn closest_are_the_choices(label: Str, merges: [Merge], column: Column) {
   require column.are_matches(label, merges)
   claim column.has_match(label) == not merges.is_empty()
   claim every merge in merges {
-    if is_closest(merge, merges) { column.is_choice(merge) }
+    if is_closest_among(merge, merges) { column.is_choice(merge) }
   }
 
   claim every merge in merges {
-    is_rare(merge, column.mapping, column.options) == column.may_fold(label, merge.standard)
+    may_fold_by_its_counts(merge, column.mapping, column.options)
+      == column.may_fold(label, merge.standard)
   }
 }
 
@@ -124,7 +128,7 @@ proof fn verdict_is_right(label: Str, merges: [Merge], verdict: Verdict, column:
 
   closest_are_the_choices(label, merges, column)
   prove every merge in merges {
-    if is_sole_closest(merge, merges) { column.is_only_choice(label, merge.standard) }
+    if is_sole_closest_among(merge, merges) { column.is_only_choice(label, merge.standard) }
   }
 
   if verdict is :tied(choices) {

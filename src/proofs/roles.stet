@@ -117,13 +117,17 @@ proof fn merges_give_the_role(done: [Label], label: Label, merges: [Merge], colu
     label.count >= 2,
     are_candidates(merges, done, label.text, column)
 
-  spec can_fold = any merge in merges { is_rare(merge, column.mapping, column.options) }
-  spec is_variant = has_spelling_merge(merges, column.mapping, column.options)
+  spec can_fold = any merge in merges {
+    may_fold_by_its_counts(merge, column.mapping, column.options)
+  }
+
+  spec is_variant = show_a_plain_variant(merges, column.mapping, column.options)
   claim column.role(label.text)
     == if not can_fold { :standard } else if is_variant { :variant } else { :doubtful }
 
   prove every merge in merges {
-    is_rare(merge, column.mapping, column.options) == column.may_fold(label.text, merge.standard)
+    may_fold_by_its_counts(merge, column.mapping, column.options)
+      == column.may_fold(label.text, merge.standard)
   }
 
   prove every merge in merges {
@@ -143,6 +147,6 @@ proof fn merges_give_the_role(done: [Label], label: Label, merges: [Merge], colu
     }
   }
 
-  prove can_fold == column.is_rare(label.text)
-  prove is_variant == column.is_spelling(label.text)
+  prove can_fold == column.may_fold_into_a_match(label.text)
+  prove is_variant == column.is_plain_variant(label.text)
 }

@@ -9,7 +9,7 @@ spec fn are_near(first: Keys, second: Keys) -> Bool {
       and first.joined.size >= likeness.letters_for_two_typos)
 }
 
-proof fn typos_get_past(one: Spelling, first: Keys, other: Spelling, second: Keys) {
+proof fn typos_get_past(one: TypoBits, first: Keys, other: TypoBits, second: Keys) {
   require one.sums_up(first), other.sums_up(second)
   require are_near(first, second), first.figures == second.figures
   claim one.may_be_mistyped(other)
