@@ -1,13 +1,16 @@
-// A label under review, with the keys by which it's compared.
+// A label's text, with the keys by which it's compared.
 
 import ./batch { Count }
 import ./keys { Keys }
 
-pub type Label { pub readonly text: Text, pub readonly count: Count, pub readonly keys: Keys }
+pub type Label { pub readonly text: Text, pub readonly keys: Keys }
   claim @keys.are_of(@text)
 
-pub fn Label.new(text: Str, count: Count) -> Label {
-  claim result.text == text and result.count == count
+pub fn Label.new(text: Str) -> Label {
+  claim result.text == text
 
-  Label { text, count, keys: Keys.of(text) }
+  Label { text, keys: Keys.of(text) }
 }
+
+// A label, and its rows in the cleaned batch.
+pub data Tally { label: Label, count: Count }

@@ -23,7 +23,7 @@ internal fn of_members(mapping: Mapping, cleaned: Cleaned) -> Map<Text, Text> {
     if is_named_in_a_rejection(mapping, text) { named.has(text) }
   }
 
-  var leaders = Leaders.of(mapping, cleaned.batch)
+  var leaders = Leaders.of(mapping)
   var others = List<Label>()
   ranked = by_rank(cleaned.unfamiliar, cleaned.batch)
   for at, text in ranked {
@@ -39,7 +39,7 @@ internal fn of_members(mapping: Mapping, cleaned: Cleaned) -> Map<Text, Text> {
       ranked[..at].has(other.text) and not leaders.has(other.text) and not named.has(other.text)
     }
 
-    label = Label(text, cleaned.batch.count(text))
+    label = Label(text)
     if named.has(text) or leaders.fitted_by(label, mapping, rejections).is_empty() {
       leaders.add(label)
     } else {
@@ -99,11 +99,11 @@ fn Outline.of(keys: Keys) -> Outline {
 }
 
 // Every standard form is a leader.
-fn Leaders.of(mapping: Mapping, batch: Batch) -> Leaders {
+fn Leaders.of(mapping: Mapping) -> Leaders {
   claim every text: Text { result.has(text) == mapping.is_familiar(text) }
 
   var leaders = Leaders {}
-  for text, _ in mapping.standard_of { leaders.add(Label(text, batch.count(text))) }
+  for text, _ in mapping.standard_of { leaders.add(Label(text)) }
   leaders
 }
 
@@ -140,7 +140,7 @@ fn Leaders.fitted_by(self, label: Label, mapping: Mapping, rejections: Rejection
     prove @has(text) and is_written_like(label.text, text, difference)
     prove text == leader or rules.is_folded_into(mapping, text, leader)
     if fitted.has(leader) { continue }
-    if not rejections.stops(label, Label(leader, 0), difference, mapping) { fitted.add(leader) }
+    if not rejections.stops(label, Label(leader), difference, mapping) { fitted.add(leader) }
   }
 
   prove every leader: Text {

@@ -45,8 +45,8 @@ fn Rejections.add(edit self, first: Str, second: Str) {
   }
 
   if not @pairs.put((first, second)) { return }
-  left = Label(first, 0)
-  right = Label(second, 0)
+  left = Label(first)
+  right = Label(second)
   @by_characters.get_or_insert((left.keys.characters(), right.keys.characters()), [])
     .push((left, right))
 }

@@ -4,7 +4,7 @@ part proofs/roles, proofs/lists, proofs/holding_back
 
 import ./batch { Batch }
 import ./chains
-import ./label { Label }
+import ./label { Label, Tally }
 import ./likeness { Difference }
 import ./mapping { Mapping }
 import ./rejections { Rejections }
@@ -39,17 +39,17 @@ type Verdict = unmatched | proposed(Merge) | apart(Merge) | tied(List<Merge>)
 type Roles {
   standards: Standards,
   // The unfamiliar labels that aren't standard forms, which include the doubtful ones.
-  variants: List<Label>,
+  variants: List<Tally>,
   // What the new standard forms look like.
   lookalikes: List<Merge>,
   // The column, and its unfamiliar labels, which the claims are about.
   column: ProofOnly<Column>,
-  labels: ProofOnly<List<Label>>,
+  tallies: ProofOnly<List<Tally>>,
 }
-  claim are_unfamiliar_labels(@labels, @column)
-  claim are_forms(@standards, @labels, @column)
-  claim are_variants(@variants, @labels, @column)
-  claim are_lookalikes(@lookalikes, @labels, @column)
+  claim are_unfamiliar_labels(@tallies, @column)
+  claim are_forms(@standards, @tallies, @column)
+  claim are_variants(@variants, @tallies, @column)
+  claim are_lookalikes(@lookalikes, @tallies, @column)
 
 // Looks for a standard form for each label of the batch that the mapping doesn't know.
 pub fn propose(mapping: Mapping, batch: Batch, options: Options = Options {}) -> Review {
@@ -61,9 +61,9 @@ pub fn propose(mapping: Mapping, batch: Batch, options: Options = Options {}) ->
   cleaned = mapping.apply(batch)
   spec column = Column { mapping, cleaned: cleaned.batch, options }
   rejections = Rejections.of(mapping)
-  labels = by_frequency(cleaned.unfamiliar, cleaned.batch)
+  tallies = by_frequency(cleaned.unfamiliar, cleaned.batch)
   prove every text: Text { cleaned.unfamiliar.has(text) == column.is_unfamiliar(text) }
-  roles = assign_roles(labels, mapping, cleaned.batch, rejections, options)
+  roles = assign_roles(tallies, mapping, cleaned.batch, rejections, options)
   var review = judge_variants(roles, mapping, rejections, options)
   review.keep_rejected_pairs_apart(mapping, proof_only(column))
   review.lookalikes.sort_by(merge => (-merge.variant_count, merge.variant[..]))
@@ -80,15 +80,15 @@ fn judge_variants(
   options: Options,
 ) -> Review {
   spec column = roles.column
-  spec labels = roles.labels
+  spec tallies = roles.tallies
   proved require identical(column.mapping, mapping), column.options == options
   proved require rejections.is_index_of(mapping)
   claim column.is_answered_by(result)
   claim every merge in result.lookalikes { not column.may_fold(merge.variant, merge.standard) }
 
   var review = Review { lookalikes: roles.lookalikes }
-  proof only_variants_are_left(roles.variants, roles.lookalikes, labels, column)
-  for at, label in roles.variants {
+  proof only_variants_are_left(roles.variants, roles.lookalikes, tallies, column)
+  for at, tally in roles.variants {
     invariant every text: Text {
       rules.times_listed(review, text) == Int(
         column.has_match(text)
@@ -96,29 +96,30 @@ fn judge_variants(
       )
     }
 
-    var merges = roles.standards.merges_for(label, mapping, rejections)
-    proof merges_are_candidates(roles.standards, labels, label, merges, column)
+    var merges = roles.standards.merges_for(tally, mapping, rejections)
+    proof merges_are_candidates(roles.standards, tallies, tally, merges, column)
     spec candidates = merges
-    if roles.standards.doubtful.has(label.text) {
+    if roles.standards.doubtful.has(tally.label.text) {
       merges.retain(merge => not is_into_own_spelling(merge, mapping))
     }
 
-    proof candidates_give_the_matches(roles.standards, labels, label, candidates, merges, column)
+    proof candidates_give_the_matches(roles.standards, tallies, tally, candidates, merges, column)
     verdict = judge(merges, mapping, options)
-    proof verdict_is_right(label.text, merges, verdict, column)
-    prove rules.times_listed(review, label.text) == 0
+    proof verdict_is_right(tally.label.text, merges, verdict, column)
+    prove rules.times_listed(review, tally.label.text) == 0
     spec before = review
     match verdict {
       :unmatched => {}
       :proposed(merge) => review.proposals.push(merge)
       :apart(merge) => review.lookalikes.push(merge)
-      :tied(choices) => review.ties.push(Tie { variant: label.text, choices })
+      :tied(choices) => review.ties.push(Tie { variant: tally.label.text, choices })
     }
 
     // Just this label has gained an entry, and only if it has a match.
     prove every text: Text {
       rules.times_listed(review, text)
-        == rules.times_listed(before, text) + Int(text == label.text and column.has_match(text))
+        == rules.times_listed(before, text)
+          + Int(text == tally.label.text and column.has_match(text))
     }
   }
 
@@ -127,95 +128,101 @@ fn judge_variants(
 
 // Goes through the unfamiliar labels, since each one's role depends on those that are ahead of it.
 fn assign_roles(
-  take queue: List<Label>,
+  take queue: List<Tally>,
   mapping: Mapping,
   cleaned: Batch,
   rejections: Rejections,
   options: Options,
 ) -> Roles {
   spec column = Column { mapping, cleaned, options }
-  spec labels = old queue
+  spec tallies = old queue
   proved require rejections.is_index_of(mapping)
-  proved require are_unfamiliar_labels(labels, column)
+  proved require are_unfamiliar_labels(tallies, column)
   claim identical(result.column, column)
 
   var standards = chosen_standards(mapping, cleaned)
-  var variants = List<Label>()
+  var variants = List<Tally>()
   var lookalikes = List<Merge>()
   proof chosen_forms_come_first(standards, column)
-  for at, label in take queue {
-    invariant are_forms(standards, labels[..at], column)
-    invariant are_variants(variants, labels[..at], column)
-    invariant are_lookalikes(lookalikes, labels[..at], column)
+  for at, tally in take queue {
+    invariant are_forms(standards, tallies[..at], column)
+    invariant are_variants(variants, tallies[..at], column)
+    invariant are_lookalikes(lookalikes, tallies[..at], column)
 
-    proof label_comes_next(labels, at, column)
-    prove labels[..at + 1] == labels[..at] + [label]
+    proof label_comes_next(tallies, at, column)
+    prove tallies[..at + 1] == tallies[..at] + [tally]
 
     // A one-off is no evidence of a standard, and would only get in the way of real ones.
-    if label.count < 2 {
-      proof unfold column.role(label.text)
-      variants.push(label)
+    if tally.count < 2 {
+      proof unfold column.role(tally.label.text)
+      variants.push(tally)
       continue
     }
 
-    merges = standards.merges_for(label, mapping, rejections)
-    proof merges_are_candidates(standards, labels[..at], label, merges, column)
-    proof merges_give_the_role(labels[..at], label, merges, column)
+    merges = standards.merges_for(tally, mapping, rejections)
+    proof merges_are_candidates(standards, tallies[..at], tally, merges, column)
+    proof merges_give_the_role(tallies[..at], tally, merges, column)
     if merges.any(merge => is_rare_enough(merge, mapping, options)) {
       // Unless it's just another label's spelling, it may be a real value that has its own.
-      if not is_plain_variant(merges, mapping, options) { standards.add_doubtful(label) }
-      variants.push(label)
+      if not is_plain_variant(merges, mapping, options) { standards.add_doubtful(tally) }
+      variants.push(tally)
     } else {
       choices = closest(merges)
       proof a_standard_form_lists_its_closest(
         lookalikes,
-        labels[..at],
-        label,
+        tallies[..at],
+        tally,
         merges,
         choices,
         column,
       )
       lookalikes.append(choices)
-      standards.add(label)
+      standards.add(tally)
     }
   }
 
-  Roles { standards, variants, lookalikes, column: proof_only(column), labels: proof_only(labels) }
+  Roles {
+    standards,
+    variants,
+    lookalikes,
+    column: proof_only(column),
+    tallies: proof_only(tallies),
+  }
 }
 
 fn chosen_standards(mapping: Mapping, batch: Batch) -> Standards {
-  claim every label in result.labels { is_clean(label, mapping, batch) }
+  claim every tally in result.tallies { is_clean(tally, mapping, batch) }
   claim every text: Text {
-    has_text(result.labels, text) == (mapping.standard_of.get(text) == text)
+    has_text(result.tallies, text) == (mapping.standard_of.get(text) == text)
   }
 
   claim result.doubtful.is_empty() and identical(result.mapping, mapping)
 
   chosen = mapping.standards()
   var standards = Standards.new(proof_only(mapping))
-  labels = by_frequency(chosen.keys(), batch)
-  for at, label in labels {
-    invariant identical(standards.labels, labels[..at])
+  tallies = by_frequency(chosen.keys(), batch)
+  for at, tally in tallies {
+    invariant identical(standards.tallies, tallies[..at])
     invariant standards.doubtful.is_empty() and identical(standards.mapping, mapping)
 
-    standards.add(label, chosen[label.text])
+    standards.add(tally, chosen[tally.label.text])
   }
 
   standards
 }
 
 // Equal counts go by spelling, so that the order of the rows makes no difference.
-fn by_frequency(texts: [Text], batch: Batch) -> List<Label> {
-  claim every label in result {
-    texts.has(label.text) and label.count == batch.count(label.text)
+fn by_frequency(texts: [Text], batch: Batch) -> List<Tally> {
+  claim every tally in result {
+    texts.has(tally.label.text) and tally.count == batch.count(tally.label.text)
   }
 
   claim every text in texts { has_text(result, text) }
   claim if texts.all_distinct(text => text) { is_by_frequency(result) }
 
-  var labels = texts.map(text => Label(text, batch.count(text)))
-  labels.sort_by(label => (-label.count, label.text[..]))
-  labels
+  var tallies = texts.map(text => Tally { label: Label(text), count: batch.count(text) })
+  tallies.sort_by(tally => (-tally.count, tally.label.text[..]))
+  tallies
 }
 
 // Chooses among all the merges that one variant could make.
@@ -355,8 +362,9 @@ spec fn show_a_plain_variant(merges: [Merge], mapping: Mapping, options: Options
   }
 }
 
-spec fn is_clean(label: Label, mapping: Mapping, cleaned: Batch) -> Bool {
-  mapping.clean(label.text) == label.text and label.count == cleaned.count(label.text)
+spec fn is_clean(tally: Tally, mapping: Mapping, cleaned: Batch) -> Bool {
+  mapping.clean(tally.label.text) == tally.label.text
+    and tally.count == cleaned.count(tally.label.text)
 }
 
 // Every merge in a review is still open, and every proposal is of a rare label.

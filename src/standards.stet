@@ -5,7 +5,7 @@ part proofs/standards
 import ./batch { Count }
 import ./fingerprints
 import ./keys { Keys }
-import ./label { Label }
+import ./label { Label, Tally }
 import ./likeness { Difference }
 import ./mapping { Mapping }
 import ./rejections { Rejections }
@@ -24,7 +24,7 @@ pub data Merge {
 }
 
 // A label that was folded into the standard form at this index.
-data Alias { text: Text, keys: Keys, index: Size }
+data Alias { label: Label, index: Size }
 
 type Aliases = Map<List<Char>, List<Alias>>
 
@@ -35,7 +35,7 @@ pub type Standards {
   // The decisions that the aliases come from.
   pub readonly mapping: ProofOnly<Mapping>,
   // The standard forms and the doubtful labels.
-  pub readonly labels: List<Label> = [],
+  pub readonly tallies: List<Tally> = [],
   pub readonly doubtful: Set<Text> = Set(),
   // Each standard form's index and sketch.
   sketches: List<(Size, Sketch)> = [],
@@ -45,17 +45,17 @@ pub type Standards {
   doubtful_by_fingerprint: Map<u64, List<Size>> = Map(),
   aliases_by_characters: Aliases = Map(),
 }
-  claim @labels.all_distinct(label => label.text)
+  claim @tallies.all_distinct(tally => tally.label.text)
   claim every text in @doubtful {
-    not @mapping.is_familiar(text) and @labels.any(label => label.text == text)
+    not @mapping.is_familiar(text) and @tallies.any(tally => tally.label.text == text)
   }
-  claim are_sketches_of(@sketches, @labels, @doubtful)
+  claim are_sketches_of(@sketches, @tallies, @doubtful)
   claim are_glances_at(@glances, @sketches)
-  claim are_fingerprints_of(@doubtful_by_fingerprint, @labels, @doubtful)
-  claim are_aliases_of(@aliases_by_characters, @labels, @mapping)
+  claim are_fingerprints_of(@doubtful_by_fingerprint, @tallies, @doubtful)
+  claim are_aliases_of(@aliases_by_characters, @tallies, @mapping)
 
 pub fn Standards.new(mapping: ProofOnly<Mapping>) -> Standards {
-  claim result.labels.is_empty()
+  claim result.tallies.is_empty()
     and result.doubtful.is_empty()
     and identical(result.mapping, mapping)
 
@@ -63,20 +63,20 @@ pub fn Standards.new(mapping: ProofOnly<Mapping>) -> Standards {
 }
 
 // Adds a standard form, with the variants that have been folded into it.
-internal fn Standards.add(edit self, take label: Label, variants: [Text] = []) {
-  proved require every each in @labels { each.text != label.text }
+internal fn Standards.add(edit self, take tally: Tally, variants: [Text] = []) {
+  proved require every each in @tallies { each.label.text != tally.label.text }
   proved require every text: Text {
-    variants.has(text) == rules.is_folded_into(@mapping, text, label.text)
+    variants.has(text) == rules.is_folded_into(@mapping, text, tally.label.text)
   }
 
-  claim identical(@labels, old @labels + [old label])
+  claim identical(@tallies, old @tallies + [old tally])
   claim identical(@doubtful, old @doubtful) and identical(@mapping, old @mapping)
 
-  file_aliases(edit @aliases_by_characters, variants, @labels.size)
-  sketch = Sketch.of(label.keys)
+  file_aliases(edit @aliases_by_characters, variants, @tallies.size)
+  sketch = Sketch.of(tally.label.keys)
   @glances.push(sketch.glance())
-  @sketches.push((@labels.size, sketch))
-  @labels.push(label)
+  @sketches.push((@tallies.size, sketch))
+  @tallies.push(tally)
 }
 
 fn file_aliases(edit aliases: Aliases, variants: [Text], index: Size) {
@@ -90,8 +90,7 @@ fn file_aliases(edit aliases: Aliases, variants: [Text], index: Size) {
   claim if are_in_place(old aliases) { are_in_place(aliases) }
 
   for variant in variants {
-    keys = Keys.of(variant)
-    file_alias(edit aliases, Alias { text: variant, keys, index })
+    file_alias(edit aliases, Alias { label: Label(variant), index })
   }
 }
 
@@ -100,44 +99,45 @@ fn file_alias(edit aliases: Aliases, take alias: Alias) {
     every other: Size {
       has_alias(aliases, text, other)
         == (has_alias(old aliases, text, other)
-          or (text == (old alias).text and other == (old alias).index))
+          or (text == (old alias).label.text and other == (old alias).index))
     }
   }
 
-  claim if are_in_place(old aliases) and (old alias).keys.are_of((old alias).text) {
-    are_in_place(aliases)
-  }
+  claim if are_in_place(old aliases) { are_in_place(aliases) }
 
-  aliases.get_or_insert(alias.keys.characters(), []).push(alias)
+  aliases.get_or_insert(alias.label.keys.characters(), []).push(alias)
 }
 
 // Adds a label that's a standard form only for those that have fewer rows and differ closely. The
 // most common have to be added first.
-internal fn Standards.add_doubtful(edit self, take label: Label) {
-  proved require every each in @labels { each.text != label.text }
-  proved require every each in @labels { not @doubtful.has(each.text) or each.count >= label.count }
-  proved require not @mapping.is_familiar(label.text)
-  claim identical(@labels, old @labels + [old label])
+internal fn Standards.add_doubtful(edit self, take tally: Tally) {
+  proved require every each in @tallies { each.label.text != tally.label.text }
+  proved require every each in @tallies {
+    not @doubtful.has(each.label.text) or each.count >= tally.count
+  }
+
+  proved require not @mapping.is_familiar(tally.label.text)
+  claim identical(@tallies, old @tallies + [old tally])
   claim every text: Text {
-    @doubtful.has(text) == ((old @doubtful).has(text) or text == (old label).text)
+    @doubtful.has(text) == ((old @doubtful).has(text) or text == (old tally).label.text)
   }
 
   claim identical(@mapping, old @mapping)
 
   spec before = @doubtful_by_fingerprint
-  file_fingerprints(edit @doubtful_by_fingerprint, label.keys, @labels.size)
+  file_fingerprints(edit @doubtful_by_fingerprint, tally.label.keys, @tallies.size)
 
   // Without this step, the search for a proof only sometimes succeeds.
   prove every fingerprint: u64 {
     every at in filed_under(@doubtful_by_fingerprint, fingerprint) {
-      at == @labels.size or (at < @labels.size and @doubtful.has(@labels[at].text))
+      at == @tallies.size or (at < @tallies.size and @doubtful.has(@tallies[at].label.text))
     }
   } by {
-    prove at == @labels.size or filed_under(before, fingerprint).has(at)
+    prove at == @tallies.size or filed_under(before, fingerprint).has(at)
   }
 
-  @doubtful.add(label.text)
-  @labels.push(label)
+  @doubtful.add(tally.label.text)
+  @tallies.push(tally)
 }
 
 fn file_fingerprints(edit index: Map<u64, List<Size>>, keys: Keys, at: Size) {
@@ -166,44 +166,53 @@ fn file_fingerprints(edit index: Map<u64, List<Size>>, keys: Keys, at: Size) {
 // Returns a merge into each standard form that looks like `label`, unless a rejection stops it.
 internal fn Standards.merges_for(
   self,
-  label: Label,
+  tally: Tally,
   mapping: Mapping,
   rejections: Rejections,
 ) -> List<Merge> {
   proved require identical(@mapping, mapping), rejections.is_index_of(mapping)
   claim every merge in result {
-    merge.variant == label.text
-      and merge.variant_count == label.count
-      and @labels.any(each => each.text == merge.standard and each.count == merge.standard_count)
+    merge.variant == tally.label.text
+      and merge.variant_count == tally.count
+      and @tallies.any(
+        each => each.label.text == merge.standard and each.count == merge.standard_count
+      )
       and not rules.is_rejected(mapping, merge.variant, merge.standard, merge.difference)
   }
 
-  claim @are_merges_for(label, result)
+  claim @are_merges_for(tally, result)
 
   var merges = List<Merge>()
-  hits = @search(label)
+  hits = @search(tally)
   for at, hit in hits {
     invariant every merge in merges {
       any earlier in hits[..at] {
-        merge.standard == @labels[earlier.index].text and merge.difference == earlier.difference
+        merge.standard == @tallies[earlier.index].label.text
+          and merge.difference == earlier.difference
       }
     }
 
     invariant every earlier in hits[..at] {
-      rules.is_rejected(mapping, label.text, @labels[earlier.index].text, earlier.difference)
+      rules.is_rejected(
+        mapping,
+        tally.label.text,
+        @tallies[earlier.index].label.text,
+        earlier.difference,
+      )
         or any merge in merges {
-          merge.standard == @labels[earlier.index].text and merge.difference == earlier.difference
+          merge.standard == @tallies[earlier.index].label.text
+            and merge.difference == earlier.difference
         }
     }
 
     invariant merges.all_distinct(merge => merge.standard)
 
-    standard = @labels[hit.index]
-    if rejections.stops(label, standard, hit.difference, mapping) { continue }
+    standard = @tallies[hit.index]
+    if rejections.stops(tally.label, standard.label, hit.difference, mapping) { continue }
     merges.push(Merge {
-      variant: label.text,
-      variant_count: label.count,
-      standard: standard.text,
+      variant: tally.label.text,
+      variant_count: tally.count,
+      standard: standard.label.text,
       standard_count: standard.count,
       difference: hit.difference,
       via: hit.via,
@@ -212,16 +221,20 @@ internal fn Standards.merges_for(
 
   prove every hit in hits {
     every farther: Difference {
-      if rules.is_rejected(mapping, label.text, @labels[hit.index].text, hit.difference)
-          and hit.difference.distance <= farther.distance {
-        rules.is_rejected(mapping, label.text, @labels[hit.index].text, farther)
+      if rules.is_rejected(
+        mapping,
+        tally.label.text,
+        @tallies[hit.index].label.text,
+        hit.difference,
+      ) and hit.difference.distance <= farther.distance {
+        rules.is_rejected(mapping, tally.label.text, @tallies[hit.index].label.text, farther)
       }
     }
   } by {
     rules.farther_matches_are_stopped_too(
       mapping,
-      label.text,
-      @labels[hit.index].text,
+      tally.label.text,
+      @tallies[hit.index].label.text,
       hit.difference,
     )
   }
@@ -230,14 +243,14 @@ internal fn Standards.merges_for(
 }
 
 // Returns the closest hit on each standard form that has one, in the order they were added.
-fn Standards.search(self, label: Label) -> List<Hit> {
+fn Standards.search(self, tally: Tally) -> List<Hit> {
   claim every hit in result {
-    hit.index < @labels.size and @attracts(@labels[hit.index], label, hit.difference)
+    hit.index < @tallies.size and @attracts(@tallies[hit.index], tally, hit.difference)
   }
 
-  claim every index, standard in @labels {
+  claim every index, standard in @tallies {
     every difference: Difference {
-      if @attracts(standard, label, difference) {
+      if @attracts(standard, tally, difference) {
         any hit in result {
           hit.index == index and hit.difference.distance <= difference.distance
         }
@@ -247,82 +260,89 @@ fn Standards.search(self, label: Label) -> List<Hit> {
 
   claim result.all_distinct(hit => hit.index)
 
-  var hits = @standard_hits(label)
-  hits.append(@doubtful_hits(label))
-  hits.append(@alias_hits(label))
-  prove every index, standard in @labels {
+  var hits = @standard_hits(tally)
+  hits.append(@doubtful_hits(tally))
+  hits.append(@alias_hits(tally))
+  prove every index, standard in @tallies {
     every difference: Difference {
-      if @attracts(standard, label, difference) { has_hit(hits, index, difference) }
+      if @attracts(standard, tally, difference) { has_hit(hits, index, difference) }
     }
   }
 
   closest_of_each(hits)
 }
 
-fn Standards.standard_hits(self, label: Label) -> List<Hit> {
+fn Standards.standard_hits(self, tally: Tally) -> List<Hit> {
   claim every hit in result {
-    hit.index < @labels.size
-      and not @doubtful.has(@labels[hit.index].text)
-      and rules.difference_between(label.text, @labels[hit.index].text) == hit.difference
+    hit.index < @tallies.size
+      and not @doubtful.has(@tallies[hit.index].label.text)
+      and rules.difference_between(tally.label.text, @tallies[hit.index].label.text)
+        == hit.difference
   }
 
-  claim every index, standard in @labels {
-    if not @doubtful.has(standard.text)
-        and rules.difference_between(label.text, standard.text) is some(difference) {
+  claim every index, standard in @tallies {
+    if not @doubtful.has(standard.label.text)
+        and rules.difference_between(tally.label.text, standard.label.text) is some(difference) {
       has_hit(result, index, difference)
     }
   }
 
   var hits = List<Hit>()
   if @sketches.is_empty() { return hits }
-  wanted = Sketch.of(label.keys)
+  wanted = Sketch.of(tally.label.keys)
   wanted_glance = wanted.glance()
   for at, glance in @glances {
     (index, sketch) = @sketches[at]
     proof rules.keys_give_the_difference(
-      label.text,
-      label.keys,
-      @labels[index].text,
-      @labels[index].keys,
+      tally.label.text,
+      tally.label.keys,
+      @tallies[index].label.text,
+      @tallies[index].label.keys,
     )
-    proof if likeness.difference(label.keys, @labels[index].keys) is not none {
-      sketches.no_likeness_is_ruled_out(wanted, label.keys, sketch, @labels[index].keys)
+    proof if likeness.difference(tally.label.keys, @tallies[index].label.keys) is not none {
+      sketches.no_likeness_is_ruled_out(
+        wanted,
+        tally.label.keys,
+        sketch,
+        @tallies[index].label.keys,
+      )
     }
 
     if not (wanted_glance.may_resemble(glance) and wanted.may_resemble(sketch)) { continue }
-    difference = likeness.difference(label.keys, @labels[index].keys) else continue
+    difference = likeness.difference(tally.label.keys, @tallies[index].label.keys) else continue
     hits.push(Hit { index, difference })
   }
 
   hits
 }
 
-fn Standards.doubtful_hits(self, label: Label) -> List<Hit> {
+fn Standards.doubtful_hits(self, tally: Tally) -> List<Hit> {
   claim every hit in result {
-    hit.index < @labels.size
-      and @labels[hit.index].count > label.count
+    hit.index < @tallies.size
+      and @tallies[hit.index].count > tally.count
       and hit.difference.is_close()
-      and rules.difference_between(label.text, @labels[hit.index].text) == hit.difference
+      and rules.difference_between(tally.label.text, @tallies[hit.index].label.text)
+        == hit.difference
   }
 
-  claim every index, standard in @labels {
-    if @doubtful.has(standard.text)
-        and standard.count > label.count
-        and rules.difference_between(label.text, standard.text) is some(difference)
+  claim every index, standard in @tallies {
+    if @doubtful.has(standard.label.text)
+        and standard.count > tally.count
+        and rules.difference_between(tally.label.text, standard.label.text) is some(difference)
         and difference.is_close() {
       has_hit(result, index, difference)
     }
   }
 
   var hits = List<Hit>()
-  for index in @doubtful_candidates(label) {
+  for index in @doubtful_candidates(tally) {
     proof rules.keys_give_the_difference(
-      label.text,
-      label.keys,
-      @labels[index].text,
-      @labels[index].keys,
+      tally.label.text,
+      tally.label.keys,
+      @tallies[index].label.text,
+      @tallies[index].label.keys,
     )
-    difference = likeness.difference(label.keys, @labels[index].keys) else continue
+    difference = likeness.difference(tally.label.keys, @tallies[index].label.keys) else continue
     if difference.is_close() { hits.push(Hit { index, difference }) }
   }
 
@@ -330,17 +350,22 @@ fn Standards.doubtful_hits(self, label: Label) -> List<Hit> {
 }
 
 // Only an alias's formatting may differ. Typos of typos would drift from the standard form.
-fn Standards.alias_hits(self, label: Label) -> List<Hit> {
+fn Standards.alias_hits(self, tally: Tally) -> List<Hit> {
   claim every hit in result {
-    hit.index < @labels.size
-      and not @doubtful.has(@labels[hit.index].text)
-      and rules.looks_like(@mapping, label.text, @labels[hit.index].text, hit.difference)
+    hit.index < @tallies.size
+      and not @doubtful.has(@tallies[hit.index].label.text)
+      and rules.looks_like(
+        @mapping,
+        tally.label.text,
+        @tallies[hit.index].label.text,
+        hit.difference,
+      )
   }
 
-  claim every index, standard in @labels {
+  claim every index, standard in @tallies {
     every text: Text {
-      if rules.is_folded_into(@mapping, text, standard.text)
-          and rules.difference_between(label.text, text) is some(difference)
+      if rules.is_folded_into(@mapping, text, standard.label.text)
+          and rules.difference_between(tally.label.text, text) is some(difference)
           and difference.is_formatting() {
         has_hit(result, index, difference)
       }
@@ -349,16 +374,20 @@ fn Standards.alias_hits(self, label: Label) -> List<Hit> {
 
   prove every key, filed in @aliases_by_characters {
     every alias in filed {
-      if rules.is_rewriting(label.text, alias.text) { key == label.keys.characters() }
+      if rules.is_rewriting(tally.label.text, alias.label.text) {
+        key == tally.label.keys.characters()
+      }
     }
   } by {
-    rules.keys_give_the_difference(label.text, label.keys, alias.text, alias.keys)
+    rules.keys_give_the_difference(
+      tally.label.text, tally.label.keys, alias.label.text, alias.label.keys,
+    )
   }
 
   // Every label that was folded into a standard form is among the aliases.
-  prove every index, standard in @labels {
+  prove every index, standard in @tallies {
     every text: Text {
-      if rules.is_folded_into(@mapping, text, standard.text) {
+      if rules.is_folded_into(@mapping, text, standard.label.text) {
         has_alias(@aliases_by_characters, text, index)
       }
     }
@@ -366,36 +395,44 @@ fn Standards.alias_hits(self, label: Label) -> List<Hit> {
 
   var hits = List<Hit>()
   if @aliases_by_characters.is_empty() { return hits }
-  aliases = @aliases_by_characters.get(label.keys.characters()) else return hits
+  aliases = @aliases_by_characters.get(tally.label.keys.characters()) else return hits
   for at, alias in aliases {
     invariant every hit in hits {
-      hit.index < @labels.size
-        and not @doubtful.has(@labels[hit.index].text)
-        and rules.looks_like(@mapping, label.text, @labels[hit.index].text, hit.difference)
+      hit.index < @tallies.size
+        and not @doubtful.has(@tallies[hit.index].label.text)
+        and rules.looks_like(
+          @mapping,
+          tally.label.text,
+          @tallies[hit.index].label.text,
+          hit.difference,
+        )
     }
 
     invariant every earlier in aliases[..at] {
-      if rules.difference_between(label.text, earlier.text) is some(difference)
+      if rules.difference_between(tally.label.text, earlier.label.text) is some(difference)
           and difference.is_formatting() {
         has_hit(hits, earlier.index, difference)
       }
     }
 
-    prove has_alias(@aliases_by_characters, alias.text, alias.index)
-    prove alias.index < @labels.size
-      and rules.is_folded_into(@mapping, alias.text, @labels[alias.index].text)
-    prove @mapping.is_familiar(@labels[alias.index].text)
-    proof rules.keys_give_the_difference(label.text, label.keys, alias.text, alias.keys)
-    difference = likeness.difference(label.keys, alias.keys) else continue
+    prove has_alias(@aliases_by_characters, alias.label.text, alias.index)
+    prove alias.index < @tallies.size
+      and rules.is_folded_into(@mapping, alias.label.text, @tallies[alias.index].label.text)
+    prove @mapping.is_familiar(@tallies[alias.index].label.text)
+    proof rules.keys_give_the_difference(
+      tally.label.text, tally.label.keys, alias.label.text, alias.label.keys,
+    )
+    difference = likeness.difference(tally.label.keys, alias.label.keys) else continue
     if difference.is_formatting() {
-      hits.push(Hit { index: alias.index, difference, via: alias.text })
+      hits.push(Hit { index: alias.index, difference, via: alias.label.text })
     }
   }
 
   prove every text: Text {
     every index: Size {
-      if has_alias(@aliases_by_characters, text, index) and rules.is_rewriting(label.text, text) {
-        any alias in aliases { alias.text == text and alias.index == index }
+      if has_alias(@aliases_by_characters, text, index)
+          and rules.is_rewriting(tally.label.text, text) {
+        any alias in aliases { alias.label.text == text and alias.index == index }
       }
     }
   }
@@ -404,7 +441,7 @@ fn Standards.alias_hits(self, label: Label) -> List<Hit> {
   prove every text: Text {
     every index: Size {
       if has_alias(@aliases_by_characters, text, index)
-          and rules.difference_between(label.text, text) is some(difference)
+          and rules.difference_between(tally.label.text, text) is some(difference)
           and difference.is_formatting() {
         has_hit(hits, index, difference)
       }
@@ -431,45 +468,50 @@ fn closest_of_each(take hits: List<Hit>) -> List<Hit> {
 }
 
 // Returns the index of each doubtful label that has more rows than `label` and may differ closely.
-fn Standards.doubtful_candidates(self, label: Label) -> Set<Size> {
-  claim every index in result { index < @labels.size and @labels[index].count > label.count }
-  claim every index, standard in @labels {
-    if @doubtful.has(standard.text)
-        and standard.count > label.count
-        and rules.difference_between(label.text, standard.text) is some(difference)
+fn Standards.doubtful_candidates(self, tally: Tally) -> Set<Size> {
+  claim every index in result {
+    index < @tallies.size and @tallies[index].count > tally.count
+  }
+
+  claim every index, standard in @tallies {
+    if @doubtful.has(standard.label.text)
+        and standard.count > tally.count
+        and rules.difference_between(tally.label.text, standard.label.text) is some(difference)
         and difference.is_close() {
       result.has(index)
     }
   }
 
-  prove every index, standard in @labels {
-    if @doubtful.has(standard.text)
-        and rules.difference_between(label.text, standard.text) is some(difference)
+  prove every index, standard in @tallies {
+    if @doubtful.has(standard.label.text)
+        and rules.difference_between(tally.label.text, standard.label.text) is some(difference)
         and difference.is_close() {
       any fingerprint: u64 {
-        fingerprints.is_filed_under(label.keys, fingerprint)
+        fingerprints.is_filed_under(tally.label.keys, fingerprint)
           and filed_under(@doubtful_by_fingerprint, fingerprint).has(index)
       }
     }
   } by {
-    rules.keys_give_the_difference(label.text, label.keys, standard.text, standard.keys)
-    fingerprints.close_labels_are_filed_together(label.keys, standard.keys)
+    rules.keys_give_the_difference(
+      tally.label.text, tally.label.keys, standard.label.text, standard.label.keys,
+    )
+    fingerprints.close_labels_are_filed_together(tally.label.keys, standard.label.keys)
   }
 
   if @doubtful_by_fingerprint.is_empty() { return Set() }
 
   var candidates = Set<Size>()
-  wanted = fingerprints.of(label.keys)
+  wanted = fingerprints.of(tally.label.keys)
   for at, fingerprint in wanted {
     invariant every earlier in wanted[..at] {
       every index in filed_under(@doubtful_by_fingerprint, earlier) {
-        @labels[index].count <= label.count or candidates.has(index)
+        @tallies[index].count <= tally.count or candidates.has(index)
       }
     }
 
     indexes = @doubtful_by_fingerprint.get(fingerprint) else continue
     for index in indexes {
-      if @labels[index].count <= label.count { break }
+      if @tallies[index].count <= tally.count { break }
       candidates.add(index)
     }
   }
@@ -478,22 +520,23 @@ fn Standards.doubtful_candidates(self, label: Label) -> Set<Size> {
 }
 
 // Each merge is with a match, and each match has one merge, which is as close as any.
-pub spec fn Standards.are_merges_for(self, label: Label, merges: [Merge]) -> Bool {
+pub spec fn Standards.are_merges_for(self, tally: Tally, merges: [Merge]) -> Bool {
   merges.all_distinct(merge => merge.standard)
     and (every merge in merges {
-      merge.variant == label.text
-        and merge.variant_count == label.count
-        and any standard in @labels {
-          standard.text == merge.standard
+      merge.variant == tally.label.text
+        and merge.variant_count == tally.count
+        and any standard in @tallies {
+          standard.label.text == merge.standard
             and standard.count == merge.standard_count
-            and @is_match(standard, label, merge.difference)
+            and @is_match(standard, tally, merge.difference)
         }
     })
-    and every standard in @labels {
+    and every standard in @tallies {
       every difference: Difference {
-        if @is_match(standard, label, difference) {
+        if @is_match(standard, tally, difference) {
           any merge in merges {
-            merge.standard == standard.text and merge.difference.distance <= difference.distance
+            merge.standard == standard.label.text
+              and merge.difference.distance <= difference.distance
           }
         }
       }
@@ -502,22 +545,22 @@ pub spec fn Standards.are_merges_for(self, label: Label, merges: [Merge]) -> Boo
 
 pub spec fn Standards.is_match(
   self,
-  standard: Label,
-  label: Label,
+  standard: Tally,
+  tally: Tally,
   difference: Difference,
 ) -> Bool {
-  @attracts(standard, label, difference)
-    and not rules.is_rejected(@mapping, label.text, standard.text, difference)
+  @attracts(standard, tally, difference)
+    and not rules.is_rejected(@mapping, tally.label.text, standard.label.text, difference)
 }
 
 // Whether `standard` looks like `label` in this way, and counts as a standard form for it.
 pub spec fn Standards.attracts(
   self,
-  standard: Label,
-  label: Label,
+  standard: Tally,
+  tally: Tally,
   difference: Difference,
 ) -> Bool {
-  rules.looks_like(@mapping, label.text, standard.text, difference)
-    and (not @doubtful.has(standard.text)
-      or (difference.is_close() and standard.count > label.count))
+  rules.looks_like(@mapping, tally.label.text, standard.label.text, difference)
+    and (not @doubtful.has(standard.label.text)
+      or (difference.is_close() and standard.count > tally.count))
 }

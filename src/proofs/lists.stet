@@ -4,39 +4,39 @@ part of review
 
 proof fn a_standard_form_lists_its_closest(
   lookalikes: [Merge],
-  done: [Label],
-  label: Label,
+  done: [Tally],
+  tally: Tally,
   merges: [Merge],
   choices: [Merge],
   column: Column,
 ) {
-  require is_next(label, done, column), are_candidates(merges, done, label.text, column)
-  require column.role(label.text) == :standard, are_lookalikes(lookalikes, done, column)
+  require is_next(tally, done, column), are_candidates(merges, done, tally.label.text, column)
+  require column.role(tally.label.text) == :standard, are_lookalikes(lookalikes, done, column)
   require every merge in merges {
     not may_fold_by_its_counts(merge, column.mapping, column.options)
   }
 
   require choices.is_empty() == merges.is_empty(),
     every merge in choices { is_closest_among(merge, merges) }
-  claim are_lookalikes(lookalikes + choices, done + [label], column)
+  claim are_lookalikes(lookalikes + choices, done + [tally], column)
 
-  closest_are_the_choices(label.text, merges, column)
-  prove choices.is_empty() or (choices.has(choices[0]) and choices[0].variant == label.text)
+  closest_are_the_choices(tally.label.text, merges, column)
+  prove choices.is_empty() or (choices.has(choices[0]) and choices[0].variant == tally.label.text)
 }
 
 proof fn only_variants_are_left(
-  variants: [Label],
+  variants: [Tally],
   lookalikes: [Merge],
-  labels: [Label],
+  tallies: [Tally],
   column: Column,
 ) {
-  require are_unfamiliar_labels(labels, column)
-  require are_variants(variants, labels, column), are_lookalikes(lookalikes, labels, column)
-  claim variants.all_distinct(label => label.text)
-  claim every label in variants {
-    column.is_unfamiliar(label.text)
-      and label.count == column.count(label.text)
-      and column.role(label.text) != :standard
+  require are_unfamiliar_labels(tallies, column)
+  require are_variants(variants, tallies, column), are_lookalikes(lookalikes, tallies, column)
+  claim variants.all_distinct(tally => tally.label.text)
+  claim every tally in variants {
+    column.is_unfamiliar(tally.label.text)
+      and tally.count == column.count(tally.label.text)
+      and column.role(tally.label.text) != :standard
   }
 
   claim every text: Text {
@@ -51,27 +51,27 @@ proof fn only_variants_are_left(
 
 proof fn candidates_give_the_matches(
   standards: Standards,
-  labels: [Label],
-  label: Label,
+  tallies: [Tally],
+  tally: Tally,
   candidates: [Merge],
   merges: [Merge],
   column: Column,
 ) {
-  require are_unfamiliar_labels(labels, column), are_forms(standards, labels, column)
-  require column.is_unfamiliar(label.text), column.role(label.text) != :standard
-  require are_candidates(candidates, labels, label.text, column)
+  require are_unfamiliar_labels(tallies, column), are_forms(standards, tallies, column)
+  require column.is_unfamiliar(tally.label.text), column.role(tally.label.text) != :standard
+  require are_candidates(candidates, tallies, tally.label.text, column)
   require merges
-    == if standards.doubtful.has(label.text) {
+    == if standards.doubtful.has(tally.label.text) {
       candidates.filter(merge => not is_into_own_spelling(merge, column.mapping))
     } else {
       candidates
     }
 
-  claim column.are_matches(label.text, merges)
+  claim column.are_matches(tally.label.text, merges)
 
   prove every other: Text {
     every difference: Difference {
-      if column.is_match(label.text, other, difference) {
+      if column.is_match(tally.label.text, other, difference) {
         any merge in merges {
           merge.standard == other and merge.difference.distance <= difference.distance
         }
@@ -80,7 +80,9 @@ proof fn candidates_give_the_matches(
   } by {
     if candidates.first_where(merge => merge.standard == other) is some(merge) {
       if not column.mapping.is_familiar(other) {
-        a_new_label_is_alike_in_one_way(label.text, other, difference, merge.difference, column)
+        a_new_label_is_alike_in_one_way(
+          tally.label.text, other, difference, merge.difference, column,
+        )
       }
     }
   }

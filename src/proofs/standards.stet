@@ -3,14 +3,14 @@
 part of standards
 
 // Each standard form has its sketch, and no doubtful label has one.
-spec fn are_sketches_of(entries: [(Size, Sketch)], labels: [Label], doubtful: Set<Text>) -> Bool {
+spec fn are_sketches_of(entries: [(Size, Sketch)], tallies: [Tally], doubtful: Set<Text>) -> Bool {
   (every entry in entries {
-    entry.0 < labels.size
-      and not doubtful.has(labels[entry.0].text)
-      and entry.1.sums_up(labels[entry.0].keys)
+    entry.0 < tallies.size
+      and not doubtful.has(tallies[entry.0].label.text)
+      and entry.1.sums_up(tallies[entry.0].label.keys)
   })
-    and every index, label in labels {
-      doubtful.has(label.text) or any entry in entries { entry.0 == index }
+    and every index, tally in tallies {
+      doubtful.has(tally.label.text) or any entry in entries { entry.0 == index }
     }
 }
 
@@ -21,28 +21,29 @@ spec fn are_glances_at(glances: [Glance], entries: [(Size, Sketch)]) -> Bool {
 // Each doubtful label is under each of its fingerprints, with the most common first.
 spec fn are_fingerprints_of(
   index: Map<u64, List<Size>>,
-  labels: [Label],
+  tallies: [Tally],
   doubtful: Set<Text>,
 ) -> Bool {
   (every fingerprint: u64 {
-    is_rising_below(filed_under(index, fingerprint), labels.size)
+    is_rising_below(filed_under(index, fingerprint), tallies.size)
   })
     and (every fingerprint: u64 {
       every at in filed_under(index, fingerprint) {
-        at < labels.size and doubtful.has(labels[at].text)
+        at < tallies.size and doubtful.has(tallies[at].label.text)
       }
     })
-    and (every at, label in labels {
+    and (every at, tally in tallies {
       every fingerprint: u64 {
-        if doubtful.has(label.text) and fingerprints.is_filed_under(label.keys, fingerprint) {
+        if doubtful.has(tally.label.text)
+            and fingerprints.is_filed_under(tally.label.keys, fingerprint) {
           filed_under(index, fingerprint).has(at)
         }
       }
     })
-    and every j in 0..labels.size {
+    and every j in 0..tallies.size {
       every i in 0..j {
-        if doubtful.has(labels[i].text) and doubtful.has(labels[j].text) {
-          labels[i].count >= labels[j].count
+        if doubtful.has(tallies[i].label.text) and doubtful.has(tallies[j].label.text) {
+          tallies[i].count >= tallies[j].count
         }
       }
     }
@@ -59,26 +60,24 @@ spec fn is_rising_below(indexes: [Size], end: Int) -> Bool {
 }
 
 // The aliases are just the labels that were folded into these.
-spec fn are_aliases_of(aliases: Aliases, labels: [Label], mapping: Mapping) -> Bool {
+spec fn are_aliases_of(aliases: Aliases, tallies: [Tally], mapping: Mapping) -> Bool {
   are_in_place(aliases) and every text: Text {
     every index: Size {
       has_alias(aliases, text, index)
-        == (index < labels.size and rules.is_folded_into(mapping, text, labels[index].text))
+        == (index < tallies.size and rules.is_folded_into(mapping, text, tallies[index].label.text))
     }
   }
 }
 
 spec fn has_alias(aliases: Aliases, text: Str, index: Int) -> Bool {
   any _, filed in aliases {
-    any alias in filed { alias.text == text and alias.index == index }
+    any alias in filed { alias.label.text == text and alias.index == index }
   }
 }
 
 spec fn are_in_place(aliases: Aliases) -> Bool {
   every key, filed in aliases {
-    every alias in filed {
-      alias.keys.are_of(alias.text) and key == alias.keys.characters()
-    }
+    every alias in filed { key == alias.label.keys.characters() }
   }
 }
 
