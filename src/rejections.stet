@@ -6,28 +6,34 @@ import ./likeness { Difference }
 import ./mapping { Mapping }
 import ./rules
 
-// Each pair is there as it was rejected and as it's now cleaned, in both orders.
+// The places of two labels in `Rejections.labels`.
+type Pair = (Size, Size)
+
 pub type Rejections {
-  pairs: Set<(Text, Text)>,
+  // Keys are large, so each label is here once, however many pairs it's in.
+  labels: List<Label> = [],
+  place_of: Map<Text, Size> = Map(),
+  // Each pair as it was rejected and as it's now cleaned, in both orders.
+  pairs: Set<Pair> = Set(),
   // The same pairs, by the characters of each side, which all its spellings share.
-  by_characters: Map<(List<Char>, List<Char>), List<(Label, Label)>>,
+  by_characters: Map<(List<Char>, List<Char>), List<Pair>> = Map(),
 }
+  claim every place, label in @labels { @place_of.get(label.text) == place }
+  claim every text, place in @place_of { place < @labels.size and @labels[place].text == text }
   claim every pair in @pairs {
-    any _, filed in @by_characters {
-      any sides in filed { (sides.0.text, sides.1.text) == pair }
-    }
+    pair.0 < @labels.size
+      and pair.1 < @labels.size
+      and @by_characters.get(characters_of(@labels[pair.0], @labels[pair.1])) is some(filed)
+      and filed.has(pair)
   }
-  claim every key, filed in @by_characters {
-    every sides in filed {
-      @pairs.has((sides.0.text, sides.1.text))
-        and key == (sides.0.keys.characters(), sides.1.keys.characters())
-    }
+  claim every _, filed in @by_characters {
+    every pair in filed { @pairs.has(pair) }
   }
 
 pub fn Rejections.of(mapping: Mapping) -> Rejections {
   claim result.is_index_of(mapping)
 
-  var rejections = Rejections { pairs: Set(), by_characters: Map() }
+  var rejections = Rejections {}
   for pair in mapping.rejected {
     rejections.add(pair.0, pair.1)
     rejections.add(pair.1, pair.0)
@@ -40,15 +46,36 @@ pub fn Rejections.of(mapping: Mapping) -> Rejections {
 }
 
 fn Rejections.add(edit self, first: Str, second: Str) {
-  claim every pair: (Text, Text) {
-    @pairs.has(pair) == ((old @pairs).has(pair) or pair == (first, second))
+  claim every sides: (Text, Text) {
+    @has(sides.0, sides.1) == ((old self).has(sides.0, sides.1) or sides == (first, second))
   }
 
-  if not @pairs.put((first, second)) { return }
-  left = Label(first)
-  right = Label(second)
-  @by_characters.get_or_insert((left.keys.characters(), right.keys.characters()), [])
-    .push((left, right))
+  left = @add_label(first)
+  right = @add_label(second)
+  if not @pairs.put((left, right)) { return }
+  @by_characters.get_or_insert(characters_of(@labels[left], @labels[right]), []).push((left, right))
+}
+
+// Returns a label's place, and adds the label if it's new.
+fn Rejections.add_label(edit self, text: Str) -> Size {
+  claim @place_of.get(text) == result and identical(@pairs, old @pairs)
+  claim every sides: (Text, Text) { @has(sides.0, sides.1) == (old self).has(sides.0, sides.1) }
+
+  if @place_of.get(text) is some(place) { return place }
+  @place_of[text] = @labels.size
+  @labels.push(Label(text))
+  @labels.size - 1
+}
+
+fn characters_of(first: Label, second: Label) -> (List<Char>, List<Char>) {
+  (first.keys.characters(), second.keys.characters())
+}
+
+// Whether exactly these two labels are one of the pairs.
+fn Rejections.has(self, first: Str, second: Str) -> Bool {
+  @place_of.get(first) is some(left)
+    and @place_of.get(second) is some(right)
+    and @pairs.has((left, right))
 }
 
 // Whether a rejection stops a match of `label` with `other` that has this difference.
@@ -65,27 +92,25 @@ internal fn Rejections.stops(
   proof the_index_is_complete(self, label.text, other.text, difference, mapping)
 
   // No spelling is closer than a change of case, so only the labels themselves can stop one.
-  if difference == :case { return @pairs.has((label.text, other.text)) }
+  if difference == :case { return @has(label.text, other.text) }
 
-  prove every key, filed in @by_characters {
-    every sides in filed {
-      if rules.stops(mapping, sides.0.text, sides.1.text, label.text, other.text, difference) {
-        key == (label.keys.characters(), other.keys.characters())
-      }
+  prove every pair in @pairs {
+    if @is_stopped_by(pair, label.text, other.text, difference, mapping) {
+      characters_of(@labels[pair.0], @labels[pair.1]) == characters_of(label, other)
     }
   } by {
-    a_spelling_has_the_same_characters(sides.0, label, difference, mapping)
-    a_spelling_has_the_same_characters(sides.1, other, difference, mapping)
+    a_spelling_has_the_same_characters(@labels[pair.0], label, difference, mapping)
+    a_spelling_has_the_same_characters(@labels[pair.1], other, difference, mapping)
   }
 
-  filed = @by_characters.get((label.keys.characters(), other.keys.characters())) else return false
-  for at, sides in filed {
+  filed = @by_characters.get(characters_of(label, other)) else return false
+  for at, pair in filed {
     invariant every earlier in filed[..at] {
-      not rules.stops(mapping, earlier.0.text, earlier.1.text, label.text, other.text, difference)
+      not @is_stopped_by(earlier, label.text, other.text, difference, mapping)
     }
 
-    if @reaches(sides.0, label, difference, mapping)
-        and @reaches(sides.1, other, difference, mapping) {
+    if @reaches(@labels[pair.0], label, difference, mapping)
+        and @reaches(@labels[pair.1], other, difference, mapping) {
       return true
     }
   }
@@ -109,7 +134,7 @@ fn Rejections.reaches(
   own = likeness.difference(named.keys, spelling.keys) else return false
   own.is_formatting()
     and own.distance < difference.distance
-    and not @pairs.has((mapping.clean(named.text), mapping.clean(spelling.text)))
+    and not @has(mapping.clean(named.text), mapping.clean(spelling.text))
 }
 
 // The index has every rejection, and nothing else.
@@ -120,13 +145,26 @@ pub spec fn Rejections.is_index_of(self, mapping: Mapping) -> Bool {
 
 spec fn Rejections.has_just(self, rejected: [(Text, Text)], mapping: Mapping) -> Bool {
   every sides: (Text, Text) {
-    @pairs.has(sides) == any pair in rejected {
+    @has(sides.0, sides.1) == any pair in rejected {
       sides == pair
         or sides == (pair.1, pair.0)
         or sides == (mapping.clean(pair.0), mapping.clean(pair.1))
         or sides == (mapping.clean(pair.1), mapping.clean(pair.0))
     }
   }
+}
+
+spec fn Rejections.is_stopped_by(
+  self,
+  pair: Pair,
+  label: Str,
+  other: Str,
+  difference: Difference,
+  mapping: Mapping,
+) -> Bool {
+  @labels.get(pair.0) is some(first)
+    and @labels.get(pair.1) is some(second)
+    and rules.stops(mapping, first.text, second.text, label, other, difference)
 }
 
 proof fn the_index_is_complete(
@@ -137,15 +175,19 @@ proof fn the_index_is_complete(
   mapping: Mapping,
 ) {
   require rejections.is_index_of(mapping)
-  claim rules.is_rejected(mapping, label, other, difference) == any sides in rejections.pairs {
-    rules.stops(mapping, sides.0, sides.1, label, other, difference)
+  claim rules.is_rejected(mapping, label, other, difference) == any pair in rejections.pairs {
+    rejections.is_stopped_by(pair, label, other, difference, mapping)
+  }
+
+  prove every pair in rejections.pairs {
+    rejections.has(rejections.labels[pair.0].text, rejections.labels[pair.1].text)
   }
 
   prove every pair in mapping.rejected {
-    rejections.pairs.has(pair)
-      and rejections.pairs.has((pair.1, pair.0))
-      and rejections.pairs.has((mapping.clean(pair.0), mapping.clean(pair.1)))
-      and rejections.pairs.has((mapping.clean(pair.1), mapping.clean(pair.0)))
+    rejections.has(pair.0, pair.1)
+      and rejections.has(pair.1, pair.0)
+      and rejections.has(mapping.clean(pair.0), mapping.clean(pair.1))
+      and rejections.has(mapping.clean(pair.1), mapping.clean(pair.0))
   }
 }
 
@@ -157,7 +199,7 @@ proof fn clean_pairs_are_kept_apart(
 ) {
   require rejections.is_index_of(mapping), has_real_size(label), has_real_size(other)
   claim rules.are_kept_apart(mapping, label, other)
-    == rejections.pairs.has((mapping.clean(label), mapping.clean(other)))
+    == rejections.has(mapping.clean(label), mapping.clean(other))
 }
 
 proof fn a_spelling_has_the_same_characters(
