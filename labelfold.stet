@@ -9,10 +9,10 @@ import ./src/group_rules
 import ./src/groups
 import ./src/likeness
 import ./src/mapping as mappings
+import ./src/merge as merges
 import ./src/promises
 import ./src/review
 import ./src/rules
-import ./src/standards
 
 // The labels of a column, and their counts.
 pub type Batch = batches.Batch
@@ -32,7 +32,7 @@ pub type Ratio = review.Ratio
 pub type Threshold = review.Threshold
 pub type Review = review.Review
 pub type Tie = review.Tie
-pub type Merge = standards.Merge
+pub type Merge = merges.Merge
 pub type Difference = likeness.Difference
 pub type GroupedReview = groups.GroupedReview
 pub type Group = groups.Group

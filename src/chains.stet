@@ -3,7 +3,7 @@
 part proofs/chains
 
 import ./mapping { Mapping }
-import ./standards { Merge }
+import ./merge { Merge }
 
 // Finds the rejected pairs whose labels would both be folded into the same standard form. At most
 // one of them belongs there, and only the user knows which.

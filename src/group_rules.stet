@@ -3,11 +3,11 @@
 import ./batch { Batch }
 import ./groups { Group }
 import ./keys { has_real_size }
+import ./likeness { Difference }
 import ./mapping { Mapping }
+import ./merge { Merge }
 import ./review { Review }
 import ./rules
-import ./standards { Merge }
-import ./likeness { Difference }
 
 // Whether a label differs only in case or punctuation from a leader, or from a variant that was
 // folded into it, and no rejection stops that match.

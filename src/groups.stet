@@ -7,9 +7,9 @@ import ./chains
 import ./group_rules { has_member, is_member }
 import ./leaders
 import ./mapping { Mapping }
+import ./merge { Merge }
 import ./review { Options, Review, Tie }
 import ./rules { Column }
-import ./standards { Merge }
 
 // A label that fits its group's leader, and its own rows in the cleaned batch.
 pub data Member { label: Text, count: Count }

@@ -4,9 +4,9 @@
 import ./keys
 import ./likeness { Difference }
 import ./mapping { Mapping }
+import ./merge { Merge }
 import ./review { Review }
 import ./rules { Column }
-import ./standards { Merge }
 
 // Rule 3. No list offers a match that a rejection stops, whatever has been decided since.
 pub spec fn offers_nothing_rejected(review: Review, mapping: Mapping) -> Bool {

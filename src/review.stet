@@ -7,9 +7,11 @@ import ./chains
 import ./label { Label, Tally }
 import ./likeness { Difference }
 import ./mapping { Mapping }
+import ./matches { are_merges_for, merges_for }
+import ./merge { Merge }
 import ./rejections { Rejections }
 import ./rules { Column }
-import ./standards { Merge, Standards }
+import ./standards { Standards }
 
 pub type Ratio = Int where it >= 2
 pub type Threshold = Int where it >= 1
@@ -96,7 +98,7 @@ fn judge_variants(
       )
     }
 
-    var merges = roles.standards.merges_for(tally, mapping, rejections)
+    var merges = merges_for(roles.standards, tally, mapping, rejections)
     proof merges_are_candidates(roles.standards, tallies, tally, merges, column)
     spec candidates = merges
     if roles.standards.doubtful.has(tally.label.text) {
@@ -159,7 +161,7 @@ fn assign_roles(
       continue
     }
 
-    merges = standards.merges_for(tally, mapping, rejections)
+    merges = merges_for(standards, tally, mapping, rejections)
     proof merges_are_candidates(standards, tallies[..at], tally, merges, column)
     proof merges_give_the_role(tallies[..at], tally, merges, column)
     if merges.any(merge => is_rare_enough(merge, mapping, options)) {

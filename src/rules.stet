@@ -5,8 +5,8 @@ import ./batch { Batch }
 import ./keys { Keys, has_real_size }
 import ./likeness { Difference }
 import ./mapping { Mapping }
+import ./merge { Merge }
 import ./review { Options, Review, Tie }
-import ./standards { Merge }
 
 // How two labels differ. This is taken from `likeness.difference`, whose judgment is only tested.
 pub spec fn difference_between(first: Str, second: Str) -> Difference? {

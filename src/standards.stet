@@ -2,34 +2,19 @@
 
 part proofs/standards
 
-import ./batch { Count }
 import ./fingerprints
+import ./hit { Hit, closest_of_each, has_hit }
 import ./keys { Keys }
 import ./label { Label, Tally }
 import ./likeness { Difference }
 import ./mapping { Mapping }
-import ./rejections { Rejections }
 import ./rules
 import ./sketch as sketches { Glance, Sketch }
-
-// A merge that could be made. The counts are those of the cleaned batch.
-pub data Merge {
-  variant: Text,
-  variant_count: Count,
-  standard: Text,
-  standard_count: Count,
-  difference: Difference,
-  // If the variant looks like a label that was folded into the standard form, this is that label.
-  via: Text? = none,
-}
 
 // A label that was folded into the standard form at this index.
 data Alias { label: Label, index: Size }
 
 type Aliases = Map<List<Char>, List<Alias>>
-
-// How a label resembles the standard form at this index.
-data Hit { index: Size, difference: Difference, via: Text? = none }
 
 pub type Standards {
   // The decisions that the aliases come from.
@@ -163,102 +148,23 @@ fn file_fingerprints(edit index: Map<u64, List<Size>>, keys: Keys, at: Size) {
   }
 }
 
-// Returns a merge into each standard form that looks like `label`, unless a rejection stops it.
-internal fn Standards.merges_for(
-  self,
-  tally: Tally,
-  mapping: Mapping,
-  rejections: Rejections,
-) -> List<Merge> {
-  proved require identical(@mapping, mapping), rejections.is_index_of(mapping)
-  claim every merge in result {
-    merge.variant == tally.label.text
-      and merge.variant_count == tally.count
-      and @tallies.any(
-        each => each.label.text == merge.standard and each.count == merge.standard_count
-      )
-      and not rules.is_rejected(mapping, merge.variant, merge.standard, merge.difference)
-  }
-
-  claim @are_merges_for(tally, result)
-
-  var merges = List<Merge>()
-  hits = @search(tally)
-  for at, hit in hits {
-    invariant every merge in merges {
-      any earlier in hits[..at] {
-        merge.standard == @tallies[earlier.index].label.text
-          and merge.difference == earlier.difference
-      }
-    }
-
-    invariant every earlier in hits[..at] {
-      rules.is_rejected(
-        mapping,
-        tally.label.text,
-        @tallies[earlier.index].label.text,
-        earlier.difference,
-      )
-        or any merge in merges {
-          merge.standard == @tallies[earlier.index].label.text
-            and merge.difference == earlier.difference
-        }
-    }
-
-    invariant merges.all_distinct(merge => merge.standard)
-
-    standard = @tallies[hit.index]
-    if rejections.stops(tally.label, standard.label, hit.difference, mapping) { continue }
-    merges.push(Merge {
-      variant: tally.label.text,
-      variant_count: tally.count,
-      standard: standard.label.text,
-      standard_count: standard.count,
-      difference: hit.difference,
-      via: hit.via,
-    })
-  }
-
-  prove every hit in hits {
-    every farther: Difference {
-      if rules.is_rejected(
-        mapping,
-        tally.label.text,
-        @tallies[hit.index].label.text,
-        hit.difference,
-      ) and hit.difference.distance <= farther.distance {
-        rules.is_rejected(mapping, tally.label.text, @tallies[hit.index].label.text, farther)
-      }
-    }
-  } by {
-    rules.farther_matches_are_stopped_too(
-      mapping,
-      tally.label.text,
-      @tallies[hit.index].label.text,
-      hit.difference,
-    )
-  }
-
-  merges
-}
-
 // Returns the closest hit on each standard form that has one, in the order they were added.
-fn Standards.search(self, tally: Tally) -> List<Hit> {
+pub fn Standards.search(self, tally: Tally) -> List<Hit> {
   claim every hit in result {
-    hit.index < @tallies.size and @attracts(@tallies[hit.index], tally, hit.difference)
+    hit.place < @tallies.size and @attracts(@tallies[hit.place], tally, hit.difference)
   }
 
   claim every index, standard in @tallies {
     every difference: Difference {
       if @attracts(standard, tally, difference) {
         any hit in result {
-          hit.index == index and hit.difference.distance <= difference.distance
+          hit.place == index and hit.difference.distance <= difference.distance
         }
       }
     }
   }
 
-  claim result.all_distinct(hit => hit.index)
+  claim result.all_distinct(hit => hit.place)
 
   var hits = @standard_hits(tally)
   hits.append(@doubtful_hits(tally))
@@ -274,9 +180,9 @@ fn Standards.search(self, tally: Tally) -> List<Hit> {
 
 fn Standards.standard_hits(self, tally: Tally) -> List<Hit> {
   claim every hit in result {
-    hit.index < @tallies.size
-      and not @doubtful.has(@tallies[hit.index].label.text)
-      and rules.difference_between(tally.label.text, @tallies[hit.index].label.text)
+    hit.place < @tallies.size
+      and not @doubtful.has(@tallies[hit.place].label.text)
+      and rules.difference_between(tally.label.text, @tallies[hit.place].label.text)
         == hit.difference
   }
 
@@ -310,7 +216,7 @@ fn Standards.standard_hits(self, tally: Tally) -> List<Hit> {
 
     if not (wanted_glance.may_resemble(glance) and wanted.may_resemble(sketch)) { continue }
     difference = likeness.difference(tally.label.keys, @tallies[index].label.keys) else continue
-    hits.push(Hit { index, difference })
+    hits.push(Hit { place: index, difference })
   }
 
   hits
@@ -318,10 +224,10 @@ fn Standards.standard_hits(self, tally: Tally) -> List<Hit> {
 
 fn Standards.doubtful_hits(self, tally: Tally) -> List<Hit> {
   claim every hit in result {
-    hit.index < @tallies.size
-      and @tallies[hit.index].count > tally.count
+    hit.place < @tallies.size
+      and @tallies[hit.place].count > tally.count
       and hit.difference.is_close()
-      and rules.difference_between(tally.label.text, @tallies[hit.index].label.text)
+      and rules.difference_between(tally.label.text, @tallies[hit.place].label.text)
         == hit.difference
   }
 
@@ -343,7 +249,7 @@ fn Standards.doubtful_hits(self, tally: Tally) -> List<Hit> {
       @tallies[index].label.keys,
     )
     difference = likeness.difference(tally.label.keys, @tallies[index].label.keys) else continue
-    if difference.is_close() { hits.push(Hit { index, difference }) }
+    if difference.is_close() { hits.push(Hit { place: index, difference }) }
   }
 
   hits
@@ -352,12 +258,12 @@ fn Standards.doubtful_hits(self, tally: Tally) -> List<Hit> {
 // Only an alias's formatting may differ. Typos of typos would drift from the standard form.
 fn Standards.alias_hits(self, tally: Tally) -> List<Hit> {
   claim every hit in result {
-    hit.index < @tallies.size
-      and not @doubtful.has(@tallies[hit.index].label.text)
+    hit.place < @tallies.size
+      and not @doubtful.has(@tallies[hit.place].label.text)
       and rules.looks_like(
         @mapping,
         tally.label.text,
-        @tallies[hit.index].label.text,
+        @tallies[hit.place].label.text,
         hit.difference,
       )
   }
@@ -398,12 +304,12 @@ fn Standards.alias_hits(self, tally: Tally) -> List<Hit> {
   aliases = @aliases_by_characters.get(tally.label.keys.characters()) else return hits
   for at, alias in aliases {
     invariant every hit in hits {
-      hit.index < @tallies.size
-        and not @doubtful.has(@tallies[hit.index].label.text)
+      hit.place < @tallies.size
+        and not @doubtful.has(@tallies[hit.place].label.text)
         and rules.looks_like(
           @mapping,
           tally.label.text,
-          @tallies[hit.index].label.text,
+          @tallies[hit.place].label.text,
           hit.difference,
         )
     }
@@ -424,7 +330,7 @@ fn Standards.alias_hits(self, tally: Tally) -> List<Hit> {
     )
     difference = likeness.difference(tally.label.keys, alias.label.keys) else continue
     if difference.is_formatting() {
-      hits.push(Hit { index: alias.index, difference, via: alias.label.text })
+      hits.push(Hit { place: alias.index, difference, via: alias.label.text })
     }
   }
 
@@ -448,22 +354,6 @@ fn Standards.alias_hits(self, tally: Tally) -> List<Hit> {
     }
   }
 
-  hits
-}
-
-fn closest_of_each(take hits: List<Hit>) -> List<Hit> {
-  claim every hit in result { (old hits).has(hit) }
-  claim every other in old hits {
-    any hit in result {
-      hit.index == other.index and hit.difference.distance <= other.difference.distance
-    }
-  }
-
-  claim result.all_distinct(hit => hit.index)
-
-  hits.sort_by(hit => (hit.index, hit.difference.distance))
-  proof first_of_each_is_closest(hits)
-  hits.dedup_by(hit => hit.index)
   hits
 }
 
@@ -517,40 +407,6 @@ fn Standards.doubtful_candidates(self, tally: Tally) -> Set<Size> {
   }
 
   candidates
-}
-
-// Each merge is with a match, and each match has one merge, which is as close as any.
-pub spec fn Standards.are_merges_for(self, tally: Tally, merges: [Merge]) -> Bool {
-  merges.all_distinct(merge => merge.standard)
-    and (every merge in merges {
-      merge.variant == tally.label.text
-        and merge.variant_count == tally.count
-        and any standard in @tallies {
-          standard.label.text == merge.standard
-            and standard.count == merge.standard_count
-            and @is_match(standard, tally, merge.difference)
-        }
-    })
-    and every standard in @tallies {
-      every difference: Difference {
-        if @is_match(standard, tally, difference) {
-          any merge in merges {
-            merge.standard == standard.label.text
-              and merge.difference.distance <= difference.distance
-          }
-        }
-      }
-    }
-}
-
-pub spec fn Standards.is_match(
-  self,
-  standard: Tally,
-  tally: Tally,
-  difference: Difference,
-) -> Bool {
-  @attracts(standard, tally, difference)
-    and not rules.is_rejected(@mapping, tally.label.text, standard.label.text, difference)
 }
 
 // Whether `standard` looks like `label` in this way, and counts as a standard form for it.

@@ -107,7 +107,7 @@ proof fn merges_are_candidates(
   merges: [Merge],
   column: Column,
 ) {
-  require are_forms(standards, done, column), standards.are_merges_for(tally, merges)
+  require are_forms(standards, done, column), are_merges_for(standards, tally, merges)
   require tally.count == column.count(tally.label.text)
   claim are_candidates(merges, done, tally.label.text, column)
 }

@@ -1,4 +1,4 @@
-// What the indexes of `Standards` hold, and why a search keeps the closest hits.
+// What the indexes of `Standards` hold.
 
 part of standards
 
@@ -79,30 +79,4 @@ spec fn are_in_place(aliases: Aliases) -> Bool {
   every key, filed in aliases {
     every alias in filed { key == alias.label.keys.characters() }
   }
-}
-
-spec fn has_hit(hits: [Hit], index: Int, difference: Difference) -> Bool {
-  any hit in hits { hit.index == index and hit.difference == difference }
-}
-
-proof fn first_of_each_is_closest(hits: [Hit]) {
-  require every j in 0..hits.size {
-    every i in 0..j {
-      hits[i].index < hits[j].index
-        or (hits[i].index == hits[j].index
-          and hits[i].difference.distance <= hits[j].difference.distance)
-    }
-  }
-
-  spec kept = hits.deduped_by(hit => hit.index)
-  claim every hit in kept { hits.has(hit) }
-  claim every other in hits {
-    any hit in kept {
-      hit.index == other.index and hit.difference.distance <= other.difference.distance
-    }
-  }
-
-  claim kept.all_distinct(hit => hit.index)
-
-  if hits.size > 0 { first_of_each_is_closest(hits[..hits.size - 1]) }
 }
