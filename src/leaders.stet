@@ -169,7 +169,7 @@ fn Leaders.written_like(self, label: Label) -> List<(Text, Difference)> {
   prove every other in @labels {
     rules.difference_between(label.text, other.text) == likeness.difference(label.keys, other.keys)
   } by {
-    rules.keys_give_the_difference(label.text, label.keys, other.text, other.keys)
+    rules.keys_give_the_difference(label, other)
   }
 
   prove every other in @labels {

@@ -8,7 +8,7 @@ import ./rejections { Rejections }
 import ./rules
 import ./standards { Standards }
 
-// Returns a merge into each standard form that looks like `label`, unless a rejection stops it.
+// Returns a merge into each standard form that looks like this label, unless a rejection stops it.
 internal fn merges_for(
   standards: Standards,
   tally: Tally,

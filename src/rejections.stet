@@ -212,5 +212,5 @@ proof fn a_spelling_has_the_same_characters(
     named.keys.characters() == spelling.keys.characters()
   }
 
-  rules.keys_give_the_difference(named.text, named.keys, spelling.text, spelling.keys)
+  rules.keys_give_the_difference(named, spelling)
 }

@@ -2,7 +2,8 @@
 // claims are written in these terms. Nothing here runs, or knows of the indexes that a review uses.
 
 import ./batch { Batch }
-import ./keys { Keys, has_real_size }
+import ./keys { has_real_size }
+import ./label { Label }
 import ./likeness { Difference }
 import ./mapping { Mapping }
 import ./merge { Merge }
@@ -15,15 +16,15 @@ pub spec fn difference_between(first: Str, second: Str) -> Difference? {
   likeness.difference(try keys.keys_of(first), try keys.keys_of(second))
 }
 
-pub proof fn keys_give_the_difference(first: Str, left: Keys, second: Str, right: Keys) {
-  require left.are_of(first), right.are_of(second)
+pub proof fn keys_give_the_difference(first: Label, second: Label) {
+  claim difference_between(first.text, second.text) == likeness.difference(first.keys, second.keys)
+  claim if is_rewriting(first.text, second.text) {
+    first.keys.characters() == second.keys.characters()
+  }
 
-  claim difference_between(first, second) == likeness.difference(left, right)
-  claim if is_rewriting(first, second) { left.characters() == right.characters() }
-
-  unfold difference_between(first, second)
-  unfold left.are_of(first)
-  unfold right.are_of(second)
+  unfold difference_between(first.text, second.text)
+  unfold first.keys.are_of(first.text)
+  unfold second.keys.are_of(second.text)
 }
 
 pub spec fn is_rewriting(first: Str, second: Str) -> Bool {

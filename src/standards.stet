@@ -10,14 +10,10 @@ import ./likeness { Difference }
 import ./mapping { Mapping }
 import ./rules
 import ./sketch as sketches { Glance, Sketch }
-
-// A label that was folded into the standard form at this index.
-data Alias { label: Label, index: Size }
-
-type Aliases = Map<List<Char>, List<Alias>>
+import ./variant_index { VariantIndex }
 
 pub type Standards {
-  // The decisions that the aliases come from.
+  // The decisions that the accepted variants come from.
   pub readonly mapping: ProofOnly<Mapping>,
   // The standard forms and the doubtful labels.
   pub readonly tallies: List<Tally> = [],
@@ -28,7 +24,7 @@ pub type Standards {
   glances: List<Glance> = [],
   // A column may have far more doubtful labels than standard forms, too many to try each one.
   doubtful_by_fingerprint: Map<u64, List<Size>> = Map(),
-  aliases_by_characters: Aliases = Map(),
+  by_variant: VariantIndex = VariantIndex.new(),
 }
   claim @tallies.all_distinct(tally => tally.label.text)
   claim every text in @doubtful {
@@ -37,7 +33,13 @@ pub type Standards {
   claim are_sketches_of(@sketches, @tallies, @doubtful)
   claim are_glances_at(@glances, @sketches)
   claim are_fingerprints_of(@doubtful_by_fingerprint, @tallies, @doubtful)
-  claim are_aliases_of(@aliases_by_characters, @tallies, @mapping)
+  claim every text: Text {
+    every place: Size {
+      @by_variant.has(text, place)
+        == (place < @tallies.size
+          and rules.is_folded_into(@mapping, text, @tallies[place].label.text))
+    }
+  }
 
 pub fn Standards.new(mapping: ProofOnly<Mapping>) -> Standards {
   claim result.tallies.is_empty()
@@ -57,40 +59,11 @@ internal fn Standards.add(edit self, take tally: Tally, variants: [Text] = []) {
   claim identical(@tallies, old @tallies + [old tally])
   claim identical(@doubtful, old @doubtful) and identical(@mapping, old @mapping)
 
-  file_aliases(edit @aliases_by_characters, variants, @tallies.size)
+  @by_variant.add_all(variants, @tallies.size)
   sketch = Sketch.of(tally.label.keys)
   @glances.push(sketch.glance())
   @sketches.push((@tallies.size, sketch))
   @tallies.push(tally)
-}
-
-fn file_aliases(edit aliases: Aliases, variants: [Text], index: Size) {
-  claim every text: Text {
-    every other: Size {
-      has_alias(aliases, text, other)
-        == (has_alias(old aliases, text, other) or (other == index and variants.has(text)))
-    }
-  }
-
-  claim if are_in_place(old aliases) { are_in_place(aliases) }
-
-  for variant in variants {
-    file_alias(edit aliases, Alias { label: Label(variant), index })
-  }
-}
-
-fn file_alias(edit aliases: Aliases, take alias: Alias) {
-  claim every text: Text {
-    every other: Size {
-      has_alias(aliases, text, other)
-        == (has_alias(old aliases, text, other)
-          or (text == (old alias).label.text and other == (old alias).index))
-    }
-  }
-
-  claim if are_in_place(old aliases) { are_in_place(aliases) }
-
-  aliases.get_or_insert(alias.label.keys.characters(), []).push(alias)
 }
 
 // Adds a label that's a standard form only for those that have fewer rows and differ closely. The
@@ -168,7 +141,7 @@ pub fn Standards.search(self, tally: Tally) -> List<Hit> {
 
   var hits = @standard_hits(tally)
   hits.append(@doubtful_hits(tally))
-  hits.append(@alias_hits(tally))
+  hits.append(@by_variant.hits(tally.label))
   prove every index, standard in @tallies {
     every difference: Difference {
       if @attracts(standard, tally, difference) { has_hit(hits, index, difference) }
@@ -199,12 +172,7 @@ fn Standards.standard_hits(self, tally: Tally) -> List<Hit> {
   wanted_glance = wanted.glance()
   for at, glance in @glances {
     (index, sketch) = @sketches[at]
-    proof rules.keys_give_the_difference(
-      tally.label.text,
-      tally.label.keys,
-      @tallies[index].label.text,
-      @tallies[index].label.keys,
-    )
+    proof rules.keys_give_the_difference(tally.label, @tallies[index].label)
     proof if likeness.difference(tally.label.keys, @tallies[index].label.keys) is not none {
       sketches.no_likeness_is_ruled_out(
         wanted,
@@ -242,116 +210,9 @@ fn Standards.doubtful_hits(self, tally: Tally) -> List<Hit> {
 
   var hits = List<Hit>()
   for index in @doubtful_candidates(tally) {
-    proof rules.keys_give_the_difference(
-      tally.label.text,
-      tally.label.keys,
-      @tallies[index].label.text,
-      @tallies[index].label.keys,
-    )
+    proof rules.keys_give_the_difference(tally.label, @tallies[index].label)
     difference = likeness.difference(tally.label.keys, @tallies[index].label.keys) else continue
     if difference.is_close() { hits.push(Hit { place: index, difference }) }
-  }
-
-  hits
-}
-
-// Only an alias's formatting may differ. Typos of typos would drift from the standard form.
-fn Standards.alias_hits(self, tally: Tally) -> List<Hit> {
-  claim every hit in result {
-    hit.place < @tallies.size
-      and not @doubtful.has(@tallies[hit.place].label.text)
-      and rules.looks_like(
-        @mapping,
-        tally.label.text,
-        @tallies[hit.place].label.text,
-        hit.difference,
-      )
-  }
-
-  claim every index, standard in @tallies {
-    every text: Text {
-      if rules.is_folded_into(@mapping, text, standard.label.text)
-          and rules.difference_between(tally.label.text, text) is some(difference)
-          and difference.is_formatting() {
-        has_hit(result, index, difference)
-      }
-    }
-  }
-
-  prove every key, filed in @aliases_by_characters {
-    every alias in filed {
-      if rules.is_rewriting(tally.label.text, alias.label.text) {
-        key == tally.label.keys.characters()
-      }
-    }
-  } by {
-    rules.keys_give_the_difference(
-      tally.label.text, tally.label.keys, alias.label.text, alias.label.keys,
-    )
-  }
-
-  // Every label that was folded into a standard form is among the aliases.
-  prove every index, standard in @tallies {
-    every text: Text {
-      if rules.is_folded_into(@mapping, text, standard.label.text) {
-        has_alias(@aliases_by_characters, text, index)
-      }
-    }
-  }
-
-  var hits = List<Hit>()
-  if @aliases_by_characters.is_empty() { return hits }
-  aliases = @aliases_by_characters.get(tally.label.keys.characters()) else return hits
-  for at, alias in aliases {
-    invariant every hit in hits {
-      hit.place < @tallies.size
-        and not @doubtful.has(@tallies[hit.place].label.text)
-        and rules.looks_like(
-          @mapping,
-          tally.label.text,
-          @tallies[hit.place].label.text,
-          hit.difference,
-        )
-    }
-
-    invariant every earlier in aliases[..at] {
-      if rules.difference_between(tally.label.text, earlier.label.text) is some(difference)
-          and difference.is_formatting() {
-        has_hit(hits, earlier.index, difference)
-      }
-    }
-
-    prove has_alias(@aliases_by_characters, alias.label.text, alias.index)
-    prove alias.index < @tallies.size
-      and rules.is_folded_into(@mapping, alias.label.text, @tallies[alias.index].label.text)
-    prove @mapping.is_familiar(@tallies[alias.index].label.text)
-    proof rules.keys_give_the_difference(
-      tally.label.text, tally.label.keys, alias.label.text, alias.label.keys,
-    )
-    difference = likeness.difference(tally.label.keys, alias.label.keys) else continue
-    if difference.is_formatting() {
-      hits.push(Hit { place: alias.index, difference, via: alias.label.text })
-    }
-  }
-
-  prove every text: Text {
-    every index: Size {
-      if has_alias(@aliases_by_characters, text, index)
-          and rules.is_rewriting(tally.label.text, text) {
-        any alias in aliases { alias.label.text == text and alias.index == index }
-      }
-    }
-  }
-
-  // Without this step, the proof takes the longest search.
-  prove every text: Text {
-    every index: Size {
-      if has_alias(@aliases_by_characters, text, index)
-          and rules.difference_between(tally.label.text, text) is some(difference)
-          and difference.is_formatting() {
-        has_hit(hits, index, difference)
-      }
-    }
   }
 
   hits
@@ -382,9 +243,7 @@ fn Standards.doubtful_candidates(self, tally: Tally) -> Set<Size> {
       }
     }
   } by {
-    rules.keys_give_the_difference(
-      tally.label.text, tally.label.keys, standard.label.text, standard.label.keys,
-    )
+    rules.keys_give_the_difference(tally.label, standard.label)
     fingerprints.close_labels_are_filed_together(tally.label.keys, standard.label.keys)
   }
 

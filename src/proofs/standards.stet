@@ -58,25 +58,3 @@ spec fn is_rising_below(indexes: [Size], end: Int) -> Bool {
     indexes[j] < end and every i in 0..j { indexes[i] <= indexes[j] }
   }
 }
-
-// The aliases are just the labels that were folded into these.
-spec fn are_aliases_of(aliases: Aliases, tallies: [Tally], mapping: Mapping) -> Bool {
-  are_in_place(aliases) and every text: Text {
-    every index: Size {
-      has_alias(aliases, text, index)
-        == (index < tallies.size and rules.is_folded_into(mapping, text, tallies[index].label.text))
-    }
-  }
-}
-
-spec fn has_alias(aliases: Aliases, text: Str, index: Int) -> Bool {
-  any _, filed in aliases {
-    any alias in filed { alias.label.text == text and alias.index == index }
-  }
-}
-
-spec fn are_in_place(aliases: Aliases) -> Bool {
-  every key, filed in aliases {
-    every alias in filed { key == alias.label.keys.characters() }
-  }
-}
