@@ -1,14 +1,12 @@
 // The standard forms of one review, and the search for those that look like a label.
 
-part proofs/standards
-
 import ./fingerprint_index { FingerprintIndex }
 import ./hit { Hit, closest_of_each, has_hit }
 import ./label { Label, Tally }
 import ./likeness { Difference }
 import ./mapping { Mapping }
 import ./rules
-import ./sketch as sketches { Glance, Sketch }
+import ./sketch_index { SketchIndex }
 import ./variant_index { VariantIndex }
 
 pub type Standards {
@@ -17,10 +15,7 @@ pub type Standards {
   // The standard forms and the doubtful labels.
   pub readonly tallies: List<Tally> = [],
   pub readonly doubtful: Set<Text> = Set(),
-  // Each standard form's index and sketch.
-  sketches: List<(Size, Sketch)> = [],
-  // A glance at each sketch. They're kept apart so that a search reads little memory.
-  glances: List<Glance> = [],
+  by_sketch: SketchIndex = SketchIndex.new(),
   by_fingerprint: FingerprintIndex = FingerprintIndex.new(),
   by_variant: VariantIndex = VariantIndex.new(),
 }
@@ -28,12 +23,15 @@ pub type Standards {
   claim every text in @doubtful {
     not @mapping.is_familiar(text) and @tallies.any(tally => tally.label.text == text)
   }
-  claim are_sketches_of(@sketches, @tallies, @doubtful)
-  claim are_glances_at(@glances, @sketches)
+  // The standard forms are found by their sketches.
+  claim @by_sketch.is_index_of(@tallies)
+  claim every place, tally in @tallies { @by_sketch.has(place) != @doubtful.has(tally.label.text) }
+  // The doubtful labels are found by their fingerprints.
   claim @by_fingerprint.is_index_of(@tallies)
   claim every place, tally in @tallies {
     @by_fingerprint.has(place) == @doubtful.has(tally.label.text)
   }
+  // A standard form is also found by each label that was folded into it.
   claim every text: Text {
     every place: Size {
       @by_variant.has(text, place)
@@ -61,10 +59,8 @@ internal fn Standards.add(edit self, take tally: Tally, variants: [Text] = []) {
   claim identical(@doubtful, old @doubtful) and identical(@mapping, old @mapping)
 
   @by_variant.add_all(variants, @tallies.size)
-  sketch = Sketch.of(tally.label.keys)
-  @glances.push(sketch.glance())
-  @sketches.push((@tallies.size, sketch))
   @tallies.push(tally)
+  @by_sketch.add_last(@tallies)
 }
 
 // Adds a label that's a standard form only for those that have fewer rows and differ closely. The
@@ -94,11 +90,11 @@ pub fn Standards.search(self, tally: Tally) -> List<Hit> {
     hit.place < @tallies.size and @attracts(@tallies[hit.place], tally, hit.difference)
   }
 
-  claim every index, standard in @tallies {
+  claim every place, standard in @tallies {
     every difference: Difference {
       if @attracts(standard, tally, difference) {
         any hit in result {
-          hit.place == index and hit.difference.distance <= difference.distance
+          hit.place == place and hit.difference.distance <= difference.distance
         }
       }
     }
@@ -106,58 +102,19 @@ pub fn Standards.search(self, tally: Tally) -> List<Hit> {
 
   claim result.all_distinct(hit => hit.place)
 
-  var hits = @standard_hits(tally)
+  var hits = @by_sketch.hits(tally.label, @tallies)
   hits.append(@by_fingerprint.hits(tally, @tallies))
   hits.append(@by_variant.hits(tally.label))
-  prove every index, standard in @tallies {
+  prove every place, standard in @tallies {
     every difference: Difference {
-      if @attracts(standard, tally, difference) { has_hit(hits, index, difference) }
+      if @attracts(standard, tally, difference) { has_hit(hits, place, difference) }
     }
   }
 
   closest_of_each(hits)
 }
 
-fn Standards.standard_hits(self, tally: Tally) -> List<Hit> {
-  claim every hit in result {
-    hit.place < @tallies.size
-      and not @doubtful.has(@tallies[hit.place].label.text)
-      and rules.difference_between(tally.label.text, @tallies[hit.place].label.text)
-        == hit.difference
-  }
-
-  claim every index, standard in @tallies {
-    if not @doubtful.has(standard.label.text)
-        and rules.difference_between(tally.label.text, standard.label.text) is some(difference) {
-      has_hit(result, index, difference)
-    }
-  }
-
-  var hits = List<Hit>()
-  if @sketches.is_empty() { return hits }
-  wanted = Sketch.of(tally.label.keys)
-  wanted_glance = wanted.glance()
-  for at, glance in @glances {
-    (index, sketch) = @sketches[at]
-    proof rules.keys_give_the_difference(tally.label, @tallies[index].label)
-    proof if likeness.difference(tally.label.keys, @tallies[index].label.keys) is not none {
-      sketches.no_likeness_is_ruled_out(
-        wanted,
-        tally.label.keys,
-        sketch,
-        @tallies[index].label.keys,
-      )
-    }
-
-    if not (wanted_glance.may_resemble(glance) and wanted.may_resemble(sketch)) { continue }
-    difference = likeness.difference(tally.label.keys, @tallies[index].label.keys) else continue
-    hits.push(Hit { place: index, difference })
-  }
-
-  hits
-}
-
-// Whether `standard` looks like `label` in this way, and counts as a standard form for it.
+// Whether `standard` looks like this label in this way, and counts as a standard form for it.
 pub spec fn Standards.attracts(
   self,
   standard: Tally,
