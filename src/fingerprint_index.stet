@@ -32,6 +32,7 @@ internal fn FingerprintIndex.add_last(edit self, tallies: [Tally]) {
 fn FingerprintIndex.file(edit self, keys: Keys, place: Size) {
   proved require every fingerprint: u64 { is_rising_below(@filed_under(fingerprint), place) }
   claim every fingerprint: u64 { is_rising_below(@filed_under(fingerprint), place + 1) }
+  claim @has(place)
   claim every fingerprint: u64 {
     if fingerprints.is_filed_under(keys, fingerprint) { @filed_under(fingerprint).has(place) }
   }
@@ -49,6 +50,8 @@ fn FingerprintIndex.file(edit self, keys: Keys, place: Size) {
 
     @places_by_fingerprint.get_or_insert(fingerprint, []).push(place)
   }
+
+  prove @filed_under(all[0]).has(place)
 }
 
 internal fn FingerprintIndex.hits(self, tally: Tally, tallies: [Tally]) -> List<Hit> {
