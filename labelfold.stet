@@ -5,8 +5,9 @@ pub module
 
 import ./src/batch as batches
 import ./src/chains
+import ./src/group as groups
 import ./src/group_rules
-import ./src/groups
+import ./src/grouped_review
 import ./src/likeness
 import ./src/mapping as mappings
 import ./src/merge as merges
@@ -34,7 +35,7 @@ pub type Review = review.Review
 pub type Tie = review.Tie
 pub type Merge = merges.Merge
 pub type Difference = likeness.Difference
-pub type GroupedReview = groups.GroupedReview
+pub type GroupedReview = grouped_review.GroupedReview
 pub type Group = groups.Group
 pub type Member = groups.Member
 
@@ -97,5 +98,5 @@ pub fn propose_grouped(
   claim group_rules.names_no_member(result.lists(), result.groups)
   claim chains.join_no_rejected_pair(result.proposals, mapping)
 
-  groups.propose(mapping, batch, options)
+  grouped_review.propose(mapping, batch, options)
 }

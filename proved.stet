@@ -2,7 +2,8 @@
 
 import ./labelfold { Batch, Group, GroupedReview, Mapping, Merge, Options }
 import ./src/chains
-import ./src/group_rules { has_member, is_member }
+import ./src/group { has_member, labels_of }
+import ./src/group_rules { is_member }
 
 // Rule 9. The user accepts any of a review's proposals, in any order, and even more than once.
 // `picks` has their positions. None is refused, so none joins a rejected pair.
@@ -101,7 +102,7 @@ fn accept_one(
   match pick {
     :group(at) => {
       group = groups.get(at) else return
-      spec members = group_rules.labels_of(group).filter(label => label != group.leader)
+      spec members = labels_of(group).filter(label => label != group.leader)
       proof a_group_is_still_open(group, members, decided, proposals, groups, mapping)
       decided.accept_group(group)
       proof a_group_stays_on_the_way(

@@ -1,7 +1,7 @@
 // What a grouped review has to say, in the terms of rules.stet. Nothing here runs.
 
 import ./batch { Batch }
-import ./groups { Group }
+import ./group { Group, has_member, is_in }
 import ./keys { has_real_size }
 import ./likeness { Difference }
 import ./mapping { Mapping }
@@ -33,20 +33,6 @@ pub spec fn is_named_in_a_rejection(mapping: Mapping, label: Str) -> Bool {
 
 pub spec fn is_standard(mapping: Mapping, label: Str) -> Bool {
   mapping.standard_of.get(label) == label
-}
-
-pub spec fn has_member(group: Group, label: Str) -> Bool {
-  any member in group.members { member.label == label }
-}
-
-pub spec fn is_in(group: Group, label: Str) -> Bool {
-  group.leader == label or has_member(group, label)
-}
-
-pub spec fn labels_of(group: Group) -> [Text] {
-  claim every label: Text { result.has(label) == is_in(group, label) }
-
-  [group.leader] + group.members.map(member => member.label)
 }
 
 pub spec fn is_member(groups: [Group], label: Str) -> Bool {

@@ -2,8 +2,7 @@
 
 import json { Json }
 import ./batch { Batch, Count }
-import ./group_rules
-import ./groups { Group }
+import ./group { Group, is_in, labels_of }
 import ./keys { has_real_size }
 
 pub type Mapping {
@@ -299,8 +298,8 @@ pub fn Mapping.accept(edit self, variant: Str, standard: Str) fails Conflict {
 pub fn Mapping.accept_group(edit self, group: Group, keep: Str? = none)
     fails Conflict | NotInGroup {
   spec kept = keep else group.leader
-  spec others = group_rules.labels_of(group).filter(label => label != kept)
-  claim succeeds == (group_rules.is_in(group, kept) and (old self).can_fold(others, kept))
+  spec others = labels_of(group).filter(label => label != kept)
+  claim succeeds == (is_in(group, kept) and (old self).can_fold(others, kept))
   claim if succeeds { @is_folding_of(old self, others, kept) } else { identical(self, old self) }
 
   standard = keep else group.leader

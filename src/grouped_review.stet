@@ -1,28 +1,16 @@
 // A review that first gathers the ways of writing each value into a group.
 
-part proofs/groups
+part proofs/grouped_review
 
-import ./batch { Batch, Count }
+import ./batch { Batch }
 import ./chains
-import ./group_rules { has_member, is_member }
+import ./group { Group, Member, has_member }
+import ./group_rules { is_member }
 import ./leaders
 import ./mapping { Mapping }
 import ./merge { Merge }
 import ./review { Options, Review, Tie }
 import ./rules { Column }
-
-// A label that fits its group's leader, and its own rows in the cleaned batch.
-pub data Member { label: Text, count: Count }
-
-// The members are in order of rank, and the total has their rows and the leader's own.
-pub data Group { leader: Text, leader_count: Count, members: List<Member>, total: Count }
-
-// Returns the leader, and then the members. Any of these can be the spelling to keep.
-pub fn Group.labels(self) -> List<Text> {
-  claim result == group_rules.labels_of(self)
-
-  [@leader] + @members.map(member => member.label)
-}
 
 // The largest group comes first. The other lists are those of a `Review`, but they count each
 // member's rows as its leader's, and name no member.

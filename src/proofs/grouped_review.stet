@@ -1,6 +1,6 @@
 // Why the groups say just which leader each member has, and count every row once.
 
-part of groups
+part of grouped_review
 
 // `grouping` folds each member into its leader, and knows no other label.
 spec fn is_mapping_of(grouping: Mapping, leader_of: Map<Text, Text>) -> Bool {
