@@ -1,5 +1,7 @@
 // The caller's decisions, and how they clean labels.
 
+part mapping/accepting_groups, mapping/renaming
+
 import json { Json }
 import ./batch { Batch, Count }
 import ./group { Group, is_in, labels_of }
@@ -35,25 +37,6 @@ pub Conflict is Shown {
       :already_folded(variant, standard) => "\"{variant}\" is already folded into \"{standard}\""
       :already_merged(first, second) => "\"{first}\" and \"{second}\" are already one label"
       :already_rejected(first, second) => "merging \"{first}\" and \"{second}\" was rejected"
-    }
-  }
-}
-
-// The spelling to keep isn't one of the group's labels.
-pub data NotInGroup { label: Text }
-
-pub NotInGroup is Shown {
-  fn text(self) -> Text { "\"{@label}\" isn't in the group" }
-}
-
-// The old name isn't a standard form, or the new name is another one.
-pub type RenameError = not_standard(label: Text) | already_standard(label: Text)
-
-pub RenameError is Shown {
-  fn text(self) -> Text {
-    match self {
-      :not_standard(label) => "\"{label}\" isn't a standard form"
-      :already_standard(label) => "\"{label}\" is already another standard form"
     }
   }
 }
@@ -291,256 +274,6 @@ pub fn Mapping.accept(edit self, variant: Str, standard: Str) fails Conflict {
 
   @standard_of[target] = target
   @standard_of[variant] = target
-}
-
-// Folds a group's other labels into the one to keep, which by default is its leader. That's the
-// same as accepting each in turn, except that a call that fails changes nothing.
-pub fn Mapping.accept_group(edit self, group: Group, keep: Str? = none)
-    fails Conflict | NotInGroup {
-  spec kept = keep else group.leader
-  spec others = labels_of(group).filter(label => label != kept)
-  claim succeeds == (is_in(group, kept) and (old self).can_fold(others, kept))
-  claim if succeeds { @is_folding_of(old self, others, kept) } else { identical(self, old self) }
-
-  standard = keep else group.leader
-  labels = group.labels()
-  if not labels.has(standard) { fail NotInGroup { label: standard } }
-  @accept_all(labels.filter(label => label != standard), standard)
-}
-
-fn Mapping.accept_all(edit self, variants: [Text], standard: Str) fails Conflict {
-  proved require not variants.has(standard)
-  claim succeeds == (old self).can_fold(variants, standard)
-  claim if succeeds {
-    @is_folding_of(old self, variants, standard)
-  } else {
-    identical(self, old self)
-  }
-
-  // Trying the merges on a copy would cost the whole mapping for each group.
-  if @first_conflict(variants, standard) is some(conflict) { fail conflict }
-  for at, variant in variants {
-    invariant @is_folding_of(old self, variants[..at], standard)
-
-    @accept(variant, standard)
-  }
-}
-
-// Returns what would stop these variants from being accepted for `standard`, one after another.
-fn Mapping.first_conflict(self, variants: [Text], standard: Str) -> Conflict? {
-  claim (result is none) == @can_fold(variants, standard)
-
-  target = @clean(standard)
-
-  // The clean labels that would be one by now.
-  var merged = Set.of([target])
-  for at, variant in variants {
-    invariant every i in 0..at { @is_free(variants[i], variants[..i], standard) }
-    invariant every pair in @rejected {
-      not (merged.has(@clean(pair.0)) and merged.has(@clean(pair.1)))
-    }
-
-    invariant every label: Text {
-      merged.has(@clean(label)) == @joins(label, variants[..at], standard)
-    }
-
-    if variant == target { return :already_folded(standard, variant) }
-    current = @clean(variant)
-    if merged.has(current) { continue }
-    if current != variant { return :already_folded(variant, current) }
-    if @rejection_of(variant, rival => merged.has(rival)) is some(pair) {
-      prove @rejected.has(pair) and merged.has(target)
-      return :already_rejected(pair.0, pair.1)
-    }
-
-    merged.add(variant)
-  }
-
-  none
-}
-
-// Whether a label would be one with `standard`, once these variants were folded into that.
-pub spec fn Mapping.joins(self, label: Str, variants: [Text], standard: Str) -> Bool {
-  has_real_size(label)
-    and has_real_size(standard)
-    and (@clean(label) == @clean(standard) or variants.has(@clean(label)))
-}
-
-// No merge is reversed, no variant gets a second meaning, and no rejected pair is joined.
-pub spec fn Mapping.can_fold(self, variants: [Text], standard: Str) -> Bool {
-  has_real_size(standard)
-    and (every at, variant in variants { @is_free(variant, variants[..at], standard) })
-    and not @joins_rejected(variants, standard)
-}
-
-spec fn Mapping.is_free(self, variant: Str, earlier: [Text], standard: Str) -> Bool {
-  has_real_size(variant)
-    and has_real_size(standard)
-    and variant != @clean(standard)
-    and (@clean(variant) == variant or @joins(variant, earlier, standard))
-}
-
-spec fn Mapping.joins_rejected(self, variants: [Text], standard: Str) -> Bool {
-  any pair in @rejected {
-    @joins(pair.0, variants, standard) and @joins(pair.1, variants, standard)
-  }
-}
-
-// These variants and their own have moved to `standard`, and nothing else has changed.
-pub spec fn Mapping.is_folding_of(self, before: Mapping, variants: [Text], standard: Str) -> Bool {
-  has_real_size(standard) and identical(@rejected, before.rejected) and every label: Text {
-    @clean(label)
-        == before.clean(if before.joins(label, variants, standard) { standard } else { label })
-      and @is_familiar(label)
-        == (before.is_familiar(label)
-          or variants.has(label)
-          or (label == standard and variants.size > 0))
-  }
-}
-
-// Gives a standard form a new name, which is an unfamiliar label or one of its own variants. Its
-// variants go with it, and the old name becomes one of them, or with `retire` becomes unfamiliar.
-pub fn Mapping.rename(edit self, old_name: Str, new_name: Str, retire: Bool = false)
-    fails RenameError | Conflict {
-  spec before = old self
-  spec is_retired = retire and new_name != old_name
-  claim succeeds == before.can_rename(old_name, new_name, retire)
-  claim if fails or new_name == old_name { identical(self, before) }
-  claim if succeeds {
-    every label: Text {
-      moves = before.clean(label) == old_name and not (is_retired and label == old_name)
-      @clean(label) == if moves { new_name } else { before.clean(label) }
-    }
-  }
-
-  claim if succeeds {
-    every label: Text {
-      @is_familiar(label)
-        == if label == old_name {
-          not is_retired
-        } else {
-          label == new_name or before.is_familiar(label)
-        }
-    }
-  }
-
-  // No rejection ends, and the only new ones are a retired name's, under the new name.
-  claim every pair in before.rejected { @rejected.has(pair) }
-  claim every pair in @rejected {
-    before.rejected.has(pair)
-      or (is_retired and is_carried(pair, before.rejected, old_name, new_name))
-  }
-
-  // Whatever was kept apart from the value still is, under its new name.
-  claim if succeeds {
-    every label: Text {
-      if label != new_name and before.keeps_apart(label, old_name) { @keeps_apart(label, new_name) }
-    }
-  }
-
-  if @standard_of.get(old_name) != old_name { fail RenameError.not_standard(old_name) }
-  if new_name == old_name { return }
-  if @standard_of.get(new_name) is some(standard) and standard != old_name {
-    if standard == new_name { fail RenameError.already_standard(new_name) }
-    fail Conflict.already_folded(new_name, standard)
-  }
-
-  joined = @rejected.first_where(pair => {
-    @takes_new_name(pair.0, old_name, new_name, retire)
-      and @takes_new_name(pair.1, old_name, new_name, retire)
-  })
-
-  if joined is some((first, second)) { fail Conflict.already_rejected(first, second) }
-  if retire {
-    // The old name will no longer lead to the value, so its rejections alone wouldn't protect that.
-    @rejected.append(carried_over(@rejected, old_name, new_name))
-  }
-
-  move_labels(edit @standard_of, old_name, new_name, retire)
-}
-
-fn move_labels(edit standard_of: Map<Text, Text>, old_name: Str, new_name: Str, retire: Bool) {
-  claim every label: Text {
-    earlier = (old standard_of).get(label)
-    if label == new_name {
-      standard_of.get(label) == new_name
-    } else if retire and label == old_name {
-      not standard_of.has(label)
-    } else if earlier == old_name {
-      standard_of.get(label) == new_name
-    } else {
-      standard_of.get(label) == earlier
-    }
-  }
-
-  if retire { standard_of.retain((label, _) => label != old_name) }
-  for _, edit standard in standard_of {
-    if standard == old_name { standard = new_name }
-  }
-
-  standard_of[new_name] = new_name
-}
-
-// The old name is a standard form, the new one is free or its own, and no rejected pair is joined.
-pub spec fn Mapping.can_rename(self, old_name: Str, new_name: Str, retire: Bool) -> Bool {
-  @standard_of.get(old_name) == old_name
-    and (@standard_of.get(new_name) else old_name) == old_name
-    and every pair in @rejected {
-      sides = (@clean(pair.0), @clean(pair.1))
-      (sides != (old_name, new_name) and sides != (new_name, old_name))
-        or (retire and (pair.0 == old_name or pair.1 == old_name))
-    }
-}
-
-// Whether a pair is one of these rejections, with the new name in place of the old.
-pub spec fn is_carried(
-  pair: (Text, Text),
-  rejected: [(Text, Text)],
-  old_name: Str,
-  new_name: Str,
-) -> Bool {
-  any earlier in rejected {
-    (earlier.0 == old_name and pair.0 == new_name and pair.1 == earlier.1)
-      or (earlier.1 == old_name and pair.1 == new_name and pair.0 == earlier.0)
-  }
-}
-
-// Whether a label would be cleaned to the new name, after a rename.
-fn Mapping.takes_new_name(self, label: Str, old_name: Str, new_name: Str, retire: Bool) -> Bool {
-  if label == old_name { not retire } else { label == new_name or @clean(label) == old_name }
-}
-
-// Returns the old name's rejections with the new name in its place, less those that are already
-// there. A rejection of the two names themselves has nothing to carry over.
-fn carried_over(rejected: [(Text, Text)], old_name: Str, new_name: Str) -> List<(Text, Text)> {
-  claim every pair in result {
-    pair.0 != pair.1 and is_carried(pair, rejected, old_name, new_name)
-  }
-
-  claim every pair in rejected {
-    (if pair.0 == old_name and pair.1 != new_name {
-      rejected.has((new_name, pair.1)) or result.has((new_name, pair.1))
-    })
-      and if pair.1 == old_name and pair.0 != new_name and pair.0 != old_name {
-        rejected.has((pair.0, new_name)) or result.has((pair.0, new_name))
-      }
-  }
-
-  known = Set.of(rejected)
-  var carried = List<(Text, Text)>()
-  for (first, second) in rejected {
-    pair: (Text, Text) = if first == old_name {
-      (new_name, second)
-    } else if second == old_name {
-      (first, new_name)
-    } else {
-      continue
-    }
-
-    if pair.0 != pair.1 and not known.has(pair) { carried.push(pair) }
-  }
-
-  carried
 }
 
 // Records that two labels mean different things. It doesn't make either of them a standard form.
