@@ -13,12 +13,19 @@ cd "$app/app"
 stet add "$package" local/labelfold
 rm -f src/*.tests
 cat > src/main.stet <<'END'
-import local/labelfold { Batch, Group, Mapping, Merge }
+import local/labelfold { Batch, Group, Mapping, Merge, Options, Review }
 
 fn offered(mapping: Mapping, batch: Batch) -> List<Merge> {
   claim every merge in result { not mapping.is_familiar(merge.variant) }
 
   labelfold.propose(mapping, batch).proposals
+}
+
+fn reviewed(mapping: Mapping, batch: Batch, options: Options) -> Review {
+  claim result.is_sound(mapping, mapping.apply(batch).batch, options)
+  claim every merge in result.proposals { merge.variant_count < options.popular_count }
+
+  labelfold.propose(mapping, batch, options)
 }
 
 fn groups(mapping: Mapping, batch: Batch) -> List<Group> {

@@ -4,12 +4,34 @@
 
 part proofs/promises
 
+import ./batch { Batch }
 import ./keys
 import ./likeness { Difference }
 import ./mapping { Mapping }
 import ./merge { Merge }
-import ./review { Review }
+import ./review { Options, Review }
 import ./rules { Column }
+
+// Every merge in a review is still the user's to decide, and has the real counts.
+pub spec fn offers_only_open_merges(review: Review, mapping: Mapping, cleaned: Batch) -> Bool {
+  (every merge in review.proposals { is_open(merge, mapping, cleaned) })
+    and (every merge in review.lookalikes { is_open(merge, mapping, cleaned) })
+    and every tie in review.ties {
+      every merge in tie.choices { is_open(merge, mapping, cleaned) }
+    }
+}
+
+// The user hasn't decided on the variant or rejected the merge, and the counts are the real ones.
+pub spec fn is_open(merge: Merge, mapping: Mapping, cleaned: Batch) -> Bool {
+  not mapping.is_familiar(merge.variant)
+    and merge.variant_count == cleaned.count(merge.variant)
+    and merge.standard_count == cleaned.count(merge.standard)
+    and mapping.clean(merge.standard) == merge.standard
+    and every pair in mapping.rejected {
+      (mapping.clean(pair.0), mapping.clean(pair.1)) != (merge.variant, merge.standard)
+        and (mapping.clean(pair.1), mapping.clean(pair.0)) != (merge.variant, merge.standard)
+    }
+}
 
 // Rule 3. No list offers a match that a rejection stops, whatever has been decided since.
 pub spec fn offers_nothing_rejected(review: Review, mapping: Mapping) -> Bool {
@@ -110,6 +132,19 @@ spec fn is_left_open(review: Review, first: Merge, second: Merge, column: Column
         and tie.choices.any(merge => merge.standard == first.standard)
         and tie.choices.any(merge => merge.standard == second.standard)
     })
+}
+
+// Rule 5. Only a rare label is proposed for folding, and only into a much more common form.
+pub spec fn folds_only_rare_labels(review: Review, mapping: Mapping, options: Options) -> Bool {
+  every merge in review.proposals { may_fold_by_its_counts(merge, mapping, options) }
+}
+
+// What `Column.may_fold` says of two labels, by the counts that their merge shows.
+pub spec fn may_fold_by_its_counts(merge: Merge, mapping: Mapping, options: Options) -> Bool {
+  needed = merge.variant_count * options.min_ratio
+  merge.variant_count < options.popular_count
+    and (needed <= merge.standard_count
+      or (mapping.is_familiar(merge.standard) and needed <= options.popular_count))
 }
 
 // Rule 8. If a doubtful label with more rows is a close match for a label, that label is never

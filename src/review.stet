@@ -9,6 +9,7 @@ import ./likeness { Difference }
 import ./mapping { Mapping }
 import ./matches { are_merges_for, merges_for }
 import ./merge { Merge }
+import ./promises { is_open, may_fold_by_its_counts }
 import ./rejections { Rejections }
 import ./rules { Column }
 import ./standards { Standards }
@@ -33,6 +34,12 @@ pub data Review {
   ties: List<Tie> = [],
   // Labels that look alike, but are left apart.
   lookalikes: List<Merge> = [],
+}
+
+// Two of the promises, as a method that an importing program can name in its own claims.
+pub spec fn Review.is_sound(self, mapping: Mapping, cleaned: Batch, options: Options) -> Bool {
+  promises.offers_only_open_merges(self, mapping, cleaned)
+    and promises.folds_only_rare_labels(self, mapping, options)
 }
 
 type Verdict = unmatched | proposed(Merge) | apart(Merge) | tied(List<Merge>)
@@ -70,7 +77,7 @@ pub fn propose(mapping: Mapping, batch: Batch, options: Options = Options {}) ->
   review.keep_rejected_pairs_apart(mapping, proof_only(column))
   review.lookalikes.sort_by(merge => (-merge.variant_count, merge.variant[..]))
 
-  proof answers_are_sound(review, column)
+  proof promises.answers_are_sound(review, column)
   review
 }
 
@@ -367,34 +374,4 @@ spec fn show_a_plain_variant(merges: [Merge], mapping: Mapping, options: Options
 spec fn is_clean(tally: Tally, mapping: Mapping, cleaned: Batch) -> Bool {
   mapping.clean(tally.label.text) == tally.label.text
     and tally.count == cleaned.count(tally.label.text)
-}
-
-// Every merge in a review is still open, and every proposal is of a rare label.
-pub spec fn Review.is_sound(self, mapping: Mapping, cleaned: Batch, options: Options) -> Bool {
-  (every merge in @proposals {
-    is_open(merge, mapping, cleaned) and may_fold_by_its_counts(merge, mapping, options)
-  })
-    and (every merge in @lookalikes { is_open(merge, mapping, cleaned) })
-    and every tie in @ties {
-      every merge in tie.choices { is_open(merge, mapping, cleaned) }
-    }
-}
-
-// The user hasn't decided on the variant or rejected the merge, and the counts are the real ones.
-spec fn is_open(merge: Merge, mapping: Mapping, cleaned: Batch) -> Bool {
-  not mapping.is_familiar(merge.variant)
-    and merge.variant_count == cleaned.count(merge.variant)
-    and merge.standard_count == cleaned.count(merge.standard)
-    and mapping.clean(merge.standard) == merge.standard
-    and every pair in mapping.rejected {
-      (mapping.clean(pair.0), mapping.clean(pair.1)) != (merge.variant, merge.standard)
-        and (mapping.clean(pair.1), mapping.clean(pair.0)) != (merge.variant, merge.standard)
-    }
-}
-
-spec fn may_fold_by_its_counts(merge: Merge, mapping: Mapping, options: Options) -> Bool {
-  needed = merge.variant_count * options.min_ratio
-  merge.variant_count < options.popular_count
-    and (needed <= merge.standard_count
-      or (mapping.is_familiar(merge.standard) and needed <= options.popular_count))
 }

@@ -139,15 +139,6 @@ proof fn verdict_is_right(label: Str, merges: [Merge], verdict: Verdict, column:
   }
 }
 
-proof fn answers_are_sound(review: Review, column: Column) {
-  require column.is_answered_by(review)
-  claim review.is_sound(column.mapping, column.cleaned, column.options)
-
-  prove every merge: Merge {
-    if column.is_choice(merge) { is_open(merge, column.mapping, column.cleaned) }
-  }
-}
-
 proof fn a_choice_is_open(merge: Merge, column: Column) {
   require column.is_choice(merge)
   claim is_open(merge, column.mapping, column.cleaned)

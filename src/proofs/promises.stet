@@ -2,6 +2,15 @@
 
 part of promises
 
+pub proof fn answers_are_sound(review: Review, column: Column) {
+  require column.is_answered_by(review)
+  claim review.is_sound(column.mapping, column.cleaned, column.options)
+
+  prove every merge: Merge {
+    if column.is_choice(merge) { is_open(merge, column.mapping, column.cleaned) }
+  }
+}
+
 pub proof fn nothing_rejected_is_offered(review: Review, column: Column) {
   require column.is_answered_by(review)
   claim offers_nothing_rejected(review, column.mapping)
