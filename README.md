@@ -1,9 +1,13 @@
 # labelfold
-A Stet package that proposes standard spellings for a column of hand-entered labels. You give it
-labels with counts, and accept or reject what it proposes. Your decisions become a mapping, which you
-can save, and which cleans later batches and flags the labels that it doesn't know.
+A column that people fill in by hand soon has many spellings of each value, such as "Marketing", "marketing"
+and "Marketting". This Stet package finds them, and proposes folding each rare *variant* into a much more common
+*standard form*. You accept or reject each proposal. Your decisions become a *mapping*, which you can save, and
+which cleans later batches and flags the labels that are *unfamiliar* to it.
 
-Add it to your project with `stet add DIR local/labelfold`, where DIR is this folder.
+## Cleaning a column
+Add the package to your project with `stet add DIR local/labelfold`, where DIR is this folder. If you have no
+project yet, `stet new . tool empty` makes one in an empty folder. Put this program in src/main.stet, and run it
+with `stet run`. It reviews January's labels, and cleans February's by the same decisions.
 
 ```stet
 import local/labelfold { Batch, Mapping }
@@ -24,12 +28,97 @@ fn main() {
 
   february = Batch.of([("Marketing", 30), ("Marketting", 2), ("Legal", 9)])
   cleaned = Mapping.from_json(saved).apply(february)
-  Console.print("{cleaned.batch.count("Marketing")} in Marketing")  // 32 in Marketing
-  Console.print("New: {cleaned.unfamiliar.join(", ")}")  // New: Legal
+  Console.print("{cleaned.batch.count("Marketing")} in Marketing")
+  Console.print("New: {cleaned.unfamiliar.join(", ")}")
 }
 ```
 
-demo/main.stet is a longer program, with a tie and two popular lookalikes.
+It prints:
+
+```text
+32 in Marketing
+New: Legal
+```
+
+A `Batch` has each label with its count of rows. To count a column a row at a time, call `batch.add(label)`.
+`propose` changes nothing. It returns a *review* of three lists, each with the most common variant first:
+- `proposals` has the rare variants that have one closest standard form, which is much more common.
+- `ties` has the variants that are equally close to several standard forms, whatever their counts.
+  Accept one of the `choices`, or reject the wrong ones. If they're spellings of each other, as "Sales" and
+  "sales" are, accept the right one, since rejecting one may cover the other too.
+- `lookalikes` has the pairs that it leaves apart, such as two popular labels. You can still accept one.
+
+Have a person look at the proposals, since even a close match can differ in meaning. For example,
+"500 mcg tablet" is one typo from "500 mg tablet". If case and punctuation mean nothing in your column, a
+[grouped review](#grouped-reviews) leaves you less to decide. demo/main.stet is a longer program, with a tie and
+two popular lookalikes.
+
+## The calls on a mapping
+| Call | What it does |
+|-|-|
+| `accept(variant, standard)` | Folds one label into another, along with its own variants. They needn't look alike. |
+| `accept_group(group)`, `accept_group(group, keep: label)` | Folds a group's other labels into its leader, or into the one to keep, as if you had accepted each. |
+| `reject(variant, standard)` | Records that two labels mean different things. Both stay as familiar as they were. |
+| `approve(label)` | Makes a label a standard form, so that it's no longer flagged. |
+| `rename(old_name, new_name)`, `rename(old_name, new_name, retire: true)` | Gives a standard form a new name, as [shown below](#renaming-a-standard-form). |
+| `forget(label)` | Makes a label unfamiliar again, along with its variants. Once A is folded into B and B into C, forgetting B leaves A in C. |
+| `withdraw_rejection(a, b)` | Takes back a rejection. |
+| `apply(batch)` | Returns the cleaned batch, and lists its unfamiliar labels, which are kept as they were. |
+| `clean(label)`, `is_familiar(label)` | Do the same for one label. |
+| `standards()`, `keeps_apart(a, b)` | Say what has been decided. |
+| `to_json()`, `Mapping.from_json(text)` | Save and load the decisions. |
+
+The mapping matches labels exactly, and never guesses. A decision that contradicts an earlier one, or rejects a
+label for itself, fails with a `Conflict` and changes nothing, and that goes for a whole group. Keeping a label
+from outside the group fails with `NotInGroup`. A batch refuses a negative count, or a total too large for an
+Int, with a `CountError`.
+
+## What you can count on
+**These are proved** for every input, whenever a call returns:
+- Cleaning a batch twice is the same as cleaning it once. No row is lost or invented, and exactly the unfamiliar
+  labels are flagged.
+- A decision moves only the labels that it names and their variants, and one that's refused changes nothing. A
+  mapping reads back from its JSON unchanged.
+- A pair that you rejected is never offered, grouped or merged, even by way of other labels, until you withdraw
+  the rejection. A review loses no match to a rejection except by [the rule below](#what-a-rejection-stops).
+- Only a rare label is proposed for folding, and only into its closest match, which has to be much more common.
+  A label with several closest matches gets no proposal.
+- Each unfamiliar label that has a match is in exactly one of an ordinary review's lists, with the real counts.
+- A [doubtful label](#what-it-proposes), which is rare but may be a real value, keeps its own spellings. Those
+  that have fewer rows and match it closely aren't proposed for another label that's no closer.
+- No pair is offered that differs in its numbers, symbols or minus signs, or in its numerals if both labels have
+  some, and an added lone letter is never a close match. If a label matches by way of a variant that you
+  accepted, this holds between it and that variant.
+- No label is in two groups, each member fits just its own leader, and a group's total is the sum of its rows. A
+  grouped review's other lists are the ordinary review of those totals.
+- You can accept any of a review's proposals and groups in any order, if you keep the leaders' spellings and no
+  other decision comes between. None is refused, and accepting them all cleans each label the same way.
+
+The proofs take as given how a label is split into words, and otherwise which labels look alike, and how closely.
+They assume that there's the memory to split any label, and they don't show that a call is quick or never panics.
+
+**These are only tested:**
+- How labels are split into words, which of those are numbers, symbols, minus signs and numerals, and which labels
+  look alike. That includes keeping labels apart that differ in a replaced lone letter or a negation.
+- That a mapping saved by an earlier version still loads, and cleans the same.
+- Which labels are leaders, and that each label that should join a group does.
+- Just which proposals are held back, of those that together would join a rejected pair, and that a standard
+  form's lookalikes are all of its closest matches, once each.
+- The order within each list and group, that the order of rows doesn't matter, and a merge's `via`.
+- The default options, and which reason a refused decision gives.
+
+The tests compare both kinds of review with slow models over generated histories of decisions, and the scripts in
+test/ run columns of up to 200,000 labels.
+
+**Two things are checked at run time.** `Mapping.from_json` refuses a file in which a standard form doesn't lead to
+itself, or a rejected pair is merged. Making an `Options` with a `min_ratio` below 2 or a `popular_count` below 1
+panics.
+
+The exact claims say more than this account does. Those on a review are in labelfold.stet, those on accepting what
+it offers are in proved.stet, and each of a mapping's methods has its own. Your claims can rely on those of
+`propose`, `propose_grouped` and the methods, though your program may then take minutes to prove.
+
+The rest of this page gives the finer rules and their limits, and NOTES.md has a few more.
 
 ## What it proposes
 `propose(mapping, batch)` compares each unfamiliar label with the standard forms, which are those in
@@ -46,12 +135,8 @@ first four are *close*, and the last three are *loose* guesses:
 | 4 | `containment` | Sales Dept, Sales |
 | 4 | `two_typos` | Marcetting, Marketing |
 
-It returns three lists, each with the most common variant first:
-- `proposals` has the rare variants that have one closest standard form, which is much more common.
-- `ties` has the variants that are equally close to several standard forms, whatever their counts.
-  Accept one of the `choices`, or reject the wrong ones. If they're spellings of each other, as "Sales" and
-  "sales" are, accept the right one, since rejecting one may cover the other too.
-- `lookalikes` has the pairs that it leaves apart, such as two popular labels. You can still accept one.
+A label's *matches* are those that it's compared with and looks like, less any that a rejection stops. A label that's
+a standard form itself is never in a tie, and is listed as a lookalike of each of its closest matches.
 
 A label is *doubtful* if it's unfamiliar, has two rows or more, and is rare enough to fold, but may be a real
 value. That goes by its closest matches among those that are more common or in the mapping. Either they're
@@ -74,11 +159,6 @@ A third argument, such as `Options { min_ratio: 10, popular_count: 500 }`, sets 
 
 A label's rare rewriting can cost it its proposal. With "Human Resources" (500), "Human Resorces" (20) and
 "Resorces, Human" (2), the last is a standard form, and the second is only listed as its lookalike.
-
-Each label is compared with each standard form, and doubtful labels are found by an index. A column of
-95,000 different labels, from 5,000 real values, takes about 3 seconds and 145 MB. Words that the labels share
-add little: 40,000 names of two words, each a standard form, take about 3 seconds, and 4 with " Primary School"
-after each.
 
 ## What a rejection stops
 In both kinds of review, a rejection covers its two labels, and the two that they're cleaned to. It also stops
@@ -149,15 +229,11 @@ Its limits:
 - Fitting has the limits of the next section, and no counts to hold it back, so look over a group before
   you accept it. "Hotel ****" fits "Hotel ***". Members are compared only with their leader, so "Phase III" and
   "Phase I/II" may both join "PhaseIII".
-- Grouping adds about a second for 200,000 labels, and the rest takes as long as `propose` would on the
-  totals. That's usually less than on the batch itself: the 95,000 labels above take about three quarters of the
-  time. But it's more if grouping makes many new standard forms, since each label is compared with each of
-  those. 20,000 values that each appear just twice, in two spellings, take half a second, which is ten
-  times as long, and that grows with the square of their number.
 
 ## What it keeps apart
 A missed match is better than a wrong one, so these rules come before the differences above. They only
-decide which labels look alike, and you can still accept any pair by hand.
+decide which labels look alike, and you can still accept any pair by hand. They're about one pair at a
+time, so "Engineer I" and "Engineer II" may both be proposed for "Engineer".
 
 **Roman numerals.** A word made only of the letters I, V and X, in any case, is a numeral. Two labels that
 both have numerals are alike only if they have the same ones, in the same order. So "Stage III" doesn't
@@ -185,31 +261,6 @@ point or a slash straight between two digits is part of the number, so "1.5", "1
 different things. ".5" is "0.5".
 - "24/7" doesn't match "24-7", nor "1,5" "1.5".
 - Other punctuation between digits only separates them, so "1,5", "1:5" and "1 / 5" all match "1-5".
-
-## The mapping
-| Call | What it does |
-|-|-|
-| `accept(variant, standard)` | Folds one label into another, along with its own variants. They needn't look alike. |
-| `accept_group(group)`, `accept_group(group, keep: label)` | Folds a group's other labels into its leader, or into the one to keep, as if you had accepted each. |
-| `reject(variant, standard)` | Records that two labels mean different things. Both stay as familiar as they were. |
-| `approve(label)` | Makes a label a standard form, so that it's no longer flagged. |
-| `rename(old_name, new_name)`, `rename(old_name, new_name, retire: true)` | Gives a standard form a new name, as the next section shows. |
-| `forget(label)` | Makes a label unfamiliar again, along with its variants. Once A is folded into B and B into C, forgetting B leaves A in C. |
-| `withdraw_rejection(a, b)` | Takes back a rejection. |
-| `apply(batch)` | Returns the cleaned batch, and lists its unfamiliar labels, which are kept as they were. |
-| `clean(label)`, `is_familiar(label)` | Do the same for one label. |
-| `standards()`, `keeps_apart(a, b)` | Say what has been decided. |
-| `to_json()`, `Mapping.from_json(text)` | Save and load the decisions. |
-
-The mapping matches labels exactly, and never guesses. A decision that contradicts an earlier one fails
-with a `Conflict` and changes nothing, and that goes for a whole group. Keeping a label from outside the
-group fails with `NotInGroup`. A batch refuses a negative count, or a total too large for an Int, with a
-`CountError`. To count a column a row at a time, call `batch.add(label)`.
-
-Each `accept` and `reject` reads the list of rejections, so 60,000 accepts among 30,000 rejections take
-about 8 seconds. Folding a label that's already a standard form also reads the whole mapping, so in bulk,
-accept the proposals in the order that they're listed, and before the groups. `accept_group` reads the
-rejections twice for each label that it folds.
 
 ## Renaming a standard form
 The new name may be an unfamiliar label, or one of the standard form's own variants, and the two needn't look
@@ -241,106 +292,26 @@ Renaming a standard form to itself changes nothing, even with `retire`. Nor does
 | The new name is a variant of another | `Conflict.already_folded` |
 | Both labels of a rejected pair would be cleaned to the new name | `Conflict.already_rejected` |
 
-- Your rejections last through a rename. One that names a retired name is kept, and is recorded for the new
-  name too. So if you reject "Leeds Depot" for "Main Office" and then retire that name as above, "Leeds Depot"
-  is kept apart from both "Main Office" and "Leeds Office", and you withdraw each of those separately.
-- To swap two names, go by way of a spare one, and retire at each step. Use a fresh spare name for each swap,
-  since it keeps the rejections of the value that had it, and would pass them on to the next.
+A rename ends no rejection. One that names a retired name is kept, and is recorded for the new name too. So if you
+reject "Leeds Depot" for "Main Office" and then retire that name as above, "Leeds Depot" is kept apart from both
+"Main Office" and "Leeds Office", and you withdraw each of those separately.
+
+To swap two names, go by way of a spare one, and retire at each step. Use a fresh spare name for each swap, since it
+keeps the rejections of the value that had it, and would pass them on to the next.
+
+Its limits:
 - A retired name is like any unfamiliar label. A review may propose it for the new name, and accepting an
   earlier review's proposal for it makes it a standard form again. So review again after you retire one.
+
+## Large columns
+- A review compares each label with each standard form. A column of 95,000 different labels, from 5,000 real
+  values, takes 2 or 3 seconds and 145 MB. 40,000 names of two words, each a standard form, take about 2 seconds,
+  and words that they all share, such as " Primary School", add little.
+- Grouping adds about a second for 200,000 labels, and the rest takes as long as `propose` would on the totals.
+  That's usually less than on the batch itself. But it's more if grouping makes many new standard forms, as when
+  each value appears just twice, in two spellings, and it then grows with the square of their number.
+- Each `accept` and `reject` reads the list of rejections, so 60,000 accepts among 30,000 rejections take about 8
+  seconds. `accept_group` reads them twice for each label that it folds.
+- Folding a label that's already a standard form reads the whole mapping. So in bulk, accept the proposals in the
+  order that they're listed, and before the groups.
 - Each rename reads the whole mapping, which takes about 7 ms for 200,000 labels and 60,000 rejections.
-
-## What's proved
-These hold for every input, whenever a call returns. It isn't proved that a call is quick, or that it never
-panics or runs out of memory, and the proofs assume that there's the memory to split any label into words.
-
-**Batches and the mapping**
-- A batch has exactly the labels and counts that it was given, and refuses only a negative count or too
-  large a total.
-- Applying a mapping twice gives the same labels and counts as applying it once.
-- Applying it keeps the total. Each cleaned label has the counts of exactly the labels that lead to it,
-  no label is lost or invented, and exactly the unfamiliar labels are flagged, once each.
-- `accept` moves the variant and its own variants to the standard form, and changes no other label.
-  `accept` and `approve` make only the labels that they name familiar, and `reject` makes none.
-- `accept`, `approve` and `reject` are refused only if they contradict an earlier decision or reject a label
-  for itself, and then they change nothing.
-- After a `rename`, every label that was cleaned to the old name is cleaned to the new one, except a retired
-  name, and every other label is cleaned as before. Only the new name becomes familiar, and only a retired
-  name unfamiliar.
-- A rename is refused in just the four cases above, and then it changes nothing. Nor does renaming a standard
-  form to itself.
-- A rename ends no rejection. It adds none, except that a retired name's rejections are copied to the new name,
-  including any that an earlier rename copied to it.
-- Straight after a rename, any label that was kept apart from the old name is kept apart from the new one,
-  unless it's the new name itself.
-- No mapping merges a rejected pair, even by way of other labels. A rejection of two labels lasts until it's
-  withdrawn. It covers their standard forms only while they're folded into those, so if you rename "Sales" to
-  "Revenue" and then `forget` "Sales", its rejections no longer cover "Revenue".
-- A mapping reads back from its JSON unchanged.
-
-**What `propose` returns.** These proofs take as given whether two labels look alike, and how closely.
-A label's *matches* are the standard forms and doubtful labels that it looks like and is compared with, less
-those that a rejection stops. src/rules.stet has the exact definitions.
-- An unfamiliar label that has a match is in exactly one of the three lists, and no other label is in any.
-  The indexes that make the search fast miss no match.
-- Each merge has the real counts, and no match of its variant's is closer.
-- A proposal's variant isn't popular, and its standard form is much more common, as the options define
-  those, and is closer than every other match. Any such merge is proposed, unless it's one of several
-  that together would join a rejected pair.
-- A label with several closest matches gets no proposal. It's in a tie that has just those, unless it's a
-  standard form itself, and then it's a lookalike.
-- No review offers a match that a rejection stops, by the rule above, either way round. No other match is lost
-  to a rejection.
-- Any of a review's proposals can be accepted, in any order, if no other decision comes between. None is
-  refused, so no chain of them joins a rejected pair. Accepting them all cleans each label the same way,
-  whatever the order.
-- If a doubtful label with more rows is a close match for a label, that label is never proposed for another
-  that's no closer. A doubtful label isn't offered as a variant of an unfamiliar label that has fewer rows and
-  differs from it closely.
-- A lookalike keeps its spellings in the same way, if it has two rows or more, and is listed beside a label
-  that's more common or in the mapping, differs in more than case, and isn't common enough to take it.
-
-**What it keeps apart.** These proofs take as given how a label is split into words, and which of those are
-numbers, symbols, minus signs and numerals. The dashes in "BBB-" and "-$5" count as punctuation, for example.
-The rules are about one pair at a time, so "Engineer I" and "Engineer II" may both be proposed for "Engineer".
-- No review offers a pair that differs in its numbers, symbols or minus signs, or in its numerals if both
-  labels have some. Nor does it offer a label as a close match for the same one with a lone letter added
-  or taken away, however the two are spaced.
-- The exception is a label that differs only in case, punctuation or word order from a variant that you
-  accepted. These rules then hold between it and that variant.
-
-**Groups.** These too take as given how two labels differ, and hold for whichever groups are found.
-- No label is in two groups, or twice in one. Each has its real rows, and a group's total is their sum.
-- No group holds a rejected pair. A member is unfamiliar, and no rejection names it.
-- A member fits its leader, and fits no other group's leader and no other standard form in the mapping.
-- The three lists are what `propose` gives for the cleaned batch with each member's rows moved to its leader,
-  which has the same total. They name no member.
-- Any of the groups and proposals can be accepted, keeping the leaders' spellings, in any order, if no other
-  decision comes between. None is refused, and accepting them all cleans each label the same way.
-- `accept_group` moves the group's other labels and their variants to the spelling that's kept, and changes no
-  other label. It's refused only if that spelling is from outside the group, or if a merge would contradict
-  a decision, and then it changes nothing.
-
-The claims on a review are in labelfold.stet, and those on accepting what it offers are in proved.stet.
-Your own claims can rely on those in labelfold.stet, though your program then takes minutes to prove.
-
-## What's only tested
-- Otherwise, which labels look alike, and how closely. That includes splitting a label into words, finding
-  its numbers, symbols, minus signs and numerals, and the distances. It also includes keeping labels apart
-  that differ in a replaced lone letter or a negation.
-- That a mapping saved by an earlier version still loads, and cleans the same.
-- Just which proposals are held back, of those that together would join a rejected pair.
-- That a standard form's lookalikes are all of its closest matches, and that none is listed twice.
-- Which labels are leaders, and that each label that should join one does, along with the order of the groups
-  and of their members.
-- The order within each list, that the order of rows doesn't matter, and a merge's `via`.
-- The default options, which earlier decision a `Conflict` names, and which reason a refused rename gives.
-
-Both kinds of review are compared with slow models over generated histories of decisions, and ordinary ones
-with made-up columns whose real values are known. Typos are compared with the textbook algorithm, and
-the scripts in test/ run columns of up to 200,000 labels, and time names with and without shared words.
-NOTES.md has the finer rules.
-
-## What's checked at run time
-`Mapping.from_json` refuses a file in which a standard form doesn't lead to itself, or a rejected pair is
-merged. Making an `Options` with a `min_ratio` below 2 or a `popular_count` below 1 panics.
