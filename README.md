@@ -227,8 +227,10 @@ Its limits:
 - Word order and typos don't make a fit, so a popular typo is still only a lookalike. Grouping can make one
   popular, as "Marketting" (30) and "marketting" (25) are together.
 - Fitting has the limits of the next section, and no counts to hold it back, so look over a group before
-  you accept it. "Hotel ****" fits "Hotel ***". Members are compared only with their leader, so "Phase III" and
-  "Phase I/II" may both join "PhaseIII".
+  you accept it. "BBB-" fits "BBB", and "Hotel ****" fits "Hotel ***". Members are compared only with their
+  leader, so "Phase III" and "Phase I/II" may both join "PhaseIII".
+- Only a group's leader is compared with other labels, so it can carry its members past the rules of the next
+  section. If "StageIII" leads "Stage III", the rows of both may be proposed for "Stage II".
 
 ## What it keeps apart
 A missed match is better than a wrong one, so these rules come before the differences above. They only
@@ -261,6 +263,10 @@ point or a slash straight between two digits is part of the number, so "1.5", "1
 different things. ".5" is "0.5".
 - "24/7" doesn't match "24-7", nor "1,5" "1.5".
 - Other punctuation between digits only separates them, so "1,5", "1:5" and "1 / 5" all match "1-5".
+
+**Languages without spaces.** The rules on numerals, lone letters and minus signs go by words, so they miss languages
+that are written without spaces. "ステージIII" is one typo from "ステージII" (stages 3 and 2), and "ビタミンB" from
+"ビタミンA" (vitamins). "血液型O-" differs from "血液型O" (blood types) only in punctuation.
 
 ## Renaming a standard form
 The new name may be an unfamiliar label, or one of the standard form's own variants, and the two needn't look
@@ -300,8 +306,18 @@ To swap two names, go by way of a spare one, and retire at each step. Use a fres
 keeps the rejections of the value that had it, and would pass them on to the next.
 
 Its limits:
-- A retired name is like any unfamiliar label. A review may propose it for the new name, and accepting an
-  earlier review's proposal for it makes it a standard form again. So review again after you retire one.
+- Unless you retire the old name, a rejection stays under it. If you reject "Revenue Ops" for "Sales" and rename that
+  to "Revenue", you withdraw the rejection by naming "Sales". Once you forget "Sales", it no longer covers "Revenue".
+- A rejection of a spelling that isn't in the mapping doesn't follow a rename. Rejecting "Product" for "production"
+  covers the standard form "Production", but not once that's renamed to "Productions".
+- New typos of the old name aren't matched, so they can go elsewhere. "Personel" is a tie between "Personnel" and
+  "Personal", but once the first is renamed to "Human Resources", it's proposed for "Personal".
+- A swap's last step is refused if one of the value's variants was rejected for the name that it's about to get. The
+  value keeps the spare name until you withdraw that rejection and rename it again.
+- A retired name is like any unfamiliar label, so its old spellings can draw it back. If "main office" is a variant
+  of "Leeds Office", a review offers the retired "Main Office" for that, and a grouped one makes it a member.
+  Accepting an earlier review's proposal for a retired name makes it a standard form again, so review again after
+  you retire one.
 
 ## Large columns
 - A review compares each label with each standard form. A column of 95,000 different labels, from 5,000 real
@@ -312,6 +328,8 @@ Its limits:
   each value appears just twice, in two spellings, and it then grows with the square of their number.
 - Each `accept` and `reject` reads the list of rejections, so 60,000 accepts among 30,000 rejections take about 8
   seconds. `accept_group` reads them twice for each label that it folds.
+- Repeating accepts is slow in bulk, and so is forgetting. Making those 60,000 accepts again takes about two minutes,
+  and 20,000 forgets among 200,000 labels take about one.
 - Folding a label that's already a standard form reads the whole mapping. So in bulk, accept the proposals in the
   order that they're listed, and before the groups.
 - Each rename reads the whole mapping, which takes about 7 ms for 200,000 labels and 60,000 rejections.

@@ -113,3 +113,14 @@ test "a close match or a group can differ in meaning" {
   expect ordinary(rows) == [dose, "apart: BBB- (60) > BBB (100), punctuation"]
   expect grouped(rows) == ["160: BBB (100) with BBB- (60)", dose]
 }
+
+test "the rules miss a language that's written without spaces" {
+  (variant, standard, difference) = each(
+    ("ステージIII", "ステージII", "one_typo"),
+    ("ビタミンB", "ビタミンA", "one_typo"),
+    ("血液型O-", "血液型O", "punctuation"),
+  )
+
+  expect ordinary([(standard, 90), (variant, 2)])
+    == ["{variant} (2) > {standard} (90), {difference}"]
+}
