@@ -82,15 +82,16 @@ Int, with a `CountError`.
 - A pair that you rejected is never offered, grouped or merged, even by way of other labels, until you withdraw
   the rejection. A review loses no match to a rejection except by [the rule below](#what-a-rejection-stops).
 - Only a rare label is proposed for folding, and only into its closest match, which has to be much more common.
-  A label with several closest matches gets no proposal.
+  Every such merge is proposed, unless several together would join a rejected pair. A label with several closest
+  matches gets no proposal, so the choice is yours.
 - Each unfamiliar label that has a match is in exactly one of an ordinary review's lists, with the real counts.
 - A [doubtful label](#what-it-proposes), which is rare but may be a real value, keeps its own spellings. Those
   that have fewer rows and match it closely aren't proposed for another label that's no closer.
 - No pair is offered that differs in its numbers, symbols or minus signs, or in its numerals if both labels have
   some, and an added lone letter is never a close match. If a label matches by way of a variant that you
   accepted, this holds between it and that variant.
-- No label is in two groups, each member fits just its own leader, and a group's total is the sum of its rows. A
-  grouped review's other lists are the ordinary review of those totals.
+- No label is in two groups, each member fits its own leader and no other group's, and a group's total is the sum of
+  its rows. A grouped review's other lists are the ordinary review of those totals.
 - You can accept any of a review's proposals and groups in any order, if you keep the leaders' spellings and no
   other decision comes between. None is refused, and accepting them all cleans each label the same way.
 
@@ -115,8 +116,8 @@ itself, or a rejected pair is merged. Making an `Options` with a `min_ratio` bel
 panics.
 
 The exact claims say more than this account does. Those on a review are in labelfold.stet, those on accepting what
-it offers are in proved.stet, and each of a mapping's methods has its own. Your claims can rely on those of
-`propose`, `propose_grouped` and the methods, though your program may then take minutes to prove.
+it offers are in proved.stet, and each of a mapping's methods has its own. Your claims can rely on those in
+labelfold.stet, though your program may then take minutes to prove.
 
 The rest of this page gives the finer rules and their limits, and NOTES.md has a few more.
 
