@@ -76,6 +76,7 @@ pub fn propose(mapping: Mapping, batch: Batch, options: Options = Options {}) ->
 
   // Rule 8. A doubtful label's rarer spellings aren't proposed for another label that's no closer.
   claim promises.lets_doubtful_labels_keep_their_spellings(result, column) by {
+    // The doubtful label would be a match, and a proposal is closer than every other match.
     promises.doubtful_labels_keep_their_spellings(result, column)
   }
 

@@ -21,10 +21,6 @@ pub proof fn keys_give_the_difference(first: Label, second: Label) {
   claim if is_rewriting(first.text, second.text) {
     first.keys.characters() == second.keys.characters()
   }
-
-  unfold difference_between(first.text, second.text)
-  unfold first.keys.are_of(first.text)
-  unfold second.keys.are_of(second.text)
 }
 
 pub spec fn is_rewriting(first: Str, second: Str) -> Bool {

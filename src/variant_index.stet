@@ -64,7 +64,6 @@ pub fn VariantIndex.hits(self, label: Label) -> List<Hit> {
   if @by_characters.is_empty() { return hits }
   candidates = @by_characters.get(label.keys.characters()) else return hits
   for at, accepted in candidates {
-    invariant every hit in hits { @is_hit(hit, label.text) }
     invariant every earlier in candidates[..at] {
       if rules.difference_between(label.text, earlier.label.text) is some(difference)
           and difference.is_formatting() {
@@ -72,19 +71,10 @@ pub fn VariantIndex.hits(self, label: Label) -> List<Hit> {
       }
     }
 
-    prove @has(accepted.label.text, accepted.place)
     proof rules.keys_give_the_difference(label, accepted.label)
     difference = likeness.difference(label.keys, accepted.label.keys) else continue
     if difference.is_formatting() {
       hits.push(Hit { place: accepted.place, difference, via: accepted.label.text })
-    }
-  }
-
-  prove every variant: Text {
-    every place: Size {
-      if @has(variant, place) and rules.is_rewriting(label.text, variant) {
-        any accepted in candidates { accepted.label.text == variant and accepted.place == place }
-      }
     }
   }
 

@@ -102,9 +102,7 @@ proof fn a_spelling_stays(merge: Merge, other: Str, column: Column) {
   require column.is_proposal(merge)
   claim if column.role(other) != :variant { not takes_a_spelling_from(other, merge, column) }
 
-  unfold column.is_only_choice(merge.variant, merge.standard)
   if rules.difference_between(merge.variant, other) is some(difference) {
-    unfold column.is_alike(merge.variant, other, difference)
     unfold column.is_match(merge.variant, other, difference)
   }
 }

@@ -113,7 +113,6 @@ proof fn one_character(first: [Char], second: [Char]) {
 
   if first.size > 0 {
     rest = character_bits(first[1..])
-    prove character_bits(first) == (character_bit(first[0]) ^ rest)
     one_flip(rest, character_bits(second), character_bit(first[0]))
   }
 
